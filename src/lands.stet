@@ -1,0 +1,48 @@
+// The lands of the continent of Orrowen, and the law by which each is inherited.
+
+pub table Law    | title: Str      | summary: Str {
+  sword          | "Sword law"     | "eldest son, never a woman"
+  sons_first     | "Rose law"      | "sons first, then daughters"
+  seniority      | "Elder law"     | "oldest of the royal house"
+  partition      | "Gavel law"     | "divided among the children"
+  distaff        | "Distaff law"   | "through mothers only"
+  eldest_child   | "Firstborn law" | "eldest child"
+  youngest_child | "Hearth law"    | "youngest child"
+}
+
+// Ambry, Sorrel and Quill are the three crowns of the kingdom of Tress. The lands that aren't
+// crowns are counties, which bring an income and don't count toward victory.
+pub table Land | title: Str | law: Law        | is_crown: Bool {
+  varn         | "Varn"     | :sword          | true
+  elsmere      | "Elsmere"  | :sons_first     | true
+  khard        | "Khard"    | :seniority      | true
+  ambry        | "Ambry"    | :partition      | true
+  sorrel       | "Sorrel"   | :partition      | true
+  quill        | "Quill"    | :partition      | true
+  skerry       | "Skerry"   | :distaff        | true
+  wrenmoor     | "Wrenmoor" | :eldest_child   | false
+  lowfen       | "Lowfen"   | :youngest_child | false
+  garth        | "Garth"    | :sons_first     | false
+}
+
+pub const crowns: List<Land> = Land.all.filter(land => land.is_crown)
+
+// The law as it's stated to the player.
+pub table statute(law: Law) -> Str {
+  :sword          => "The eldest son inherits. Only men may reign, and a claim passes only from father to son."
+  :sons_first     => "Sons inherit before daughters, and the elder before the younger. A daughter comes before her uncles."
+  :seniority      => "The oldest living man or woman who was born into the ruler's house inherits."
+  :partition      => "A ruler's lands in Tress are dealt out in turn among the children, eldest first. A dead child's share is dealt among that child's children."
+  :distaff        => "The eldest child inherits, but a claim passes only from a mother. So a king is followed by his mother's line, and not by his own children."
+  :eldest_child   => "The eldest child inherits, whether son or daughter."
+  :youngest_child => "The youngest child inherits, whether son or daughter."
+}
+
+pub const common_law: List<Text> = [
+  "Except under Elder law, a dead heir's children stand in that heir's place. If the ruler's line has died out, the search goes back a generation at a time, along the line by which the land came down.",
+  "Someone who descends by two lines, as after a cousin marriage, stands in the better place.",
+  "The gentry never inherit. Nor does anyone who has taken vows, though their children may.",
+  "If a law finds nobody, the ruler's nearest blood inherits and founds a new line: descendants first, then the parents and their descendants, and so on, the nearer generation and then the elder first. Under Sword law it must still be a man. If there's no kin at all, a new house is raised.",
+]
+
+expect crowns.size == 7
