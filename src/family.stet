@@ -1,0 +1,160 @@
+// Everyone who has ever lived, how they're related, and who may marry whom.
+
+pub const age_of_consent = 16
+
+pub type Id = index of Tree.people
+pub type HouseId = index of Tree.houses
+
+// The gentry are the untitled spouses that anyone can find. They're kept as a house of their own.
+pub const gentry = HouseId(0)
+pub const player = HouseId(1)
+
+pub type Sex = male | female
+pub type Temper = proud | grasping | ambitious | wary
+
+pub data House { name: Text, temper: Temper }
+
+// Ticks count the changes to the tree. They order what happens within one year, so that the tree
+// can be read as it stood at any moment of the past.
+pub type Tick = Size
+pub type Year = Int where -1_000_000_000 <= it <= 1_000_000_000
+pub data Date { year: Year, tick: Tick }
+
+// `house` is the house that the children will be born into.
+pub data Marriage { spouse: Id, house: HouseId }
+
+pub data Person {
+  name: Text,
+  sex: Sex,
+  house: HouseId,  // This is the house of their birth, which marriage doesn't change.
+  born: Year,
+  added: Tick,
+  father: Id? = none,
+  mother: Id? = none,
+  children: List<Id> = [],  // eldest first
+  marriage: Marriage? = none,
+  former_spouse: Id? = none,
+  died: Date? = none,
+  vowed: Date? = none,
+}
+
+pub type Departure = death | vows
+
+pub type Impediment = not_free | married | under_age | same_sex | close_kin
+
+pub type Tree {
+  pub readonly houses: List<House>,
+  pub readonly people: List<Person> = [],
+  pub readonly now: Tick = 0,
+}
+
+pub fn Sex.opposite(self) -> Sex {
+  if self is :male { :female } else { :male }
+}
+
+// Whether they're alive and haven't taken vows.
+pub fn Person.is_free(self) -> Bool { @died is none and @vowed is none }
+
+pub fn Person.age(self, year: Year) -> Int { year - @born }
+
+pub fn Person.parents(self) -> List<Id> { [@father, @mother].filter_map(parent => parent) }
+
+pub fn Person.is_single_adult(self, year: Year) -> Bool {
+  @is_free() and @marriage is none and @age(year) >= age_of_consent
+}
+
+pub fn Tree.new() -> Tree {
+  Tree { houses: [House { name: "gentry", temper: :grasping }] }
+}
+
+pub fn Tree.add_house(edit self, take house: House) -> HouseId {
+  @houses.push(house)
+  HouseId(@houses.size - 1)
+}
+
+// Adds someone whose parents aren't known.
+pub fn Tree.add_stranger(edit self, name: Str, sex: Sex, house: HouseId, born: Year) -> Id {
+  require Int(house) < @houses.size
+
+  @now += 1
+  @people.push(Person { name, sex, house, born, added: @now })
+  Id(@people.size - 1)
+}
+
+// Adds a child of this woman and her husband.
+pub fn Tree.add_child(edit self, mother: Id, name: Str, sex: Sex, born: Year) -> Id {
+  require mother.sex is :female
+
+  Marriage { spouse: father, house } = mother.marriage else panic("the mother isn't married")
+  child = Id(@people.size)
+  @now += 1
+  @people.push(Person { name, sex, house, born, added: @now, father, mother })
+  @people[father].children.push(child)
+  @people[mother].children.push(child)
+  child
+}
+
+// Returns what forbids this marriage, whatever the two houses might wish.
+pub fn Tree.impediment(self, a: Id, b: Id, year: Year) -> Impediment? {
+  if not a.is_free() or not b.is_free() { return :not_free }
+  if a.marriage is not none or b.marriage is not none { return :married }
+  if a.age(year) < age_of_consent or b.age(year) < age_of_consent { return :under_age }
+  if a.sex == b.sex { return :same_sex }
+  if @is_near_line_of(a, b) or @is_near_line_of(b, a) { return :close_kin }
+  none
+}
+
+// Whether `junior` descends from `senior`, or from a parent of `senior`. That covers brothers and
+// sisters, nephews and nieces, and leaves cousins free to marry.
+fn Tree.is_near_line_of(self, junior: Id, senior: Id) -> Bool {
+  @descends_from(junior, senior) or senior.parents().any(parent => @descends_from(junior, parent))
+}
+
+pub fn Tree.descends_from(self, person: Id, ancestor: Id) -> Bool {
+  // Parents are added before their children, so the search can stop at any lower id.
+  var pending = person.parents()
+  while pending.pop() is some(parent) {
+    if parent == ancestor { return true }
+    if parent > ancestor { pending.append(parent.parents()) }
+  }
+
+  false
+}
+
+pub fn Tree.wed(edit self, a: Id, b: Id, house: HouseId, year: Year) {
+  require @impediment(a, b, year) is none
+  require Int(house) < @houses.size
+
+  @people[a].marriage = Marriage { spouse: b, house }
+  @people[b].marriage = Marriage { spouse: a, house }
+}
+
+// Death and vows both end a marriage.
+pub fn Tree.depart(edit self, person: Id, how: Departure, year: Year) {
+  if person.marriage is some(Marriage { spouse, .. }) {
+    @people[spouse].marriage = none
+    @people[spouse].former_spouse = person
+    @people[person].marriage = none
+    @people[person].former_spouse = spouse
+  }
+
+  @now += 1
+  date = Date { year, tick: @now }
+  match how {
+    :death => @people[person].died = date
+    :vows => @people[person].vowed = date
+  }
+}
+
+pub fn Tree.living(self) -> List<Id> {
+  var found = List<Id>()
+  for id: Id, person in @people {
+    if person.died is none { found.push(id) }
+  }
+
+  found
+}
+
+pub fn Tree.full_name(self, id: Id) -> Text {
+  if id.house == gentry { id.name } else { "{id.name} {@houses[id.house].name}" }
+}

@@ -1,0 +1,57 @@
+// Family trees for tests, either written out by name or generated.
+import ./family { House, HouseId, Id, Sex, Tree }
+
+pub const royal = HouseId(2)
+pub const other = HouseId(3)
+
+// In a sketch, everyone is old enough to marry by this year.
+pub const late_year = 5000
+
+pub fn empty_tree() -> Tree {
+  var tree = Tree.new()
+  for name in ["Wren", "Royal", "Other"] { _ = tree.add_house(House { name, temper: :proud }) }
+  tree
+}
+
+pub fn named(tree: Tree, name: Str) -> Id {
+  Id(tree.people.find_where(person => person.name == name) else panic("there's no {name}"))
+}
+
+// A name that ends in "a" is a woman's.
+fn sex_of(name: Str) -> Sex {
+  if name.ends_with("a") { :female } else { :male }
+}
+
+// Reads lines such as "Rex + Una: Al Bea", for a couple and their children, and "dead: Al Una".
+// Each person is a year younger than the one before. The first is royal, any other stranger is of
+// the other house, and children take the house of the parent who is named first.
+pub fn sketch(text: Str) -> Tree {
+  var tree = empty_tree()
+  for line in text.lines() {
+    (left, some(right)) = line.cut(':') else panic("a line needs a colon")
+    names = right.words().list()
+    match left.words().list()[..] {
+      ["dead"] => for name in names { tree.depart(named(tree, name), :death, late_year) }
+      ["vows"] => for name in names { tree.depart(named(tree, name), :vows, late_year) }
+      [first, "+", second] => add_family(edit tree, first, second, names)
+      else => panic("can't read {line}")
+    }
+  }
+
+  tree
+}
+
+fn add_family(edit tree: Tree, first: Str, second: Str, children: [Str]) {
+  for name in [first, second] {
+    if tree.people.any(person => person.name == name) { continue }
+    house = if tree.people.is_empty() { royal } else { other }
+    _ = tree.add_stranger(name, sex_of(name), house, tree.people.size)
+  }
+
+  (a, b) = (named(tree, first), named(tree, second))
+  if a.marriage is none { tree.wed(a, b, a.house, late_year) }
+  mother = if a.sex is :female { a } else { b }
+  for name in children {
+    _ = tree.add_child(mother, name, sex_of(name), tree.people.size)
+  }
+}
