@@ -1,4 +1,5 @@
 // Family trees for tests, either written out by name or generated.
+import random
 import ./family { House, HouseId, Id, Sex, Tree }
 
 pub const royal = HouseId(2)
@@ -54,4 +55,35 @@ fn add_family(edit tree: Tree, first: Str, second: Str, children: [Str]) {
   for name in children {
     _ = tree.add_child(mother, name, sex_of(name), tree.people.size)
   }
+}
+
+// Grows a small, inbred population, in which many people die young and some take vows.
+pub fn tangled_tree(seed: Int, steps: Size) -> Tree {
+  var tree = empty_tree(), rng = random.new(seed)
+  for step in 0..steps {
+    free = tree.living().filter(id => tree.people[id].is_free())
+    (sex, house) = (Sex.all[rng.below(2)], [family.gentry, royal, royal, other][rng.below(4)])
+    if free.size < 4 or rng.below(25) == 0 {
+      _ = tree.add_stranger("S{step}", sex, house, step / 3 - rng.below(9))
+      continue
+    }
+
+    person = free[rng.below(free.size)]
+    if rng.below(30) < free.size {
+      tree.depart(person, if rng.below(6) == 0 { :vows } else { :death }, step / 3)
+    } else if tree.people[person].marriage is some(marriage) {
+      mother = if tree.people[person].sex is :female { person } else { marriage.spouse }
+      _ = tree.add_child(mother, "C{step}", sex, step / 3)
+    } else if rng.choice(free.filter(id => tree.impediment(person, id, late_year) is none))
+        is some(spouse) {
+      tree.wed(
+        person,
+        spouse,
+        if tree.people[person].house == family.gentry { other } else { tree.people[person].house },
+        late_year,
+      )
+    }
+  }
+
+  tree
 }

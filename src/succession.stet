@@ -1,0 +1,157 @@
+// Who inherits a land, and in what order. Real successions, previews and explanations all come from
+// `line`.
+import ./family { Id, Sex, Tick, Tree }
+import ./kinship { Kin }
+import ./lands { Land, Law }
+
+// All that a succession depends on besides the tree. It's kept in the chronicle, so that a past
+// succession can be worked out again.
+pub data Occasion {
+  land: Land,
+  ruler: Id,
+  // The ruler's forebears through whom the land came down, nearest first.
+  descent: List<Id> = [],
+  // Under partition, how many of the ruler's lands are dealt out before this one.
+  share: Size = 0,
+  tick: Tick,
+}
+
+// What keeps a person from inheriting, however near they stand.
+pub type Bar = ruler | unborn | dead | vowed | lowborn | woman
+
+// `path` leads down to the claimant from the ruler's forebear who is `up` generations back.
+pub data Route { up: Size, path: List<Id> }
+
+// `blood` is the last resort, which only counts if the law itself finds nobody.
+pub type Ground = descent(Route) | age | blood(Kin)
+
+pub data Claimant { person: Id, ground: Ground }
+
+pub fn bar(tree: Tree, occasion: Occasion, id: Id) -> Bar? {
+  person = tree.people[id]
+  if id == occasion.ruler { return :ruler }
+  if person.added > occasion.tick { return :unborn }
+  if person.died is some(death) and death.tick <= occasion.tick { return :dead }
+  if person.vowed is some(vows) and vows.tick <= occasion.tick { return :vowed }
+  if person.house == family.gentry { return :lowborn }
+  if occasion.land.law is :sword and person.sex is :female { return :woman }
+  none
+}
+
+// Whether a claim can pass from a parent of this sex to their children.
+pub table passes_claim(law: Law, parent: Sex) -> Bool {
+  :sword   | :female => false
+  :distaff | :male   => false
+  _        | _       => true
+}
+
+// Returns everyone who could inherit, the heir first.
+pub fn line(tree: Tree, occasion: Occasion) -> List<Claimant> {
+  lawful = if occasion.land.law is :seniority {
+    by_age(tree, occasion)
+  } else {
+    by_descent(tree, occasion)
+  }
+
+  listed = Set.of(lawful.map(claimant => claimant.person))
+  lawful + by_blood(tree, occasion).filter(claimant => not listed.has(claimant.person))
+}
+
+// Returns the ruler, and then the forebears whose lines are searched in turn.
+pub fn lineage(tree: Tree, occasion: Occasion) -> List<Id> {
+  law = occasion.land.law
+  if law is not :sword | :distaff { return [occasion.ruler] + occasion.descent }
+
+  var found: List<Id> = [occasion.ruler], last = occasion.ruler
+  loop {
+    last = (if law is :sword { last.father } else { last.mother }) else return found
+    found.push(last)
+  }
+}
+
+// Returns the forebears through whom the land comes to this claimant, nearest first.
+pub fn descent_of(tree: Tree, occasion: Occasion, claimant: Claimant) -> List<Id> {
+  :descent(Route { up, path }) = claimant.ground else return []
+  path.reversed()[1..] + lineage(tree, occasion)[up + 1..]
+}
+
+fn by_age(tree: Tree, occasion: Occasion) -> List<Claimant> {
+  var members = List<Id>()
+  for id: Id, person in tree.people {
+    if person.house == occasion.ruler.house and bar(tree, occasion, id) is none { members.push(id) }
+  }
+
+  members.sort_by(id => (id.born, id))
+  members.map(person => Claimant { person, ground: :age })
+}
+
+fn by_blood(tree: Tree, occasion: Occasion) -> List<Claimant> {
+  kinship.relatives(tree, occasion.ruler)
+    .filter(kin => bar(tree, occasion, kin.person) is none)
+    .map(kin => Claimant { person: kin.person, ground: :blood(kin) })
+}
+
+type Search {
+  has_heirs: SideTable<Id, Bool>,
+  // A child of cousins is reached twice, and only the first time counts.
+  is_done: SideTable<Id, Bool>,
+  found: List<Claimant> = [],
+}
+
+fn by_descent(tree: Tree, occasion: Occasion) -> List<Claimant> {
+  var search = Search {
+    has_heirs: branches_with_heirs(tree, occasion),
+    is_done: SideTable<Id, Bool>.filled(tree.people, false),
+  }
+
+  for up, forebear in lineage(tree, occasion) {
+    search.visit(tree, occasion, forebear, Route { up, path: [] }, occasion.share)
+  }
+
+  search.found
+}
+
+// Says of each person whether they could inherit, or pass a claim to a descendant who could.
+fn branches_with_heirs(tree: Tree, occasion: Occasion) -> SideTable<Id, Bool> {
+  var has_heirs = SideTable<Id, Bool>.filled(tree.people, false)
+  for id: Id, person in reverse tree.people {
+    has_heirs[id] = bar(tree, occasion, id) is none
+      or (passes_claim(occasion.land.law, person.sex)
+        and person.children.any(child => has_heirs[child]))
+  }
+
+  has_heirs
+}
+
+// Lists this person and then their descendants, a whole branch at a time.
+fn Search.visit(edit self, tree: Tree, occasion: Occasion, id: Id, above: Route, share: Size) {
+  if @is_done[id] or not @has_heirs[id] { return }
+
+  route = Route { up: above.up, path: above.path + [id] }
+  if bar(tree, occasion, id) is none {
+    @found.push(Claimant { person: id, ground: :descent(route) })
+  }
+
+  if passes_claim(occasion.land.law, id.sex) {
+    branches = id.children.filter(child => @has_heirs[child])
+    for child in in_order(tree, occasion.land.law, branches, share) {
+      @visit(tree, occasion, child, route, share / branches.size)
+    }
+  }
+
+  @is_done[id] = true
+}
+
+// Takes children who are listed eldest first, and puts them in the law's order.
+fn in_order(tree: Tree, law: Law, children: [Id], share: Size) -> List<Id> {
+  match law {
+    :sword | :distaff | :eldest_child | :seniority => copy children
+    :youngest_child => children.reversed()
+    :sons_first => children.filter(id => id.sex is :male) + children.filter(id => id.sex is :female)
+    :partition => {
+      if children.is_empty() { return [] }
+      turn = share % children.size
+      children[turn..] + children[..turn]
+    }
+  }
+}

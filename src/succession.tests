@@ -1,0 +1,248 @@
+import ./sketch { named, sketch, tangled_tree }
+
+// Names those in line. Brackets mark the ones who have only their blood to go on.
+fn line_of(text: Str, land: Land, ruler: Str, descent: [Str] = [], share: Size = 0) -> Text {
+  tree = sketch(text)
+  occasion = Occasion {
+    land,
+    ruler: named(tree, ruler),
+    descent: descent.map(name => named(tree, name)),
+    share,
+    tick: tree.now,
+  }
+
+  line(tree, occasion)
+    .map(each => if each.ground is :blood(_) {
+      "({tree.people[each.person].name})"
+    } else {
+      tree.people[each.person].name
+    })
+    .join(" ")
+}
+
+const one_family = """
+  Rex + Una: Ana Bo Cora Dan
+  Ana + Ed: Finn Gia
+  Bo + Hana: Ida Jo
+  """
+
+test "each law puts the same family in its own order" {
+  expect line_of(one_family, :varn, "Rex") == "Bo Jo Dan (Finn)"
+  expect line_of(one_family, :elsmere, "Rex") == "Bo Jo Ida Dan Ana Finn Gia Cora"
+  expect line_of(one_family, :khard, "Rex") == "Ana Bo Cora Dan Finn Gia Ida Jo"
+  expect line_of(one_family, :wrenmoor, "Rex") == "Ana Finn Gia Bo Ida Jo Cora Dan"
+  expect line_of(one_family, :lowfen, "Rex") == "Dan Cora Bo Jo Ida Ana Gia Finn"
+  expect line_of(one_family, :skerry, "Una") == "Ana Finn Gia Bo Cora Dan (Ida) (Jo)"
+}
+
+test "under distaff law a king is followed by his sisters' lines, and not by his children" {
+  expect line_of(one_family + "\ndead: Rex Una Ana", :skerry, "Bo")
+    == "Finn Gia Cora Dan (Ida) (Jo)"
+}
+
+test "the children of a dead or cloistered heir stand in his place" {
+  how = each("dead", "vows")
+  expect line_of("{one_family}\n{how}: Bo", :elsmere, "Rex").starts_with("Jo Ida Dan")
+}
+
+test "when a branch dies out, the search goes back the way that the land came" {
+  text = "Rex + Una: Ana Bo Cy\nCy + Dora: Ed\nAna + Gil: Finn\ndead: Rex Una Ana Bo"
+  expect line_of(text, :wrenmoor, "Finn", ["Ana", "Rex"]) == "Cy Ed (Gil)"
+}
+
+test "a child of cousins stands once, in the better place" {
+  text = "Rex + Una: Al Bo Cy\nAl + Dora: Eva\nCy + Fia: Gil\nGil + Eva: Hal\ndead: Al Eva"
+  expect line_of(text, :elsmere, "Rex") == "Hal Bo Cy Gil"
+  expect line_of(text, :varn, "Rex") == "Bo Cy Gil Hal"
+}
+
+test "a childless queen's heir is her mother's sister, though her father is royal too" {
+  text = "Rex + Una: Al Bo\nAl + Cora: Dora Eva\nBo + Fia: Gil\nGil + Dora: Hana\ndead: Rex Al Dora"
+  expect line_of(text, :elsmere, "Hana", ["Dora", "Al", "Rex"]).starts_with("Eva Bo Gil")
+}
+
+fn shares(text: Str) -> Text {
+  [0, 1, 2].map(share => copy line_of(text, :ambry, "Rex", share: share).cut(' ').0).join(" ")
+}
+
+test "lands are dealt among the branches that still have heirs" {
+  expect shares(one_family) == "Ana Bo Cora"
+  expect shares(one_family + "\ndead: Cora Dan") == "Ana Bo Ana"
+  expect shares(one_family + "\ndead: Ana Cora Dan") == "Finn Bo Gia"
+  expect shares(one_family + "\ndead: Bo Ida Jo") == "Ana Cora Dan"
+}
+
+test "a ruler with no kin has no heir" { expect line_of("Rex + Una:", each(Land.all), "Rex") == "" }
+
+// The rest is a slow model of the laws, which is written from their statutes. It tries every path
+// from parent to child, and uses neither the lists of children nor any of the code above.
+
+fn may_reign(tree: Tree, law: Law, ruler: Id, id: Id) -> Bool {
+  id != ruler
+    and id.died is none
+    and id.vowed is none
+    and id.house != family.gentry
+    and (law != :sword or id.sex == :male)
+}
+
+fn everyone(tree: Tree) -> List<Id> { List.filled_by(tree.people.size, at => Id(at)) }
+
+// Returns each path that leads down from `top` to `id`, leaving out `top` itself.
+fn paths(
+  tree: Tree,
+  top: Id,
+  id: Id,
+  by_fathers: Bool = true,
+  by_mothers: Bool = true,
+) -> List<List<Id>> {
+  if id == top { return [[]] }
+
+  var found = List<List<Id>>()
+  for (parent, counts) in [(id.father, by_fathers), (id.mother, by_mothers)] {
+    if counts and parent is some(above) {
+      for path in paths(tree, top, above, by_fathers, by_mothers) { found.push(path + [id]) }
+    }
+  }
+
+  found
+}
+
+fn precedence(tree: Tree, law: Law, child: Id) -> Int {
+  if law == :youngest_child { return -Int(child) }
+  if law == :sons_first and child.sex == :female {
+    Int(child) + tree.people.size
+  } else {
+    Int(child)
+  }
+}
+
+// Returns the key by which the law ranks this person, or none if it gives them no place.
+fn model_rank(tree: Tree, occasion: Occasion, id: Id) -> List<Int>? {
+  (law, ruler) = (occasion.land.law, occasion.ruler)
+  if law == :seniority {
+    return if id.house == ruler.house { [id.born, Int(id)] } else { none }
+  }
+
+  (by_fathers, by_mothers) = (law != :distaff, law != :sword)
+  forebears = if by_fathers and by_mothers {
+    [ruler] + occasion.descent
+  } else {
+    everyone(tree)
+      .filter(top => paths(tree, top, ruler, by_fathers, by_mothers).size > 0)
+      .reversed()
+  }
+
+  var keys = List<List<Int>>()
+  for up, top in forebears {
+    for path in paths(tree, top, id, by_fathers, by_mothers) {
+      keys.push([up] + path.map(child => precedence(tree, law, child)))
+    }
+  }
+
+  keys.sorted().first()
+}
+
+fn model_blood_rank(tree: Tree, ruler: Id, id: Id) -> List<Int>? {
+  var keys = List<List<Int>>()
+  for top in everyone(tree) {
+    for up in paths(tree, top, ruler) {
+      for down in paths(tree, top, id) { keys.push([up.size, down.size, id.born, Int(id)]) }
+    }
+  }
+
+  keys.sorted().first()
+}
+
+fn model_line(tree: Tree, occasion: Occasion) -> List<Id> {
+  var ranked = List<(Int, List<Int>, Id)>()
+  for id in everyone(tree).filter(id => may_reign(tree, occasion.land.law, occasion.ruler, id)) {
+    if model_rank(tree, occasion, id) is some(key) {
+      ranked.push((0, key, id))
+    } else if model_blood_rank(tree, occasion.ruler, id) is some(key) {
+      ranked.push((1, key, id))
+    }
+  }
+
+  ranked.sorted().map(entry => entry.2)
+}
+
+// Hands a pile of lands to this person, or else deals it among their children like cards.
+fn model_deal(tree: Tree, ruler: Id, id: Id, pile: [Int], edit heirs: Map<Int, Id>) {
+  if may_reign(tree, :partition, ruler, id) {
+    for land in pile { heirs[land] = id }
+    return
+  }
+
+  takers = everyone(tree).filter(
+    child => (child.father == id or child.mother == id)
+      and everyone(tree)
+        .any(heir => may_reign(tree, :partition, ruler, heir) and paths(tree, child, heir).size > 0)
+  )
+  for turn, child in takers {
+    var hand = List<Int>()
+    for at, land in pile {
+      if at % takers.size == turn { hand.push(land) }
+    }
+
+    model_deal(tree, ruler, child, hand, edit heirs)
+  }
+}
+
+// Picks a ruler, and a line of forebears for them.
+fn some_occasion(tree: Tree, land: Land, choice: u16) -> Occasion {
+  ruler = Id(choice % tree.people.size)
+  var descent = List<Id>(), last = ruler
+  while (if (choice / (descent.size + 3)) % 2 == 0 { last.father } else { last.mother })
+      is some(parent) {
+    descent.push(parent)
+    last = parent
+  }
+
+  Occasion { land, ruler, descent, tick: tree.now }
+}
+
+test "every line agrees with the model" (seed: u32, choice: u16) {
+  tree = tangled_tree(seed, 150)
+  for land in Land.all {
+    occasion = some_occasion(tree, land, choice)
+    expect line(tree, occasion).map(each => each.person) == model_line(tree, occasion)
+  }
+}
+
+test "every partition agrees with the model" (seed: u32, choice: u16) {
+  tree = tangled_tree(seed, 150)
+  occasion = some_occasion(tree, :ambry, choice)
+  var heirs = Map<Int, Id>()
+  for top in [occasion.ruler] + occasion.descent {
+    if heirs.is_empty() { model_deal(tree, occasion.ruler, top, [0, 1, 2], edit heirs) }
+  }
+
+  for share in 0..3 {
+    expected = heirs.get(share) else model_line(tree, occasion).first()
+    expect line(tree, Occasion { ..occasion, share }).first()?.person == expected
+  }
+}
+
+test "nothing that happens later changes a past line" (seed: u32, choice: u16) {
+  (then, later) = (tangled_tree(seed, 100), tangled_tree(seed, 200))
+  for land in Land.all {
+    occasion = Occasion { ..some_occasion(then, land, choice), share: choice % 3 }
+    expect line(later, occasion) == line(then, occasion)
+  }
+}
+
+test "the generated trees have cousin marriages and deep lines" {
+  var doubled = 0, deepest = 0
+  for seed in 0..20 {
+    tree = tangled_tree(seed, 150)
+    for top in everyone(tree) {
+      for id in everyone(tree) {
+        found = paths(tree, top, id)
+        if found.size > 1 { doubled += 1 }
+        for path in found { deepest = max(deepest, path.size) }
+      }
+    }
+  }
+
+  expect doubled >= 20 and deepest >= 5
+}
