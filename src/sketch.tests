@@ -1,6 +1,8 @@
 // Family trees for tests, either written out by name or generated.
 import random
 import ./family { House, HouseId, Id, Sex, Tree }
+import ./lands { Land }
+import ./succession { Occasion }
 
 pub const royal = HouseId(2)
 pub const other = HouseId(3)
@@ -86,4 +88,17 @@ pub fn tangled_tree(seed: Int, steps: Size) -> Tree {
   }
 
   tree
+}
+
+// Picks a ruler, and a line of forebears for them.
+pub fn some_occasion(tree: Tree, land: Land, choice: u16) -> Occasion {
+  ruler = Id(choice % tree.people.size)
+  var descent = List<Id>(), last = ruler
+  while (if (choice / (descent.size + 3)) % 2 == 0 { last.father } else { last.mother })
+      is some(parent) {
+    descent.push(parent)
+    last = parent
+  }
+
+  Occasion { land, ruler, descent, tick: tree.now }
 }

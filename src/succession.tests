@@ -1,4 +1,4 @@
-import ./sketch { named, sketch, tangled_tree }
+import ./sketch { named, sketch, some_occasion, tangled_tree }
 
 // Names those in line. Brackets mark the ones who have only their blood to go on.
 fn line_of(text: Str, land: Land, ruler: Str, descent: [Str] = [], share: Size = 0) -> Text {
@@ -186,19 +186,6 @@ fn model_deal(tree: Tree, ruler: Id, id: Id, pile: [Int], edit heirs: Map<Int, I
 
     model_deal(tree, ruler, child, hand, edit heirs)
   }
-}
-
-// Picks a ruler, and a line of forebears for them.
-fn some_occasion(tree: Tree, land: Land, choice: u16) -> Occasion {
-  ruler = Id(choice % tree.people.size)
-  var descent = List<Id>(), last = ruler
-  while (if (choice / (descent.size + 3)) % 2 == 0 { last.father } else { last.mother })
-      is some(parent) {
-    descent.push(parent)
-    last = parent
-  }
-
-  Occasion { land, ruler, descent, tick: tree.now }
 }
 
 test "every line agrees with the model" (seed: u32, choice: u16) {
