@@ -1,0 +1,161 @@
+// The continent as everyone can see it: its families, its rulers and its history. A World holds no
+// dice, so nothing that's given one can know the future.
+import ./family { Departure, HouseId, Id, Sex, Tree, Year }
+import ./lands { Land }
+import ./names
+import ./succession { Claimant, Occasion }
+
+const age_of_founders = 24
+
+// `descent` lists the forebears through whom the land came to the ruler, nearest first.
+pub data Reign { ruler: Id, descent: List<Id> = [] }
+
+pub type Cause = illness | childbirth | mishap | old_age | plague | supposed
+
+pub type Event =
+  | birth(child: Id)
+  | death(person: Id, Cause)
+  | vows(person: Id)
+  | wedding(Id, Id, children: HouseId)
+  | succession(Occasion, heir: Id)
+  | house_raised(founder: Id)
+  | house_ended(last: Id)
+  | plague
+
+pub data Entry { year: Year, event: Event }
+
+pub type World {
+  pub readonly year: Year,
+  pub readonly tree: Tree,
+  reigns: List<Reign>,  // one for each land
+  pub readonly chronicle: List<Entry> = [],
+}
+
+// `rulers` has one person for each land.
+pub fn World.new(year: Year, take tree: Tree, rulers: [Id]) -> World {
+  require rulers.size == Land.all.size
+  require rulers.all(id => Int(id) < tree.people.size and tree.people[id].is_free())
+
+  World { year, tree, reigns: rulers.map(ruler => Reign { ruler }) }
+}
+
+pub fn World.ruler(self, land: Land) -> Id { @reigns[Int(land)].ruler }
+
+pub fn World.lands_of(self, person: Id) -> List<Land> {
+  Land.all.filter(land => @ruler(land) == person)
+}
+
+pub fn World.lands_of_house(self, house: HouseId) -> List<Land> {
+  Land.all.filter(land => @ruler(land).house == house)
+}
+
+// The members of a house who are alive and haven't taken vows, oldest first.
+pub fn World.members(self, house: HouseId) -> List<Id> {
+  @tree.living().filter(id => id.house == house and id.is_free()).sorted_by(id => id.born)
+}
+
+// The member with the most crowns, then the most lands, and then the most years.
+pub fn World.head_of(self, house: HouseId) -> Id? {
+  @members(house).min_by(id => {
+    held = @lands_of(id)
+    (-held.count(land => land.is_crown), -held.size)
+  })
+}
+
+// The one person who wears every crown, if there is one.
+pub fn World.sovereign(self) -> Id? {
+  first = @ruler(lands.crowns[0])
+  if lands.crowns.all(land => @ruler(land) == first) { first } else { none }
+}
+
+// The succession that there would be if this land's ruler died now.
+pub fn World.occasion(self, land: Land) -> Occasion {
+  Reign { ruler, descent } = @reigns[Int(land)]
+  share = if land.law is :partition {
+    Land.all[..Int(land)].count(other => other.law is :partition and @ruler(other) == ruler)
+  } else {
+    0
+  }
+
+  Occasion { land, ruler, descent, share, tick: @tree.now }
+}
+
+pub fn World.line(self, land: Land) -> List<Claimant> { succession.line(@tree, @occasion(land)) }
+
+pub fn World.bury(edit self, person: Id, cause: Cause) {
+  require person.died is none
+
+  @record(:death(person, cause))
+  @depart(person, :death)
+  house = person.house
+  if house != family.gentry and not @tree.living().any(id => id.house == house) {
+    @record(:house_ended(person))
+  }
+}
+
+pub fn World.cloister(edit self, person: Id) {
+  require person.is_free()
+
+  @record(:vows(person))
+  @depart(person, :vows)
+}
+
+// Returns the world as it would be if these people died now, in this order.
+pub fn World.supposing_dead(self, people: [Id]) -> World {
+  var supposed = self
+  for person in people { supposed.bury(person, :supposed) }
+  supposed
+}
+
+fn World.depart(edit self, person: Id, how: Departure) {
+  // The shares of a partition are fixed before any land changes hands.
+  for occasion in @lands_of(person).map(land => @occasion(land)) { @pass_on(occasion) }
+  @tree.depart(person, how, @year)
+}
+
+fn World.pass_on(edit self, occasion: Occasion) {
+  reign = match succession.line(@tree, occasion).first() {
+    some(heir) => Reign {
+      ruler: heir.person,
+      descent: succession.descent_of(@tree, occasion, heir),
+    }
+    none => Reign {
+      ruler: @raise_house(if occasion.land.law is :distaff { :female } else { :male }),
+    }
+  }
+
+  @record(:succession(occasion, reign.ruler))
+  @reigns[Int(occasion.land)] = reign
+}
+
+// Ennobles a stranger, and returns them.
+pub fn World.raise_house(edit self, sex: Sex) -> Id {
+  house = @tree.add_house(names.new_house(@tree))
+  founder = @tree.add_stranger(names.given_name(@tree, sex), sex, house, @year - age_of_founders)
+  @record(:house_raised(founder))
+  founder
+}
+
+pub fn World.wed(edit self, a: Id, b: Id, children: HouseId) {
+  @tree.wed(a, b, children, @year)
+  @record(:wedding(a, b, children))
+}
+
+// Marries this person to one of the gentry. A groom is given a bride who is still young.
+pub fn World.wed_gentry(edit self, person: Id) {
+  sex = person.sex.opposite()
+  age = if sex is :female { min(person.age(@year), 26) } else { person.age(@year) + 2 }
+  spouse = @tree.add_stranger(names.given_name(@tree, sex), sex, family.gentry, @year - age)
+  @wed(person, spouse, person.house)
+}
+
+pub fn World.bear_child(edit self, mother: Id, sex: Sex) {
+  child = @tree.add_child(mother, names.given_name(@tree, sex), sex, @year)
+  @record(:birth(child))
+}
+
+pub fn World.begin_plague(edit self) { @record(:plague) }
+
+pub fn World.end_year(edit self) { @year += 1 }
+
+fn World.record(edit self, take event: Event) { @chronicle.push(Entry { year: @year, event }) }
