@@ -1,6 +1,6 @@
 // The continent as everyone can see it: its families, its rulers and its history. A World holds no
 // dice, so nothing that's given one can know the future.
-import ./family { Departure, HouseId, Id, Sex, Tree, Year }
+import ./family { Departure, HouseId, Id, Person, Sex, Tree, Year }
 import ./lands { Land }
 import ./names
 import ./succession { Claimant, Occasion }
@@ -39,6 +39,10 @@ pub fn World.new(year: Year, take tree: Tree, rulers: [Id]) -> World {
   World { year, tree, reigns: rulers.map(ruler => Reign { ruler }) }
 }
 
+pub fn World.person(self, id: Id) -> read Person { @tree.people[id] }
+
+pub fn World.age(self, id: Id) -> Int { id.age(@year) }
+
 pub fn World.ruler(self, land: Land) -> Id { @reigns[Int(land)].ruler }
 
 pub fn World.lands_of(self, person: Id) -> List<Land> {
@@ -47,6 +51,10 @@ pub fn World.lands_of(self, person: Id) -> List<Land> {
 
 pub fn World.lands_of_house(self, house: HouseId) -> List<Land> {
   Land.all.filter(land => @ruler(land).house == house)
+}
+
+pub fn World.crown_count(self, house: HouseId) -> Size {
+  lands.crowns.count(land => @ruler(land).house == house)
 }
 
 // The members of a house who are alive and haven't taken vows, oldest first.
