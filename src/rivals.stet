@@ -1,0 +1,74 @@
+// The weddings that houses arrange among themselves. No dice are thrown here.
+import ./diplomacy { Match }
+import ./family { HouseId, Id }
+import ./outlook { Outlook }
+import ./world { World }
+
+// This is later than the age of consent, so that the player has a few years to get in first.
+pub const age_of_matchmaking = 20
+const age_of_settling = 24
+
+// A house that has this many children and young couples stops marrying off its lesser members.
+const full_nursery = 5
+
+// Holds this year's weddings in these houses.
+pub fn hold_weddings(edit world: World, is_included: fn(HouseId) -> Bool) {
+  singles = world.tree.living()
+    .filter(id => is_included(world.person(id).house) and is_on_the_market(world, id))
+  if singles.is_empty() { return }
+
+  // No wedding changes a line of succession, so one outlook serves for all of them.
+  outlook = Outlook.new(world)
+  for seeker in singles.sorted_by(id => -outlook.birthright(world, id)) {
+    if not is_on_the_market(world, seeker) or not needs_a_spouse(world, outlook, seeker) {
+      continue
+    }
+
+    if best_match(world, outlook, seeker, singles) is some(found) {
+      world.wed(found.suitor, found.sought, found.children)
+    } else if world.age(seeker) >= age_of_settling {
+      world.wed_gentry(seeker)
+    }
+  }
+}
+
+fn is_on_the_market(world: World, id: Id) -> Bool {
+  person = world.person(id)
+  last_age = if person.sex is :female { 40 } else { 58 }
+  person.house != family.gentry
+    and person.is_single_adult(world.year)
+    and age_of_matchmaking <= world.age(id) <= last_age
+}
+
+fn needs_a_spouse(world: World, outlook: Outlook, id: Id) -> Bool {
+  person = world.person(id)
+  if person.children.count(child => world.person(child).is_free()) >= 2 { return false }
+  if outlook.birthright(world, id) >= 15 { return true }
+
+  nursery = outlook.members_of(person.house).count(
+    member => world.age(member) < age_of_matchmaking
+      or (world.age(member) < 35 and world.person(member).marriage?.house == person.house)
+  )
+  nursery < full_nursery
+}
+
+// Returns the match that the seeker's house likes best, of those that both houses accept with no
+// gold.
+fn best_match(world: World, outlook: Outlook, seeker: Id, candidates: [Id]) -> Match? {
+  var best: Match? = none, best_score = -1
+  for sought in candidates {
+    if world.tree.impediment(seeker, sought, world.year) is not none { continue }
+    for children in [world.person(seeker).house, world.person(sought).house] {
+      ours = diplomacy.appraise(world, outlook, seeker, sought, children)
+      if ours.reply() is :gives_dowry(_)
+          and ours.score() > best_score
+          and diplomacy.appraise(world, outlook, sought, seeker, children).reply()
+            is :gives_dowry(_) {
+        best = Match { suitor: seeker, sought, children }
+        best_score = ours.score()
+      }
+    }
+  }
+
+  best
+}

@@ -1,0 +1,91 @@
+// The turn of a year, and the history that comes before a campaign.
+import random { Rng }
+import ./family { House, HouseId, Id, Sex, Temper, Tree }
+import ./fate
+import ./lands { Land }
+import ./names
+import ./rivals
+import ./world { World }
+
+pub const first_year = 1000
+const years_of_prehistory = 62
+const age_of_first_rulers = 22
+
+// When fewer houses than this are left, a new one is raised, so that there's someone to marry.
+const fewest_houses = 8
+
+// The player's house has to come first.
+table Dynasty | title: Str | temper: Temper | founder: Sex {
+  wren        | "Wren"     | :ambitious     | :male
+  ostrand     | "Ostrand"  | :proud         | :male
+  belisar     | "Belisar"  | :ambitious     | :male
+  turgan      | "Turgan"   | :wary          | :male
+  corvane     | "Corvane"  | :grasping      | :male
+  maelith     | "Maelith"  | :proud         | :female
+  pell        | "Pell"     | :grasping      | :female
+  harrow      | "Harrow"   | :ambitious     | :male
+}
+
+table first_dynasty(land: Land) -> Dynasty {
+  :varn                       => :ostrand
+  :elsmere                    => :belisar
+  :khard                      => :turgan
+  :ambry or :sorrel or :quill => :corvane
+  :skerry                     => :maelith
+  :wrenmoor                   => :wren
+  :lowfen                     => :pell
+  :garth                      => :harrow
+}
+
+// Deaths come first, so that the first of them meets just the world that the player last saw.
+// `arranges` says which houses make their own matches.
+pub fn pass_year(edit world: World, edit dice: Rng, arranges: fn(HouseId) -> Bool) {
+  fate.reap(edit world, edit dice)
+  if world.sovereign() is none {
+    fate.bring_births(edit world, edit dice)
+    rivals.hold_weddings(edit world, arranges)
+    if living_houses(world) < fewest_houses { _ = world.raise_house(Sex.all[dice.below(2)]) }
+  }
+
+  world.end_year()
+}
+
+fn living_houses(world: World) -> Size {
+  Set.of(
+    world.tree.living().map(id => world.person(id).house).filter(house => house != family.gentry)
+  ).size
+}
+
+// Plays out a few generations, so that there are family trees to scheme with. It tries again until
+// they make a fair start.
+pub fn opening_world(edit dice: Rng) -> World {
+  loop {
+    var world = founders()
+    while world.year < first_year { pass_year(edit world, edit dice, _ => true) }
+    if is_fair_start(world) { return world }
+  }
+}
+
+fn founders() -> World {
+  year = first_year - years_of_prehistory
+  var tree = Tree.new(), heads = List<Id>()
+  for dynasty in Dynasty.all {
+    house = tree.add_house(House { name: dynasty.title, temper: dynasty.temper })
+    name = names.given_name(tree, dynasty.founder)
+    heads.push(tree.add_stranger(name, dynasty.founder, house, year - age_of_first_rulers))
+  }
+
+  var world = World.new(year, tree, Land.all.map(land => heads[Int(first_dynasty(land))]))
+  for head in heads { world.wed_gentry(head) }
+  world
+}
+
+// Each land is still with its first house, and the player has young people to marry off.
+fn is_fair_start(world: World) -> Bool {
+  unwed = world.members(family.player)
+    .filter(id => world.person(id).marriage is none and world.age(id) <= 26)
+  Land.all.all(land => Int(world.person(world.ruler(land)).house) == Int(first_dynasty(land)) + 1)
+    and unwed.size >= 4
+    and unwed.any(id => world.age(id) >= family.age_of_consent)
+    and Sex.all.all(sex => unwed.any(id => world.person(id).sex == sex))
+}
