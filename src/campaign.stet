@@ -1,0 +1,117 @@
+// One game: the world, the dice that only fate sees, and what the player may do.
+import random { Rng }
+import ./diplomacy { Match, Reply }
+import ./family { Id, Impediment }
+import ./outlook { Outlook }
+import ./world { World }
+import ./years
+
+const starting_gold = 150
+const income_from_estates = 6
+const income_per_land = 3
+pub const cost_of_gentry = 10
+const least_endowment = 30
+
+pub type Campaign { pub readonly world: World, pub readonly gold: Size, dice: Rng }
+
+pub type Outcome = won(sovereign: Id) | beaten(sovereign: Id) | extinct
+
+// Why an order wasn't carried out. An order that fails changes nothing.
+pub type Objection =
+  | game_over
+  | not_yours
+  | forbidden(Impediment)
+  | wrong_house  // The children have to take the name of one of their parents.
+  | refused(diplomacy.Refusal)
+  | too_poor(price: Size)
+  | last_of_the_house
+
+pub fn Campaign.new(seed: u64) -> Campaign {
+  var dice = random.new(seed)
+  world = years.opening_world(edit dice)
+  Campaign { world, gold: starting_gold, dice }
+}
+
+pub fn outcome(world: World) -> Outcome? {
+  if world.sovereign() is some(sovereign) {
+    return if world.person(sovereign).house == family.player {
+      :won(sovereign)
+    } else {
+      :beaten(sovereign)
+    }
+  }
+
+  if world.members(family.player).is_empty() { :extinct } else { none }
+}
+
+pub fn income(world: World) -> Size {
+  income_from_estates + income_per_land * world.lands_of_house(family.player).size
+}
+
+pub fn Campaign.advance(edit self) {
+  if outcome(@world) is not none { fail Objection.game_over }
+
+  years.pass_year(edit @world, edit @dice, house => house != family.player)
+  @gold += income(@world)
+}
+
+// What the house of the one who is sought would answer. The player's own house needs no persuading.
+pub fn reply_to(world: World, outlook: Outlook, offer: Match) -> Reply {
+  if world.person(offer.sought).house == family.player { return :gives_dowry(0) }
+  diplomacy.appraise(world, outlook, offer.sought, offer.suitor, offer.children).reply()
+}
+
+// Offers the hand of one of the player's house, with whatever gold the other house asks.
+pub fn Campaign.propose(edit self, offer: Match) {
+  Match { suitor, sought, children } = offer
+  @check_authority(suitor)
+  if @world.tree.impediment(suitor, sought, @world.year) is some(impediment) {
+    fail Objection.forbidden(impediment)
+  }
+
+  if children == family.gentry or (children != family.player and children != sought.house) {
+    fail Objection.wrong_house
+  }
+
+  match reply_to(@world, Outlook.new(@world), offer) {
+    :refuses(refusal) => fail Objection.refused(refusal)
+    :asks(price) => @pay(price)
+    :gives_dowry(dowry) => @gold += dowry
+  }
+
+  @world.wed(suitor, sought, children)
+}
+
+pub fn Campaign.wed_gentry(edit self, person: Id) {
+  @check_authority(person)
+  if person.marriage is not none { fail Objection.forbidden(:married) }
+
+  @pay(cost_of_gentry)
+  @world.wed_gentry(person)
+}
+
+// What an abbey asks for taking someone in. It's more for those who give up more.
+pub fn endowment(outlook: Outlook, person: Id) -> Size {
+  least_endowment + outlook.standings_of(person).sum(standing => standing.worth())
+}
+
+pub fn Campaign.cloister(edit self, person: Id) {
+  @check_authority(person)
+  if @world.members(family.player).size == 1 { fail Objection.last_of_the_house }
+
+  @pay(endowment(Outlook.new(@world), person))
+  @world.cloister(person)
+}
+
+// The player only disposes of grown members of their own house.
+pub fn Campaign.check_authority(self, person: Id) {
+  if outcome(@world) is not none { fail Objection.game_over }
+  if person.house != family.player { fail Objection.not_yours }
+  if not person.is_free() { fail Objection.forbidden(:not_free) }
+  if @world.age(person) < family.age_of_consent { fail Objection.forbidden(:under_age) }
+}
+
+fn Campaign.pay(edit self, price: Size) {
+  if price > @gold { fail Objection.too_poor(price) }
+  @gold -= price
+}

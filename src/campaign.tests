@@ -1,0 +1,97 @@
+import ./lands { Land }
+import ./sketch { named, royal, sketch }
+
+// Rex of the royal house holds every crown but Skerry, which is Hal's. The player has two
+// strangers, Will and Wilma.
+fn staged(gold: Size, seed: Int = 1) -> Campaign {
+  var tree = sketch("Rex + Una: Al Bo Cora Dan\nHal + Gia: Ina")
+  will = tree.add_stranger("Will", :male, family.player, 5)
+  _ = tree.add_stranger("Wilma", :female, family.player, 5)
+  rulers = Land.all.map(land => if land is :skerry {
+    named(tree, "Hal")
+  } else if land.is_crown {
+    named(tree, "Rex")
+  } else {
+    will
+  })
+
+  Campaign { world: World.new(28, tree, rulers), gold, dice: random.new(seed) }
+}
+
+fn Campaign.id(self, name: Str) -> Id { named(@world.tree, name) }
+
+fn Campaign.offer(self, suitor: Str, sought: Str) -> Match {
+  Match { suitor: @id(suitor), sought: @id(sought), children: family.player }
+}
+
+test "a match costs just what was asked, and isn't made for less" {
+  rich = staged(1000)
+  offer = rich.offer("Will", "Cora")
+  :asks(price) = reply_to(rich.world, Outlook.new(rich.world), offer) else panic("Cora has a price")
+
+  var short = staged(price - 1), enough = staged(price)
+  expect short.propose(offer) fails :too_poor(_)
+  expect short.gold == price - 1 and short.world == rich.world
+  enough.propose(offer)
+  expect enough.gold == 0 and enough.world.person(offer.suitor).marriage?.spouse == offer.sought
+}
+
+test "a refusal stands whatever the player can pay" {
+  var game = staged(1_000_000)
+  expect game.propose(game.offer("Wilma", "Al")) fails :refused(:beyond_price)
+}
+
+test "the player can't dispose of other houses, or break the marriage laws" {
+  var game = staged(1000)
+  expect game.propose(game.offer("Dan", "Ina")) fails :not_yours
+  expect game.cloister(game.id("Al")) fails :not_yours
+  expect game.propose(game.offer("Wilma", "Rex")) fails :forbidden(:married)
+  expect game.propose(Match { ..game.offer("Will", "Ina"), children: royal }) fails :wrong_house
+  game.wed_gentry(game.id("Will"))
+  expect game.wed_gentry(game.id("Will")) fails :forbidden(:married)
+  expect game.gold == 990
+}
+
+test "two of the player's house marry for nothing" {
+  var game = staged(0)
+  game.propose(game.offer("Will", "Wilma"))
+  expect game.gold == 0
+}
+
+test "vows cost an endowment, and the last of the house can't take them" {
+  var game = staged(100)
+  game.cloister(game.id("Wilma"))
+  expect game.gold == 70
+  expect game.cloister(game.id("Will")) fails :last_of_the_house
+}
+
+test "the answer to a proposal doesn't depend on what the dice hold" (seed: u32) {
+  var one = staged(150), another = staged(150, seed)
+  offer = one.offer("Will", each("Cora", "Ina"))
+  one.propose(offer) catch _ {}
+  another.propose(offer) catch _ {}
+  expect one.world == another.world and one.gold == another.gold
+}
+
+test "a house that never marries dies out, and the game stops" {
+  var game = Campaign.new(1)
+  while outcome(game.world) is none { game.advance() }
+  expect outcome(game.world) == :extinct
+  expect game.advance() fails :game_over
+}
+
+test "the game is won by one of the player's house, and lost to anyone else" {
+  tree = staged(0).world.tree
+  (will, rex) = (named(tree, "Will"), named(tree, "Rex"))
+  expect outcome(World.new(28, tree, Land.all.map(land => if land.is_crown { will } else { rex })))
+    == :won(will)
+  expect outcome(World.new(28, tree, Land.all.map(_ => rex))) == :beaten(rex)
+
+  // Two of the house aren't one heir.
+  wilma = named(tree, "Wilma")
+  expect outcome(World.new(28, tree, Land.all.map(land => if land is :quill {
+    wilma
+  } else {
+    will
+  }))) is none
+}
