@@ -111,11 +111,15 @@ fn Tree.is_near_line_of(self, junior: Id, senior: Id) -> Bool {
 }
 
 pub fn Tree.descends_from(self, person: Id, ancestor: Id) -> Bool {
-  // Parents are added before their children, so the search can stop at any lower id.
-  var pending = person.parents()
+  // Parents are added before their children, so the search can stop at any lower id. Without `seen`,
+  // centuries of cousin marriages would have it follow millions of paths.
+  var pending = person.parents(), seen = Set<Id>()
   while pending.pop() is some(parent) {
     if parent == ancestor { return true }
-    if parent > ancestor { pending.append(parent.parents()) }
+    if parent > ancestor and not seen.has(parent) {
+      seen.add(parent)
+      pending.append(parent.parents())
+    }
   }
 
   false

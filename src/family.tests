@@ -40,3 +40,14 @@ test "death and vows both leave the spouse free" {
   expect tree.people[named(tree, "Dora")].is_single_adult(late_year)
   expect not tree.people[named(tree, "Al")].is_free()
 }
+
+test "descent is quick to rule out after sixty generations of cousin marriages" {
+  var text = "Rex + Una: A0 A0a\nHal + Gia: B0 B0a\nOtto + Ida:"
+  for n in 0..60 {
+    text.add("\nA{n} + B{n}a: A{n + 1} A{n + 1}a\nB{n} + A{n}a: B{n + 1} B{n + 1}a")
+  }
+
+  tree = sketch(text)
+  expect tree.descends_from(named(tree, "A60"), named(tree, "Gia"))
+  expect not tree.descends_from(named(tree, "A60"), named(tree, "Otto"))
+}
