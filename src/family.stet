@@ -111,8 +111,8 @@ fn Tree.is_near_line_of(self, junior: Id, senior: Id) -> Bool {
 }
 
 pub fn Tree.descends_from(self, person: Id, ancestor: Id) -> Bool {
-  // Parents are added before their children, so the search can stop at any lower id. Without `seen`,
-  // centuries of cousin marriages would have it follow millions of paths.
+  // Parents are added before their children, so the search can stop at any lower id. Without
+  // `seen`, centuries of cousin marriages would have it follow millions of paths.
   var pending = person.parents(), seen = Set<Id>()
   while pending.pop() is some(parent) {
     if parent == ancestor { return true }
