@@ -32,6 +32,11 @@ pub fn Campaign.new(seed: u64) -> Campaign {
   Campaign { world, gold: starting_gold, dice }
 }
 
+// Starts a campaign in a world that was set up by hand.
+pub fn Campaign.in_world(take world: World, seed: u64) -> Campaign {
+  Campaign { world, gold: starting_gold, dice: random.new(seed) }
+}
+
 pub fn outcome(world: World) -> Outcome? {
   if world.sovereign() is some(sovereign) {
     return if world.person(sovereign).house == family.player {

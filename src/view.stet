@@ -1,12 +1,32 @@
-// What the screen shows, and what each key does.
+// The top row, and whichever screen is open below it.
 import extra/term_ui as ui
-import ./lands { Land }
+import ./app { App }
+import ./campaign
+import ./family
+import ./lands
+import ./screens/court
+import ./screens/paint { faint, plain, strong }
 
-pub fn show() {
-  ui.panel("The lands of Orrowen", height: :fill, () => {
-    for land in Land.all { ui.label("{land.title}: {land.law.summary}") }
+// This runs again after every key, so the state may only change inside a key's handler.
+pub fn show(edit app: App) {
+  // A notice stays until the next key.
+  ui.intercept_keys(_ => {
+    app.notice.clear()
+    false
   })
 
-  if ui.is_pressed(:char('q'), help: "quit") { ui.quit() }
-  ui.key_help()
+  header(app)
+  court.show(edit app)
+}
+
+fn header(app: App) {
+  world = app.world()
+  line: paint.Line = [
+    strong("♛ Year {world.year}   "),
+    paint.in_livery("House {world.tree.houses[family.player].name}", family.player),
+    plain("   {app.game.gold} gold"),
+    faint(" +{campaign.income(world)}"),
+    plain("   Crowns: {world.crown_count(family.player)} of {lands.crowns.size}"),
+  ]
+  ui.styled_text(line, wraps: false)
 }

@@ -1,0 +1,52 @@
+// A seat at the game for tests, with no terminal.
+import extra/term_ui as ui
+import ./app { App }
+import ./campaign { Campaign }
+import ./family
+import ./lands { Land }
+import ./sketch { named }
+import ./view
+import ./world { World }
+
+pub const up = "\x1b[A"
+pub const down = "\x1b[B"
+pub const right = "\x1b[C"
+pub const left = "\x1b[D"
+pub const escape = "\x1b"
+
+pub data Seat { app: App, session: ui.Session }
+
+pub fn seat(take game: Campaign, size: (Int, Int) = (80, 24)) -> Seat {
+  Seat { app: App.new(game), session: ui.Session.new(size) }
+}
+
+// Types the keys, and returns the screen.
+pub fn Seat.press(edit self, keys: Str) -> Text {
+  @session.send_keys(keys, uses_alt: false)
+  @session.render((edit provider) => with ui.View = edit provider { view.show(edit @app) }).text()
+}
+
+// Types the keys, and returns the name of whoever is then selected.
+pub fn Seat.selected_after(edit self, keys: Str) -> Text {
+  _ = @press(keys)
+  @app.world().person(@app.person).name
+}
+
+// The player's Will holds the counties, Hal holds Skerry, and Rex holds the other crowns.
+pub fn small_court() -> Seat {
+  var tree = sketch.sketch("Rex + Una: Al Bo Cora Dan\nHal + Gia: Ina")
+  will = tree.add_stranger("Will", :male, family.player, -10)
+  vera = tree.add_stranger("Vera", :female, family.gentry, -10)
+  tree.wed(will, vera, family.player, 8)
+  _ = tree.add_child(vera, "Wat", :male, 9)
+  _ = tree.add_child(vera, "Wilma", :female, 10)
+  rulers = Land.all.map(land => if land is :skerry {
+    named(tree, "Hal")
+  } else if land.is_crown {
+    named(tree, "Rex")
+  } else {
+    will
+  })
+
+  seat(Campaign.in_world(World.new(28, tree, rulers), 1))
+}
