@@ -1,16 +1,26 @@
 // The state of the interface: the campaign, and where the player is looking.
 import ./campaign { Campaign, Objection }
 import ./family { Id }
+import ./lands { Land }
 import ./outlook { Outlook }
 import ./pedigree
 import ./world { World }
 
+// Which list the up and down arrows move in.
+pub type Focus = tree | line
+
+// The world as it would be if the people in `dead` died now, in that order.
+pub data Preview { dead: List<Id>, world: World }
+
 pub type App {
   pub readonly game: Campaign,
-  pub readonly outlook: Outlook,
+  pub readonly preview: Preview? = none,
+  pub readonly outlook: Outlook,  // of the world that the screen shows
   pub readonly person: Id,
   // The top of the family tree, which always includes `person`.
   pub readonly root: Id,
+  pub land: Land = :varn,
+  pub focus: Focus = :tree,
   trail: List<Id> = [],
   // The chronicle's entries from here on are news.
   pub readonly news_from: Size,
@@ -30,7 +40,9 @@ pub fn App.new(take game: Campaign) -> App {
 }
 
 // The world that the screen shows.
-pub fn App.world(self) -> read World { @game.world }
+pub fn App.world(self) -> read World {
+  if @preview is some(preview) { preview.world } else { @game.world }
+}
 
 // Jumps to someone, and remembers the way back.
 pub fn App.go_to(edit self, person: Id) {
@@ -66,6 +78,62 @@ pub fn App.descend(edit self) {
   if @world().person(@person).children.first() is some(child) { @person = child }
 }
 
+// The ruler of the selected land, and then those in line for it.
+pub fn App.ruler_and_line(self) -> List<Id> {
+  [@world().ruler(@land)] + @outlook.line(@land).map(claimant => claimant.person)
+}
+
+pub fn App.move_in_line(edit self, by: Int) {
+  people = @ruler_and_line()
+  at = if people.find(@person) is some(cursor) { moved(cursor, by, people.size) } else { 0 }
+  @look_at(people[at])
+}
+
+pub fn App.choose_land(edit self, land: Land) {
+  @land = land
+  if @focus is :line { @go_to(@world().ruler(land)) }
+}
+
+// Tries out the selected person as dead. If they already are, this takes that back, along with any
+// deaths that were tried after theirs.
+pub fn App.try_death(edit self) {
+  var dead = copy @preview?.dead else []
+  if dead.find(@person) is some(at) {
+    dead.truncate(at)
+  } else if @world().person(@person).died is none {
+    dead.push(@person)
+  } else {
+    @notice = "They're dead already."
+    return
+  }
+
+  @suppose_dead(dead)
+}
+
+pub fn App.suppose_dead(edit self, dead: [Id]) {
+  @preview = if dead.is_empty() {
+    none
+  } else {
+    Preview { dead, world: @game.world.supposing_dead(dead) }
+  }
+
+  @refresh()
+
+  // The founder of a house that only a preview raised has now gone.
+  count = @world().tree.people.size
+  @trail.retain(id => Int(id) < count)
+  if Int(@person) >= count { @look_at(@world().ruler(@land)) }
+}
+
+// Orders are for the real world, so none is taken during a preview.
+pub fn App.is_ready_for_orders(edit self) -> Bool {
+  if @preview is not none {
+    @notice = "This is only a preview. Press Esc to go back to the real world."
+  }
+
+  @preview is none
+}
+
 pub fn row_of(rows: [pedigree.Row], person: Id) -> Size {
   rows.find_where(row => row.person == person) else panic("the tree includes the selected person")
 }
@@ -74,6 +142,8 @@ pub fn row_of(rows: [pedigree.Row], person: Id) -> Size {
 pub fn moved(cursor: Size, by: Int, count: Size) -> Size { max(min(cursor + by, count - 1), 0) }
 
 pub fn App.advance(edit self) {
+  if not @is_ready_for_orders() { return }
+
   first_news = @game.world.chronicle.size
   @game.advance() catch objection { return @report(objection) }
   @news_from = first_news

@@ -1,5 +1,6 @@
 // The top row, and whichever screen is open below it.
 import extra/term_ui as ui
+import extra/tui { Run, Style }
 import ./app { App }
 import ./campaign
 import ./family
@@ -21,12 +22,19 @@ pub fn show(edit app: App) {
 
 fn header(app: App) {
   world = app.world()
-  line: paint.Line = [
+  var line: paint.Line = [
     strong("♛ Year {world.year}   "),
     paint.in_livery("House {world.tree.houses[family.player].name}", family.player),
     plain("   {app.game.gold} gold"),
     faint(" +{campaign.income(world)}"),
     plain("   Crowns: {world.crown_count(family.player)} of {lands.crowns.size}"),
   ]
+  if app.preview is not none {
+    line.append([
+      plain("  "),
+      Run { text: " PREVIEW · Esc ends ", style: Style { color: :red, reverse: true } },
+    ])
+  }
+
   ui.styled_text(line, wraps: false)
 }

@@ -1,23 +1,45 @@
-// The main screen, with the family tree and the selected person.
+// The main screen, with the family tree, the selected person and a line of succession.
 import extra/term_ui as ui
-import /src/app { App, row_of }
+import /src/app { App, Preview, row_of }
 import /src/family { Id }
+import /src/lands { Land }
 import /src/pedigree
+import /src/why
 import /src/world { World }
 import ./paint { Line, faint, is_typed, plain }
 
 pub fn show(edit app: App) {
-  family_tree(app)
-  portrait(app)
-  paint.footer(app.notice, [("↑↓←→", "browse"), ("space", "year"), ("q", "quit")])
+  ui.row(height: :fill, gap: 1, () => {
+    ui.column(width: :fill, () => {
+      family_tree(app)
+      portrait(app)
+      if app.preview is some(preview) { foresight(app.game.world, preview) }
+    })
+
+    ui.column(width: :percent(44), () => line_of_succession(app))
+  })
+
+  paint.footer(app.notice, [
+    ("↑↓←→", "browse"),
+    ("0-9", "land"),
+    ("x", "try dead"),
+    ("space", "year"),
+    ("q", "quit"),
+  ])
   browse(edit app)
+  pick_land(edit app)
+  if is_typed('x') { app.try_death() }
+  if ui.is_pressed(:escape) { app.suppose_dead([]) }
   if is_typed(' ') { app.advance() }
   if is_typed('q') { ui.quit() }
 }
 
 fn browse(edit app: App) {
   person = copy app.world().person(app.person)
-  if paint.vertical_step() is some(step) { app.move_in_tree(step) }
+  if paint.vertical_step() is some(step) {
+    if app.focus is :tree { app.move_in_tree(step) } else { app.move_in_line(step) }
+  }
+
   if ui.is_pressed(:left) { app.climb() }
   if ui.is_pressed(:right) { app.descend() }
   if ui.is_pressed(:enter) { app.go_to(app.person) }
@@ -32,6 +54,18 @@ fn browse(edit app: App) {
   }
 
   if is_typed('b') { app.go_back() }
+}
+
+fn pick_land(edit app: App) {
+  for land in Land.all {
+    if is_typed(paint.land_key(land)) { app.choose_land(land) }
+  }
+
+  if is_typed('r') { app.go_to(app.world().ruler(app.land)) }
+  if ui.is_pressed(:tab) {
+    app.focus = if app.focus is :tree { :line } else { :tree }
+    if app.focus is :line { app.move_in_line(0) }
+  }
 }
 
 fn visit(edit app: App, person: Id?, if_missing: Str) {
@@ -52,12 +86,18 @@ fn family_tree(app: App) {
     line
   })
 
-  paint.pane("Family of {world.tree.full_name(app.root)}", lines, row_of(rows, app.person))
+  paint.pane(
+    "Family of {world.tree.full_name(app.root)}",
+    lines,
+    row_of(rows, app.person),
+    app.focus is :tree,
+  )
 }
 
 fn portrait(app: App) {
   (world, id) = (app.world(), app.person)
-  lines = [parentage(world, id), wedlock(world, id)]
+  claim_to_land = why.explain(world.tree, world.occasion(app.land), app.outlook.line(app.land), id)
+  lines: List<Line> = [parentage(world, id), wedlock(world, id), [plain(claim_to_land)]]
   paint.prose(styled_name(world, id), lines, height: :fixed(7))
 }
 
@@ -108,4 +148,47 @@ fn wedlock(world: World, id: Id) -> Line {
       }
     ),
   ]
+}
+
+fn line_of_succession(app: App) {
+  (world, land) = (app.world(), app.land)
+  var lines: List<Line> = [[paint.strong("  ♛ ")] + paint.person_label(world, world.ruler(land))]
+  for at, claimant in app.outlook.line(land) {
+    note = if claimant.ground is :blood(_) { " by blood only" } else { "" }
+    lines.push(
+      [faint("{"{at + 1}".pad_start(3)} ")]
+        + paint.person_label(world, claimant.person)
+        + [faint(note)]
+    )
+  }
+
+  if lines.size == 1 { lines.push([faint("    A new house would be raised.")]) }
+
+  // The top of the line stays in sight unless the player is moving down it.
+  is_active = app.focus is :line
+  cursor = app.ruler_and_line().find(app.person)
+  paint.pane(
+    "{land.title}: {land.law.summary}",
+    lines,
+    cursor,
+    is_active,
+    follows_cursor: is_active,
+  )
+}
+
+// Lists the lands that would change hands, grouped by who would get them.
+fn foresight(real: World, preview: Preview) {
+  supposed = preview.world
+  passing = Land.all.filter(land => supposed.ruler(land) != real.ruler(land))
+  var lines = List<Line>()
+  for heir, gained in passing.group_by(land => supposed.ruler(land)) {
+    lines.push([paint.name(supposed, heir), plain(" gets {paint.land_list(gained)}")])
+  }
+
+  if lines.is_empty() { lines.push([plain("No land would change hands.")]) }
+  dead = preview.dead.map(id => supposed.person(id).name).join(", then ")
+  ui.with_size(height: :fit, (columns, _) => {
+    rows = paint.wrapped(lines, columns)
+    paint.pane("If {dead} died", rows, height: :fixed(max(rows.size, 4) + 1))
+  })
 }

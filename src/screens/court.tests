@@ -1,4 +1,4 @@
-import /src/playing { down, left, right, small_court, up }
+import /src/playing { down, escape, left, right, small_court, up }
 
 test "the arrows walk the family tree" {
   var seat = small_court()
@@ -22,4 +22,36 @@ test "letters jump to relatives, and back" {
 test "space turns the year and brings in the income" {
   var seat = small_court()
   expect seat.press(" ").starts_with("♛ Year 29   House Wren   165 gold +15")
+}
+
+test "Tab moves down the line of the chosen land, and each person's place is explained" {
+  var seat = small_court()
+  expect seat.selected_after("2\t") == "Rex"
+  expect seat.selected_after(down + down + down + down) == "Cora"
+  screen = seat.press("")
+  expect screen.contains("Elsmere: sons first")
+    and screen.contains("Cora is 4th in line, behind Al")
+  expect seat.selected_after("7") == "Hal"
+}
+
+test "trying out deaths shows who would inherit, and changes nothing" {
+  var seat = small_court()
+  before = copy seat.app.game.world
+  screen = seat.press("rx")
+  expect screen.contains("If Rex died")
+    and screen.contains("Al Royal gets Varn, Elsmere, Khard, Ambry")
+  expect screen.contains("Bo Royal gets Sorrel") and screen.contains("Cora Royal gets Quill")
+  expect seat.press("rx").contains("If Rex, then Al died")
+  expect seat.press(" ").contains("This is only a preview")
+  expect seat.press("x").contains("If Rex died")
+  expect not seat.press(escape).contains("PREVIEW")
+  expect seat.app.game.world == before
+}
+
+test "a founder who only exists in a preview is forgotten with it" {
+  var seat = small_court()
+  expect seat.press("7rxrxrxr").contains("If Hal, then Ina, then Gia died")
+  expect Int(seat.app.person) == seat.app.game.world.tree.people.size
+  expect seat.selected_after("or" + escape) == "Hal"
+  expect seat.selected_after("bbbbbb") == "Will"
 }

@@ -63,6 +63,9 @@ pub fn person_label(world: World, id: Id) -> Line {
   [faint(if person.sex is :male { "♂ " } else { "♀ " }), name(world, id), state]
 }
 
+// The digit that selects a land, in the order of the keyboard's top row.
+pub fn land_key(land: Land) -> Char { Char("1234567890"[Int(land)]) }
+
 pub fn land_list(held: [Land]) -> Text { held.map(land => land.title).join(", ") }
 
 // Such as " ♛Varn 2nd:Khard".
@@ -85,13 +88,15 @@ pub fn pane(
   lines: [Line],
   cursor: Size? = none,
   is_active: Bool = true,
+  follows_cursor: Bool = true,
   width: ui.Length = :fill,
   height: ui.Length = :fill,
 ) {
   ui.canvas(width, height, (edit frame) => {
     heading(edit frame, title, is_active and cursor is not none)
     room = max(frame.rows - 1, 0)
-    first = max(min((cursor else 0) - room / 2, lines.size - room), 0)
+    middle = if follows_cursor { cursor else 0 } else { 0 }
+    first = max(min(middle - room / 2, lines.size - room), 0)
     for row, line in lines[first..].first_items(room) {
       put_line(
         edit frame,
