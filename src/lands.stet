@@ -1,10 +1,10 @@
 // The lands of the continent of Orrowen, and the law by which each is inherited.
 
 pub table Law    | title: Str      | summary: Str {
-  sword          | "Sword law"     | "eldest son, never a woman"
-  sons_first     | "Rose law"      | "sons first, then daughters"
-  seniority      | "Elder law"     | "oldest of the royal house"
-  partition      | "Gavel law"     | "divided among the children"
+  sword          | "Sword law"     | "eldest son, men only"
+  sons_first     | "Rose law"      | "sons, then daughters"
+  seniority      | "Elder law"     | "oldest of the house"
+  partition      | "Gavel law"     | "split among children"
   distaff        | "Distaff law"   | "through mothers only"
   eldest_child   | "Firstborn law" | "eldest child"
   youngest_child | "Hearth law"    | "youngest child"

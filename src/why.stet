@@ -85,8 +85,7 @@ pub fn explain(tree: Tree, occasion: Occasion, line: [Claimant], person: Id) -> 
     :behind(place, heir, reason) => "{name} is {ordinal(place)} in line, behind {heir.name}: {precedence_text(tree, occasion, heir, person, reason)}."
     :outside(:other_house) => "{name} wasn't born into House {tree.houses[occasion.ruler.house].name}, the royal house of {land}."
     :outside(:broken_at(parent)) => "{name} descends by way of {parent.name}, and no claim to {land} passes through a {if parent.sex is :male { "man" } else { "woman" }}."
-    :outside(:not_of_the_line) =>
-      "{name} doesn't descend from {ruler}, or from {forebears_text(law)}."
+    :outside(:not_of_the_line) => "{name} has no lawful claim to {land}, and descends neither from {ruler} nor from {forebears_text(law)}."
   }
 }
 

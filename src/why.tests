@@ -34,7 +34,7 @@ test "someone with no claim is told what they lack" {
   expect asked("Jo", :skerry, ruler: "Una")
     == "Jo descends by way of Bo, and no claim to Skerry passes through a man."
   expect asked("Ed", :khard) == "Ed wasn't born into House Royal, the royal house of Khard."
-  expect asked("Ed", :elsmere).starts_with("Ed doesn't descend from Rex")
+  expect asked("Ed", :elsmere).starts_with("Ed has no lawful claim to Elsmere")
   expect asked("Bo", :varn, "vows: Bo").contains("has taken vows")
   expect asked("Bo", :varn, "dead: Bo").contains("is dead")
 }

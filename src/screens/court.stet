@@ -1,4 +1,4 @@
-// The main screen, with the family tree, the selected person and a line of succession.
+// The main screen, with the family tree, the selected person, the map and a line of succession.
 import extra/term_ui as ui
 import /src/app { App, Preview, row_of }
 import /src/family { Id }
@@ -6,6 +6,7 @@ import /src/lands { Land }
 import /src/pedigree
 import /src/why
 import /src/world { World }
+import ./map
 import ./paint { Line, faint, is_typed, plain }
 
 pub fn show(edit app: App) {
@@ -16,7 +17,10 @@ pub fn show(edit app: App) {
       if app.preview is some(preview) { foresight(app.game.world, preview) }
     })
 
-    ui.column(width: :percent(44), () => line_of_succession(app))
+    ui.column(width: :percent(44), () => {
+      map.show(app.world(), app.land, :percent(58))
+      line_of_succession(app)
+    })
   })
 
   paint.footer(app.notice, [
@@ -154,7 +158,7 @@ fn line_of_succession(app: App) {
   (world, land) = (app.world(), app.land)
   var lines: List<Line> = [[paint.strong("  ♛ ")] + paint.person_label(world, world.ruler(land))]
   for at, claimant in app.outlook.line(land) {
-    note = if claimant.ground is :blood(_) { " by blood only" } else { "" }
+    note = if claimant.ground is :blood(_) { " by blood" } else { "" }
     lines.push(
       [faint("{"{at + 1}".pad_start(3)} ")]
         + paint.person_label(world, claimant.person)

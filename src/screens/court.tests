@@ -29,7 +29,7 @@ test "Tab moves down the line of the chosen land, and each person's place is exp
   expect seat.selected_after("2\t") == "Rex"
   expect seat.selected_after(down + down + down + down) == "Cora"
   screen = seat.press("")
-  expect screen.contains("Elsmere: sons first")
+  expect screen.contains("Elsmere: sons, then daughters")
     and screen.contains("Cora is 4th in line, behind Al")
   expect seat.selected_after("7") == "Hal"
 }
@@ -54,4 +54,11 @@ test "a founder who only exists in a preview is forgotten with it" {
   expect Int(seat.app.person) == seat.app.game.world.tree.people.size
   expect seat.selected_after("or" + escape) == "Hal"
   expect seat.selected_after("bbbbbb") == "Will"
+}
+
+test "the map names every land, however the terminal is sized" {
+  var seat = small_court()
+  seat.session.resize(each((80, 24), (100, 30), (200, 60)))
+  screen = seat.press("").replace(" ", "")
+  for land in Land.all { expect screen.contains("{paint.land_key(land)}{land.title}") }
 }

@@ -105,7 +105,7 @@ pub fn pane(
       )
     }
 
-    if first + room < lines.size { frame.put(frame.columns - 4, 0, " ↓ ", Style { dim: true }) }
+    if first + room < lines.size { frame.put(frame.columns - 1, 0, "↓", Style { dim: true }) }
   })
 }
 
