@@ -2,9 +2,14 @@
 import ./campaign { Campaign, Objection }
 import ./family { Id }
 import ./lands { Land }
+import ./news
 import ./outlook { Outlook }
 import ./pedigree
 import ./world { World }
+
+const longest_skip = 10
+
+pub type Screen = court | chronicle(least: news.Weight)
 
 // Which list the up and down arrows move in.
 pub type Focus = tree | line
@@ -19,6 +24,8 @@ pub type App {
   pub readonly person: Id,
   // The top of the family tree, which always includes `person`.
   pub readonly root: Id,
+  pub readonly screen: Screen = :court,
+  pub cursor: Size = 0,  // the selected row, on any screen but the court
   pub land: Land = :varn,
   pub focus: Focus = :tree,
   trail: List<Id> = [],
@@ -42,6 +49,14 @@ pub fn App.new(take game: Campaign) -> App {
 // The world that the screen shows.
 pub fn App.world(self) -> read World {
   if @preview is some(preview) { preview.world } else { @game.world }
+}
+
+pub fn App.open(edit self, screen: Screen) { (@screen, @cursor) = (screen, 0) }
+
+// Returns to the court, with this person selected.
+pub fn App.visit(edit self, person: Id) {
+  @open(:court)
+  @go_to(person)
 }
 
 // Jumps to someone, and remembers the way back.
@@ -141,13 +156,23 @@ pub fn row_of(rows: [pedigree.Row], person: Id) -> Size {
 // Moves a cursor in a list of `count` rows, and stops at the ends.
 pub fn moved(cursor: Size, by: Int, count: Size) -> Size { max(min(cursor + by, count - 1), 0) }
 
-pub fn App.advance(edit self) {
+pub fn App.advance(edit self) { @pass_years(1) }
+
+pub fn App.skip_to_news(edit self) { @pass_years(longest_skip) }
+
+// Stops early if something calls for the player's attention.
+fn App.pass_years(edit self, most: Size) {
   if not @is_ready_for_orders() { return }
 
   first_news = @game.world.chronicle.size
-  @game.advance() catch objection { return @report(objection) }
-  @news_from = first_news
-  @refresh()
+  for _ in 0..most {
+    @game.advance() catch objection { return @report(objection) }
+    @news_from = first_news
+    @refresh()
+    if news.calls_for_attention(@game.world, @outlook, @game.world.chronicle[first_news..]) {
+      return
+    }
+  }
 }
 
 fn App.report(edit self, objection: Objection) { @notice = objection_text(objection) }

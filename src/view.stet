@@ -5,6 +5,7 @@ import ./app { App }
 import ./campaign
 import ./family
 import ./lands
+import ./screens/chronicle
 import ./screens/court
 import ./screens/paint { faint, plain, strong }
 
@@ -17,7 +18,14 @@ pub fn show(edit app: App) {
   })
 
   header(app)
-  court.show(edit app)
+  match copy app.screen {
+    :court => court.show(edit app)
+    :chronicle(least) => chronicle.show(edit app, least)
+  }
+
+  if app.screen is not :court and (ui.is_pressed(:escape) or paint.is_typed('q')) {
+    app.open(:court)
+  }
 }
 
 fn header(app: App) {

@@ -6,6 +6,7 @@ import /src/lands { Land }
 import /src/pedigree
 import /src/why
 import /src/world { World }
+import ./chronicle
 import ./map
 import ./paint { Line, faint, is_typed, plain }
 
@@ -14,7 +15,11 @@ pub fn show(edit app: App) {
     ui.column(width: :fill, () => {
       family_tree(app)
       portrait(app)
-      if app.preview is some(preview) { foresight(app.game.world, preview) }
+      if app.preview is some(preview) {
+        foresight(app.game.world, preview)
+      } else {
+        chronicle.latest_news(app, :percent(24))
+      }
     })
 
     ui.column(width: :percent(44), () => {
@@ -35,6 +40,8 @@ pub fn show(edit app: App) {
   if is_typed('x') { app.try_death() }
   if ui.is_pressed(:escape) { app.suppose_dead([]) }
   if is_typed(' ') { app.advance() }
+  if is_typed('n') { app.skip_to_news() }
+  if is_typed('c') { app.open(:chronicle(:great)) }
   if is_typed('q') { ui.quit() }
 }
 

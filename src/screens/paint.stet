@@ -109,6 +109,15 @@ pub fn pane(
   })
 }
 
+// A pane that fills its space, and only makes the lines that are in sight.
+pub fn long_pane(title: Str, count: Size, cursor: Size, line_at: fn(Size) -> Line) {
+  ui.with_size((_, rows) => {
+    first = max(cursor - rows, 0)
+    lines = List.filled_by(min(count - first, 2 * rows), at => line_at(first + at))
+    pane(title, lines, cursor - first)
+  })
+}
+
 // Draws a heading, and paragraphs that wrap.
 pub fn prose(title: Str, paragraphs: [Line], height: ui.Length = :fill) {
   ui.with_size(height: height, (columns, _) => pane(title, wrapped(paragraphs, columns)))

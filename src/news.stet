@@ -1,0 +1,54 @@
+// Which events matter to the player.
+import ./family { Id }
+import ./outlook { Outlook }
+import ./world { Entry, Event, World }
+
+// The weightiest come first.
+pub type Weight = great | family | common
+
+// Whom an event is about.
+pub fn subject(event: Event) -> Id? {
+  match event {
+    :birth(id)
+      | :death(id, _)
+      | :vows(id)
+      | :wedding(id, _, _)
+      | :succession(_, id)
+      | :house_raised(id)
+      | :house_ended(id) => id
+    :plague => none
+  }
+}
+
+pub fn weight(world: World, event: Event) -> Weight {
+  match event {
+    :succession(_, _) | :house_raised(_) | :house_ended(_) | :plague => :great
+    :birth(id) | :death(id, _) | :vows(id) => if is_ours(world, id) { :family } else { :common }
+    :wedding(a, b, _) => if is_ours(world, a) or is_ours(world, b) { :family } else { :common }
+  }
+}
+
+fn is_ours(world: World, id: Id) -> Bool { world.person(id).house == family.player }
+
+// Those who came of age this year, if they're of the player's house or are rulers or heirs of a
+// crown.
+pub fn debutants(world: World, outlook: Outlook) -> List<Id> {
+  world.tree.living().filter(
+    id => world.age(id) == family.age_of_consent
+      and world.person(id).is_single_adult(world.year)
+      and (is_ours(world, id)
+        or outlook.standings_of(id).any(each => each.land.is_crown and each.place <= 1))
+  )
+}
+
+// Whether these events, or the people who have come of age, are reason to stop skipping years.
+pub fn calls_for_attention(world: World, outlook: Outlook, entries: [Entry]) -> Bool {
+  not debutants(world, outlook).is_empty() or entries.any(entry => match entry.event {
+    :succession(occasion, _) => occasion.land.is_crown or is_ours(world, occasion.ruler)
+    :death(id, _) => world.person(id).former_spouse is some(spouse)
+      and is_ours(world, spouse)
+      and world.person(spouse).is_single_adult(world.year)
+      and world.age(spouse) < 45
+    else => false
+  })
+}

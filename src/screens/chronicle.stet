@@ -1,0 +1,91 @@
+// The chronicle, and the latest news from it.
+import extra/term_ui as ui
+import /src/app { App, moved }
+import /src/family { Id }
+import /src/news { Weight }
+import /src/world { Cause, Entry, World }
+import ./paint { Line, faint, is_typed, name, plain, strong }
+
+// Shows the entries that weigh at least `least`, the latest first.
+pub fn show(edit app: App, least: Weight) {
+  entries = app.world().chronicle
+    .filter(entry => Int(news.weight(app.world(), entry.event)) <= Int(least))
+    .reversed()
+  paint.long_pane("Chronicle of Orrowen: {scope(least)}", entries.size, app.cursor, at => {
+    [faint("{entries[at].year}  ")] + told(app.world(), entries[at])
+  })
+
+  paint.footer(app.notice, [
+    ("↑↓", "scroll"),
+    ("enter", "go to"),
+    ("t", "more or less"),
+    ("esc", "back"),
+  ])
+
+  if paint.vertical_step() is some(step) { app.cursor = moved(app.cursor, step, entries.size) }
+  if is_typed('t') {
+    app.open(:chronicle(Weight.all[(Int(least) + 1) % Weight.all.size]))
+  }
+
+  if ui.is_pressed(:enter)
+      and entries.get(app.cursor) is some(entry)
+      and news.subject(entry.event) is some(person) {
+    app.visit(person)
+  }
+}
+
+table scope(least: Weight) -> Str {
+  :great  => "great events"
+  :family => "great events, and your house"
+  :common => "everything"
+}
+
+pub fn latest_news(app: App, height: ui.Length) {
+  world = app.world()
+  entries =
+    world.chronicle[app.news_from..].sorted_by(entry => Int(news.weight(world, entry.event)))
+  debuts: List<Line> = news.debutants(world, app.outlook)
+    .map(id => [name(world, id), strong(" comes of age")] + paint.standings(app.outlook, id))
+  great = entries.count(entry => news.weight(world, entry.event) is :great)
+  lines = entries.map(entry => told(world, entry))
+  paint.pane("News", lines[..great] + debuts + lines[great..], height: height)
+}
+
+fn told(world: World, entry: Entry) -> Line {
+  match entry.event {
+    :birth(child) => [name(world, child), faint(" is born to {parents_of(world, child)}")]
+    :death(person, cause) => [
+      name(world, person),
+      plain(" {manner(cause)}, aged {entry.year - world.person(person).born}"),
+    ]
+    :vows(person) => [name(world, person), plain(" takes vows")]
+    :wedding(a, b, children) => [
+      name(world, a),
+      plain(" weds "),
+      name(world, b),
+      faint(", children named {world.tree.houses[children].name}"),
+    ]
+    :succession(occasion, heir) => [
+      strong("{occasion.land.title} passes to "),
+      name(world, heir),
+      plain(" from "),
+      name(world, occasion.ruler),
+    ]
+    :house_raised(founder) => [name(world, founder), strong(" founds a new house")]
+    :house_ended(last) => [strong("A house dies out with "), name(world, last)]
+    :plague => [paint.tinted("Plague sweeps the continent", :red)]
+  }
+}
+
+fn parents_of(world: World, child: Id) -> Text {
+  world.person(child).parents().map(parent => world.person(parent).name).join(" and ")
+}
+
+table manner(cause: Cause) -> Str {
+  :illness    => "dies of a fever"
+  :childbirth => "dies after childbirth"
+  :mishap     => "dies in a fall"
+  :old_age    => "dies of old age"
+  :plague     => "dies of the plague"
+  :supposed   => "is supposed to die"
+}
