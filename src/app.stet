@@ -5,11 +5,12 @@ import ./lands { Land }
 import ./news
 import ./outlook { Outlook }
 import ./pedigree
+import ./screens/inquiry { Inquiry }
 import ./world { World }
 
 const longest_skip = 10
 
-pub type Screen = court | chronicle(least: news.Weight)
+pub type Screen = court | chronicle(least: news.Weight) | inquiry(Inquiry)
 
 // Which list the up and down arrows move in.
 pub type Focus = tree | line

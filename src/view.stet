@@ -7,6 +7,7 @@ import ./family
 import ./lands
 import ./screens/chronicle
 import ./screens/court
+import ./screens/inquiry
 import ./screens/paint { faint, plain, strong }
 
 // This runs again after every key, so the state may only change inside a key's handler.
@@ -20,6 +21,7 @@ pub fn show(edit app: App) {
   header(app)
   match copy app.screen {
     :court => court.show(edit app)
+    :inquiry(question) => inquiry.show(edit app, question)
     :chronicle(least) => chronicle.show(edit app, least)
   }
 

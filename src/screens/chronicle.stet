@@ -4,6 +4,7 @@ import /src/app { App, moved }
 import /src/family { Id }
 import /src/news { Weight }
 import /src/world { Cause, Entry, World }
+import ./inquiry
 import ./paint { Line, faint, is_typed, name, plain, strong }
 
 // Shows the entries that weigh at least `least`, the latest first.
@@ -17,7 +18,7 @@ pub fn show(edit app: App, least: Weight) {
 
   paint.footer(app.notice, [
     ("↑↓", "scroll"),
-    ("enter", "go to"),
+    ("enter", "look into"),
     ("t", "more or less"),
     ("esc", "back"),
   ])
@@ -27,10 +28,12 @@ pub fn show(edit app: App, least: Weight) {
     app.open(:chronicle(Weight.all[(Int(least) + 1) % Weight.all.size]))
   }
 
-  if ui.is_pressed(:enter)
-      and entries.get(app.cursor) is some(entry)
-      and news.subject(entry.event) is some(person) {
-    app.visit(person)
+  if ui.is_pressed(:enter) and entries.get(app.cursor) is some(entry) {
+    if entry.event is :succession(occasion, heir) {
+      inquiry.open_past(edit app, occasion, heir)
+    } else if news.subject(entry.event) is some(person) {
+      app.visit(person)
+    }
   }
 }
 

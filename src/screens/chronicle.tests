@@ -4,7 +4,7 @@ import /src/playing { escape, seat, small_court }
 test "the chronicle tells of a succession, and leads to the people in it" {
   var at = small_court()
   expect at.press("c").contains("Chronicle of Orrowen")
-  expect at.press("\r" + escape + "7rxc").contains("28  Skerry passes to Ina Other from Hal Other")
+  expect at.press(escape + "7rxc").contains("28  Skerry passes to Ina Other from Hal Other")
   expect not at.press("").contains("aged")
   expect at.selected_after("tt" + playing.down + "\r") == "Hal"
 }

@@ -7,6 +7,7 @@ import /src/pedigree
 import /src/why
 import /src/world { World }
 import ./chronicle
+import ./inquiry { Inquiry }
 import ./map
 import ./paint { Line, faint, is_typed, plain }
 
@@ -41,6 +42,7 @@ pub fn show(edit app: App) {
   if ui.is_pressed(:escape) { app.suppose_dead([]) }
   if is_typed(' ') { app.advance() }
   if is_typed('n') { app.skip_to_news() }
+  if is_typed('w') { app.open(:inquiry(Inquiry { back: 0, about: app.person })) }
   if is_typed('c') { app.open(:chronicle(:great)) }
   if is_typed('q') { ui.quit() }
 }
@@ -68,10 +70,7 @@ fn browse(edit app: App) {
 }
 
 fn pick_land(edit app: App) {
-  for land in Land.all {
-    if is_typed(paint.land_key(land)) { app.choose_land(land) }
-  }
-
+  if paint.typed_land() is some(land) { app.choose_land(land) }
   if is_typed('r') { app.go_to(app.world().ruler(app.land)) }
   if ui.is_pressed(:tab) {
     app.focus = if app.focus is :tree { :line } else { :tree }

@@ -170,3 +170,9 @@ pub fn vertical_step() -> Int? {
   if ui.is_pressed(:page_down) { return 10 }
   none
 }
+
+pub fn horizontal_step() -> Int? {
+  if ui.is_pressed(:left) { -1 } else if ui.is_pressed(:right) { 1 } else { none }
+}
+
+pub fn typed_land() -> Land? { Land.all.first_where(land => is_typed(land_key(land))) }
