@@ -1,16 +1,25 @@
 // The state of the interface: the campaign, and where the player is looking.
 import ./campaign { Campaign, Objection }
+import ./diplomacy { Match }
 import ./family { Id }
 import ./lands { Land }
 import ./news
 import ./outlook { Outlook }
 import ./pedigree
 import ./screens/inquiry { Inquiry }
+import ./screens/matchmaking { Terms }
 import ./world { World }
 
 const longest_skip = 10
 
-pub type Screen = court | chronicle(least: news.Weight) | inquiry(Inquiry)
+pub type Screen =
+  | court
+  | chronicle(least: news.Weight)
+  | inquiry(Inquiry)
+  | matchmaking(Terms)
+  | vows
+
+pub type Order = propose(Match) | wed_gentry(Id) | cloister(Id)
 
 // Which list the up and down arrows move in.
 pub type Focus = tree | line
@@ -176,7 +185,25 @@ fn App.pass_years(edit self, most: Size) {
   }
 }
 
-fn App.report(edit self, objection: Objection) { @notice = objection_text(objection) }
+// Carries out an order and returns to the court, or else says why not.
+pub fn App.give(edit self, order: Order) {
+  first_news = @game.world.chronicle.size
+  {
+    match order {
+      :propose(offer) => @game.propose(offer)
+      :wed_gentry(person) => @game.wed_gentry(person)
+      :cloister(person) => @game.cloister(person)
+    }
+  } catch objection {
+    return @report(objection)
+  }
+
+  @news_from = first_news
+  @refresh()
+  @open(:court)
+}
+
+pub fn App.report(edit self, objection: Objection) { @notice = objection_text(objection) }
 
 fn App.refresh(edit self) { @outlook = Outlook.new(@world()) }
 

@@ -8,7 +8,9 @@ import ./lands
 import ./screens/chronicle
 import ./screens/court
 import ./screens/inquiry
+import ./screens/matchmaking
 import ./screens/paint { faint, plain, strong }
+import ./screens/vows
 
 // This runs again after every key, so the state may only change inside a key's handler.
 pub fn show(edit app: App) {
@@ -22,6 +24,8 @@ pub fn show(edit app: App) {
   match copy app.screen {
     :court => court.show(edit app)
     :inquiry(question) => inquiry.show(edit app, question)
+    :matchmaking(terms) => matchmaking.show(edit app, terms)
+    :vows => vows.show(edit app)
     :chronicle(least) => chronicle.show(edit app, least)
   }
 

@@ -9,7 +9,9 @@ import /src/world { World }
 import ./chronicle
 import ./inquiry { Inquiry }
 import ./map
+import ./matchmaking
 import ./paint { Line, faint, is_typed, plain }
+import ./vows
 
 pub fn show(edit app: App) {
   ui.row(height: :fill, gap: 1, () => {
@@ -43,6 +45,8 @@ pub fn show(edit app: App) {
   if is_typed(' ') { app.advance() }
   if is_typed('n') { app.skip_to_news() }
   if is_typed('w') { app.open(:inquiry(Inquiry { back: 0, about: app.person })) }
+  if is_typed('p') { matchmaking.open(edit app) }
+  if is_typed('v') { vows.open(edit app) }
   if is_typed('c') { app.open(:chronicle(:great)) }
   if is_typed('q') { ui.quit() }
 }
@@ -186,15 +190,9 @@ fn line_of_succession(app: App) {
   )
 }
 
-// Lists the lands that would change hands, grouped by who would get them.
 fn foresight(real: World, preview: Preview) {
   supposed = preview.world
-  passing = Land.all.filter(land => supposed.ruler(land) != real.ruler(land))
-  var lines = List<Line>()
-  for heir, gained in passing.group_by(land => supposed.ruler(land)) {
-    lines.push([paint.name(supposed, heir), plain(" gets {paint.land_list(gained)}")])
-  }
-
+  var lines = paint.gains(real, supposed)
   if lines.is_empty() { lines.push([plain("No land would change hands.")]) }
   dead = preview.dead.map(id => supposed.person(id).name).join(", then ")
   ui.with_size(height: :fit, (columns, _) => {

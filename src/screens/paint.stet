@@ -66,8 +66,6 @@ pub fn person_label(world: World, id: Id) -> Line {
 // The digit that selects a land, in the order of the keyboard's top row.
 pub fn land_key(land: Land) -> Char { Char("1234567890"[Int(land)]) }
 
-pub fn land_list(held: [Land]) -> Text { held.map(land => land.title).join(", ") }
-
 // Such as " ♛Varn 2nd:Khard".
 pub fn standings(outlook: Outlook, id: Id) -> Line {
   outlook.standings_of(id).map(Standing { land, place } => match place {
@@ -75,6 +73,17 @@ pub fn standings(outlook: Outlook, id: Id) -> Line {
     1 => plain(" heir:{land.title}")
     else => faint(" {why.ordinal(place)}:{land.title}")
   })
+}
+
+// Lists the lands that would change hands, grouped by who would get them.
+pub fn gains(real: World, supposed: World) -> List<Line> {
+  passing = Land.all.filter(land => supposed.ruler(land) != real.ruler(land))
+  var lines = List<Line>()
+  for heir, gained in passing.group_by(land => supposed.ruler(land)) {
+    lines.push([name(supposed, heir), plain(" gets {gained.map(land => land.title).join(", ")}")])
+  }
+
+  lines
 }
 
 // Adds spaces, so that whatever follows starts in a column.

@@ -1,0 +1,166 @@
+// The possible spouses for the selected person, and what each one's house would say.
+import extra/term_ui as ui
+import extra/tui
+import /src/app { App, moved }
+import /src/campaign
+import /src/diplomacy { Match, Reply }
+import /src/family { Id }
+import ./paint { Line, faint, is_typed, plain, strong, tinted }
+
+// Whose name the children would bear.
+pub type Terms = our_name | their_name
+
+// Opens the screen, or says why it can't.
+pub fn open(edit app: App) {
+  if not app.is_ready_for_orders() { return }
+
+  person = app.game.world.person(app.person)
+  if not person.is_free() { return app.report(:forbidden(:not_free)) }
+  if person.marriage is not none { return app.report(:forbidden(:married)) }
+  if app.game.world.age(app.person) < family.age_of_consent {
+    return app.report(:forbidden(:under_age))
+  }
+
+  if person.house == family.gentry {
+    app.notice = "The widowed gentry don't marry again."
+  } else if person.house != family.player and candidates(app).is_empty() {
+    app.notice = "Nobody in your house is free to marry them."
+  } else {
+    app.open(:matchmaking(:our_name))
+  }
+}
+
+// Everyone whom the selected person could marry by the player's doing, the best claims first.
+fn candidates(app: App) -> List<Id> {
+  world = app.game.world
+  is_ours = world.person(app.person).house == family.player
+  world.tree.living()
+    .filter(id => if is_ours {
+      world.person(id).house != family.gentry
+    } else {
+      world.person(id).house == family.player
+    })
+    .filter(id => world.tree.impediment(app.person, id, world.year) is none)
+    .sorted_by(id => (-app.outlook.birthright(world, id), world.age(id)))
+}
+
+fn offer_with(app: App, candidate: Id, terms: Terms) -> Match {
+  world = app.game.world
+  (suitor, sought) = if world.person(app.person).house == family.player {
+    (app.person, candidate)
+  } else {
+    (candidate, app.person)
+  }
+
+  Match {
+    suitor,
+    sought,
+    children: if terms is :our_name { family.player } else { world.person(sought).house },
+  }
+}
+
+pub fn show(edit app: App, terms: Terms) {
+  world = app.game.world
+  people = candidates(app)
+  var lines = people.map(id => candidate_line(app, id, offer_with(app, id, terms)))
+
+  // The row after the last candidate is for the gentry.
+  if world.person(app.person).house == family.player {
+    lines.push(
+      paint.padded([plain("  Someone of the gentry")], 28) + [price(app, campaign.cost_of_gentry)]
+    )
+  }
+
+  chosen = people.get(app.cursor).map(id => offer_with(app, id, terms))
+  ui.styled_text(
+    [plain("A match for ")]
+      + paint.person_label(world, app.person)
+      + paint.standings(app.outlook, app.person),
+    wraps: false,
+  )
+  paint.pane(
+    if terms is :our_name {
+      "Children to bear your name"
+    } else {
+      "Children to bear the other house's name"
+    },
+    lines,
+    app.cursor,
+  )
+  envoys_report(app, chosen)
+  paint.footer(app.notice, [
+    ("↑↓", "choose"),
+    ("t", "change the children's name"),
+    ("enter", "propose"),
+    ("esc", "back"),
+  ])
+
+  if paint.vertical_step() is some(step) { app.cursor = moved(app.cursor, step, lines.size) }
+  if is_typed('t') {
+    cursor = app.cursor
+    app.open(:matchmaking(if terms is :our_name { :their_name } else { :our_name }))
+    app.cursor = cursor
+  }
+
+  if ui.is_pressed(:enter) {
+    app.give(if chosen is some(offer) { :propose(offer) } else { :wed_gentry(app.person) })
+  }
+}
+
+fn candidate_line(app: App, id: Id, offer: Match) -> Line {
+  world = app.game.world
+  answer = match campaign.reply_to(world, app.outlook, offer) {
+    :gives_dowry(0) => tinted("agreed", :green)
+    :gives_dowry(dowry) => tinted("gives {dowry} gold", :green)
+    :asks(gold) => price(app, gold)
+    :refuses(_) => tinted("refused", :red)
+  }
+
+  paint.padded(paint.padded(paint.person_label(world, id), 28) + [answer], 43)
+    + paint.standings(app.outlook, id)
+}
+
+fn price(app: App, gold: Size) -> tui.Run {
+  tinted("asks {gold} gold", if gold <= app.game.gold { :usual } else { :red })
+}
+
+fn envoys_report(app: App, chosen: Match?) {
+  world = app.game.world
+  var title = "Your envoy", lines = List<Line>()
+  match chosen {
+    none =>
+      lines.push([plain("The gentry bring no claims, and the children always bear your name.")])
+    some(offer) if world.person(offer.sought).house == family.player => {
+      lines.push([
+        plain(
+          "Both are of your house, so there's nobody to ask. Their children would join their claims."
+        ),
+      ])
+    }
+    some(offer) => {
+      house = world.tree.houses[world.person(offer.sought).house]
+      appraisal = diplomacy.appraise(world, app.outlook, offer.sought, offer.suitor, offer.children)
+      title = "How {house.temper.name} House {house.name} sees it"
+      lines.push([strong("{signed(appraisal.score())} in all, so {verdict(appraisal.reply())}")])
+      for reason in appraisal.reasons {
+        lines.push([
+          tinted(signed(reason.points), if reason.points > 0 { :green } else { :red }),
+          plain(" {reason.motive.text}"),
+        ])
+      }
+    }
+  }
+
+  paint.prose(title, lines, height: :fixed(max(lines.size + 1, 9)))
+}
+
+fn signed(points: Int) -> Text { "{if points > 0 { "+" } else { "" }}{points}".pad_start(4) }
+
+fn verdict(reply: Reply) -> Text {
+  match reply {
+    :gives_dowry(0) => "they'd agree."
+    :gives_dowry(dowry) => "they'd agree, and give a dowry of {dowry} gold."
+    :asks(gold) => "they'd refuse, unless you pay {gold} gold."
+    :refuses(refusal) => "they'd refuse: {refusal.text}."
+  }
+}
