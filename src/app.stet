@@ -8,6 +8,7 @@ import ./outlook { Outlook }
 import ./pedigree
 import ./screens/inquiry { Inquiry }
 import ./screens/matchmaking { Terms }
+import ./screens/roster { Page }
 import ./world { World }
 
 const longest_skip = 10
@@ -17,6 +18,7 @@ pub type Screen =
   | chronicle(least: news.Weight)
   | inquiry(Inquiry)
   | matchmaking(Terms)
+  | roster(Page)
   | vows
 
 pub type Order = propose(Match) | wed_gentry(Id) | cloister(Id)
@@ -101,6 +103,15 @@ pub fn App.climb(edit self) {
 
 pub fn App.descend(edit self) {
   if @world().person(@person).children.first() is some(child) { @person = child }
+}
+
+// The next of the player's house who is free to marry, going round from the youngest to the oldest.
+pub fn App.next_unwed(self) -> Id? {
+  world = @world()
+  unwed = world.members(family.player)
+    .filter(id => world.person(id).is_single_adult(world.year))
+    .reversed()
+  if unwed.find(@person) is some(at) { unwed[(at + 1) % unwed.size] } else { unwed.first() }
 }
 
 // The ruler of the selected land, and then those in line for it.

@@ -10,6 +10,7 @@ import ./screens/court
 import ./screens/inquiry
 import ./screens/matchmaking
 import ./screens/paint { faint, plain, strong }
+import ./screens/roster
 import ./screens/vows
 
 // This runs again after every key, so the state may only change inside a key's handler.
@@ -25,6 +26,7 @@ pub fn show(edit app: App) {
     :court => court.show(edit app)
     :inquiry(question) => inquiry.show(edit app, question)
     :matchmaking(terms) => matchmaking.show(edit app, terms)
+    :roster(page) => roster.show(edit app, page)
     :vows => vows.show(edit app)
     :chronicle(least) => chronicle.show(edit app, least)
   }

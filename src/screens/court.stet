@@ -47,6 +47,8 @@ pub fn show(edit app: App) {
   if is_typed('w') { app.open(:inquiry(Inquiry { back: 0, about: app.person })) }
   if is_typed('p') { matchmaking.open(edit app) }
   if is_typed('v') { vows.open(edit app) }
+  if is_typed('h') { app.open(:roster(:house(family.player))) }
+  if is_typed('e') { app.open(:roster(:heirs)) }
   if is_typed('c') { app.open(:chronicle(:great)) }
   if is_typed('q') { ui.quit() }
 }
@@ -68,6 +70,10 @@ fn browse(edit app: App) {
 
   if is_typed('o') {
     visit(edit app, app.world().head_of(family.player), "Your house has no head.")
+  }
+
+  if is_typed('u') {
+    visit(edit app, app.next_unwed(), "Nobody in your house is free to marry.")
   }
 
   if is_typed('b') { app.go_back() }
