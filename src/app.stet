@@ -1,11 +1,12 @@
 // The state of the interface: the campaign, and where the player is looking.
-import ./campaign { Campaign, Objection }
+import ./campaign { Campaign, Objection, Outcome }
 import ./diplomacy { Match }
 import ./family { Id }
 import ./lands { Land }
 import ./news
 import ./outlook { Outlook }
 import ./pedigree
+import ./screens/guide { Topic }
 import ./screens/inquiry { Inquiry }
 import ./screens/matchmaking { Terms }
 import ./screens/roster { Page }
@@ -20,6 +21,8 @@ pub type Screen =
   | matchmaking(Terms)
   | roster(Page)
   | vows
+  | guide(Topic)
+  | ending(Outcome)
 
 pub type Order = propose(Match) | wed_gentry(Id) | cloister(Id)
 
@@ -190,7 +193,9 @@ fn App.pass_years(edit self, most: Size) {
     @game.advance() catch objection { return @report(objection) }
     @news_from = first_news
     @refresh()
-    if news.calls_for_attention(@game.world, @outlook, @game.world.chronicle[first_news..]) {
+    @return_to_play()
+    if @screen is :ending(_)
+        or news.calls_for_attention(@game.world, @outlook, @game.world.chronicle[first_news..]) {
       return
     }
   }
@@ -211,7 +216,11 @@ pub fn App.give(edit self, order: Order) {
 
   @news_from = first_news
   @refresh()
-  @open(:court)
+  @return_to_play()
+}
+
+pub fn App.return_to_play(edit self) {
+  @open(if campaign.outcome(@game.world) is some(outcome) { :ending(outcome) } else { :court })
 }
 
 pub fn App.report(edit self, objection: Objection) { @notice = objection_text(objection) }

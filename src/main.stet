@@ -34,6 +34,7 @@ fn run_on_screen(edit app: App) -> ui.Ending {
 fn main() -> u8 {
   options = cli.read<Options>("crowns") catch e { return cli.report(e) }
   var app = App.new(Campaign.new(options.seed else Random.bytes(8).load_le64(0)))
+  app.open(:guide(:aim))
   ending = run_on_screen(edit app) catch e {
     return io.report(1, "crowns: can't use the terminal: {e}")
   }

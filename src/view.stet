@@ -7,6 +7,8 @@ import ./family
 import ./lands
 import ./screens/chronicle
 import ./screens/court
+import ./screens/ending
+import ./screens/guide
 import ./screens/inquiry
 import ./screens/matchmaking
 import ./screens/paint { faint, plain, strong }
@@ -27,6 +29,8 @@ pub fn show(edit app: App) {
     :inquiry(question) => inquiry.show(edit app, question)
     :matchmaking(terms) => matchmaking.show(edit app, terms)
     :roster(page) => roster.show(edit app, page)
+    :guide(topic) => guide.show(edit app, topic)
+    :ending(outcome) => ending.show(app, outcome)
     :vows => vows.show(edit app)
     :chronicle(least) => chronicle.show(edit app, least)
   }

@@ -13,6 +13,20 @@ import ./matchmaking
 import ./paint { Line, faint, is_typed, plain }
 import ./vows
 
+const main_hints: List<(Str, Str)> = [
+  ("?", "keys"),
+  ("0-9", "land"),
+  ("e", "heirs"),
+  ("p", "propose"),
+  ("x", "try dead"),
+  ("w", "why"),
+  ("space", "year"),
+  ("q", "quit"),
+]
+
+const all_hints: List<(Str, Str)> =
+  main_hints + [("n", "skip"), ("u", "unwed"), ("v", "vows"), ("c", "chronicle")]
+
 pub fn show(edit app: App) {
   ui.row(height: :fill, gap: 1, () => {
     ui.column(width: :fill, () => {
@@ -31,26 +45,34 @@ pub fn show(edit app: App) {
     })
   })
 
-  paint.footer(app.notice, [
-    ("↑↓←→", "browse"),
-    ("0-9", "land"),
-    ("x", "try dead"),
-    ("space", "year"),
-    ("q", "quit"),
-  ])
+  ui.with_size(
+    height: :fit,
+    (columns, _) => paint.footer(app.notice, if columns >= 120 { all_hints } else { main_hints }),
+  )
+
   browse(edit app)
   pick_land(edit app)
+  scheme(edit app)
+  consult(edit app)
+}
+
+fn scheme(edit app: App) {
   if is_typed('x') { app.try_death() }
   if ui.is_pressed(:escape) { app.suppose_dead([]) }
-  if is_typed(' ') { app.advance() }
-  if is_typed('n') { app.skip_to_news() }
-  if is_typed('w') { app.open(:inquiry(Inquiry { back: 0, about: app.person })) }
   if is_typed('p') { matchmaking.open(edit app) }
   if is_typed('v') { vows.open(edit app) }
+  if is_typed(' ') { app.advance() }
+  if is_typed('n') { app.skip_to_news() }
+  if is_typed('q') { ui.quit() }
+}
+
+fn consult(edit app: App) {
+  if is_typed('w') { app.open(:inquiry(Inquiry { back: 0, about: app.person })) }
   if is_typed('h') { app.open(:roster(:house(family.player))) }
   if is_typed('e') { app.open(:roster(:heirs)) }
   if is_typed('c') { app.open(:chronicle(:great)) }
-  if is_typed('q') { ui.quit() }
+  if is_typed('l') { app.open(:guide(:laws)) }
+  if is_typed('?') { app.open(:guide(:keys)) }
 }
 
 fn browse(edit app: App) {
