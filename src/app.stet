@@ -46,6 +46,7 @@ pub type App {
   trail: List<Id> = [],
   // The chronicle's entries from here on are news.
   pub readonly news_from: Size,
+  pub readonly has_played: Bool = false,  // since the program started
   pub notice: Text = "",
 }
 
@@ -191,7 +192,7 @@ fn App.pass_years(edit self, most: Size) {
   first_news = @game.world.chronicle.size
   for _ in 0..most {
     @game.advance() catch objection { return @report(objection) }
-    @news_from = first_news
+    (@news_from, @has_played) = (first_news, true)
     @refresh()
     @return_to_play()
     if @screen is :ending(_)
@@ -214,7 +215,7 @@ pub fn App.give(edit self, order: Order) {
     return @report(objection)
   }
 
-  @news_from = first_news
+  (@news_from, @has_played) = (first_news, true)
   @refresh()
   @return_to_play()
 }

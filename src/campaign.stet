@@ -1,4 +1,5 @@
 // One game: the world, the dice that only fate sees, and what the player may do.
+import bytes { Bytes }
 import random { Rng }
 import ./diplomacy { Match, Reply }
 import ./family { Id, Impediment }
@@ -13,6 +14,8 @@ pub const cost_of_gentry = 10
 const least_endowment = 30
 
 pub type Campaign { pub readonly world: World, pub readonly gold: Size, dice: Rng }
+
+pub Campaign is Bytes { is_saved = true }
 
 pub type Outcome = won(sovereign: Id) | beaten(sovereign: Id) | extinct
 

@@ -1,9 +1,13 @@
 // Everyone who has ever lived, how they're related, and who may marry whom.
+import bytes { Bytes }
 
 pub const age_of_consent = 16
 
 pub type Id = index of Tree.people
 pub type HouseId = index of Tree.houses
+
+pub Id is Bytes
+pub HouseId is Bytes
 
 // The gentry are the untitled spouses that anyone can find. They're kept as a house of their own.
 pub const gentry = HouseId(0)
@@ -47,6 +51,8 @@ pub type Tree {
   pub readonly people: List<Person> = [],
   pub readonly now: Tick = 0,
 }
+
+pub Tree is Bytes
 
 pub fn Sex.opposite(self) -> Sex {
   if self is :male { :female } else { :male }

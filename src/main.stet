@@ -1,6 +1,6 @@
-// crowns
+// crowns [FILE] [--seed N]
 //
-// Shows a screen on the terminal until the user quits.
+// Plays the campaign that's saved in FILE, or starts one.
 import cli
 import io
 import screen_io { ScreenIo }
@@ -8,38 +8,95 @@ import terminal
 import extra/term_ui as ui
 import ./app { App }
 import ./campaign { Campaign }
+import ./saves { Slot }
+import ./screens/paint { is_typed }
 import ./view
 
 // Crowns by Marriage, a game of dynasties.
-data Options is cli.Cli {
-  seed: u64?,  // start the campaign that this number gives
+data Options {
+  file: cli.File?,  // where the campaign is saved, if not in crowns.save
+  seed: u64?,       // start the campaign that this number gives
 }
+
+Options is cli.Cli { file as "FILE" }
 
 // How long the program has to finish after a signal such as SIGTERM.
 const time_to_stop = 5s
 
-// Takes over the terminal, runs the view until it ends, and then puts the terminal back.
-fn run_on_screen(edit app: App) -> ui.Ending {
-  (ending, received) = terminal.full_screen(time_to_stop, screen => with ScreenIo = screen.io() {
-    ui.run(edit app, (edit draft, edit provider) => with ui.View = edit provider {
-      view.show(edit draft)
-    })
-  })
+type Sitting { app: App, slot: Slot, has_quit: Bool = false }
 
-  // If a signal stopped the program, it exits by that signal once main has returned.
-  if received is some(signal) { Signals.exit_with_signal(signal) }
+type Failure { message: LogLine }
+
+fn begin(options: Options) -> Sitting {
+  var slot = Slot.new(if options.file is some(file) { file.path() } else { "crowns.save" })
+  saved = slot.load() catch e { fail Failure { message: "can't load the campaign: {e}" } }
+  if saved is some(game) {
+    if options.seed is not none {
+      fail Failure { message: "a campaign is already saved there, so name another file for --seed" }
+    }
+
+    var app = App.new(game)
+    app.return_to_play()
+    return Sitting { app, slot }
+  }
+
+  var app = App.new(Campaign.new(options.seed else Random.bytes(8).load_le64(0)))
+  app.open(:guide(:aim))
+  Sitting { app, slot }
+}
+
+// These keys are handled here because they reach the file. If q can't save, the game stays open.
+fn save_or_quit(edit sitting: Sitting) {
+  if is_typed('S') { _ = sitting.save() }
+  if (is_typed('q') and sitting.save()) or is_typed('Q') {
+    sitting.has_quit = true
+    ui.quit()
+  }
+}
+
+fn Sitting.save(edit self) -> Bool {
+  @slot.save(@app.game) catch e {
+    @app.notice = "Not saved: {e}. Q quits without saving."
+    return false
+  }
+
+  @app.notice = "Saved."
+  true
+}
+
+fn play(options: Options) -> ui.Ending {
+  var sitting = begin(options)
+  var ending = ui.Ending.interrupted, trouble: LogLine? = none
+  {
+    (ended, received) = terminal.full_screen(time_to_stop, screen => with ScreenIo = screen.io() {
+      ui.run(edit sitting, (edit draft, edit provider) => with ui.View = edit provider {
+        view.show(edit draft.app)
+        save_or_quit(edit draft)
+      })
+    })
+
+    ending = ended
+
+    // If a signal stopped the program, it exits by that signal once main has returned.
+    if received is some(signal) { Signals.exit_with_signal(signal) }
+  } catch e {
+    trouble = "can't use the terminal: {e}"
+  }
+
+  // Nothing is lost to Ctrl-C, a signal or a terminal that has gone away.
+  if sitting.app.has_played and not sitting.has_quit {
+    sitting.slot.save(sitting.app.game) catch e {
+      fail Failure { message: "can't save the campaign: {e}" }
+    }
+  }
+
+  if trouble is some(message) { fail Failure { message } }
   ending
 }
 
 fn main() -> u8 {
   options = cli.read<Options>("crowns") catch e { return cli.report(e) }
-  var app = App.new(Campaign.new(options.seed else Random.bytes(8).load_le64(0)))
-  app.open(:guide(:aim))
-  ending = run_on_screen(edit app) catch e {
-    return io.report(1, "crowns: can't use the terminal: {e}")
-  }
-
-  // Save the user's work however it ended, but act on what they chose only after a quit.
+  ending = play(options) catch failure { return io.report(1, "crowns: {failure.message}") }
   match ending {
     :quit => 0
     :interrupted => 130  // as a shell reports Ctrl-C

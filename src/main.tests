@@ -1,37 +1,113 @@
-// These tests run the real main on a fake terminal. Time is simulated, so waiting takes no time.
+// These tests run the real main on a fake terminal and disk. Time is simulated, so waiting takes no
+// time.
+import sim
 import sockets { FakeSignals }
-import system { FakeEnv, FakeLog, FakeStdin, FakeStdout }
+import system { FakeDisk, FakeEnv, FakeLog, FakeStdin, FakeStdout }
+import tasks
 import unix { FakeTerminal }
 
 with Env = FakeEnv.new(),
+  Fs, Disk, FileInfo, FileControl = FakeDisk.new(),
   Log = FakeLog.new(),
   Signals = FakeSignals.new(),
   Stdin = FakeStdin { input: [], stays_open: true },
   Stdout, Console = FakeStdout.new(),
   Terminal = FakeTerminal.new()
 
-test "q quits, and the terminal is put back" {
-  // If the q were lost, the program would rightly keep running.
-  run_as_written()
-  Stdin.after(2s, "qq")
+fn saved_year() -> Int? {
+  var slot = Slot.new("crowns.save")
+  slot.load()?.world.year
+}
+
+test "q saves and quits, the terminal is put back, and the next run carries on" {
+  run_as_written()  // If the q were lost, the program would rightly keep running.
+  Stdin.after(1s, "q  q")
   expect main() == 0 and Terminal.mode is :normal
-  expect Stdout.out.contains("Year 1000")
+  expect saved_year() == 1002
+
+  Stdin.after(1s, " q")
+  expect main() == 0 and saved_year() == 1003
 }
 
-test "Ctrl-C isn't a success" {
+test "S saves at once, and Q quits without saving" {
   run_as_written()
-  Stdin.after(1s, "\x03")
-  expect main() == 130
+  Stdin.after(1s, "q S Q")
+  expect main() == 0 and saved_year() == 1001
 }
 
-test "the terminal is put back after SIGTERM" {
+test "Ctrl-C saves, but isn't a success" {
+  run_as_written()
+  Stdin.after(1s, "q \x03")
+  expect main() == 130 and saved_year() == 1001
+}
+
+test "SIGTERM saves, and the terminal is put back" {
   run_as_written()  // If the signal were lost, the program would rightly keep running.
-  Signals.after(1s, :term)
+  Stdin.after(1s, "q ")
+  Signals.after(2s, :term)
   _ = main()
-  expect Terminal.mode is :normal and Signals.exit_signal == :term
+  expect Terminal.mode is :normal and Signals.exit_signal == :term and saved_year() == 1001
+}
+
+test "a preview is never saved" {
+  run_as_written()
+  Stdin.after(1s, "qxq")
+  expect main() == 0
+  var slot = Slot.new("crowns.save")
+  game = slot.load() else panic("it was saved")
+  expect not game.world.chronicle.any(entry => entry.event is :death(_, :supposed))
+}
+
+test "the game stays open if it can't be saved" {
+  run_as_written()
+  Fs.free_bytes = 0
+  Stdin.after(1s, "q q")
+  Stdin.after(2s, "Q")
+  expect main() == 0 and Stdout.out.contains("Not saved") and saved_year() is none
+}
+
+test "a file that isn't a campaign is left alone" {
+  Fs.files["crowns.save"] = copy "shopping list".bytes
+  Stdin.after(1s, "Q")
+  expect main() == 1 and Fs.files["crowns.save"] == "shopping list"
+}
+
+test "a seed doesn't replace a saved campaign" {
+  run_as_written()
+  Stdin.after(1s, "q q")
+  expect main() == 0
+  Env.arguments = ["--seed", "5"]
+  expect main() == 1 and saved_year() == 1001
+}
+
+test "of two copies that save at once, one is told, and the other's campaign is kept" {
+  games = [Campaign.new(1), Campaign.new(2)]
+  kept = tasks.map(games, game => {
+    var slot = Slot.new("crowns.save")
+    slot.save(game) catch saves.Problem(_) { return false }
+    true
+  })
+
+  expect kept.count(is_kept => is_kept) == 1
+  var slot = Slot.new("crowns.save")
+  expect slot.load()?.world == games[if kept[0] { 0 } else { 1 }].world
+}
+
+test "a crash or a failing disk leaves the old campaign or the new one" {
+  var game = Campaign.new(1), first = Slot.new("crowns.save")
+  first.save(game)
+  game.advance()
+  simulate(() => sim.with_crashes(() => {
+    var slot = copy first
+    slot.save(game) catch _ {}
+  }))
+
+  Disk.restart(Sim.below(9))
+  expect saved_year() is some(1000 | 1001)
 }
 
 test "it says so if there's no terminal" {
   Terminal.attached = false
   expect main() == 1 and Log.lines.any(line => line.contains("can't use the terminal"))
+  expect saved_year() is none
 }

@@ -1,5 +1,6 @@
 // The continent as everyone can see it: its families, its rulers and its history. A World holds no
 // dice, so nothing that's given one can know the future.
+import bytes { Bytes }
 import ./family { Departure, HouseId, Id, Person, Sex, Tree, Year }
 import ./lands { Land }
 import ./names
@@ -30,6 +31,8 @@ pub type World {
   reigns: List<Reign>,  // one for each land
   pub readonly chronicle: List<Entry> = [],
 }
+
+pub World is Bytes
 
 // `rulers` has one person for each land.
 pub fn World.new(year: Year, take tree: Tree, rulers: [Id]) -> World {

@@ -63,7 +63,6 @@ fn scheme(edit app: App) {
   if is_typed('v') { vows.open(edit app) }
   if is_typed(' ') { app.advance() }
   if is_typed('n') { app.skip_to_news() }
-  if is_typed('q') { ui.quit() }
 }
 
 fn consult(edit app: App) {

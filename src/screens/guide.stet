@@ -31,7 +31,7 @@ const keys: List<(Text, Text)> = [
   ("e, h, c", "list the unwed heirs, the houses, or the chronicle"),
   ("space, n", "pass a year, or pass years until there's news"),
   ("l, ?", "read the laws, or these pages"),
-  ("q", "quit"),
+  ("S, q, Q", "save, save and quit, or quit without saving"),
 ]
 
 table counsel(law: Law) -> Str {

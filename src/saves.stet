@@ -1,0 +1,62 @@
+// A campaign's file: a header, a checksum, and the campaign with its dice.
+import bytes
+import crc
+import io
+import ./campaign { Campaign }
+
+const header = "Crowns by Marriage\n"
+
+pub type Problem = damaged | changed_elsewhere
+
+Problem is Shown {
+  fn text(self) -> LogLine {
+    match self {
+      :damaged => "the file is damaged, or isn't a saved campaign"
+      :changed_elsewhere => "something else has changed the file, so move it away first"
+    }
+  }
+}
+
+// `contents` is what the file held when it was last read or written.
+pub type Slot { path: Path, contents: List<u8>? = none }
+
+pub fn Slot.new(path: Path) -> Slot { Slot { path } }
+
+// Returns none if there's no file yet.
+pub fn Slot.load(edit self) -> Campaign? {
+  contents = io.read(@path) catch io.Error { reason: :missing, .. } { return none }
+  game = decode(contents) else fail Problem.damaged
+  @contents = contents
+  game
+}
+
+// This won't replace a file that it hasn't seen, such as one that a second copy of the game saved.
+pub fn Slot.save(edit self, game: Campaign) {
+  contents = encode(game)
+  io.update(@path, had => {
+    if had is some(found) and found != contents and not @has_seen(found) {
+      fail Problem.changed_elsewhere
+    }
+
+    contents
+  })
+
+  @contents = contents
+}
+
+fn Slot.has_seen(self, found: [u8]) -> Bool { @contents is some(seen) and seen == found }
+
+fn encode(game: Campaign) -> List<u8> {
+  body = bytes.encode(game)
+  var contents = copy header.bytes
+  contents.put_be32(crc.crc32(0, body))
+  contents.extend(body)
+  contents
+}
+
+fn decode(contents: [u8]) -> Campaign? {
+  rest = try contents.strip_prefix(header)
+  checksum = try rest.be32(0)
+  if checksum != crc.crc32(0, rest[4..]) { return none }
+  bytes.try_decode<Campaign>(rest[4..])
+}
