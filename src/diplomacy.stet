@@ -108,7 +108,7 @@ fn of_the_couple(
 }
 
 // What anyone would expect of a bride of this age, as a percentage.
-table hope_of_children(age: Int) -> Int {
+pub table hope_of_children(age: Int) -> Int {
   ..=32   => 100
   33..=38 => 60
   39..=44 => 20

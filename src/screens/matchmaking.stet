@@ -5,6 +5,7 @@ import /src/app { App, moved }
 import /src/campaign
 import /src/diplomacy { Match, Reply }
 import /src/family { Id }
+import /src/world { World }
 import ./paint { Line, faint, is_typed, plain, strong, tinted }
 
 // Whose name the children would bear.
@@ -41,7 +42,13 @@ fn candidates(app: App) -> List<Id> {
       world.person(id).house == family.player
     })
     .filter(id => world.tree.impediment(app.person, id, world.year) is none)
-    .sorted_by(id => (-app.outlook.birthright(world, id), world.age(id)))
+    .sorted_by(
+      id => (is_past_childbearing(world, id), -app.outlook.birthright(world, id), world.age(id))
+    )
+}
+
+fn is_past_childbearing(world: World, id: Id) -> Bool {
+  world.person(id).sex is :female and diplomacy.hope_of_children(world.age(id)) == 0
 }
 
 fn offer_with(app: App, candidate: Id, terms: Terms) -> Match {
@@ -151,7 +158,7 @@ fn envoys_report(app: App, chosen: Match?) {
     }
   }
 
-  paint.prose(title, lines, height: :fixed(max(lines.size + 1, 9)))
+  paint.prose(title, lines, height: :fixed(max(lines.size + 2, 9)))
 }
 
 fn signed(points: Int) -> Text { "{if points > 0 { "+" } else { "" }}{points}".pad_start(4) }

@@ -133,7 +133,9 @@ pub fn prose(title: Str, paragraphs: [Line], height: ui.Length = :fill) {
 }
 
 pub fn wrapped(paragraphs: [Line], columns: Size) -> List<Line> {
-  paragraphs.flat_map(paragraph => tui.wrap(paragraph, max(columns, 1)))
+  var lines = paragraphs.flat_map(paragraph => tui.wrap(paragraph, max(columns, 1)))
+  for edit line in lines { tui.trim_row_end(edit line) }
+  lines
 }
 
 fn heading(edit frame: Frame, title: Str, is_active: Bool) {
