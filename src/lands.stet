@@ -39,7 +39,7 @@ pub table statute(law: Law) -> Str {
 }
 
 pub const common_law: List<Text> = [
-  "Except under Elder law, a dead heir's children stand in that heir's place. If the ruler's line has died out, the search goes back a generation at a time, along the line by which the land came down.",
+  "Except under Elder law, a dead heir's children stand in that heir's place. If the ruler's line has died out, the search goes back a generation at a time, along the line by which the land came down. Under Sword law it goes back through the ruler's fathers, and under Distaff law through the mothers.",
   "Someone who descends by two lines, as after a cousin marriage, stands in the better place.",
   "The gentry never inherit. Nor does anyone who has taken vows, though their children may.",
   "If a law finds nobody, the ruler's nearest blood inherits and founds a new line: descendants first, then the parents and their descendants, and so on, the nearer generation and then the elder first. Under Sword law it must still be a man. If there's no kin at all, a new house is raised.",

@@ -69,24 +69,62 @@ fn exclusion(tree: Tree, occasion: Occasion, person: Id) -> Exclusion {
 
 // Puts the answer into a sentence or two.
 pub fn explain(tree: Tree, occasion: Occasion, line: [Claimant], person: Id) -> Text {
-  (name, land, ruler) = (person.name, occasion.land.title, occasion.ruler.name)
-  law = occasion.land.law
+  name = person.name
   match answer(tree, occasion, line, person) {
-    :barred(:ruler) => "{name} is the ruler of {land}."
-    :barred(:unborn) => "{name} had not yet come on the scene."
-    :barred(:dead) => "{name} is dead, and the dead don't inherit."
-    :barred(:vowed) => "{name} has taken vows, and given up every claim."
-    :barred(:lowborn) => "{name} is of the gentry, who never inherit."
-    :barred(:woman) => "{name} is a woman, and only men may reign in {land}."
-    :inherits(:descent(route)) =>
-      "{name} is the heir to {land}, by the line {path_text(tree, route)}."
-    :inherits(:age) => "{name} is the heir to {land}, as the oldest of {ruler}'s house."
-    :inherits(:blood(kin)) => "{name} is the heir to {land}. {law.title} finds nobody, and {ruler}'s nearest eligible blood is this {kin.word(person.sex)}."
-    :behind(place, heir, reason) => "{name} is {ordinal(place)} in line, behind {heir.name}: {precedence_text(tree, occasion, heir, person, reason)}."
-    :outside(:other_house) => "{name} wasn't born into House {tree.houses[occasion.ruler.house].name}, the royal house of {land}."
-    :outside(:broken_at(parent)) => "{name} descends by way of {parent.name}, and no claim to {land} passes through a {if parent.sex is :male { "man" } else { "woman" }}."
-    :outside(:not_of_the_line) => "{name} has no lawful claim to {land}, and descends neither from {ruler} nor from {forebears_text(law)}."
+    :barred(bar) => "{name} {bar_text(bar, occasion.land.title)}."
+    :inherits(ground) =>
+      "{name} is the heir to {occasion.land.title}{ground_text(tree, occasion, person, ground)}."
+    :behind(place, heir, reason) => {
+      because = precedence_text(tree, occasion, heir, person, reason)
+      "{name} is {ordinal(place)} in line, behind {heir.name}: {because}."
+    }
+    :outside(reason) =>
+      "{name} {exclusion_text(tree, occasion, reason)}.{last_resort_text(line, person)}"
   }
+}
+
+fn bar_text(bar: Bar, land: Str) -> Text {
+  match bar {
+    :ruler => "is the ruler of {land}"
+    :unborn => "had not yet come on the scene"
+    :dead => "is dead, and the dead don't inherit"
+    :vowed => "has taken vows, and given up every claim"
+    :lowborn => "is of the gentry, who never inherit"
+    :woman => "is a woman, and only men may reign in {land}"
+  }
+}
+
+fn ground_text(tree: Tree, occasion: Occasion, heir: Id, ground: Ground) -> Text {
+  (law, ruler) = (occasion.land.law.title, occasion.ruler.name)
+  match ground {
+    :descent(route) => ", by the line {route.path.map(id => id.name).join(" → ")}"
+    :age => ", as the oldest of {ruler}'s house"
+    :blood(kin) =>
+      ". {law} finds nobody, and {ruler}'s nearest eligible blood is this {kin.word(heir.sex)}"
+  }
+}
+
+fn exclusion_text(tree: Tree, occasion: Occasion, reason: Exclusion) -> Text {
+  (land, ruler) = (occasion.land, occasion.ruler)
+  match reason {
+    :other_house =>
+      "wasn't born into House {tree.houses[ruler.house].name}, the royal house of {land.title}"
+    :broken_at(parent) => {
+      noun = if parent.sex is :male { "man" } else { "woman" }
+      "descends by way of {parent.name}, and no claim to {land.title} passes through a {noun}"
+    }
+    :not_of_the_line => "has no lawful claim to {land.title}, and descends neither from {ruler.name} nor from {forebears_text(land.law)}"
+  }
+}
+
+// Says what blood alone does for someone with no lawful claim, where that matters.
+fn last_resort_text(line: [Claimant], person: Id) -> Text {
+  if line.find_where(claimant => claimant.person == person) is some(at) {
+    return " Blood alone gives the {ordinal(at + 1)} place."
+  }
+
+  is_down_to_blood = line.all(claimant => claimant.ground is :blood(_))
+  if is_down_to_blood { " Nor is there any tie of blood." } else { "" }
 }
 
 fn precedence_text(
@@ -104,7 +142,8 @@ fn precedence_text(
     :fork(parent, heirs, theirs) => {
       rule = fork_rule(tree, occasion.land.law, heirs, theirs)
       stand_in = if heirs == heir { "" } else { ". {heir.name} stands in {heirs.name}'s place" }
-      "of {parent.name}'s children, {heirs.name} comes before {theirs.name} {rule}{stand_in}"
+      through = if theirs == person { "" } else { ". {person.name} claims through {theirs.name}" }
+      "of {parent.name}'s children, {heirs.name} comes before {theirs.name} {rule}{stand_in}{through}"
     }
     :older => if heir.born == person.born {
       "both were born in {heir.born}, but {heir.name} earlier"
@@ -133,8 +172,6 @@ table forebears_text(law: Law) -> Str {
   :distaff => "anyone in the line of the ruler's mothers"
   else     => "any forebear through whom the land came down"
 }
-
-fn path_text(tree: Tree, route: Route) -> Text { route.path.map(id => id.name).join(" → ") }
 
 pub fn ordinal(number: Size) -> Text {
   suffix = match number % 10 {

@@ -18,6 +18,7 @@ test "someone who is behind the heir is told where their lines part" {
     == "Ana is 5th in line, behind Bo: of Rex's children, Bo comes before Ana as a son before a daughter."
   expect asked("Cy", :varn, "dead: Bo")
     == "Cy is 2nd in line, behind Jo: of Rex's children, Bo comes before Cy as the elder. Jo stands in Bo's place."
+  expect asked("Finn", :elsmere).ends_with("before a daughter. Finn claims through Ana.")
   expect asked("Bo", :lowfen).ends_with("Cy comes before Bo as the younger.")
   expect asked("Bo", :ambry)
     .ends_with("Ana comes before Bo because this land is dealt to that share.")
@@ -30,11 +31,12 @@ test "someone who is behind the heir is told where their lines part" {
 test "someone with no claim is told what they lack" {
   expect asked("Ana", :varn) == "Ana is a woman, and only men may reign in Varn."
   expect asked("Finn", :varn)
-    == "Finn descends by way of Ana, and no claim to Varn passes through a woman."
+    == "Finn descends by way of Ana, and no claim to Varn passes through a woman. Blood alone gives the 4th place."
   expect asked("Jo", :skerry, ruler: "Una")
-    == "Jo descends by way of Bo, and no claim to Skerry passes through a man."
+    == "Jo descends by way of Bo, and no claim to Skerry passes through a man. Blood alone gives the 6th place."
   expect asked("Ed", :khard) == "Ed wasn't born into House Royal, the royal house of Khard."
   expect asked("Ed", :elsmere).starts_with("Ed has no lawful claim to Elsmere")
+  expect asked("Ed", :skerry).ends_with("Nor is there any tie of blood.")
   expect asked("Bo", :varn, "vows: Bo").contains("has taken vows")
   expect asked("Bo", :varn, "dead: Bo").contains("is dead")
 }
