@@ -80,10 +80,10 @@ fn founders() -> World {
   world
 }
 
-// Each land is still with its first house, and the player has young people to marry off.
+// Each land is still with its first house, and the player has young men and women to marry off.
 fn is_fair_start(world: World) -> Bool {
   unwed = world.members(family.player)
-    .filter(id => world.person(id).marriage is none and world.age(id) <= 26)
+    .filter(id => world.person(id).marriage is none and 8 <= world.age(id) <= 26)
   Land.all.all(land => Int(world.person(world.ruler(land)).house) == Int(first_dynasty(land)) + 1)
     and unwed.size >= 4
     and unwed.any(id => world.age(id) >= family.age_of_consent)
