@@ -3,6 +3,7 @@ import bytes { Bytes }
 import random { Rng }
 import ./diplomacy { Match, Reply }
 import ./family { Id, Impediment }
+import ./lands { Land }
 import ./outlook { Outlook }
 import ./world { World }
 import ./years
@@ -41,6 +42,11 @@ pub fn Campaign.in_world(take world: World, seed: u64) -> Campaign {
 }
 
 pub fn outcome(world: World) -> Outcome? {
+  claim (result is some(:won(_)))
+    == (world.person(world.ruler(:varn)).house == family.player and every land: Land {
+      if land.is_crown { world.ruler(land) == world.ruler(:varn) }
+    })
+
   if world.sovereign() is some(sovereign) {
     return if world.person(sovereign).house == family.player {
       :won(sovereign)
@@ -71,6 +77,9 @@ pub fn reply_to(world: World, outlook: Outlook, offer: Match) -> Reply {
 
 // Offers the hand of one of the player's house, with whatever gold the other house asks.
 pub fn Campaign.propose(edit self, offer: Match) {
+  claim if fails { identical(self, old self) }
+  claim identical(@dice, old @dice)
+
   Match { suitor, sought, children } = offer
   @check_authority(suitor)
   if @world.tree.impediment(suitor, sought, @world.year) is some(impediment) {
@@ -91,6 +100,8 @@ pub fn Campaign.propose(edit self, offer: Match) {
 }
 
 pub fn Campaign.wed_gentry(edit self, person: Id) {
+  claim if fails { identical(self, old self) }
+
   @check_authority(person)
   if person.marriage is not none { fail Objection.forbidden(:married) }
 
@@ -104,6 +115,8 @@ pub fn endowment(outlook: Outlook, person: Id) -> Size {
 }
 
 pub fn Campaign.cloister(edit self, person: Id) {
+  claim if fails { identical(self, old self) }
+
   @check_authority(person)
   if @world.members(family.player).size == 1 { fail Objection.last_of_the_house }
 

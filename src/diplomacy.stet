@@ -158,6 +158,9 @@ pub fn Appraisal.score(self) -> Int { @reasons.sum(reason => reason.points) }
 
 // A house that gains by a match shares the gain, and one that loses wants the loss made good.
 pub fn Appraisal.reply(self) -> Reply {
+  claim (result is :gives_dowry(_)) == (@score() >= 0 and not @is_beneath_a_crown)
+  claim if result is :asks(gold) { gold > 0 and @score() * gold_per_point(@temper) + gold == 0 }
+
   score = @score()
   if @is_beneath_a_crown { return :refuses(:crowned_head) }
   if score < worst_score_for_sale { return :refuses(:beyond_price) }

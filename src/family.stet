@@ -51,8 +51,29 @@ pub type Tree {
   pub readonly people: List<Person> = [],
   pub readonly now: Tick = 0,
 }
+  // Children are added after their parents, so nobody is their own ancestor.
+  claim every at, person in @people {
+    every child in person.children { at < Int(child) < @people.size }
+  }
+  // A marriage joins one man and one woman, each of whom has only the other, and is still free.
+  claim every at, person in @people {
+    person.marriage is none or (person.is_free() and is_returned(@people, at, person))
+  }
+  // The tree holds nothing about the future.
+  claim every person in @people {
+    person.added <= @now
+      and (person.died?.tick else 0) <= @now
+      and (person.vowed?.tick else 0) <= @now
+  }
 
 pub Tree is Bytes
+
+// Whether the spouse of the person at this position is of the other sex, and married to them.
+fn is_returned(people: [Person], at: Int, person: Person) -> Bool {
+  marriage = person.marriage else return false
+  spouse = people.get(Int(marriage.spouse)) else return false
+  spouse.sex != person.sex and spouse.marriage is some(returned) and Int(returned.spouse) == at
+}
 
 pub fn Sex.opposite(self) -> Sex {
   if self is :male { :female } else { :male }
@@ -132,15 +153,21 @@ pub fn Tree.descends_from(self, person: Id, ancestor: Id) -> Bool {
 }
 
 pub fn Tree.wed(edit self, a: Id, b: Id, house: HouseId, year: Year) {
-  require @impediment(a, b, year) is none
   require Int(house) < @houses.size
+  claim @people[a].age(year) >= 16 and @people[b].age(year) >= 16
 
+  if @impediment(a, b, year) is not none { panic("the marriage is forbidden") }
   @people[a].marriage = Marriage { spouse: b, house }
   @people[b].marriage = Marriage { spouse: a, house }
 }
 
 // Death and vows both end a marriage.
 pub fn Tree.depart(edit self, person: Id, how: Departure, year: Year) {
+  claim @people.size == old @people.size
+  claim every at in 0..@people.size {
+    at == Int(person) or @people[at].is_free() == (old @people)[at].is_free()
+  }
+
   if person.marriage is some(Marriage { spouse, .. }) {
     @people[spouse].marriage = none
     @people[spouse].former_spouse = person

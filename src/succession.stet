@@ -3,6 +3,7 @@
 import ./family { Id, Sex, Tick, Tree }
 import ./kinship { Kin }
 import ./lands { Land, Law }
+import ./statutes { has_heir, heir_by_descent, heir_in_branch, is_eligible, is_led_by_oldest }
 
 // All that a succession depends on besides the tree. It's kept in the chronicle, so that a past
 // succession can be worked out again.
@@ -28,6 +29,8 @@ pub type Ground = descent(Route) | age | blood(Kin)
 pub data Claimant { person: Id, ground: Ground }
 
 pub fn bar(tree: Tree, occasion: Occasion, id: Id) -> Bar? {
+  claim (result is none) == is_eligible(tree, occasion, id)
+
   person = tree.people[id]
   if id == occasion.ruler { return :ruler }
   if person.added > occasion.tick { return :unborn }
@@ -47,6 +50,14 @@ pub table passes_claim(law: Law, parent: Sex) -> Bool {
 
 // Returns everyone who could inherit, the heir first.
 pub fn line(tree: Tree, occasion: Occasion) -> List<Claimant> {
+  claim every claimant in result { is_eligible(tree, occasion, claimant.person) }
+  claim if occasion.land.law is not :seniority
+      and heir_by_descent(tree, occasion, lineage(tree, occasion)) is some(heir) {
+    result.size > 0 and result[0].person == heir
+  }
+
+  claim if occasion.land.law is :seniority { is_led_by_oldest(tree, occasion, result) }
+
   lawful = if occasion.land.law is :seniority {
     by_age(tree, occasion)
   } else {
@@ -76,8 +87,16 @@ pub fn descent_of(tree: Tree, occasion: Occasion, claimant: Claimant) -> List<Id
 }
 
 fn by_age(tree: Tree, occasion: Occasion) -> List<Claimant> {
+  claim every claimant in result { is_eligible(tree, occasion, claimant.person) }
+  claim is_led_by_oldest(tree, occasion, result)
+
   var members = List<Id>()
   for id: Id, person in tree.people {
+    invariant every member in members { statutes.is_royal(tree, occasion, member) }
+    invariant every other: Id {
+      if Int(other) < Int(id) and statutes.is_royal(tree, occasion, other) { members.has(other) }
+    }
+
     if person.house == occasion.ruler.house and bar(tree, occasion, id) is none { members.push(id) }
   }
 
@@ -86,6 +105,8 @@ fn by_age(tree: Tree, occasion: Occasion) -> List<Claimant> {
 }
 
 fn by_blood(tree: Tree, occasion: Occasion) -> List<Claimant> {
+  claim every claimant in result { is_eligible(tree, occasion, claimant.person) }
+
   kinship.relatives(tree, occasion.ruler)
     .filter(kin => bar(tree, occasion, kin.person) is none)
     .map(kin => Claimant { person: kin.person, ground: :blood(kin) })
@@ -98,13 +119,29 @@ type Search {
   found: List<Claimant> = [],
 }
 
+spec fn Search.is_sound(self, tree: Tree, occasion: Occasion) -> Bool {
+  @has_heirs.items.size == tree.people.size
+    and (every id: Id {
+      if Int(id) < tree.people.size { @has_heirs[id] == has_heir(tree, occasion, id) }
+    })
+    and (every claimant in @found { is_eligible(tree, occasion, claimant.person) })
+    and (not @found.is_empty() or every is_done in @is_done.items { not is_done })
+}
+
 fn by_descent(tree: Tree, occasion: Occasion) -> List<Claimant> {
+  claim every claimant in result { is_eligible(tree, occasion, claimant.person) }
+  claim result.first()?.person == heir_by_descent(tree, occasion, lineage(tree, occasion))
+
   var search = Search {
     has_heirs: branches_with_heirs(tree, occasion),
     is_done: SideTable<Id, Bool>.filled(tree.people, false),
   }
 
-  for up, forebear in lineage(tree, occasion) {
+  forebears = lineage(tree, occasion)
+  for up, forebear in forebears {
+    invariant search.is_sound(tree, occasion)
+    invariant search.found.first()?.person == heir_by_descent(tree, occasion, forebears[..up])
+
     search.visit(tree, occasion, forebear, Route { up, path: [] }, occasion.share)
   }
 
@@ -113,8 +150,20 @@ fn by_descent(tree: Tree, occasion: Occasion) -> List<Claimant> {
 
 // Says of each person whether they could inherit, or pass a claim to a descendant who could.
 fn branches_with_heirs(tree: Tree, occasion: Occasion) -> SideTable<Id, Bool> {
+  claim result.items.size == tree.people.size
+  claim every id: Id {
+    if Int(id) < tree.people.size { result[id] == has_heir(tree, occasion, id) }
+  }
+
   var has_heirs = SideTable<Id, Bool>.filled(tree.people, false)
   for id: Id, person in reverse tree.people {
+    invariant has_heirs.items.size == tree.people.size
+    invariant every later: Id {
+      if Int(id) <= Int(later) < tree.people.size {
+        has_heirs[later] == has_heir(tree, occasion, later)
+      }
+    }
+
     has_heirs[id] = bar(tree, occasion, id) is none
       or (passes_claim(occasion.land.law, person.sex)
         and person.children.any(child => has_heirs[child]))
@@ -125,6 +174,12 @@ fn branches_with_heirs(tree: Tree, occasion: Occasion) -> SideTable<Id, Bool> {
 
 // Lists this person and then their descendants, a whole branch at a time.
 fn Search.visit(edit self, tree: Tree, occasion: Occasion, id: Id, above: Route, share: Size) {
+  proved require @is_sound(tree, occasion)
+  claim @is_sound(tree, occasion)
+  claim @found.first()?.person
+    == ((old @found).first()?.person else heir_in_branch(tree, occasion, id, share))
+  claim if has_heir(tree, occasion, id) { not @found.is_empty() }
+
   if @is_done[id] or not @has_heirs[id] { return }
 
   route = Route { up: above.up, path: above.path + [id] }
@@ -134,7 +189,20 @@ fn Search.visit(edit self, tree: Tree, occasion: Occasion, id: Id, above: Route,
 
   if passes_claim(occasion.land.law, id.sex) {
     branches = id.children.filter(child => @has_heirs[child])
-    for child in in_order(tree, occasion.land.law, branches, share) {
+    spec before = @found
+    ordered = in_order(tree, occasion.land.law, branches, share)
+    prove branches == tree.people[id].children.filter(child => has_heir(tree, occasion, child))
+    for at, child in ordered {
+      invariant @is_sound(tree, occasion)
+      invariant if at == 0 {
+        @found == before
+      } else {
+        not @found.is_empty()
+          and @found.first()?.person
+            == (before.first()?.person
+              else heir_in_branch(tree, occasion, ordered[0], share / branches.size))
+      }
+
       @visit(tree, occasion, child, route, share / branches.size)
     }
   }
@@ -144,6 +212,8 @@ fn Search.visit(edit self, tree: Tree, occasion: Occasion, id: Id, above: Route,
 
 // Takes children who are listed eldest first, and puts them in the law's order.
 fn in_order(tree: Tree, law: Law, children: [Id], share: Size) -> List<Id> {
+  claim result.first() == statutes.preferred(tree, law, children, share)
+
   match law {
     :sword | :distaff | :eldest_child | :seniority => copy children
     :youngest_child => children.reversed()

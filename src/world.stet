@@ -31,13 +31,29 @@ pub type World {
   reigns: List<Reign>,  // one for each land
   pub readonly chronicle: List<Entry> = [],
 }
+  // Every land has one ruler, who is alive and hasn't taken vows.
+  claim @reigns.size == Land.all.size and every reign in @reigns { is_free(@tree, reign.ruler) }
 
 pub World is Bytes
+
+fn is_free(tree: Tree, id: Id) -> Bool {
+  tree.people.get(Int(id)) is some(person) and person.is_free()
+}
+
+// When someone dies or takes vows, a land of theirs goes to whoever was first in line, or to a
+// newcomer if nobody was. Any other land stays where it is.
+spec fn has_passed_lawfully(before: World, after: World, person: Id, land: Land) -> Bool {
+  if before.ruler(land) != person { return after.ruler(land) == before.ruler(land) }
+  match before.line(land).first() {
+    some(heir) => after.ruler(land) == heir.person
+    none => Int(after.ruler(land)) >= before.tree.people.size
+  }
+}
 
 // `rulers` has one person for each land.
 pub fn World.new(year: Year, take tree: Tree, rulers: [Id]) -> World {
   require rulers.size == Land.all.size
-  require rulers.all(id => Int(id) < tree.people.size and tree.people[id].is_free())
+  require rulers.all(id => is_free(tree, id))
 
   World { year, tree, reigns: rulers.map(ruler => Reign { ruler }) }
 }
@@ -95,6 +111,7 @@ pub fn World.line(self, land: Land) -> List<Claimant> { succession.line(@tree, @
 
 pub fn World.bury(edit self, person: Id, cause: Cause) {
   require person.died is none
+  claim every land: Land { has_passed_lawfully(old self, self, person, land) }
 
   @record(:death(person, cause))
   @depart(person, :death)
@@ -106,6 +123,7 @@ pub fn World.bury(edit self, person: Id, cause: Cause) {
 
 pub fn World.cloister(edit self, person: Id) {
   require person.is_free()
+  claim every land: Land { has_passed_lawfully(old self, self, person, land) }
 
   @record(:vows(person))
   @depart(person, :vows)
@@ -113,28 +131,85 @@ pub fn World.cloister(edit self, person: Id) {
 
 // Returns the world as it would be if these people died now, in this order.
 pub fn World.supposing_dead(self, people: [Id]) -> World {
+  claim if people.size == 1 {
+    every land: Land { has_passed_lawfully(self, result, people[0], land) }
+  }
+
   var supposed = self
   for person in people { supposed.bury(person, :supposed) }
   supposed
 }
 
 fn World.depart(edit self, person: Id, how: Departure) {
-  // The shares of a partition are fixed before any land changes hands.
-  for occasion in @lands_of(person).map(land => @occasion(land)) { @pass_on(occasion) }
-  @tree.depart(person, how, @year)
-}
+  require Int(person) < @tree.people.size
+  claim every land: Land { has_passed_lawfully(old self, self, person, land) }
 
-fn World.pass_on(edit self, occasion: Occasion) {
-  reign = match succession.line(@tree, occasion).first() {
-    some(heir) => Reign {
-      ruler: heir.person,
-      descent: succession.descent_of(@tree, occasion, heir),
-    }
-    none => Reign {
-      ruler: @raise_house(if occasion.land.law is :distaff { :female } else { :male }),
+  // Every heir is found before any land changes hands, since that fixes the shares of a partition.
+  occasions = Land.all.map(land => @occasion(land))
+  successors = occasions.map(occasion => if occasion.ruler == person {
+    next_reign(@tree, occasion)
+  } else {
+    none
+  })
+
+  spec before = self
+  prove every at in 0..occasions.size {
+    Int(occasions[at].land) == at and occasions[at].ruler == before.reigns[at].ruler
+  }
+
+  prove every at in 0..occasions.size {
+    if successors[at] is some(reign) { reign.ruler != person and is_free(@tree, reign.ruler) }
+  }
+
+  prove every land: Land {
+    if before.ruler(land) == person {
+      successors[Int(land)]?.ruler == before.line(land).first()?.person
     }
   }
 
+  for at, occasion in occasions {
+    invariant @tree.people.size >= before.tree.people.size
+    invariant every i in 0..before.tree.people.size { @tree.people[i] == before.tree.people[i] }
+    invariant every i in 0..@reigns.size {
+      if i >= at or before.reigns[i].ruler != person {
+        @reigns[i].ruler == before.reigns[i].ruler
+      } else if successors[i] is some(reign) {
+        @reigns[i].ruler == reign.ruler
+      } else {
+        Int(@reigns[i].ruler) >= before.tree.people.size
+      }
+    }
+
+    if occasion.ruler == person { @pass_on(occasion, successors[at]) }
+  }
+
+  prove every reign in @reigns { reign.ruler != person }
+  @tree.depart(person, how, @year)
+}
+
+// Returns none if the ruler has no heir at all.
+fn next_reign(tree: Tree, occasion: Occasion) -> Reign? {
+  claim result?.ruler == succession.line(tree, occasion).first()?.person
+
+  heir = try succession.line(tree, occasion).first()
+  Reign { ruler: heir.person, descent: succession.descent_of(tree, occasion, heir) }
+}
+
+fn World.pass_on(edit self, occasion: Occasion, successor: Reign?) {
+  proved require if successor is some(reign) { is_free(@tree, reign.ruler) }
+  claim @reigns.size == old @reigns.size
+  claim every at in 0..@reigns.size { at == Int(occasion.land) or @reigns[at] == (old @reigns)[at] }
+  claim if successor is some(reign) {
+    @ruler(occasion.land) == reign.ruler
+  } else {
+    Int(@ruler(occasion.land)) >= old @tree.people.size
+  }
+
+  claim @tree.people.size >= old @tree.people.size
+  claim every at in 0..old @tree.people.size { @tree.people[at] == (old @tree.people)[at] }
+
+  sex: Sex = if occasion.land.law is :distaff { :female } else { :male }
+  reign = successor else Reign { ruler: @raise_house(sex) }
   @record(:succession(occasion, reign.ruler))
   @reigns[Int(occasion.land)] = reign
 }
