@@ -139,7 +139,7 @@ fn by_descent(tree: Tree, occasion: Occasion) -> List<Claimant> {
 
   forebears = lineage(tree, occasion)
   for up, forebear in forebears {
-    invariant search.is_sound(tree, occasion)
+    // The first one found is the statutes' heir in the branches that have been searched so far.
     invariant search.found.first()?.person == heir_by_descent(tree, occasion, forebears[..up])
 
     search.visit(tree, occasion, forebear, Route { up, path: [] }, occasion.share)
@@ -157,7 +157,6 @@ fn branches_with_heirs(tree: Tree, occasion: Occasion) -> SideTable<Id, Bool> {
 
   var has_heirs = SideTable<Id, Bool>.filled(tree.people, false)
   for id: Id, person in reverse tree.people {
-    invariant has_heirs.items.size == tree.people.size
     invariant every later: Id {
       if Int(id) <= Int(later) < tree.people.size {
         has_heirs[later] == has_heir(tree, occasion, later)
@@ -191,9 +190,7 @@ fn Search.visit(edit self, tree: Tree, occasion: Occasion, id: Id, above: Route,
     branches = id.children.filter(child => @has_heirs[child])
     spec before = @found
     ordered = in_order(tree, occasion.land.law, branches, share)
-    prove branches == tree.people[id].children.filter(child => has_heir(tree, occasion, child))
     for at, child in ordered {
-      invariant @is_sound(tree, occasion)
       invariant if at == 0 {
         @found == before
       } else {

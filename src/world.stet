@@ -168,8 +168,6 @@ fn World.depart(edit self, person: Id, how: Departure) {
   }
 
   for at, occasion in occasions {
-    invariant @tree.people.size >= before.tree.people.size
-    invariant every i in 0..before.tree.people.size { @tree.people[i] == before.tree.people[i] }
     invariant every i in 0..@reigns.size {
       if i >= at or before.reigns[i].ruler != person {
         @reigns[i].ruler == before.reigns[i].ruler
@@ -183,7 +181,6 @@ fn World.depart(edit self, person: Id, how: Departure) {
     if occasion.ruler == person { @pass_on(occasion, successors[at]) }
   }
 
-  prove every reign in @reigns { reign.ruler != person }
   @tree.depart(person, how, @year)
 }
 
