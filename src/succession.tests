@@ -1,3 +1,5 @@
+import random
+import ./years
 import ./sketch { named, sketch, some_occasion, tangled_tree }
 
 // Names those in line. Brackets mark the ones who have only their blood to go on.
@@ -232,4 +234,34 @@ test "the generated trees have cousin marriages and deep lines" {
   }
 
   expect doubled >= 20 and deepest >= 5
+}
+
+// The code searches back from the ruler by a descent that each succession updates. The model has no
+// use for that, and ranks everyone from the founder of the line.
+test "over centuries, a land goes to the best-placed descendant of its line's founder" {
+  set_time_limit(120s)
+  var dice = random.new(each(1..3)), world = years.opening_world(edit dice), compared = 0
+  for _ in 0..200 { years.pass_year(edit world, edit dice, _ => true) }
+
+  tree = world.tree
+  var founders = Map<Land, Id>()
+  for entry in world.chronicle {
+    :succession(occasion, heir) = entry.event else continue
+    if occasion.land.law is not :sons_first | :eldest_child | :youngest_child { continue }
+
+    founder = founders.get(occasion.land) else occasion.ruler
+    from_founder = Occasion { land: occasion.land, ruler: founder, tick: occasion.tick }
+    ranked = everyone(tree)
+      .filter(id => bar(tree, occasion, id) is none)
+      .filter_map(id => model_rank(tree, from_founder, id).map(key => (key, id)))
+      .sorted()
+    if ranked.first() is some((_, best)) {
+      expect heir == best
+      compared += 1
+    }
+
+    founders[occasion.land] = if ranked.is_empty() { heir } else { founder }
+  }
+
+  expect compared > 20
 }
