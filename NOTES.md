@@ -1,8 +1,9 @@
 # Notes
 
 ## Open questions
-- The spec doesn't say whether the heir has to be of the player's family. Here the player wins only if so, and loses if a rival gathers every crown.
+- The spec doesn't say whether the heir has to be of the player's family. Here the player wins only if so, and loses if a rival gathers every crown or the player's house dies out.
 - The spec doesn't say what happens when a law finds nobody. Here the land goes to the last ruler's nearest blood relative, and failing that to a new house.
+- "The oldest of the royal house" is taken to include women, and to mean those born into the ruler's house.
 
 ## Rules that must always hold
 1. Every land passes as its stated law says, through cousin marriages, dead heirs and extinct branches, and always has one living ruler.
@@ -12,3 +13,19 @@
 5. Nobody has two spouses, or marries under age or within their close family.
 6. A saved campaign goes on exactly as it would have, and a file that can't be read is never overwritten.
 7. The campaign can be won, and it's won just when one of my house holds every crown.
+
+## Other rules
+- The laws are stated in full in src/lands.stet, and shown by `l`. Three counties have laws too, and bring gold, but aren't needed to win.
+- A year brings deaths, then births, then rival weddings. People die one at a time, and their lands pass on at once. If a death gathers every crown, the year stops there.
+- Children can reign. Nobody is born after their father's death.
+- People may marry at 16. Cousins may marry, but nobody may marry a descendant of their own or of either parent.
+- Each marriage names the house of its children. Nobody ever changes house.
+- Rivals start matchmaking at 20, never propose to the player, and turn to the gentry at 24. They leave lesser members unwed when the house has young people enough.
+- Nobody in the player's house marries unless the player arranges it. A match within the house is free, and a spouse from the gentry costs 10 gold.
+- A house that gains by a match gives a dowry, and one that loses asks gold. It refuses outright below -110 points, or if a crowned head's children would take another name.
+- The player starts with 150 gold, and gets 6 a year and 3 more for each land of the house. Rivals keep no treasury.
+- Vows are for the player's house, from 16. They cost 30 gold, and more for lands and near claims. They end a marriage, and pass lands on as a death does. The last of the house can't take them.
+- When fewer than eight houses are left, a landless one is raised.
+- No order is taken during a preview, and a preview is never saved.
+- `n` passes at most ten years.
+- Ctrl-C or a signal saves the campaign if it has been played. A save is refused if something else has changed the file, and `--seed` is refused if the file exists.
