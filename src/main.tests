@@ -5,6 +5,7 @@ import sockets { FakeSignals }
 import system { FakeDisk, FakeEnv, FakeLog, FakeStdin, FakeStdout }
 import tasks
 import unix { FakeTerminal }
+import ./playing
 
 with Env = FakeEnv.new(),
   Fs, Disk, FileInfo, FileControl = FakeDisk.new(),
@@ -94,7 +95,7 @@ test "of two copies that save at once, one is told, and the other's campaign is 
 }
 
 test "a crash or a failing disk leaves the old campaign or the new one" {
-  var game = Campaign.new(1), first = Slot.new("crowns.save")
+  var game = playing.small_court().app.game, first = Slot.new("crowns.save")
   first.save(game)
   game.advance()
   simulate(() => sim.with_crashes(() => {
@@ -103,7 +104,7 @@ test "a crash or a failing disk leaves the old campaign or the new one" {
   }))
 
   Disk.restart(Sim.below(9))
-  expect saved_year() is some(1000 | 1001)
+  expect saved_year() is some(28 | 29)
 }
 
 test "it says so if there's no terminal" {
