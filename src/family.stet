@@ -55,6 +55,27 @@ pub type Tree {
   claim every at, person in @people {
     every child in person.children { at < Int(child) < @people.size }
   }
+  // Everyone's children are just those who name them as father or mother.
+  claim every at, person in @people {
+    every child in person.children { is_child_of(@people, child, at) }
+  }
+  // allow(slow-guard): the inner loop is over one parent's children
+  claim every at, person in @people {
+    is_parent_of(@people, person.father, :male, at)
+      and is_parent_of(@people, person.mother, :female, at)
+  }
+  // Children are listed eldest first, and twins in the order that they came.
+  claim every person in @people {
+    every at in 1..person.children.size {
+      is_elder(@people, person.children[at - 1], person.children[at])
+    }
+  }
+  // Every house and former spouse that's named exists.
+  claim every person in @people {
+    Int(person.house) < @houses.size
+      and (person.marriage is not some(marriage) or Int(marriage.house) < @houses.size)
+      and (person.former_spouse is not some(spouse) or Int(spouse) < @people.size)
+  }
   // A marriage joins one man and one woman, each of whom has only the other, and is still free.
   claim every at, person in @people {
     person.marriage is none or (person.is_free() and is_returned(@people, at, person))
@@ -67,6 +88,24 @@ pub type Tree {
   }
 
 pub Tree is Bytes
+
+fn is_child_of(people: [Person], child: Id, parent_at: Int) -> Bool {
+  person = people.get(Int(child)) else return false
+  (person.father is some(father) and Int(father) == parent_at)
+    or (person.mother is some(mother) and Int(mother) == parent_at)
+}
+
+// Whether this parent, if one is recorded, is of this sex and lists the child.
+fn is_parent_of(people: [Person], parent: Id?, sex: Sex, child_at: Int) -> Bool {
+  person = people.get(Int(parent else return true)) else return false
+  person.sex == sex and person.children.any(child => Int(child) == child_at)
+}
+
+fn is_elder(people: [Person], elder: Id, younger: Id) -> Bool {
+  elder < younger
+    and Int(younger) < people.size
+    and people[Int(elder)].born <= people[Int(younger)].born
+}
 
 // Whether the spouse of the person at this position is of the other sex, and married to them.
 fn is_returned(people: [Person], at: Int, person: Person) -> Bool {
@@ -111,6 +150,7 @@ pub fn Tree.add_stranger(edit self, name: Str, sex: Sex, house: HouseId, born: Y
 // Adds a child of this woman and her husband.
 pub fn Tree.add_child(edit self, mother: Id, name: Str, sex: Sex, born: Year) -> Id {
   require mother.sex is :female
+  proved require every person in @people { person.born <= born }
 
   Marriage { spouse: father, house } = mother.marriage else panic("the mother isn't married")
   child = Id(@people.size)

@@ -33,6 +33,8 @@ pub type World {
 }
   // Every land has one ruler, who is alive and hasn't taken vows.
   claim @reigns.size == Land.all.size and every reign in @reigns { is_free(@tree, reign.ruler) }
+  // Nobody was born in a year that's still to come.
+  claim every person in @tree.people { person.born <= @year }
 
 pub World is Bytes
 
@@ -54,6 +56,7 @@ spec fn has_passed_lawfully(before: World, after: World, person: Id, land: Land)
 pub fn World.new(year: Year, take tree: Tree, rulers: [Id]) -> World {
   require rulers.size == Land.all.size
   require rulers.all(id => is_free(tree, id))
+  require tree.people.all(person => person.born <= year)
 
   World { year, tree, reigns: rulers.map(ruler => Reign { ruler }) }
 }
