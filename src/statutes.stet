@@ -1,6 +1,6 @@
 // The laws of inheritance, stated for the prover. None of this runs, and it calls nothing of the
 // code that it judges.
-import ./family { Id, Tree }
+import ./family { Id, Sex, Tree }
 import ./lands { Law }
 import ./succession { Claimant, Occasion }
 
@@ -61,6 +61,26 @@ pub spec fn heir_in_branch(tree: Tree, occasion: Occasion, id: Id, share: Int) -
   heir_in_branch(tree, occasion, next, share / branches.size)
 }
 
+// This person, and then their father and his fathers, or else their mother and her mothers.
+pub spec fn line_of_parents(tree: Tree, id: Id, sex: Sex) -> [Id] {
+  decreases Int(id)
+
+  if Int(id) >= tree.people.size { return [id] }
+  person = tree.people[id]
+  parent = (if sex is :male { person.father } else { person.mother }) else return [id]
+  [id] + line_of_parents(tree, parent, sex)
+}
+
+// The ruler, and then the forebears whose branches are searched, nearest first.
+pub spec fn searched(tree: Tree, occasion: Occasion) -> [Id] {
+  match occasion.land.law {
+    :sword => line_of_parents(tree, occasion.ruler, :male)
+    :distaff => line_of_parents(tree, occasion.ruler, :female)
+    :sons_first | :seniority | :partition | :eldest_child | :youngest_child =>
+      [occasion.ruler] + occasion.descent
+  }
+}
+
 // The heir in the first of these forebears' branches that has one.
 pub spec fn heir_by_descent(tree: Tree, occasion: Occasion, forebears: [Id]) -> Id? {
   last = forebears.last() else return none
@@ -75,14 +95,21 @@ pub spec fn is_royal(tree: Tree, occasion: Occasion, id: Id) -> Bool {
     and tree.people[id].house == tree.people[occasion.ruler].house
 }
 
-// If anyone is royal, the line starts with one who is, and nobody royal was born in an earlier
-// year.
+// Of two who were born in one year, the elder is the one who was added to the tree first.
+pub spec fn is_no_younger(tree: Tree, id: Id, other: Id) -> Bool {
+  Int(id) < tree.people.size
+    and Int(other) < tree.people.size
+    and (tree.people[id].born < tree.people[other].born
+      or (tree.people[id].born == tree.people[other].born and id <= other))
+}
+
+// If anyone is royal, the line starts with the oldest who is.
 pub spec fn is_led_by_oldest(tree: Tree, occasion: Occasion, line: [Claimant]) -> Bool {
   every id: Id {
     if is_royal(tree, occasion, id) {
       line.size > 0
         and is_royal(tree, occasion, line[0].person)
-        and tree.people[line[0].person].born <= tree.people[id].born
+        and is_no_younger(tree, line[0].person, id)
     }
   }
 }

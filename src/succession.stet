@@ -3,7 +3,9 @@
 import ./family { Id, Sex, Tick, Tree }
 import ./kinship { Kin }
 import ./lands { Land, Law }
-import ./statutes { has_heir, heir_by_descent, heir_in_branch, is_eligible, is_led_by_oldest }
+import ./statutes {
+  has_heir, heir_by_descent, heir_in_branch, is_eligible, is_led_by_oldest, searched,
+}
 
 // All that a succession depends on besides the tree. It's kept in the chronicle, so that a past
 // succession can be worked out again.
@@ -52,7 +54,7 @@ pub table passes_claim(law: Law, parent: Sex) -> Bool {
 pub fn line(tree: Tree, occasion: Occasion) -> List<Claimant> {
   claim every claimant in result { is_eligible(tree, occasion, claimant.person) }
   claim if occasion.land.law is not :seniority
-      and heir_by_descent(tree, occasion, lineage(tree, occasion)) is some(heir) {
+      and heir_by_descent(tree, occasion, searched(tree, occasion)) is some(heir) {
     result.size > 0 and result[0].person == heir
   }
 
@@ -70,11 +72,18 @@ pub fn line(tree: Tree, occasion: Occasion) -> List<Claimant> {
 
 // Returns the ruler, and then the forebears whose lines are searched in turn.
 pub fn lineage(tree: Tree, occasion: Occasion) -> List<Id> {
+  claim result == searched(tree, occasion)
+
   law = occasion.land.law
   if law is not :sword | :distaff { return [occasion.ruler] + occasion.descent }
 
   var found: List<Id> = [occasion.ruler], last = occasion.ruler
   loop {
+    invariant found.size > 0 and found[found.size - 1] == last
+    invariant searched(tree, occasion)
+      == found[..found.size - 1]
+        + statutes.line_of_parents(tree, last, if law is :sword { :male } else { :female })
+
     last = (if law is :sword { last.father } else { last.mother }) else return found
     found.push(last)
   }
@@ -130,7 +139,7 @@ spec fn Search.is_sound(self, tree: Tree, occasion: Occasion) -> Bool {
 
 fn by_descent(tree: Tree, occasion: Occasion) -> List<Claimant> {
   claim every claimant in result { is_eligible(tree, occasion, claimant.person) }
-  claim result.first()?.person == heir_by_descent(tree, occasion, lineage(tree, occasion))
+  claim result.first()?.person == heir_by_descent(tree, occasion, searched(tree, occasion))
 
   var search = Search {
     has_heirs: branches_with_heirs(tree, occasion),

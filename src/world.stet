@@ -42,6 +42,18 @@ fn is_free(tree: Tree, id: Id) -> Bool {
   tree.people.get(Int(id)) is some(person) and person.is_free()
 }
 
+// The lands of Tress are dealt out in the order Ambry, Sorrel, Quill. This says how many of its
+// ruler's come before this one.
+spec fn share_of(world: World, land: Land) -> Int {
+  before: [Land] = match land {
+    :sorrel => [:ambry]
+    :quill => [:ambry, :sorrel]
+    else => []
+  }
+
+  before.count(other => world.ruler(other) == world.ruler(land))
+}
+
 // When someone dies or takes vows, a land of theirs goes to whoever was first in line, or to a
 // newcomer if nobody was. Any other land stays where it is.
 spec fn has_passed_lawfully(before: World, after: World, person: Id, land: Land) -> Bool {
@@ -100,6 +112,9 @@ pub fn World.sovereign(self) -> Id? {
 
 // The succession that there would be if this land's ruler died now.
 pub fn World.occasion(self, land: Land) -> Occasion {
+  claim result.land == land and result.ruler == @ruler(land) and result.tick == @tree.now
+  claim result.descent == @reigns[Int(land)].descent and result.share == share_of(self, land)
+
   Reign { ruler, descent } = @reigns[Int(land)]
   share = if land.law is :partition {
     Land.all[..Int(land)].count(other => other.law is :partition and @ruler(other) == ruler)
