@@ -1,6 +1,7 @@
 // The laws of inheritance, stated for the prover. None of this runs, and it calls nothing of the
 // code that it judges.
 import ./family { Id, Sex, Tree }
+import ./kinship { Kin }
 import ./lands { Law }
 import ./succession { Claimant, Occasion }
 
@@ -112,4 +113,75 @@ pub spec fn is_led_by_oldest(tree: Tree, occasion: Occasion, line: [Claimant]) -
         and is_no_younger(tree, line[0].person, id)
     }
   }
+}
+
+// Whether `id` is this many generations above `person`.
+pub spec fn is_forebear(tree: Tree, person: Id, id: Id, up: Int) -> Bool {
+  decreases up
+
+  if Int(id) >= tree.people.size or up < 0 { return false }
+  if up == 0 { return id == person }
+  any child in tree.people[id].children { is_forebear(tree, person, child, up - 1) }
+}
+
+// Whether `id` is `down` generations below someone who is `up` generations above `person`.
+pub spec fn is_kin(tree: Tree, person: Id, id: Id, up: Int, down: Int) -> Bool {
+  decreases down
+
+  if Int(id) >= tree.people.size or down < 0 { return false }
+  if down == 0 { return is_forebear(tree, person, id, up) }
+  (tree.people[id].father is some(father) and is_kin(tree, person, father, up, down - 1))
+    or (tree.people[id].mother is some(mother) and is_kin(tree, person, mother, up, down - 1))
+}
+
+// Descendants come first, then the parents and their descendants, and so on. Among those it's the
+// nearer generation, and then the elder.
+pub spec fn is_no_further(tree: Tree, kin: Kin, other: Kin) -> Bool {
+  if kin.up != other.up { return kin.up < other.up }
+  if kin.down != other.down { return kin.down < other.down }
+  is_no_younger(tree, kin.person, other.person)
+}
+
+pub spec fn is_eligible_kin(tree: Tree, occasion: Occasion, kin: Kin) -> Bool {
+  is_eligible(tree, occasion, kin.person)
+    and is_kin(tree, occasion.ruler, kin.person, kin.up, kin.down)
+}
+
+pub spec fn is_nearest_blood(tree: Tree, occasion: Occasion, kin: Kin) -> Bool {
+  is_eligible_kin(tree, occasion, kin) and every other: Kin {
+    if is_eligible_kin(tree, occasion, other) { is_no_further(tree, kin, other) }
+  }
+}
+
+// Whether the land's own law finds anybody.
+pub spec fn has_lawful_heir(tree: Tree, occasion: Occasion) -> Bool {
+  if occasion.land.law is :seniority {
+    return any id: Id { is_royal(tree, occasion, id) }
+  }
+
+  heir_by_descent(tree, occasion, searched(tree, occasion)) is not none
+}
+
+// The whole law. `heir` is none if a new house has to be raised.
+pub spec fn is_heir(tree: Tree, occasion: Occasion, heir: Id?) -> Bool {
+  if not has_lawful_heir(tree, occasion) {
+    return match heir {
+      some(id) => any kin: Kin { kin.person == id and is_nearest_blood(tree, occasion, kin) }
+      none => every kin: Kin { not is_eligible_kin(tree, occasion, kin) }
+    }
+  }
+
+  if occasion.land.law is :seniority {
+    heir is some(oldest) and is_royal(tree, occasion, oldest) and every id: Id {
+      if is_royal(tree, occasion, id) { is_no_younger(tree, oldest, id) }
+    }
+  } else {
+    heir == heir_by_descent(tree, occasion, searched(tree, occasion))
+  }
+}
+
+// The law never leaves a choice.
+pub proof fn names_one_heir(tree: Tree, occasion: Occasion, heir: Id?, rival: Id?) {
+  require is_heir(tree, occasion, heir), is_heir(tree, occasion, rival)
+  claim heir == rival
 }

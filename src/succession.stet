@@ -53,12 +53,7 @@ pub table passes_claim(law: Law, parent: Sex) -> Bool {
 // Returns everyone who could inherit, the heir first.
 pub fn line(tree: Tree, occasion: Occasion) -> List<Claimant> {
   claim every claimant in result { is_eligible(tree, occasion, claimant.person) }
-  claim if occasion.land.law is not :seniority
-      and heir_by_descent(tree, occasion, searched(tree, occasion)) is some(heir) {
-    result.size > 0 and result[0].person == heir
-  }
-
-  claim if occasion.land.law is :seniority { is_led_by_oldest(tree, occasion, result) }
+  claim statutes.is_heir(tree, occasion, result.first()?.person)
 
   lawful = if occasion.land.law is :seniority {
     by_age(tree, occasion)
@@ -98,6 +93,7 @@ pub fn descent_of(tree: Tree, occasion: Occasion, claimant: Claimant) -> List<Id
 fn by_age(tree: Tree, occasion: Occasion) -> List<Claimant> {
   claim every claimant in result { is_eligible(tree, occasion, claimant.person) }
   claim is_led_by_oldest(tree, occasion, result)
+  claim every claimant in result { statutes.is_royal(tree, occasion, claimant.person) }
 
   var members = List<Id>()
   for id: Id, person in tree.people {
@@ -115,6 +111,12 @@ fn by_age(tree: Tree, occasion: Occasion) -> List<Claimant> {
 
 fn by_blood(tree: Tree, occasion: Occasion) -> List<Claimant> {
   claim every claimant in result { is_eligible(tree, occasion, claimant.person) }
+  claim match result.first() {
+    some(heir) => heir.ground is :blood(kin)
+      and kin.person == heir.person
+      and statutes.is_nearest_blood(tree, occasion, kin)
+    none => every kin: Kin { not statutes.is_eligible_kin(tree, occasion, kin) }
+  }
 
   kinship.relatives(tree, occasion.ruler)
     .filter(kin => bar(tree, occasion, kin.person) is none)
