@@ -62,6 +62,17 @@ pub spec fn heir_in_branch(tree: Tree, occasion: Occasion, id: Id, share: Int) -
   heir_in_branch(tree, occasion, next, share / branches.size)
 }
 
+// The line that leads from this person down to that heir, including both.
+pub spec fn path_in_branch(tree: Tree, occasion: Occasion, id: Id, share: Int) -> [Id] {
+  decreases tree.people.size - Int(id)
+
+  if not has_heir(tree, occasion, id) { return [] }
+  if is_eligible(tree, occasion, id) { return [id] }
+  branches = tree.people[id].children.filter(child => has_heir(tree, occasion, child))
+  next = preferred(tree, occasion.land.law, branches, share) else return []
+  [id] + path_in_branch(tree, occasion, next, share / branches.size)
+}
+
 // This person, and then their father and his fathers, or else their mother and her mothers.
 pub spec fn line_of_parents(tree: Tree, id: Id, sex: Sex) -> [Id] {
   decreases Int(id)
@@ -87,6 +98,17 @@ pub spec fn heir_by_descent(tree: Tree, occasion: Occasion, forebears: [Id]) -> 
   last = forebears.last() else return none
   heir_by_descent(tree, occasion, forebears[..forebears.size - 1])
     else heir_in_branch(tree, occasion, last, occasion.share)
+}
+
+// The forebears through whom the land comes to its heir, nearest first. They lead up to the
+// forebear in whose branch the heir was found, and on from there as the old ruler's did. There are
+// none for an heir by age or by blood, who founds a new line.
+pub spec fn descent_of_heir(tree: Tree, occasion: Occasion) -> [Id] {
+  if occasion.land.law is :seniority { return [] }
+  forebears = searched(tree, occasion)
+  up = forebears.find_where(id => has_heir(tree, occasion, id)) else return []
+  path = path_in_branch(tree, occasion, forebears[up], occasion.share)
+  if path.is_empty() { [] } else { path.reversed()[1..] + forebears[up + 1..] }
 }
 
 // Whether this person is eligible, and was born into the ruler's house.

@@ -4,7 +4,8 @@ import ./family { Id, Sex, Tick, Tree }
 import ./kinship { Kin }
 import ./lands { Land, Law }
 import ./statutes {
-  has_heir, heir_by_descent, heir_in_branch, is_eligible, is_led_by_oldest, searched,
+  has_heir, heir_by_descent, heir_in_branch, is_eligible, is_led_by_oldest, path_in_branch,
+  searched,
 }
 
 // All that a succession depends on besides the tree. It's kept in the chronicle, so that a past
@@ -54,6 +55,7 @@ pub table passes_claim(law: Law, parent: Sex) -> Bool {
 pub fn line(tree: Tree, occasion: Occasion) -> List<Claimant> {
   claim every claimant in result { is_eligible(tree, occasion, claimant.person) }
   claim statutes.is_heir(tree, occasion, result.first()?.person)
+  claim if result.first() is some(heir) { records_descent(tree, occasion, heir.ground) }
 
   lawful = if occasion.land.law is :seniority {
     by_age(tree, occasion)
@@ -63,6 +65,17 @@ pub fn line(tree: Tree, occasion: Occasion) -> List<Claimant> {
 
   listed = Set.of(lawful.map(claimant => claimant.person))
   lawful + by_blood(tree, occasion).filter(claimant => not listed.has(claimant.person))
+}
+
+// Whether the heir's ground leads to the descent that the statutes give them.
+pub spec fn records_descent(tree: Tree, occasion: Occasion, ground: Ground) -> Bool {
+  forebears = searched(tree, occasion)
+  statutes.descent_of_heir(tree, occasion) == match ground {
+    :descent(Route { up, path }) if up < forebears.size and path.size > 0 =>
+      path.reversed()[1..] + forebears[up + 1..]
+    :descent(_) => return false
+    :age | :blood(_) => []
+  }
 }
 
 // Returns the ruler, and then the forebears whose lines are searched in turn.
@@ -86,6 +99,10 @@ pub fn lineage(tree: Tree, occasion: Occasion) -> List<Id> {
 
 // Returns the forebears through whom the land comes to this claimant, nearest first.
 pub fn descent_of(tree: Tree, occasion: Occasion, claimant: Claimant) -> List<Id> {
+  claim if records_descent(tree, occasion, claimant.ground) {
+    result == statutes.descent_of_heir(tree, occasion)
+  }
+
   :descent(Route { up, path }) = claimant.ground else return []
   path.reversed()[1..] + lineage(tree, occasion)[up + 1..]
 }
@@ -93,7 +110,9 @@ pub fn descent_of(tree: Tree, occasion: Occasion, claimant: Claimant) -> List<Id
 fn by_age(tree: Tree, occasion: Occasion) -> List<Claimant> {
   claim every claimant in result { is_eligible(tree, occasion, claimant.person) }
   claim is_led_by_oldest(tree, occasion, result)
-  claim every claimant in result { statutes.is_royal(tree, occasion, claimant.person) }
+  claim every claimant in result {
+    statutes.is_royal(tree, occasion, claimant.person) and claimant.ground is :age
+  }
 
   var members = List<Id>()
   for id: Id, person in tree.people {
@@ -139,9 +158,26 @@ spec fn Search.is_sound(self, tree: Tree, occasion: Occasion) -> Bool {
     and (not @found.is_empty() or every is_done in @is_done.items { not is_done })
 }
 
+// The first claimant is reached from the first of these forebears who has an heir.
+spec fn is_first_route(tree: Tree, occasion: Occasion, forebears: [Id], found: [Claimant]) -> Bool {
+  first = found.first() else return every id in forebears { not has_heir(tree, occasion, id) }
+  first.ground is :descent(Route { up, path })
+    and up < forebears.size
+    and has_heir(tree, occasion, forebears[up])
+    and (every at in 0..up { not has_heir(tree, occasion, forebears[at]) })
+    and path.size > 0
+    and path == path_in_branch(tree, occasion, forebears[up], occasion.share)
+}
+
+// Whether the first claimant is reached by this route.
+spec fn starts_by(found: [Claimant], up: Int, path: [Id]) -> Bool {
+  found.size > 0 and found[0].ground is :descent(route) and route.up == up and route.path == path
+}
+
 fn by_descent(tree: Tree, occasion: Occasion) -> List<Claimant> {
   claim every claimant in result { is_eligible(tree, occasion, claimant.person) }
   claim result.first()?.person == heir_by_descent(tree, occasion, searched(tree, occasion))
+  claim is_first_route(tree, occasion, searched(tree, occasion), result)
 
   var search = Search {
     has_heirs: branches_with_heirs(tree, occasion),
@@ -152,6 +188,7 @@ fn by_descent(tree: Tree, occasion: Occasion) -> List<Claimant> {
   for up, forebear in forebears {
     // The first one found is the statutes' heir in the branches that have been searched so far.
     invariant search.found.first()?.person == heir_by_descent(tree, occasion, forebears[..up])
+    invariant is_first_route(tree, occasion, forebears[..up], search.found)
 
     search.visit(tree, occasion, forebear, Route { up, path: [] }, occasion.share)
   }
@@ -189,6 +226,12 @@ fn Search.visit(edit self, tree: Tree, occasion: Occasion, id: Id, above: Route,
   claim @found.first()?.person
     == ((old @found).first()?.person else heir_in_branch(tree, occasion, id, share))
   claim if has_heir(tree, occasion, id) { not @found.is_empty() }
+  claim if not (old @found).is_empty() {
+    @found.first() == (old @found).first()
+  } else if has_heir(tree, occasion, id) {
+    path_in_branch(tree, occasion, id, share).size > 0
+      and starts_by(@found, above.up, above.path + path_in_branch(tree, occasion, id, share))
+  }
 
   if @is_done[id] or not @has_heirs[id] { return }
 
@@ -209,6 +252,16 @@ fn Search.visit(edit self, tree: Tree, occasion: Occasion, id: Id, above: Route,
           and @found.first()?.person
             == (before.first()?.person
               else heir_in_branch(tree, occasion, ordered[0], share / branches.size))
+      }
+
+      invariant if not before.is_empty() {
+        @found.first() == before.first()
+      } else if at > 0 {
+        starts_by(
+          @found,
+          route.up,
+          route.path + path_in_branch(tree, occasion, ordered[0], share / branches.size),
+        )
       }
 
       @visit(tree, occasion, child, route, share / branches.size)

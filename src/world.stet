@@ -4,6 +4,7 @@ import bytes { Bytes }
 import ./family { Departure, HouseId, Id, Person, Sex, Tree, Year }
 import ./lands { Land }
 import ./names
+import ./statutes
 import ./succession { Claimant, Occasion }
 
 const age_of_founders = 24
@@ -52,6 +53,33 @@ spec fn share_of(world: World, land: Land) -> Int {
   }
 
   before.count(other => world.ruler(other) == world.ruler(land))
+}
+
+// The succession that's due if this land's ruler dies.
+spec fn occasion_of(world: World, land: Land) -> Occasion {
+  Reign { ruler, descent } = world.reigns[Int(land)]
+  Occasion { land, ruler, descent, share: share_of(world, land), tick: world.tree.now }
+}
+
+// Whether this is the reign that the statutes give. Anyone who isn't in the tree yet is a newcomer.
+spec fn is_lawful(tree: Tree, occasion: Occasion, reign: Reign) -> Bool {
+  if Int(reign.ruler) >= tree.people.size {
+    statutes.is_heir(tree, occasion, none) and reign.descent.is_empty()
+  } else {
+    statutes.is_heir(tree, occasion, reign.ruler)
+      and reign.descent == statutes.descent_of_heir(tree, occasion)
+  }
+}
+
+// Each of this person's lands has passed as the statutes say, and every other reign is as it was.
+spec fn has_handed_on(before: World, after: World, person: Id) -> Bool {
+  every land: Land {
+    if before.ruler(land) == person {
+      is_lawful(before.tree, occasion_of(before, land), after.reigns[Int(land)])
+    } else {
+      after.reigns[Int(land)] == before.reigns[Int(land)]
+    }
+  }
 }
 
 // When someone dies or takes vows, a land of theirs goes to whoever was first in line, or to a
@@ -112,8 +140,7 @@ pub fn World.sovereign(self) -> Id? {
 
 // The succession that there would be if this land's ruler died now.
 pub fn World.occasion(self, land: Land) -> Occasion {
-  claim result.land == land and result.ruler == @ruler(land) and result.tick == @tree.now
-  claim result.descent == @reigns[Int(land)].descent and result.share == share_of(self, land)
+  claim result == occasion_of(self, land)
 
   Reign { ruler, descent } = @reigns[Int(land)]
   share = if land.law is :partition {
@@ -125,11 +152,16 @@ pub fn World.occasion(self, land: Land) -> Occasion {
   Occasion { land, ruler, descent, share, tick: @tree.now }
 }
 
-pub fn World.line(self, land: Land) -> List<Claimant> { succession.line(@tree, @occasion(land)) }
+pub fn World.line(self, land: Land) -> List<Claimant> {
+  claim statutes.is_heir(@tree, occasion_of(self, land), result.first()?.person)
+
+  succession.line(@tree, @occasion(land))
+}
 
 pub fn World.bury(edit self, person: Id, cause: Cause) {
   require person.died is none
   claim every land: Land { has_passed_lawfully(old self, self, person, land) }
+  claim has_handed_on(old self, self, person)
 
   @record(:death(person, cause))
   @depart(person, :death)
@@ -142,6 +174,7 @@ pub fn World.bury(edit self, person: Id, cause: Cause) {
 pub fn World.cloister(edit self, person: Id) {
   require person.is_free()
   claim every land: Land { has_passed_lawfully(old self, self, person, land) }
+  claim has_handed_on(old self, self, person)
 
   @record(:vows(person))
   @depart(person, :vows)
@@ -161,6 +194,7 @@ pub fn World.supposing_dead(self, people: [Id]) -> World {
 fn World.depart(edit self, person: Id, how: Departure) {
   require Int(person) < @tree.people.size
   claim every land: Land { has_passed_lawfully(old self, self, person, land) }
+  claim has_handed_on(old self, self, person)
 
   // Every heir is found before any land changes hands, since that fixes the shares of a partition.
   occasions = Land.all.map(land => @occasion(land))
@@ -185,14 +219,25 @@ fn World.depart(edit self, person: Id, how: Departure) {
     }
   }
 
+  prove every land: Land { occasions[Int(land)] == occasion_of(before, land) }
+
+  prove every land: Land {
+    if before.ruler(land) == person {
+      match successors[Int(land)] {
+        some(reign) => is_lawful(before.tree, occasion_of(before, land), reign)
+        none => statutes.is_heir(before.tree, occasion_of(before, land), none)
+      }
+    }
+  }
+
   for at, occasion in occasions {
     invariant every i in 0..@reigns.size {
       if i >= at or before.reigns[i].ruler != person {
-        @reigns[i].ruler == before.reigns[i].ruler
+        @reigns[i] == before.reigns[i]
       } else if successors[i] is some(reign) {
-        @reigns[i].ruler == reign.ruler
+        @reigns[i] == reign
       } else {
-        Int(@reigns[i].ruler) >= before.tree.people.size
+        Int(@reigns[i].ruler) >= before.tree.people.size and @reigns[i].descent.is_empty()
       }
     }
 
@@ -205,6 +250,8 @@ fn World.depart(edit self, person: Id, how: Departure) {
 // Returns none if the ruler has no heir at all.
 fn next_reign(tree: Tree, occasion: Occasion) -> Reign? {
   claim result?.ruler == succession.line(tree, occasion).first()?.person
+  claim statutes.is_heir(tree, occasion, result?.ruler)
+  claim if result is some(reign) { reign.descent == statutes.descent_of_heir(tree, occasion) }
 
   heir = try succession.line(tree, occasion).first()
   Reign { ruler: heir.person, descent: succession.descent_of(tree, occasion, heir) }
@@ -215,9 +262,10 @@ fn World.pass_on(edit self, occasion: Occasion, successor: Reign?) {
   claim @reigns.size == old @reigns.size
   claim every at in 0..@reigns.size { at == Int(occasion.land) or @reigns[at] == (old @reigns)[at] }
   claim if successor is some(reign) {
-    @ruler(occasion.land) == reign.ruler
+    @reigns[Int(occasion.land)] == reign
   } else {
     Int(@ruler(occasion.land)) >= old @tree.people.size
+      and @reigns[Int(occasion.land)].descent.is_empty()
   }
 
   claim @tree.people.size >= old @tree.people.size
