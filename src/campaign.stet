@@ -5,7 +5,7 @@ import ./diplomacy { Match, Reply }
 import ./family { Id, Impediment }
 import ./lands { Land }
 import ./outlook { Outlook }
-import ./world { World }
+import ./world { World, has_handed_on, has_same_reigns }
 import ./years
 
 const starting_gold = 150
@@ -79,6 +79,7 @@ pub fn reply_to(world: World, outlook: Outlook, offer: Match) -> Reply {
 pub fn Campaign.propose(edit self, offer: Match) {
   claim if fails { identical(self, old self) }
   claim identical(@dice, old @dice)
+  claim has_same_reigns(old @world, @world)
 
   Match { suitor, sought, children } = offer
   @check_authority(suitor)
@@ -101,6 +102,7 @@ pub fn Campaign.propose(edit self, offer: Match) {
 
 pub fn Campaign.wed_gentry(edit self, person: Id) {
   claim if fails { identical(self, old self) }
+  claim has_same_reigns(old @world, @world)
 
   @check_authority(person)
   if person.marriage is not none { fail Objection.forbidden(:married) }
@@ -116,6 +118,7 @@ pub fn endowment(outlook: Outlook, person: Id) -> Size {
 
 pub fn Campaign.cloister(edit self, person: Id) {
   claim if fails { identical(self, old self) }
+  claim if succeeds { has_handed_on(old @world, @world, person) }
 
   @check_authority(person)
   if @world.members(family.player).size == 1 { fail Objection.last_of_the_house }

@@ -1,7 +1,7 @@
 // Births and deaths. They're decided in the year that they happen, by dice that no house can see.
 import random { Rng }
 import ./family { Id, Sex }
-import ./world { Cause, World }
+import ./world { Cause, World, has_same_reigns }
 
 // Every chance here is in thousandths a year.
 const chance_of_plague = 20
@@ -55,6 +55,8 @@ fn cause_of_death(world: World, id: Id, is_plague: Bool, edit dice: Rng) -> Caus
 }
 
 pub fn bring_births(edit world: World, edit dice: Rng) {
+  claim has_same_reigns(old world, world)
+
   for id in world.tree.living() {
     person = world.person(id)
     if person.sex is :male or person.marriage is none { continue }

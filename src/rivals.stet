@@ -2,7 +2,7 @@
 import ./diplomacy { Match }
 import ./family { HouseId, Id }
 import ./outlook { Outlook }
-import ./world { World }
+import ./world { World, has_same_reigns }
 
 // This is later than the age of consent, so that the player has a few years to get in first.
 pub const age_of_matchmaking = 20
@@ -13,6 +13,8 @@ const full_nursery = 5
 
 // Holds this year's weddings in these houses.
 pub fn hold_weddings(edit world: World, is_included: fn(HouseId) -> Bool) {
+  claim has_same_reigns(old world, world)
+
   singles = world.tree.living()
     .filter(id => is_included(world.person(id).house) and is_on_the_market(world, id))
   if singles.is_empty() { return }

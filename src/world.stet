@@ -36,6 +36,8 @@ pub type World {
   claim @reigns.size == Land.all.size and every reign in @reigns { is_free(@tree, reign.ruler) }
   // Nobody was born in a year that's still to come.
   claim every person in @tree.people { person.born <= @year }
+  // Only a death or vows move a land. A wedding, a birth or a new house leaves each where it is.
+  claim every method except [bury, cloister, depart, pass_on] { has_same_reigns(old self, self) }
 
 pub World is Bytes
 
@@ -72,7 +74,7 @@ spec fn is_lawful(tree: Tree, occasion: Occasion, reign: Reign) -> Bool {
 }
 
 // Each of this person's lands has passed as the statutes say, and every other reign is as it was.
-spec fn has_handed_on(before: World, after: World, person: Id) -> Bool {
+pub spec fn has_handed_on(before: World, after: World, person: Id) -> Bool {
   every land: Land {
     if before.ruler(land) == person {
       is_lawful(before.tree, occasion_of(before, land), after.reigns[Int(land)])
@@ -82,6 +84,8 @@ spec fn has_handed_on(before: World, after: World, person: Id) -> Bool {
   }
 }
 
+pub spec fn has_same_reigns(before: World, after: World) -> Bool { after.reigns == before.reigns }
+
 // When someone dies or takes vows, a land of theirs goes to whoever was first in line, or to a
 // newcomer if nobody was. Any other land stays where it is.
 spec fn has_passed_lawfully(before: World, after: World, person: Id, land: Land) -> Bool {
@@ -89,6 +93,63 @@ spec fn has_passed_lawfully(before: World, after: World, person: Id, land: Land)
   match before.line(land).first() {
     some(heir) => after.ruler(land) == heir.person
     none => Int(after.ruler(land)) >= before.tree.people.size
+  }
+}
+
+// A ruler's lands in Tress go to the children in turn, so none gets two while another has none.
+// This is worded without the statutes, for a family in which no grandchild stands in for a parent.
+pub proof fn deals_tress_in_turn(before: World, after: World, person: Id, heirs: [Id]) {
+  require has_handed_on(before, after, person), Int(person) < before.tree.people.size
+  require heirs == before.tree.people[person].children.filter(id => can_inherit(before.tree, id)),
+    heirs.size > 0
+  require every child in before.tree.people[person].children {
+    can_inherit(before.tree, child) or before.tree.people[child].children.is_empty()
+  }
+
+  claim every turn, land in [Land.ambry, :sorrel, :quill].filter(
+    each => before.ruler(each) == person
+  ) {
+    after.ruler(land) == heirs[turn % heirs.size]
+  }
+
+  goes_by_share(before, after, person, heirs, :ambry)
+  goes_by_share(before, after, person, heirs, :sorrel)
+  goes_by_share(before, after, person, heirs, :quill)
+}
+
+spec fn can_inherit(tree: Tree, id: Id) -> Bool {
+  is_free(tree, id) and tree.people[id].house != family.gentry
+}
+
+proof fn goes_by_share(before: World, after: World, person: Id, heirs: [Id], land: Land) {
+  require has_handed_on(before, after, person),
+    Int(person) < before.tree.people.size,
+    land.law is :partition
+  require heirs == before.tree.people[person].children.filter(id => can_inherit(before.tree, id)),
+    heirs.size > 0
+  require every child in before.tree.people[person].children {
+    can_inherit(before.tree, child) or before.tree.people[child].children.is_empty()
+  }
+
+  claim if before.ruler(land) == person {
+    after.ruler(land) == heirs[share_of(before, land) % heirs.size]
+  }
+
+  if before.ruler(land) == person {
+    (tree, occasion) = (before.tree, occasion_of(before, land))
+    children = tree.people[person].children
+    heir = heirs[occasion.share % heirs.size]
+    prove every child in children {
+      statutes.has_heir(tree, occasion, child) == can_inherit(tree, child)
+    }
+
+    prove children.filter(child => statutes.has_heir(tree, occasion, child)) == heirs
+    prove children.has(heir) and statutes.is_eligible(tree, occasion, heir)
+    prove statutes.heir_in_branch(tree, occasion, person, occasion.share) == heir
+    forebears = statutes.searched(tree, occasion)
+    prove every count in 1..=forebears.size {
+      statutes.heir_by_descent(tree, occasion, forebears[..count]) == heir
+    }
   }
 }
 
