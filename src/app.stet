@@ -10,7 +10,7 @@ import ./screens/guide { Topic }
 import ./screens/inquiry { Inquiry }
 import ./screens/matchmaking { Terms }
 import ./screens/roster { Page }
-import ./world { World }
+import ./world { World, have_died }
 
 const longest_skip = 10
 
@@ -49,6 +49,15 @@ pub type App {
   pub readonly has_played: Bool = false,  // since the program started
   pub notice: Text = "",
 }
+  // A preview shows what its deaths would do to the campaign as it stands now.
+  claim if @preview is some(preview) { have_died(@game.world, preview.world, preview.dead) }
+  // Only orders and the passing of years change the campaign, and never during a preview.
+  claim every method except [advance, skip_to_news, pass_years, give] {
+    identical(@game, old @game)
+  }
+  claim every method {
+    if old @preview is not none { identical(@game, old @game) }
+  }
 
 pub fn App.new(take game: Campaign) -> App {
   world = game.world
@@ -151,6 +160,8 @@ pub fn App.try_death(edit self) {
 }
 
 pub fn App.suppose_dead(edit self, dead: [Id]) {
+  claim (@preview?.dead else []) == dead
+
   @preview = if dead.is_empty() {
     none
   } else {
@@ -204,6 +215,8 @@ fn App.pass_years(edit self, most: Size) {
 
 // Carries out an order and returns to the court, or else says why not.
 pub fn App.give(edit self, order: Order) {
+  if not @is_ready_for_orders() { return }
+
   first_news = @game.world.chronicle.size
   {
     match order {

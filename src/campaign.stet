@@ -5,7 +5,7 @@ import ./diplomacy { Match, Reply }
 import ./family { Id, Impediment }
 import ./lands { Land }
 import ./outlook { Outlook }
-import ./world { World, has_handed_on, has_same_reigns }
+import ./world { World, has_departed, has_same_reigns }
 import ./years
 
 const starting_gold = 150
@@ -118,7 +118,7 @@ pub fn endowment(outlook: Outlook, person: Id) -> Size {
 
 pub fn Campaign.cloister(edit self, person: Id) {
   claim if fails { identical(self, old self) }
-  claim if succeeds { has_handed_on(old @world, @world, person) }
+  claim if succeeds { has_departed(old @world, @world, person, :vows) }
 
   @check_authority(person)
   if @world.members(family.player).size == 1 { fail Objection.last_of_the_house }

@@ -114,6 +114,31 @@ fn is_returned(people: [Person], at: Int, person: Person) -> Bool {
   spouse.sex != person.sex and spouse.marriage is some(returned) and Int(returned.spouse) == at
 }
 
+// Whether anyone who was added after the first `count` people is free, and of no known family.
+pub spec fn has_only_strangers_from(tree: Tree, count: Size) -> Bool {
+  count <= tree.people.size and every at in count..tree.people.size {
+    person = tree.people[at]
+    person.is_free()
+      and person.father is none
+      and person.mother is none
+      and person.children.is_empty()
+  }
+}
+
+// This person has left, and nobody else has changed except in their marriage.
+pub spec fn has_only_lost(before: Tree, after: Tree, person: Id, how: Departure) -> Bool {
+  has_only_strangers_from(after, before.people.size) and every at, was in before.people {
+    now = Person { ..after.people[at], marriage: was.marriage, former_spouse: was.former_spouse }
+    if at != Int(person) {
+      now == was
+    } else if how is :death {
+      now.died is not none and now == Person { ..was, died: now.died }
+    } else {
+      now.vowed is not none and now == Person { ..was, vowed: now.vowed }
+    }
+  }
+}
+
 pub fn Sex.opposite(self) -> Sex {
   if self is :male { :female } else { :male }
 }
@@ -207,6 +232,8 @@ pub fn Tree.depart(edit self, person: Id, how: Departure, year: Year) {
   claim every at in 0..@people.size {
     at == Int(person) or @people[at].is_free() == (old @people)[at].is_free()
   }
+
+  claim has_only_lost(old self, self, person, how)
 
   if person.marriage is some(Marriage { spouse, .. }) {
     @people[spouse].marriage = none

@@ -1,7 +1,7 @@
 // Births and deaths. They're decided in the year that they happen, by dice that no house can see.
 import random { Rng }
 import ./family { Id, Sex }
-import ./world { Cause, World, has_same_reigns }
+import ./world { Cause, World, has_same_reigns, have_died }
 
 // Every chance here is in thousandths a year.
 const chance_of_plague = 20
@@ -32,14 +32,22 @@ fn happens(edit dice: Rng, thousandths: Int) -> Bool { dice.below(1000) < thousa
 // People die one at a time, and each one's lands pass on before the next. This stops if that
 // gathers every crown, since a second death in the same year mustn't undo the end of the game.
 pub fn reap(edit world: World, edit dice: Rng) {
+  // The year's deaths obey the rule that a preview of them does.
+  claim world.deaths().size >= (old world).deaths().size
+    and have_died(old world, world, world.deaths()[(old world).deaths().size..])
+
   is_plague = happens(edit dice, chance_of_plague)
   if is_plague { world.begin_plague() }
 
   var people = world.tree.living()
   dice.shuffle(edit people)
+  spec var dead: [Id] = []
   for person in people {
+    invariant have_died(old world, world, dead) and world.deaths() == (old world).deaths() + dead
+
     if cause_of_death(world, person, is_plague, edit dice) is some(cause) {
       world.bury(person, cause)
+      spec dead = dead + [person]
       if world.sovereign() is not none { return }
     }
   }

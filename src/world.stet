@@ -74,7 +74,7 @@ spec fn is_lawful(tree: Tree, occasion: Occasion, reign: Reign) -> Bool {
 }
 
 // Each of this person's lands has passed as the statutes say, and every other reign is as it was.
-pub spec fn has_handed_on(before: World, after: World, person: Id) -> Bool {
+spec fn has_handed_on(before: World, after: World, person: Id) -> Bool {
   every land: Land {
     if before.ruler(land) == person {
       is_lawful(before.tree, occasion_of(before, land), after.reigns[Int(land)])
@@ -82,6 +82,31 @@ pub spec fn has_handed_on(before: World, after: World, person: Id) -> Bool {
       after.reigns[Int(land)] == before.reigns[Int(land)]
     }
   }
+}
+
+// All that one death or one taking of vows does to the rulers and the families.
+pub spec fn has_departed(before: World, after: World, person: Id, how: Departure) -> Bool {
+  has_handed_on(before, after, person)
+    and family.has_only_lost(before.tree, after.tree, person, how)
+    and after.year == before.year
+}
+
+// These people have died one at a time, and each one's lands have passed on before the next.
+pub spec fn have_died(before: World, after: World, dead: [Id]) -> Bool {
+  decreases dead.size
+
+  last = dead.last()
+    else return after.tree == before.tree
+      and after.year == before.year
+      and has_same_reigns(before, after)
+  any between: World {
+    have_died(before, between, dead[..dead.size - 1]) and has_departed(between, after, last, :death)
+  }
+}
+
+// Those whose deaths the chronicle tells of, in order.
+pub spec fn World.deaths(self) -> [Id] {
+  @chronicle.flat_map(entry => if entry.event is :death(person, _) { [person] } else { [] })
 }
 
 pub spec fn has_same_reigns(before: World, after: World) -> Bool { after.reigns == before.reigns }
@@ -222,7 +247,8 @@ pub fn World.line(self, land: Land) -> List<Claimant> {
 pub fn World.bury(edit self, person: Id, cause: Cause) {
   require person.died is none
   claim every land: Land { has_passed_lawfully(old self, self, person, land) }
-  claim has_handed_on(old self, self, person)
+  claim has_departed(old self, self, person, :death)
+  claim @deaths() == (old self).deaths() + [person]
 
   @record(:death(person, cause))
   @depart(person, :death)
@@ -235,7 +261,7 @@ pub fn World.bury(edit self, person: Id, cause: Cause) {
 pub fn World.cloister(edit self, person: Id) {
   require person.is_free()
   claim every land: Land { has_passed_lawfully(old self, self, person, land) }
-  claim has_handed_on(old self, self, person)
+  claim has_departed(old self, self, person, :vows)
 
   @record(:vows(person))
   @depart(person, :vows)
@@ -247,15 +273,23 @@ pub fn World.supposing_dead(self, people: [Id]) -> World {
     every land: Land { has_passed_lawfully(self, result, people[0], land) }
   }
 
+  claim have_died(self, result, people)
+
   var supposed = self
-  for person in people { supposed.bury(person, :supposed) }
+  for at, person in people {
+    invariant have_died(self, supposed, people[..at])
+
+    supposed.bury(person, :supposed)
+  }
+
   supposed
 }
 
 fn World.depart(edit self, person: Id, how: Departure) {
   require Int(person) < @tree.people.size
   claim every land: Land { has_passed_lawfully(old self, self, person, land) }
-  claim has_handed_on(old self, self, person)
+  claim has_departed(old self, self, person, how)
+  claim @deaths() == (old self).deaths()
 
   // Every heir is found before any land changes hands, since that fixes the shares of a partition.
   occasions = Land.all.map(land => @occasion(land))
@@ -302,6 +336,11 @@ fn World.depart(edit self, person: Id, how: Departure) {
       }
     }
 
+    invariant family.has_only_strangers_from(@tree, before.tree.people.size)
+      and @year == before.year
+    invariant every i in 0..before.tree.people.size { @tree.people[i] == before.tree.people[i] }
+    invariant @deaths() == before.deaths()
+
     if occasion.ruler == person { @pass_on(occasion, successors[at]) }
   }
 
@@ -320,7 +359,7 @@ fn next_reign(tree: Tree, occasion: Occasion) -> Reign? {
 
 fn World.pass_on(edit self, occasion: Occasion, successor: Reign?) {
   proved require if successor is some(reign) { is_free(@tree, reign.ruler) }
-  claim @reigns.size == old @reigns.size
+  claim @reigns.size == old @reigns.size and @deaths() == (old self).deaths()
   claim every at in 0..@reigns.size { at == Int(occasion.land) or @reigns[at] == (old @reigns)[at] }
   claim if successor is some(reign) {
     @reigns[Int(occasion.land)] == reign
@@ -329,7 +368,7 @@ fn World.pass_on(edit self, occasion: Occasion, successor: Reign?) {
       and @reigns[Int(occasion.land)].descent.is_empty()
   }
 
-  claim @tree.people.size >= old @tree.people.size
+  claim family.has_only_strangers_from(@tree, old @tree.people.size) and @year == old @year
   claim every at in 0..old @tree.people.size { @tree.people[at] == (old @tree.people)[at] }
 
   sex: Sex = if occasion.land.law is :distaff { :female } else { :male }

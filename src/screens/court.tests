@@ -48,6 +48,13 @@ test "trying out deaths shows who would inherit, and changes nothing" {
   expect seat.app.game.world == before
 }
 
+test "an order is refused during a preview, whichever screen gives it" {
+  var seat = small_court()
+  _ = seat.press("rxo")
+  seat.app.give(:cloister(seat.app.person))
+  expect seat.app.notice.starts_with("This is only a preview") and seat.app.game.gold == 150
+}
+
 test "a founder who only exists in a preview is forgotten with it" {
   var seat = small_court()
   expect seat.press("7rxrxrxr").contains("If Hal, then Ina, then Gia died")
