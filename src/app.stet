@@ -51,6 +51,8 @@ pub type App {
 }
   // A preview shows what its deaths would do to the campaign as it stands now.
   claim if @preview is some(preview) { have_died(@game.world, preview.world, preview.dead) }
+  // The lines and prices on the screen are never out of date.
+  claim identical(@outlook, Outlook.new(shown(@game, @preview)))
   // Only orders and the passing of years change the campaign, and never during a preview.
   claim every method except [advance, skip_to_news, pass_years, give] {
     identical(@game, old @game)
@@ -72,8 +74,10 @@ pub fn App.new(take game: Campaign) -> App {
 }
 
 // The world that the screen shows.
-pub fn App.world(self) -> read World {
-  if @preview is some(preview) { preview.world } else { @game.world }
+pub fn App.world(self) -> read World { shown(@game, @preview) }
+
+fn shown(game: Campaign, preview: Preview?) -> read World {
+  if preview is some(supposed) { supposed.world } else { game.world }
 }
 
 pub fn App.open(edit self, screen: Screen) { (@screen, @cursor) = (screen, 0) }
@@ -168,7 +172,7 @@ pub fn App.suppose_dead(edit self, dead: [Id]) {
     Preview { dead, world: @game.world.supposing_dead(dead) }
   }
 
-  @refresh()
+  @outlook = Outlook.new(shown(@game, @preview))
 
   // The founder of a house that only a preview raised has now gone.
   count = @world().tree.people.size
@@ -204,7 +208,7 @@ fn App.pass_years(edit self, most: Size) {
   for _ in 0..most {
     @game.advance() catch objection { return @report(objection) }
     (@news_from, @has_played) = (first_news, true)
-    @refresh()
+    @outlook = Outlook.new(@game.world)
     @return_to_play()
     if @screen is :ending(_)
         or news.calls_for_attention(@game.world, @outlook, @game.world.chronicle[first_news..]) {
@@ -215,6 +219,17 @@ fn App.pass_years(edit self, most: Size) {
 
 // Carries out an order and returns to the court, or else says why not.
 pub fn App.give(edit self, order: Order) {
+  // The screens work out each price from `outlook`, and just that much gold moves.
+  claim identical(@game, old @game) or match order {
+    :propose(offer) => campaign.is_settled(
+      campaign.reply_to(old @game.world, old @outlook, offer),
+      old @game.gold,
+      @game.gold,
+    )
+    :wed_gentry(_) => @game.gold == old @game.gold - campaign.cost_of_gentry
+    :cloister(person) => @game.gold == old @game.gold - campaign.endowment(old @outlook, person)
+  }
+
   if not @is_ready_for_orders() { return }
 
   first_news = @game.world.chronicle.size
@@ -229,7 +244,7 @@ pub fn App.give(edit self, order: Order) {
   }
 
   (@news_from, @has_played) = (first_news, true)
-  @refresh()
+  @outlook = Outlook.new(@game.world)
   @return_to_play()
 }
 
@@ -238,8 +253,6 @@ pub fn App.return_to_play(edit self) {
 }
 
 pub fn App.report(edit self, objection: Objection) { @notice = objection_text(objection) }
-
-fn App.refresh(edit self) { @outlook = Outlook.new(@world()) }
 
 fn objection_text(objection: Objection) -> Text {
   match objection {

@@ -2,7 +2,7 @@
 import bytes { Bytes }
 import random { Rng }
 import ./diplomacy { Match, Reply }
-import ./family { Id, Impediment }
+import ./family { Id, Impediment, Marriage }
 import ./lands { Land }
 import ./outlook { Outlook }
 import ./world { World, has_departed, has_same_reigns }
@@ -63,6 +63,8 @@ pub fn income(world: World) -> Size {
 }
 
 pub fn Campaign.advance(edit self) {
+  claim if fails { identical(self, old self) } else { @gold == old @gold + income(@world) }
+
   if outcome(@world) is not none { fail Objection.game_over }
 
   years.pass_year(edit @world, edit @dice, house => house != family.player)
@@ -75,11 +77,45 @@ pub fn reply_to(world: World, outlook: Outlook, offer: Match) -> Reply {
   diplomacy.appraise(world, outlook, offer.sought, offer.suitor, offer.children).reply()
 }
 
+// Whether the treasury has changed by just what the other house asked or gave.
+pub spec fn is_settled(reply: Reply, gold_before: Int, gold_after: Int) -> Bool {
+  match reply {
+    :asks(price) => gold_after == gold_before - price
+    :gives_dowry(dowry) => gold_after == gold_before + dowry
+    :refuses(_) => false
+  }
+}
+
+// Whether the player may make this offer at all, whatever the answer would be.
+spec fn is_in_order(world: World, offer: Match) -> Bool {
+  Int(offer.suitor) < world.tree.people.size
+    and Int(offer.sought) < world.tree.people.size
+    and world.tree.people[offer.suitor].house == family.player
+    and offer.children != family.gentry
+    and (offer.children == family.player or offer.children == world.tree.people[offer.sought].house)
+}
+
 // Offers the hand of one of the player's house, with whatever gold the other house asks.
 pub fn Campaign.propose(edit self, offer: Match) {
   claim if fails { identical(self, old self) }
   claim identical(@dice, old @dice)
   claim has_same_reigns(old @world, @world)
+  claim if succeeds {
+    is_settled(reply_to(old @world, Outlook.new(old @world), offer), old @gold, @gold)
+      and @world.person(offer.suitor).marriage
+        == Marriage { spouse: offer.sought, house: offer.children }
+  }
+
+  // A lawful offer goes through just when the other house agrees, or asks what the player can pay.
+  claim succeeds
+    == (outcome(old @world) is none
+      and is_in_order(old @world, offer)
+      and (old @world).tree.impediment(offer.suitor, offer.sought, old @world.year) is none
+      and match reply_to(old @world, Outlook.new(old @world), offer) {
+        :gives_dowry(_) => true
+        :asks(price) => price <= old @gold
+        :refuses(_) => false
+      })
 
   Match { suitor, sought, children } = offer
   @check_authority(suitor)
@@ -103,6 +139,7 @@ pub fn Campaign.propose(edit self, offer: Match) {
 pub fn Campaign.wed_gentry(edit self, person: Id) {
   claim if fails { identical(self, old self) }
   claim has_same_reigns(old @world, @world)
+  claim if succeeds { @gold == old @gold - cost_of_gentry }
 
   @check_authority(person)
   if person.marriage is not none { fail Objection.forbidden(:married) }
@@ -119,6 +156,9 @@ pub fn endowment(outlook: Outlook, person: Id) -> Size {
 pub fn Campaign.cloister(edit self, person: Id) {
   claim if fails { identical(self, old self) }
   claim if succeeds { has_departed(old @world, @world, person, :vows) }
+  claim if succeeds {
+    @gold == old @gold - endowment(Outlook.new(old @world), person)
+  }
 
   @check_authority(person)
   if @world.members(family.player).size == 1 { fail Objection.last_of_the_house }

@@ -1,3 +1,4 @@
+import /src/campaign { Campaign }
 import /src/playing { down, escape, small_court }
 
 test "a proposal shows the other house's reasons, and costs what it asked" {
@@ -37,4 +38,33 @@ test "there's no match for the married, or in a preview" {
   var seat = small_court()
   expect seat.press("p").contains("They're already married.")
   expect seat.press("xsp").contains("This is only a preview")
+}
+
+// The number that follows these words on the screen.
+fn number_after(screen: Str, words: Str) -> Int? {
+  rest = try screen.cut_text(words).1
+  (try rest.words().first()).to_int()
+}
+
+test "every match on offer moves just the gold that the envoy named" {
+  opening = playing.seat(Campaign.new(each(2, 7))).app.game
+  var paid = 0, received = 0
+  for keys in ["up", "upt", "uup", "uupt"] {
+    for row in 0..8 {
+      var seat = playing.seat(opening)
+      screen = seat.press(keys + down.repeat(row))
+      if not screen.contains("in all, so") { continue }
+
+      (price, dowry) =
+        (number_after(screen, "unless you pay "), number_after(screen, "a dowry of "))
+      is_made = not screen.contains("they'd refuse:") and (price else 0) <= 150
+      _ = seat.press("\r")
+      expect (seat.app.game.world != opening.world) == is_made
+      expect seat.app.game.gold == if is_made { 150 - (price else 0) + (dowry else 0) } else { 150 }
+      if seat.app.game.gold < 150 { paid += 1 }
+      if seat.app.game.gold > 150 { received += 1 }
+    }
+  }
+
+  expect paid > 0 and received > 0
 }
