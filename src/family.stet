@@ -1,6 +1,8 @@
 // Everyone who has ever lived, how they're related, and who may marry whom.
 import bytes { Bytes }
 
+part proofs/family
+
 pub const age_of_consent = 16
 
 pub type Id = index of Tree.people
@@ -86,6 +88,13 @@ pub type Tree {
       and (person.died?.tick else 0) <= @now
       and (person.vowed?.tick else 0) <= @now
   }
+  // Every marriage is made by `wed`, and so obeys its claims.
+  claim every method except [wed] {
+    every at, person in @people {
+      person.marriage is none
+        or (at < old @people.size and person.marriage == (old @people)[at].marriage)
+    }
+  }
 
 pub Tree is Bytes
 
@@ -139,6 +148,37 @@ pub spec fn has_only_lost(before: Tree, after: Tree, person: Id, how: Departure)
   }
 }
 
+pub spec fn is_descendant(tree: Tree, id: Id, ancestor: Id) -> Bool {
+  decreases Int(id)
+  claim if result { ancestor < id }
+
+  person = tree.people.get(Int(id)) else return false
+  (person.father is some(father) and (father == ancestor or is_descendant(tree, father, ancestor)))
+    or (person.mother is some(mother)
+      and (mother == ancestor or is_descendant(tree, mother, ancestor)))
+}
+
+// Nobody may marry a descendant of their own or of either parent.
+spec fn may_not_marry(tree: Tree, id: Id, other: Id) -> Bool {
+  person = tree.people.get(Int(id)) else return false
+  is_descendant(tree, other, id)
+    or (person.father is some(father) and is_descendant(tree, other, father))
+    or (person.mother is some(mother) and is_descendant(tree, other, mother))
+}
+
+pub spec fn are_too_close(tree: Tree, a: Id, b: Id) -> Bool {
+  may_not_marry(tree, a, b) or may_not_marry(tree, b, a)
+}
+
+// Whether `other` is this person's child or grandchild, their brother or sister by either parent,
+// or a child of one. It's worded by the lists of children, as a check on `are_too_close`.
+spec fn is_in_household(tree: Tree, id: Id, other: Id) -> Bool {
+  any at, head in tree.people {
+    (at == Int(id) or head.children.has(id))
+      and any child in head.children { child == other or tree.people[child].children.has(other) }
+  }
+}
+
 pub fn Sex.opposite(self) -> Sex {
   if self is :male { :female } else { :male }
 }
@@ -148,7 +188,11 @@ pub fn Person.is_free(self) -> Bool { @died is none and @vowed is none }
 
 pub fn Person.age(self, year: Year) -> Int { year - @born }
 
-pub fn Person.parents(self) -> List<Id> { [@father, @mother].filter_map(parent => parent) }
+pub fn Person.parents(self) -> List<Id> {
+  claim every id: Id { result.has(id) == (@father == id or @mother == id) }
+
+  [@father, @mother].filter_map(parent => parent)
+}
 
 pub fn Person.is_single_adult(self, year: Year) -> Bool {
   @is_free() and @marriage is none and @age(year) >= age_of_consent
@@ -188,6 +232,17 @@ pub fn Tree.add_child(edit self, mother: Id, name: Str, sex: Sex, born: Year) ->
 
 // Returns what forbids this marriage, whatever the two houses might wish.
 pub fn Tree.impediment(self, a: Id, b: Id, year: Year) -> Impediment? {
+  claim (result is none)
+    == (@people[a].is_free()
+      and @people[b].is_free()
+      and @people[a].marriage is none
+      and @people[b].marriage is none
+      and year - @people[a].born >= 16
+      and year - @people[b].born >= 16
+      and @people[a].sex != @people[b].sex
+      and not are_too_close(self, a, b))
+  claim if result is some(:close_kin) { are_too_close(self, a, b) }
+
   if not a.is_free() or not b.is_free() { return :not_free }
   if a.marriage is not none or b.marriage is not none { return :married }
   if a.age(year) < age_of_consent or b.age(year) < age_of_consent { return :under_age }
@@ -199,14 +254,27 @@ pub fn Tree.impediment(self, a: Id, b: Id, year: Year) -> Impediment? {
 // Whether `junior` descends from `senior`, or from a parent of `senior`. That covers brothers and
 // sisters, nephews and nieces, and leaves cousins free to marry.
 fn Tree.is_near_line_of(self, junior: Id, senior: Id) -> Bool {
+  claim result == may_not_marry(self, senior, junior)
+
   @descends_from(junior, senior) or senior.parents().any(parent => @descends_from(junior, parent))
 }
 
 pub fn Tree.descends_from(self, person: Id, ancestor: Id) -> Bool {
+  claim result == is_descendant(self, person, ancestor)
+
   // Parents are added before their children, so the search can stop at any lower id. Without
   // `seen`, centuries of cousin marriages would have it follow millions of paths.
   var pending = person.parents(), seen = Set<Id>()
   while pending.pop() is some(parent) {
+    invariant every id in pending {
+      if id == ancestor or is_descendant(self, id, ancestor) {
+        is_descendant(self, person, ancestor)
+      }
+    }
+
+    invariant not seen.has(ancestor) and is_followed(self, person, ancestor, seen, pending)
+    invariant every id in seen { is_followed(self, id, ancestor, seen, pending) }
+
     if parent == ancestor { return true }
     if parent > ancestor and not seen.has(parent) {
       seen.add(parent)
@@ -214,14 +282,20 @@ pub fn Tree.descends_from(self, person: Id, ancestor: Id) -> Bool {
     }
   }
 
+  proof finds_every_ancestor(self, person, ancestor, seen)
   false
 }
 
 pub fn Tree.wed(edit self, a: Id, b: Id, house: HouseId, year: Year) {
   require Int(house) < @houses.size
   claim @people[a].age(year) >= 16 and @people[b].age(year) >= 16
+  claim not are_too_close(old self, a, b)
+  claim not is_in_household(old self, a, b) and not is_in_household(old self, b, a)
+  claim @people[a].marriage == Marriage { spouse: b, house }
 
   if @impediment(a, b, year) is not none { panic("the marriage is forbidden") }
+  proof household_is_too_close(self, a, b)
+  proof household_is_too_close(self, b, a)
   @people[a].marriage = Marriage { spouse: b, house }
   @people[b].marriage = Marriage { spouse: a, house }
 }

@@ -1,7 +1,7 @@
 // The continent as everyone can see it: its families, its rulers and its history. A World holds no
 // dice, so nothing that's given one can know the future.
 import bytes { Bytes }
-import ./family { Departure, HouseId, Id, Person, Sex, Tree, Year }
+import ./family { Departure, HouseId, Id, Marriage, Person, Sex, Tree, Year }
 import ./lands { Land }
 import ./names
 import ./statutes
@@ -386,6 +386,9 @@ pub fn World.raise_house(edit self, sex: Sex) -> Id {
 }
 
 pub fn World.wed(edit self, a: Id, b: Id, children: HouseId) {
+  claim @person(a).marriage == Marriage { spouse: b, house: children }
+  claim (old self).age(a) >= 16 and (old self).age(b) >= 16
+
   @tree.wed(a, b, children, @year)
   @record(:wedding(a, b, children))
 }
