@@ -6,6 +6,11 @@ import ./campaign { Campaign }
 
 const header = "Crowns by Marriage\n"
 
+// These are half of what their types can hold. No campaign comes near them, and one that's within
+// them can be played on without overflowing.
+const furthest_year = 500_000_000
+const largest_count = Size.largest() / 2
+
 pub type Problem = damaged | changed_elsewhere
 
 Problem is Shown {
@@ -58,5 +63,15 @@ fn decode(contents: [u8]) -> Campaign? {
   rest = try contents.strip_prefix(header)
   checksum = try rest.be32(0)
   if checksum != crc.crc32(0, rest[4..]) { return none }
-  bytes.try_decode<Campaign>(rest[4..])
+
+  // This tests the claims on Tree and World, which cover every id.
+  game = try bytes.try_decode<Campaign>(rest[4..])
+  if has_room_to_go_on(game) { game } else { none }
+}
+
+fn has_room_to_go_on(game: Campaign) -> Bool {
+  world = game.world
+  world.year.abs() <= furthest_year
+    and world.tree.people.all(person => person.born.abs() <= furthest_year)
+    and max(game.gold, world.tree.now) <= largest_count
 }

@@ -1,3 +1,7 @@
+import ./family
+import ./forgery
+import ./playing { down, escape, left, right, small_court, up }
+import ./sketch { named }
 import ./steward
 
 test "a loaded campaign goes on exactly as the original does" {
@@ -26,5 +30,73 @@ test "a file that's cut short or has a wrong byte is refused" {
     var altered = copy whole
     altered[at] ^= 1
     expect decode(altered) is none and decode(whole[..at]) is none
+  }
+}
+
+// A short campaign with a birth, a wedding, vows, deaths, a new house and recorded descents.
+fn eventful_campaign() -> Campaign {
+  var world = small_court().app.game.world
+  id = copy world.tree
+  world.wed(named(id, "Wat"), named(id, "Cora"), family.player)
+  world.bear_child(named(id, "Cora"), :male)
+  world.cloister(named(id, "Dan"))
+  for name in ["Will", "Ina", "Hal"] { world.bury(named(id, name), :illness) }
+  Campaign.in_world(world, 1)
+}
+
+// The file, with a right checksum.
+fn sealed(body: [u8]) -> List<u8> { concat([header, crc.crc32(0, body).be_bytes(), body]) }
+
+// Opens every screen, gives every order and passes two years. Any bug panics.
+fn play_everywhere(game: Campaign) {
+  var seat = playing.seat(game, (20, 14))
+  for keys in [
+    "{right}{down}{left}{left}sfmb",
+    "ctt{escape}",
+    "h{right}{escape}",
+    "e{escape}",
+    "8w{left}{down}7{left}{escape}",
+    "1\t{down}{up}xrx{escape}",
+    "up{down.repeat(9)}\r{escape}",
+    "ovy{escape}",
+    "  ",
+  ] {
+    _ = seat.press(keys)
+  }
+}
+
+// Next to its true value, past every list's end, and at the limits of the types.
+fn wrong_values(value: Int) -> List<Int> {
+  [0, value -% 1, value +% 1, 250, -1_000_000_000, 1_000_000_000, Size.largest()]
+}
+
+test "whichever number of a save is changed, it's refused or else can be played" {
+  set_time_limit(120s)
+  body = bytes.encode(eventful_campaign())
+  expect decode(sealed(body)) is not none
+  var refused = 0, played = 0
+  for spot in forgery.numbers_in(body) {
+    for value in wrong_values(spot.value) {
+      if value == spot.value { continue }
+      if decode(sealed(forgery.with_number(body, spot, value))) is some(game) {
+        play_everywhere(game)
+        played += 1
+      } else {
+        refused += 1
+      }
+    }
+  }
+
+  expect refused > 500 and played > 50
+}
+
+test "so is a real campaign's" (choice: u16, wrong: u8) {
+  set_time_limit(120s)
+  body = first_release[header.size + 4..]
+  spots = forgery.numbers_in(body)
+  spot = spots[Int(choice) * 7919 % spots.size]
+  values = wrong_values(spot.value)
+  if decode(sealed(forgery.with_number(body, spot, values[wrong % values.size]))) is some(game) {
+    play_everywhere(game)
   }
 }

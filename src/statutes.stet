@@ -5,6 +5,8 @@ import ./kinship { Kin }
 import ./lands { Law }
 import ./succession { Claimant, Occasion }
 
+part proofs/statutes
+
 // Whether this person could take the land if it came to them.
 pub spec fn is_eligible(tree: Tree, occasion: Occasion, id: Id) -> Bool {
   if Int(id) >= tree.people.size { return false }
@@ -109,6 +111,18 @@ pub spec fn descent_of_heir(tree: Tree, occasion: Occasion) -> [Id] {
   up = forebears.find_where(id => has_heir(tree, occasion, id)) else return []
   path = path_in_branch(tree, occasion, forebears[up], occasion.share)
   if path.is_empty() { [] } else { path.reversed()[1..] + forebears[up + 1..] }
+}
+
+pub spec fn is_parent(tree: Tree, parent: Id, child: Id) -> Bool {
+  tree.people.get(Int(child)) is some(person)
+    and (person.father == parent or person.mother == parent)
+}
+
+// Whether the descent begins with a parent of the ruler, and goes on from child to parent.
+pub spec fn is_true_descent(tree: Tree, ruler: Id, descent: [Id]) -> Bool {
+  Int(ruler) < tree.people.size and every at, forebear in descent {
+    is_parent(tree, forebear, if at == 0 { ruler } else { descent[at - 1] })
+  }
 }
 
 // Whether this person is eligible, and was born into the ruler's house.

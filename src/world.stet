@@ -34,6 +34,11 @@ pub type World {
 }
   // Every land has one ruler, who is alive and hasn't taken vows.
   claim @reigns.size == Land.all.size and every reign in @reigns { is_free(@tree, reign.ruler) }
+  // Each land came down to its ruler by a real line of parents.
+  claim every reign in @reigns { statutes.is_true_descent(@tree, reign.ruler, reign.descent) }
+  // The chronicle only tells of the past, and of people and houses that exist.
+  claim every entry in @chronicle { entry.year <= @year and is_within(@tree, entry.event) }
+  claim Int(family.player) < @tree.houses.size
   // Nobody was born in a year that's still to come.
   claim every person in @tree.people { person.born <= @year }
   // Only a death or vows move a land. A wedding, a birth or a new house leaves each where it is.
@@ -43,6 +48,20 @@ pub World is Bytes
 
 fn is_free(tree: Tree, id: Id) -> Bool {
   tree.people.get(Int(id)) is some(person) and person.is_free()
+}
+
+spec fn is_within(tree: Tree, event: Event) -> Bool {
+  count = tree.people.size
+  match event {
+    :birth(id) | :death(id, _) | :vows(id) | :house_raised(id) | :house_ended(id) => Int(id) < count
+    :wedding(a, b, children) =>
+      Int(a) < count and Int(b) < count and Int(children) < tree.houses.size
+    :succession(occasion, heir) => Int(heir) < count
+      and occasion.tick <= tree.now
+      and occasion.share < 3
+      and statutes.is_true_descent(tree, occasion.ruler, occasion.descent)
+    :plague => true
+  }
 }
 
 // The lands of Tress are dealt out in the order Ambry, Sorrel, Quill. This says how many of its
@@ -180,7 +199,7 @@ proof fn goes_by_share(before: World, after: World, person: Id, heirs: [Id], lan
 
 // `rulers` has one person for each land.
 pub fn World.new(year: Year, take tree: Tree, rulers: [Id]) -> World {
-  require rulers.size == Land.all.size
+  require rulers.size == Land.all.size, Int(family.player) < tree.houses.size
   require rulers.all(id => is_free(tree, id))
   require tree.people.all(person => person.born <= year)
 
@@ -339,7 +358,7 @@ fn World.depart(edit self, person: Id, how: Departure) {
     invariant family.has_only_strangers_from(@tree, before.tree.people.size)
       and @year == before.year
     invariant every i in 0..before.tree.people.size { @tree.people[i] == before.tree.people[i] }
-    invariant @deaths() == before.deaths()
+    invariant @deaths() == before.deaths() and @tree.now >= before.tree.now
 
     if occasion.ruler == person { @pass_on(occasion, successors[at]) }
   }
@@ -349,16 +368,24 @@ fn World.depart(edit self, person: Id, how: Departure) {
 
 // Returns none if the ruler has no heir at all.
 fn next_reign(tree: Tree, occasion: Occasion) -> Reign? {
+  proved require statutes.is_true_descent(tree, occasion.ruler, occasion.descent)
+  claim if result is some(reign) { statutes.is_true_descent(tree, reign.ruler, reign.descent) }
   claim result?.ruler == succession.line(tree, occasion).first()?.person
   claim statutes.is_heir(tree, occasion, result?.ruler)
   claim if result is some(reign) { reign.descent == statutes.descent_of_heir(tree, occasion) }
 
   heir = try succession.line(tree, occasion).first()
+  proof statutes.heirs_descent_is_true(tree, occasion, heir.person)
   Reign { ruler: heir.person, descent: succession.descent_of(tree, occasion, heir) }
 }
 
 fn World.pass_on(edit self, occasion: Occasion, successor: Reign?) {
-  proved require if successor is some(reign) { is_free(@tree, reign.ruler) }
+  proved require is_within(@tree, :succession(occasion, occasion.ruler))
+  proved require if successor is some(reign) {
+    is_free(@tree, reign.ruler) and statutes.is_true_descent(@tree, reign.ruler, reign.descent)
+  }
+
+  claim @tree.now >= old @tree.now
   claim @reigns.size == old @reigns.size and @deaths() == (old self).deaths()
   claim every at in 0..@reigns.size { at == Int(occasion.land) or @reigns[at] == (old @reigns)[at] }
   claim if successor is some(reign) {
@@ -410,4 +437,8 @@ pub fn World.begin_plague(edit self) { @record(:plague) }
 
 pub fn World.end_year(edit self) { @year += 1 }
 
-fn World.record(edit self, take event: Event) { @chronicle.push(Entry { year: @year, event }) }
+fn World.record(edit self, take event: Event) {
+  proved require is_within(@tree, event)
+
+  @chronicle.push(Entry { year: @year, event })
+}
