@@ -1,4 +1,5 @@
 import random
+import ./model { everyone, paths }
 import ./years
 import ./sketch { named, sketch, some_occasion, tangled_tree }
 
@@ -76,125 +77,12 @@ test "lands are dealt among the branches that still have heirs" {
 
 test "a ruler with no kin has no heir" { expect line_of("Rex + Una:", each(Land.all), "Rex") == "" }
 
-// The rest is a slow model of the laws, which is written from their statutes. It tries every path
-// from parent to child, and uses neither the lists of children nor any of the code above.
-
-fn may_reign(tree: Tree, law: Law, ruler: Id, id: Id) -> Bool {
-  id != ruler
-    and id.died is none
-    and id.vowed is none
-    and id.house != family.gentry
-    and (law != :sword or id.sex == :male)
-}
-
-fn everyone(tree: Tree) -> List<Id> { List.filled_by(tree.people.size, at => Id(at)) }
-
-// Returns each path that leads down from `top` to `id`, leaving out `top` itself.
-fn paths(
-  tree: Tree,
-  top: Id,
-  id: Id,
-  by_fathers: Bool = true,
-  by_mothers: Bool = true,
-) -> List<List<Id>> {
-  if id == top { return [[]] }
-
-  var found = List<List<Id>>()
-  for (parent, counts) in [(id.father, by_fathers), (id.mother, by_mothers)] {
-    if counts and parent is some(above) {
-      for path in paths(tree, top, above, by_fathers, by_mothers) { found.push(path + [id]) }
-    }
-  }
-
-  found
-}
-
-fn precedence(tree: Tree, law: Law, child: Id) -> Int {
-  if law == :youngest_child { return -Int(child) }
-  if law == :sons_first and child.sex == :female {
-    Int(child) + tree.people.size
-  } else {
-    Int(child)
-  }
-}
-
-// Returns the key by which the law ranks this person, or none if it gives them no place.
-fn model_rank(tree: Tree, occasion: Occasion, id: Id) -> List<Int>? {
-  (law, ruler) = (occasion.land.law, occasion.ruler)
-  if law == :seniority {
-    return if id.house == ruler.house { [id.born, Int(id)] } else { none }
-  }
-
-  (by_fathers, by_mothers) = (law != :distaff, law != :sword)
-  forebears = if by_fathers and by_mothers {
-    [ruler] + occasion.descent
-  } else {
-    everyone(tree)
-      .filter(top => paths(tree, top, ruler, by_fathers, by_mothers).size > 0)
-      .reversed()
-  }
-
-  var keys = List<List<Int>>()
-  for up, top in forebears {
-    for path in paths(tree, top, id, by_fathers, by_mothers) {
-      keys.push([up] + path.map(child => precedence(tree, law, child)))
-    }
-  }
-
-  keys.sorted().first()
-}
-
-fn model_blood_rank(tree: Tree, ruler: Id, id: Id) -> List<Int>? {
-  var keys = List<List<Int>>()
-  for top in everyone(tree) {
-    for up in paths(tree, top, ruler) {
-      for down in paths(tree, top, id) { keys.push([up.size, down.size, id.born, Int(id)]) }
-    }
-  }
-
-  keys.sorted().first()
-}
-
-fn model_line(tree: Tree, occasion: Occasion) -> List<Id> {
-  var ranked = List<(Int, List<Int>, Id)>()
-  for id in everyone(tree).filter(id => may_reign(tree, occasion.land.law, occasion.ruler, id)) {
-    if model_rank(tree, occasion, id) is some(key) {
-      ranked.push((0, key, id))
-    } else if model_blood_rank(tree, occasion.ruler, id) is some(key) {
-      ranked.push((1, key, id))
-    }
-  }
-
-  ranked.sorted().map(entry => entry.2)
-}
-
-// Hands a pile of lands to this person, or else deals it among their children like cards.
-fn model_deal(tree: Tree, ruler: Id, id: Id, pile: [Int], edit heirs: Map<Int, Id>) {
-  if may_reign(tree, :partition, ruler, id) {
-    for land in pile { heirs[land] = id }
-    return
-  }
-
-  takers = everyone(tree).filter(
-    child => (child.father == id or child.mother == id)
-      and everyone(tree)
-        .any(heir => may_reign(tree, :partition, ruler, heir) and paths(tree, child, heir).size > 0)
-  )
-  for turn, child in takers {
-    var hand = List<Int>()
-    for at, land in pile {
-      if at % takers.size == turn { hand.push(land) }
-    }
-
-    model_deal(tree, ruler, child, hand, edit heirs)
-  }
-}
-
 test "every line agrees with the model" (seed: u32, choice: u16) {
   tree = tangled_tree(seed, 150)
   for land in Land.all {
-    occasion = some_occasion(tree, land, choice)
-    expect line(tree, occasion).map(each => each.person) == model_line(tree, occasion)
+    // Each share comes up once in the three lands of Tress.
+    occasion = Occasion { ..some_occasion(tree, land, choice), share: Int(land) % 3 }
+    expect line(tree, occasion).map(each => each.person) == model.line(tree, occasion)
   }
 }
 
@@ -203,11 +91,11 @@ test "every partition agrees with the model" (seed: u32, choice: u16) {
   occasion = some_occasion(tree, :ambry, choice)
   var heirs = Map<Int, Id>()
   for top in [occasion.ruler] + occasion.descent {
-    if heirs.is_empty() { model_deal(tree, occasion.ruler, top, [0, 1, 2], edit heirs) }
+    if heirs.is_empty() { model.deal(tree, occasion.ruler, top, [0, 1, 2], edit heirs) }
   }
 
   for share in 0..3 {
-    expected = heirs.get(share) else model_line(tree, occasion).first()
+    expected = heirs.get(share) else model.line(tree, occasion).first()
     expect line(tree, Occasion { ..occasion, share }).first()?.person == expected
   }
 }
@@ -253,7 +141,7 @@ test "over centuries, a land goes to the best-placed descendant of its line's fo
     from_founder = Occasion { land: occasion.land, ruler: founder, tick: occasion.tick }
     ranked = everyone(tree)
       .filter(id => bar(tree, occasion, id) is none)
-      .filter_map(id => model_rank(tree, from_founder, id).map(key => (key, id)))
+      .filter_map(id => model.rank(tree, from_founder, id).map(rank => (rank.key, id)))
       .sorted()
     if ranked.first() is some((_, best)) {
       expect heir == best

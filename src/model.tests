@@ -1,0 +1,140 @@
+// A slow model of the laws, which is written from their statutes. It tries every path from parent
+// to child, and uses neither the lists of children nor any of the code that it checks. It ignores
+// ticks, so it has to be given the tree as it stood on the occasion.
+import ./family { Id, Tree }
+import ./lands { Law }
+import ./succession { Occasion }
+
+// Lower keys come first. `path` leads down to the claimant from a forebear, and includes both.
+pub data Rank { key: List<Int>, path: List<Id> = [] }
+
+pub fn may_reign(tree: Tree, law: Law, ruler: Id, id: Id) -> Bool {
+  id != ruler
+    and id.died is none
+    and id.vowed is none
+    and id.house != family.gentry
+    and (law != :sword or id.sex == :male)
+}
+
+pub fn everyone(tree: Tree) -> List<Id> { List.filled_by(tree.people.size, at => Id(at)) }
+
+// Returns each path that leads down from `top` to `id`, leaving out `top` itself.
+pub fn paths(
+  tree: Tree,
+  top: Id,
+  id: Id,
+  by_fathers: Bool = true,
+  by_mothers: Bool = true,
+) -> List<List<Id>> {
+  if id == top { return [[]] }
+
+  var found = List<List<Id>>()
+  for (parent, counts) in [(id.father, by_fathers), (id.mother, by_mothers)] {
+    if counts and parent is some(above) {
+      for path in paths(tree, top, above, by_fathers, by_mothers) { found.push(path + [id]) }
+    }
+  }
+
+  found
+}
+
+// The ruler, and the forebears whose descendants have a claim, nearest first.
+pub fn forebears(tree: Tree, occasion: Occasion) -> List<Id> {
+  (law, ruler) = (occasion.land.law, occasion.ruler)
+  if law is not :sword | :distaff { return [ruler] + occasion.descent }
+
+  everyone(tree)
+    .filter(top => paths(tree, top, ruler, law == :sword, law == :distaff).size > 0)
+    .reversed()
+}
+
+// The children who could take a land in Tress, or have a descendant who could.
+fn takers(tree: Tree, ruler: Id, id: Id) -> List<Id> {
+  everyone(tree).filter(
+    child => (child.father == id or child.mother == id)
+      and everyone(tree)
+        .any(heir => may_reign(tree, :partition, ruler, heir) and paths(tree, child, heir).size > 0)
+  )
+}
+
+// Says how each person on a path ranks among their brothers and sisters.
+fn precedences(tree: Tree, occasion: Occasion, path: [Id]) -> List<Int> {
+  var found = List<Int>(), share: Int = occasion.share
+  for at, child in path[1..] {
+    match occasion.land.law {
+      :youngest_child => found.push(-Int(child))
+      :sons_first if child.sex == :female => found.push(Int(child) + tree.people.size)
+      :partition => {
+        // The child whose turn it is comes first, and the rest follow in a ring.
+        ring = takers(tree, occasion.ruler, path[at])
+        seat = ring.find(child) else panic("only those who may reign are ranked")
+        found.push((seat - share).floor_mod(ring.size))
+        share /= ring.size
+      }
+      else => found.push(Int(child))
+    }
+  }
+
+  found
+}
+
+// Returns how the law ranks someone who may reign, or none if it gives them no place.
+pub fn rank(tree: Tree, occasion: Occasion, id: Id) -> Rank? {
+  law = occasion.land.law
+  if law == :seniority {
+    return if id.house == occasion.ruler.house { Rank { key: [id.born, Int(id)] } } else { none }
+  }
+
+  var ranks = List<Rank>()
+  for up, top in forebears(tree, occasion) {
+    for below in paths(tree, top, id, law != :distaff, law != :sword) {
+      path = [top] + below
+      ranks.push(Rank { key: [up] + precedences(tree, occasion, path), path })
+    }
+  }
+
+  ranks.sorted_by(each => copy each.key).first()
+}
+
+// The key begins with the generations up and down, and is none if they're no kin.
+pub fn blood_rank(tree: Tree, ruler: Id, id: Id) -> List<Int>? {
+  var keys = List<List<Int>>()
+  for top in everyone(tree) {
+    for up in paths(tree, top, ruler) {
+      for down in paths(tree, top, id) { keys.push([up.size, down.size, id.born, Int(id)]) }
+    }
+  }
+
+  keys.sorted().first()
+}
+
+pub fn line(tree: Tree, occasion: Occasion) -> List<Id> {
+  var ranked = List<(Int, List<Int>, Id)>()
+  for id in everyone(tree).filter(id => may_reign(tree, occasion.land.law, occasion.ruler, id)) {
+    if rank(tree, occasion, id) is some(lawful) {
+      ranked.push((0, lawful.key, id))
+    } else if blood_rank(tree, occasion.ruler, id) is some(key) {
+      ranked.push((1, key, id))
+    }
+  }
+
+  ranked.sorted().map(entry => entry.2)
+}
+
+// Hands a pile of lands to this person, or else deals it among their children like cards.
+pub fn deal(tree: Tree, ruler: Id, id: Id, pile: [Int], edit heirs: Map<Int, Id>) {
+  if may_reign(tree, :partition, ruler, id) {
+    for land in pile { heirs[land] = id }
+    return
+  }
+
+  ring = takers(tree, ruler, id)
+  for turn, child in ring {
+    var hand = List<Int>()
+    for at, land in pile {
+      if at % ring.size == turn { hand.push(land) }
+    }
+
+    deal(tree, ruler, child, hand, edit heirs)
+  }
+}
