@@ -1,5 +1,8 @@
+import random
 import ./lands { Land }
+import ./model
 import ./sketch { named, sketch, some_occasion, tangled_tree }
+import ./years
 
 const kin = """
   Rex + Una: Ana Bo Cy
@@ -7,9 +10,9 @@ const kin = """
   Bo + Hana: Ida Jo
   """
 
-fn asked(name: Str, land: Land, more: Str = "dead:", ruler: Str = "Rex") -> Text {
+fn asked(name: Str, land: Land, more: Str = "dead:", ruler: Str = "Rex", share: Size = 0) -> Text {
   tree = sketch("{kin}\n{more}")
-  occasion = Occasion { land, ruler: named(tree, ruler), tick: tree.now }
+  occasion = Occasion { land, ruler: named(tree, ruler), share, tick: tree.now }
   explain(tree, occasion, succession.line(tree, occasion), named(tree, name))
 }
 
@@ -48,12 +51,21 @@ test "the heir is told why too" {
   expect asked("Jo", :skerry).ends_with("Rex's daughter comes before this grandson in blood.")
 }
 
-fn is_or_descends(tree: Tree, person: Id, ancestor: Id) -> Bool {
-  person == ancestor or tree.descends_from(person, ancestor)
+test "under Gavel law, the branch that comes first is the one whose turn it is" {
+  expect asked("Ana", :sorrel, share: 1)
+    == "Ana is 5th in line, behind Bo: of Rex's children, Bo comes before Ana because this land is dealt to that share."
+  expect asked("Ida", :quill, "dead: Ana Finn Cy Bo", share: 1)
+    .starts_with("Ida is 2nd in line, behind Jo: of Bo's children, Jo comes before Ida because")
 }
 
-// Checks the facts that an answer asserts against the tree itself.
-fn is_true(tree: Tree, occasion: Occasion, heir: Id?, person: Id, given: Answer) -> Bool {
+fn is_or_descends(tree: Tree, person: Id, ancestor: Id) -> Bool {
+  not model.paths(tree, ancestor, person).is_empty()
+}
+
+// Checks the facts that an answer asserts against the tree as it stood, and the model's line.
+fn is_true(tree: Tree, occasion: Occasion, order: [Id], person: Id, given: Answer) -> Bool {
+  if Int(person) >= tree.people.size { return given is :barred(:unborn) }
+
   (law, ruler) = (occasion.land.law, occasion.ruler)
   match given {
     :barred(:ruler) => person == ruler
@@ -62,46 +74,142 @@ fn is_true(tree: Tree, occasion: Occasion, heir: Id?, person: Id, given: Answer)
     :barred(:vowed) => person.vowed is not none
     :barred(:lowborn) => person.house == family.gentry
     :barred(:woman) => law == :sword and person.sex == :female
-    :inherits(_) => heir == person
-    :behind(_, ahead, reason) =>
-      heir == ahead and ahead != person and precedes(tree, law, ahead, person, reason)
-    :outside(:other_house) => law == :seniority and person.house != ruler.house
-    :outside(:broken_at(parent)) => tree.descends_from(person, parent)
-      and (law, parent.sex) is (:sword, :female) | (:distaff, :male)
-    :outside(:not_of_the_line) =>
-      not succession.lineage(tree, occasion).any(top => is_or_descends(tree, person, top))
+    :inherits(ground) => order.first() == person and is_true_ground(tree, occasion, person, ground)
+    :behind(place, heir, reason) => place >= 2
+      and order.get(place - 1) == person
+      and order[0] == heir
+      and precedes(tree, occasion, heir, person, reason)
+    :outside(reason) => model.may_reign(tree, law, ruler, person)
+      and model.rank(tree, occasion, person) is none
+      and order.first() != person
+      and is_true_exclusion(tree, occasion, person, reason)
   }
 }
 
-fn precedes(tree: Tree, law: Law, heir: Id, person: Id, reason: Precedence) -> Bool {
+fn is_true_ground(tree: Tree, occasion: Occasion, heir: Id, ground: Ground) -> Bool {
+  rank = model.rank(tree, occasion, heir)
+  match ground {
+    :descent(route) => rank?.path == route.path
+    :age => occasion.land.law == :seniority and rank is not none
+    :blood(tie) => rank is none and is_true_tie(tree, occasion, heir, tie)
+  }
+}
+
+fn is_true_tie(tree: Tree, occasion: Occasion, person: Id, tie: Kin) -> Bool {
+  model.blood_rank(tree, occasion.ruler, person) is some(key)
+    and (key[0], key[1]) == (tie.up, tie.down)
+}
+
+fn is_true_exclusion(tree: Tree, occasion: Occasion, person: Id, reason: Exclusion) -> Bool {
+  (law, forebears) = (occasion.land.law, model.forebears(tree, occasion))
   match reason {
-    :forebear => tree.descends_from(person, heir)
-    :nearer_line(heirs, theirs) => tree.descends_from(heirs, theirs)
-      and is_or_descends(tree, heir, heirs)
-      and is_or_descends(tree, person, theirs)
-    :fork(parent, heirs, theirs) => parent.children.has(heirs)
-      and parent.children.has(theirs)
-      and is_or_descends(tree, heir, heirs)
-      and is_or_descends(tree, person, theirs)
-      and match fork_rule(tree, law, heirs, theirs) {
-        "as the elder" => heirs < theirs
-        "as the younger" => heirs > theirs
-        "as a son before a daughter" => heirs.sex == :male and theirs.sex == :female
-        else => law == :partition
-      }
-    :older => heir.born <= person.born
-    :nearer_blood(heirs, theirs) =>
-      (heirs.up, heirs.down, heir.born) <= (theirs.up, theirs.down, person.born)
+    :other_house => law == :seniority and person.house != occasion.ruler.house
+    :broken_at(parent) => parent != person
+      and is_or_descends(tree, person, parent)
+      and forebears.any(top => is_or_descends(tree, parent, top))
+      and (law, parent.sex) is (:sword, :female) | (:distaff, :male)
+    :not_of_the_line =>
+      law != :seniority and not forebears.any(top => is_or_descends(tree, person, top))
   }
 }
 
-test "there's a true answer for everyone" (seed: u32, choice: u16) {
-  tree = tangled_tree(seed, 200)
-  for land in Land.all {
-    occasion = Occasion { ..some_occasion(tree, land, choice), share: choice % 3 }
-    line = succession.line(tree, occasion)
-    for id: Id, _ in tree.people {
-      expect is_true(tree, occasion, line.first()?.person, id, answer(tree, occasion, line, id))
+fn precedes(tree: Tree, occasion: Occasion, heir: Id, person: Id, reason: Precedence) -> Bool {
+  if reason is :nearer_blood(heirs, theirs) {
+    return model.rank(tree, occasion, heir) is none
+      and is_true_tie(tree, occasion, heir, heirs)
+      and is_true_tie(tree, occasion, person, theirs)
+      and (heirs.up, heirs.down, heir.born, heir) < (theirs.up, theirs.down, person.born, person)
+  }
+
+  law = occasion.land.law
+  ahead = model.rank(tree, occasion, heir) else return false
+  behind = model.rank(tree, occasion, person) else return false
+  match reason {
+    :forebear => is_or_descends(tree, person, heir) and behind.path.has(heir)
+    :nearer_line(heirs, theirs) => heirs != theirs
+      and is_or_descends(tree, heirs, theirs)
+      and (ahead.path[0], behind.path[0]) == (heirs, theirs)
+    :fork(parent, heirs, theirs) => {
+      at = ahead.path.find(parent) else return false
+      heirs != theirs
+        and ahead.path.get(at + 1) == heirs
+        and behind.path.first_items(at + 2) == ahead.path[..at + 1] + [theirs]
+        and match fork_rule(tree, law, heirs, theirs) {
+          "as the elder" => (heirs.born, heirs) < (theirs.born, theirs)
+          "as the younger" => (heirs.born, heirs) > (theirs.born, theirs)
+          "as a son before a daughter" => heirs.sex == :male and theirs.sex == :female
+          // The model gives 0 to the child whose turn it is.
+          else => law == :partition and ahead.key[at + 1] == 0
+        }
     }
+    :older => law == :seniority and (heir.born, heir) < (person.born, person)
+    :nearer_blood(_, _) => false
+  }
+}
+
+// Whether the sentence gives this person's true place, or says that they have none.
+fn tells_place(text: Str, order: [Id], person: Id) -> Bool {
+  match order.find(person) {
+    none => ["the heir", " in line", " place"].all(words => not text.contains(words))
+    some(0) => text.contains(" is the heir to ")
+    some(at) => text.contains(" is {ordinal(at + 1)} in line, ")
+      or text.ends_with(" gives the {ordinal(at + 1)} place.")
+  }
+}
+
+test "there's a true answer for everyone, at the time and long after" (seed: u32, choice: u16) {
+  set_time_limit(120s)
+  (then, later) = (tangled_tree(seed, 200), tangled_tree(seed, 260))
+  for land in Land.all {
+    occasion = Occasion { ..some_occasion(then, land, choice), share: (Int(land) + choice) % 3 }
+    order = model.line(then, occasion)
+    for tree in [copy then, copy later] {
+      line = succession.line(tree, occasion)
+      for id: Id, _ in tree.people {
+        expect is_true(then, occasion, order, id, answer(tree, occasion, line, id))
+        expect tells_place(explain(tree, occasion, line, id), order, id)
+      }
+    }
+  }
+}
+
+// Returns the answer for each of the first `count` people.
+fn answers(tree: Tree, occasion: Occasion, count: Size) -> List<Text> {
+  line = succession.line(tree, occasion)
+  List.filled_by(count, at => explain(tree, occasion, line, Id(at)))
+}
+
+test "each succession in a real chronicle is explained just as it was on the eve of the death" {
+  set_time_limit(120s)
+  var dice = random.new(each(1..3)), world = years.opening_world(edit dice)
+  var on_the_eve = List<List<Text>>()
+  start = world.chronicle.size
+  for _ in 0..120 {
+    // The year's deaths are replayed one at a time, to see the world just before each.
+    var eve = copy world
+    first = world.chronicle.size
+    years.pass_year(edit world, edit dice, _ => true)
+    for entry in world.chronicle[first..] {
+      :death(person, cause) = entry.event else continue
+      for land in eve.lands_of(person) {
+        on_the_eve.push(answers(eve.tree, eve.occasion(land), eve.tree.people.size))
+      }
+
+      eve.bury(person, cause)
+    }
+  }
+
+  past = world.chronicle[start..].filter_map(entry => if entry.event is :succession(occasion, _) {
+    occasion
+  } else {
+    none
+  })
+
+  expect past.size == on_the_eve.size and past.size > 25
+  for at, occasion in past {
+    count = on_the_eve[at].size
+    today = answers(world.tree, occasion, world.tree.people.size)
+    expect today[..count] == on_the_eve[at]
+    expect today[count..].all(text => text.ends_with("had not yet come on the scene."))
   }
 }
