@@ -88,6 +88,8 @@ pub type Tree {
       and (person.died?.tick else 0) <= @now
       and (person.vowed?.tick else 0) <= @now
   }
+  // Past successions are explained from today's tree, so no change may rewrite the past.
+  claim every method { keeps_the_past(old self, self) }
   // Every marriage is made by `wed`, and so obeys its claims.
   claim every method except [wed] {
     every at, person in @people {
@@ -121,6 +123,33 @@ fn is_returned(people: [Person], at: Int, person: Person) -> Bool {
   marriage = person.marriage else return false
   spouse = people.get(Int(marriage.spouse)) else return false
   spouse.sex != person.sex and spouse.marriage is some(returned) and Int(returned.spouse) == at
+}
+
+// Nobody's birth or parents change, and each new arrival, death or vow has a later tick.
+spec fn keeps_the_past(before: Tree, after: Tree) -> Bool {
+  after.now >= before.now
+    and after.people.size >= before.people.size
+    and every at, now in after.people {
+      if before.people.get(at) is some(was) {
+        (now.name, now.sex, now.house, now.born, now.added)
+            == (was.name, was.sex, was.house, was.born, was.added)
+          and (now.father, now.mother) == (was.father, was.mother)
+          and is_same_or_later(was.died, now.died, before.now)
+          and is_same_or_later(was.vowed, now.vowed, before.now)
+      } else {
+        now.added > before.now
+      }
+    }
+}
+
+spec fn is_same_or_later(was: Date?, now: Date?, tick: Tick) -> Bool {
+  now == was or (was is none and now is some(date) and date.tick > tick)
+}
+
+// Whether this is the first time that they'd leave in this way.
+pub spec fn may_depart(tree: Tree, id: Id, how: Departure) -> Bool {
+  tree.people.get(Int(id)) is some(person)
+    and (if how is :death { person.died } else { person.vowed }) is none
 }
 
 // Whether anyone who was added after the first `count` people is free, and of no known family.
@@ -302,6 +331,7 @@ pub fn Tree.wed(edit self, a: Id, b: Id, house: HouseId, year: Year) {
 
 // Death and vows both end a marriage.
 pub fn Tree.depart(edit self, person: Id, how: Departure, year: Year) {
+  proved require may_depart(self, person, how)
   claim @people.size == old @people.size
   claim every at in 0..@people.size {
     at == Int(person) or @people[at].is_free() == (old @people)[at].is_free()

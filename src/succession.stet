@@ -31,8 +31,21 @@ pub type Ground = descent(Route) | age | blood(Kin)
 
 pub data Claimant { person: Id, ground: Ground }
 
+pub spec fn is_true_bar(tree: Tree, occasion: Occasion, id: Id, reason: Bar) -> Bool {
+  person = tree.people.get(Int(id)) else return false
+  match reason {
+    :ruler => id == occasion.ruler
+    :unborn => person.added > occasion.tick
+    :dead => person.died is some(death) and death.tick <= occasion.tick
+    :vowed => person.vowed is some(vows) and vows.tick <= occasion.tick
+    :lowborn => person.house == family.gentry
+    :woman => person.sex is :female and occasion.land.law is :sword
+  }
+}
+
 pub fn bar(tree: Tree, occasion: Occasion, id: Id) -> Bar? {
   claim (result is none) == is_eligible(tree, occasion, id)
+  claim if result is some(reason) { is_true_bar(tree, occasion, id, reason) }
 
   person = tree.people[id]
   if id == occasion.ruler { return :ruler }

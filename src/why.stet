@@ -2,6 +2,7 @@
 import ./family { Id, Tree }
 import ./kinship { Kin }
 import ./lands { Law }
+import ./statutes { is_eligible }
 import ./succession { Bar, Claimant, Ground, Occasion, Route }
 
 pub type Answer =
@@ -23,6 +24,17 @@ pub type Exclusion = other_house | broken_at(Id) | not_of_the_line
 
 // `line` is the line of succession on this occasion.
 pub fn answer(tree: Tree, occasion: Occasion, line: [Claimant], person: Id) -> Answer {
+  claim (result is :barred(_)) == not is_eligible(tree, occasion, person)
+  claim if result is :barred(bar) { succession.is_true_bar(tree, occasion, person, bar) }
+  claim (result is :inherits(_))
+    == (is_eligible(tree, occasion, person) and line.first()?.person == person)
+  claim if result is :behind(place, heir, _) {
+    2 <= place <= line.size
+      and line[0].person == heir
+      and line[place - 1].person == person
+      and every ahead in line[..place - 1] { ahead.person != person }
+  }
+
   if succession.bar(tree, occasion, person) is some(bar) { return :barred(bar) }
 
   at = line.find_where(claimant => claimant.person == person)

@@ -41,6 +41,8 @@ pub type World {
   claim Int(family.player) < @tree.houses.size
   // Nobody was born in a year that's still to come.
   claim every person in @tree.people { person.born <= @year }
+  // The chronicle is only added to.
+  claim every method { (old @chronicle).is_prefix_of(@chronicle) }
   // Only a death or vows move a land. A wedding, a birth or a new house leaves each where it is.
   claim every method except [bury, cloister, depart, pass_on] { has_same_reigns(old self, self) }
 
@@ -103,11 +105,15 @@ spec fn has_handed_on(before: World, after: World, person: Id) -> Bool {
   }
 }
 
-// All that one death or one taking of vows does to the rulers and the families.
+// All that one death or one taking of vows does to the rulers and the families, and what's recorded
+// of it.
 pub spec fn has_departed(before: World, after: World, person: Id, how: Departure) -> Bool {
   has_handed_on(before, after, person)
     and family.has_only_lost(before.tree, after.tree, person, how)
     and after.year == before.year
+    and every land: Land {
+      if before.ruler(land) == person { is_chronicled(after, occasion_of(before, land)) }
+    }
 }
 
 // These people have died one at a time, and each one's lands have passed on before the next.
@@ -120,6 +126,15 @@ pub spec fn have_died(before: World, after: World, dead: [Id]) -> Bool {
       and has_same_reigns(before, after)
   any between: World {
     have_died(before, between, dead[..dead.size - 1]) and has_departed(between, after, last, :death)
+  }
+}
+
+// The chronicle has this succession, so the player can ask about it later.
+spec fn is_chronicled(world: World, occasion: Occasion) -> Bool {
+  any entry in world.chronicle {
+    entry.event is :succession(recorded, heir)
+      and recorded == occasion
+      and heir == world.ruler(occasion.land)
   }
 }
 
@@ -306,6 +321,7 @@ pub fn World.supposing_dead(self, people: [Id]) -> World {
 
 fn World.depart(edit self, person: Id, how: Departure) {
   require Int(person) < @tree.people.size
+  proved require family.may_depart(@tree, person, how)
   claim every land: Land { has_passed_lawfully(old self, self, person, land) }
   claim has_departed(old self, self, person, how)
   claim @deaths() == (old self).deaths()
@@ -359,6 +375,10 @@ fn World.depart(edit self, person: Id, how: Departure) {
       and @year == before.year
     invariant every i in 0..before.tree.people.size { @tree.people[i] == before.tree.people[i] }
     invariant @deaths() == before.deaths() and @tree.now >= before.tree.now
+    invariant before.chronicle.is_prefix_of(@chronicle)
+    invariant every i in 0..at {
+      if occasions[i].ruler == person { is_chronicled(self, occasions[i]) }
+    }
 
     if occasion.ruler == person { @pass_on(occasion, successors[at]) }
   }
@@ -385,7 +405,7 @@ fn World.pass_on(edit self, occasion: Occasion, successor: Reign?) {
     is_free(@tree, reign.ruler) and statutes.is_true_descent(@tree, reign.ruler, reign.descent)
   }
 
-  claim @tree.now >= old @tree.now
+  claim @tree.now >= old @tree.now and is_chronicled(self, occasion)
   claim @reigns.size == old @reigns.size and @deaths() == (old self).deaths()
   claim every at in 0..@reigns.size { at == Int(occasion.land) or @reigns[at] == (old @reigns)[at] }
   claim if successor is some(reign) {
