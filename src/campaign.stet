@@ -47,6 +47,19 @@ pub fn outcome(world: World) -> Outcome? {
       if land.is_crown { world.ruler(land) == world.ruler(:varn) }
     })
 
+  // It's lost just when a rival holds every crown, or else none of the player's house is left.
+  claim (result is some(:won(_) | :beaten(_))) == every land: Land {
+    if land.is_crown { world.ruler(land) == world.ruler(:varn) }
+  }
+
+  claim if result is none | some(:extinct) {
+    (result is none) == any id: Id {
+      Int(id) < world.tree.people.size
+        and world.person(id).house == family.player
+        and world.person(id).is_free()
+    }
+  }
+
   if world.sovereign() is some(sovereign) {
     return if world.person(sovereign).house == family.player {
       :won(sovereign)

@@ -355,8 +355,16 @@ pub fn Tree.depart(edit self, person: Id, how: Departure, year: Year) {
 }
 
 pub fn Tree.living(self) -> List<Id> {
+  claim every id: Id {
+    result.has(id) == (Int(id) < @people.size and @people[id].died is none)
+  }
+
   var found = List<Id>()
   for id: Id, person in @people {
+    invariant every other: Id {
+      found.has(other) == (Int(other) < Int(id) and @people[other].died is none)
+    }
+
     if person.died is none { found.push(id) }
   }
 

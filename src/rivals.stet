@@ -57,6 +57,15 @@ fn needs_a_spouse(world: World, outlook: Outlook, id: Id) -> Bool {
 // Returns the match that the seeker's house likes best, of those that both houses accept with no
 // gold.
 fn best_match(world: World, outlook: Outlook, seeker: Id, candidates: [Id]) -> Match? {
+  claim if result is some(found) {
+    found.suitor == seeker
+      and candidates.has(found.sought)
+      and diplomacy.appraise(world, outlook, seeker, found.sought, found.children).reply()
+        is :gives_dowry(_)
+      and diplomacy.appraise(world, outlook, found.sought, seeker, found.children).reply()
+        is :gives_dowry(_)
+  }
+
   var best: Match? = none, best_score = -1
   for sought in candidates {
     if world.tree.impediment(seeker, sought, world.year) is not none { continue }

@@ -241,6 +241,10 @@ pub fn World.crown_count(self, house: HouseId) -> Size {
 
 // The members of a house who are alive and haven't taken vows, oldest first.
 pub fn World.members(self, house: HouseId) -> List<Id> {
+  claim every id: Id {
+    result.has(id) == (is_free(@tree, id) and @tree.people[id].house == house)
+  }
+
   @tree.living().filter(id => id.house == house and id.is_free()).sorted_by(id => id.born)
 }
 

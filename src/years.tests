@@ -1,5 +1,6 @@
 import ./diplomacy
 import ./outlook { Outlook }
+import ./sketch { named, sketch }
 import ./succession
 import ./world { Entry }
 
@@ -40,6 +41,18 @@ test "a year's deaths do just what trying them out foretold" {
   })
 
   expect compared > 40
+}
+
+test "a death that gathers every crown ends the year, so no later death can undo it" {
+  // Nobody survives a year at this age, and the order of their deaths is up to the dice.
+  tree = sketch("Rex + Una: Bo\ndead: Una")
+  (rex, bo) = (named(tree, "Rex"), named(tree, "Bo"))
+  var world = World.new(200, tree, Land.all.map(land => if land is :varn { rex } else { bo }))
+  var dice = random.new(each(0..12))
+  pass_year(edit world, edit dice, _ => true)
+  heir = world.sovereign() else panic("one of the two inherits from the other")
+  expect heir == rex or heir == bo
+  expect world.chronicle.last()?.event is some(:succession(_, _))
 }
 
 test "every past succession can be worked out again, centuries later" {
