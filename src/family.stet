@@ -361,10 +361,6 @@ pub fn Tree.living(self) -> List<Id> {
 
   var found = List<Id>()
   for id: Id, person in @people {
-    invariant every other: Id {
-      found.has(other) == (Int(other) < Int(id) and @people[other].died is none)
-    }
-
     if person.died is none { found.push(id) }
   }
 

@@ -31,6 +31,8 @@ pub fn relatives(tree: Tree, person: Id, max_up: Size = Size.largest()) -> List<
     var generation = copy ancestors, down: Size = 0
     while not generation.is_empty() {
       invariant survey.has_reached(tree, person, up, down) and survey.lacks_only(tree, generation)
+
+      // Anyone at this distance who isn't listed yet is in the generation.
       invariant survey.is_next(tree, person, generation, up, down)
 
       generation = survey.add(tree, person, generation, up, down)

@@ -201,6 +201,8 @@ fn by_descent(tree: Tree, occasion: Occasion) -> List<Claimant> {
   for up, forebear in forebears {
     // The first one found is the statutes' heir in the branches that have been searched so far.
     invariant search.found.first()?.person == heir_by_descent(tree, occasion, forebears[..up])
+
+    // That one was reached by the statutes' route, too.
     invariant is_first_route(tree, occasion, forebears[..up], search.found)
 
     search.visit(tree, occasion, forebear, Route { up, path: [] }, occasion.share)

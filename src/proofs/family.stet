@@ -33,12 +33,4 @@ proof fn finds_every_ancestor(tree: Tree, id: Id, ancestor: Id, seen: Set<Id>) {
 
 proof fn household_is_too_close(tree: Tree, id: Id, other: Id) {
   claim if is_in_household(tree, id, other) { may_not_marry(tree, id, other) }
-
-  prove every at, head in tree.people {
-    every child in head.children {
-      is_descendant(tree, child, Id(at)) and every grandchild in tree.people[child].children {
-        is_descendant(tree, grandchild, Id(at))
-      }
-    }
-  }
 }

@@ -15,25 +15,6 @@ pub proof fn heirs_descent_is_true(tree: Tree, occasion: Occasion, heir: Id) {
       and forebears.find_where(id => has_heir(tree, occasion, id)) is some(up) {
     path_leads_down(tree, occasion, forebears[up], occasion.share)
     heir_is_in_first_branch(tree, occasion, forebears, up)
-    path = path_in_branch(tree, occasion, forebears[up], occasion.share)
-    prove path[path.size - 1] == heir
-    joins_up(tree, path, forebears, up)
-  }
-}
-
-proof fn joins_up(tree: Tree, path: [Id], forebears: [Id], up: Int) {
-  require 0 <= up < forebears.size,
-    path.size > 0,
-    path[0] == forebears[up],
-    Int(path[path.size - 1]) < tree.people.size
-  require every at in 1..path.size { is_parent(tree, path[at - 1], path[at]) }
-  require every at in 1..forebears.size { is_parent(tree, forebears[at], forebears[at - 1]) }
-  claim is_true_descent(tree, path[path.size - 1], path.reversed()[1..] + forebears[up + 1..])
-
-  descent = path.reversed()[1..] + forebears[up + 1..]
-  prove every at in 0..path.size - 1 { descent[at] == path[path.size - 2 - at] }
-  prove every at in path.size - 1..descent.size {
-    descent[at] == forebears[up + 2 + at - path.size]
   }
 }
 
@@ -81,10 +62,4 @@ proof fn heir_is_in_first_branch(tree: Tree, occasion: Occasion, forebears: [Id]
   require every at in 0..up { not has_heir(tree, occasion, forebears[at]) }
   claim heir_by_descent(tree, occasion, forebears)
     == heir_in_branch(tree, occasion, forebears[up], occasion.share)
-
-  prove every count in 0..=up { heir_by_descent(tree, occasion, forebears[..count]) is none }
-  prove every count in up + 1..=forebears.size {
-    heir_by_descent(tree, occasion, forebears[..count])
-      == heir_in_branch(tree, occasion, forebears[up], occasion.share)
-  }
 }
