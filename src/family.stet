@@ -249,6 +249,12 @@ pub fn Tree.add_stranger(edit self, name: Str, sex: Sex, house: HouseId, born: Y
 pub fn Tree.add_child(edit self, mother: Id, name: Str, sex: Sex, born: Year) -> Id {
   require mother.sex is :female
   proved require every person in @people { person.born <= born }
+  claim Int(result) == old @people.size
+    and @people[result].born == born
+    and @people[result].mother == mother
+  claim (old self).people[mother].marriage is some(marriage)
+    and @people[result].father == marriage.spouse
+    and @people[result].house == marriage.house
 
   Marriage { spouse: father, house } = mother.marriage else panic("the mother isn't married")
   child = Id(@people.size)
