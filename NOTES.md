@@ -4,6 +4,7 @@
 - The spec doesn't say whether the heir has to be of the player's family. Here the player wins only if so, and loses if a rival gathers every crown or the player's house dies out.
 - The spec doesn't say what happens when a law finds nobody. Here the land goes to the last ruler's nearest blood relative, and failing that to a new house.
 - "The oldest of the royal house" is taken to include women, and to mean those born into the ruler's house.
+- The spec doesn't say how to deal lands of Tress that came to one ruler by different lines. Here they still count as one pile, so the second goes to the second branch of its own line.
 
 ## Rules that must always hold
 1. Every land passes as its stated law says, through cousin marriages, dead heirs and extinct branches, and always has one living ruler.
@@ -17,6 +18,8 @@
 ## Other rules
 - The laws are stated in full in src/lands.stet, and shown by `l`. Three counties have laws too, and bring gold, but aren't needed to win.
 - A year brings deaths, then births, then rival weddings. People die one at a time, and their lands pass on at once. If a death gathers every crown, the year stops there.
+- The lands of Tress are dealt in the order Ambry, Sorrel, Quill.
+- Of two who were born in one year, the elder is the one who came into the game first.
 - Children can reign. Nobody is born after their father's death.
 - People may marry at 16. Cousins may marry, but nobody may marry a descendant of their own or of either parent.
 - Each marriage names the house of its children. Nobody ever changes house.
@@ -29,3 +32,4 @@
 - No order is taken during a preview, and a preview is never saved.
 - `n` passes at most ten years.
 - Ctrl-C or a signal saves the campaign if it has been played. A save is refused if something else has changed the file, and `--seed` is refused if the file exists.
+- A save whose checksum is right is still refused as damaged if it names someone who doesn't exist, contradicts itself about a family, or has a number too large to play on from.

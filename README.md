@@ -30,23 +30,43 @@ It's laid out for a terminal of 80 by 24 or more, with 256 colors.
 | `S`, `q`, `Q` | save, save and quit, or quit without saving |
 
 ## What's proved
-- Nobody stands in a line of succession who is dead, cloistered or of the gentry, and no woman stands in Varn's.
-- Under every law but Khard's, if the branches that are searched hold an heir, the first in line is the one that the statute names (src/statutes.stet), whatever the cousin marriages and dead branches. Which forebears' branches are searched, which share of a partition a land is, and that children are listed eldest first, are only tested.
-- If Khard's royal house has an eligible member, the first in line is one, and none was born in an earlier year.
-- At a death or at vows, each of that person's lands goes to whoever was first in line, or to a newcomer if nobody was, and no other land moves. The preview of one death obeys the same rule.
-- Every land always has one ruler, who is alive and hasn't taken vows.
-- A marriage joins one such man and one such woman, and neither has another spouse.
-- A house agrees for nothing just when its reasons add up to zero or more, unless a crowned head would lose the name. A price that it asks makes up exactly the shortfall. A proposal neither throws nor changes the dice.
-- A proposal, a gentry wedding or vows that fail change nothing.
-- The campaign counts as won just when one member of your house holds every crown.
+The proofs are about calls that return, so none says that the game can't panic. They stop short of the screens: what's drawn, and which key does what, is only tested.
 
-Age and close kinship are checked at every wedding. The code that weighs and arranges matches is given no dice, and births and deaths are only decided in the year that they happen.
+**Succession**
+- Nobody stands in a line of succession who is dead, cloistered or of the gentry, and no woman stands in Varn's.
+- The first in line is the one person that the statutes name (src/statutes.stet), whatever the cousin marriages and dead branches. That covers which forebears are searched, which share of Tress a land is, and who is the elder of two born in one year. If the law finds nobody, it's the nearest eligible blood, and the line is empty only if there's none. The order behind the first is only tested.
+- At a death or at vows, each of that person's lands goes to that heir, or to a newcomer if there's none, and no other land moves. The descent that's recorded for the new ruler is the one that the statutes give, and is a real line of parents.
+- A ruler's lands in Tress go to the children in turn. That's proved in those words where no grandchild stands in for a parent, and otherwise as the statutes put it.
+- Nothing else moves a land: not a wedding, a birth or a new house. Every land always has one ruler, who is alive and hasn't taken vows.
+- A child is born to the mother's husband, in the house that their marriage names. Parents and children always agree, and children are listed eldest first.
+
+**Previews and "why"**
+- A preview of any number of deaths passes the lands on one death at a time, by the same rule that a real year's deaths obey. The name of a new house in a preview is only tested.
+- A preview is always of the campaign as it stands, and the campaign can't change during one. The lines of succession that the court shows are never out of date.
+- Every succession is in the chronicle with its ruler, descent, share and moment. No entry, birth, parent, death or vow is ever rewritten.
+- For the line that it's given, "why" calls an eligible person the heir just when they're first, gives the true place of anyone that it says is behind, and only names a bar that applied at the time. Its other reasons, and its wording, are only tested.
+
+**Marriage and gold**
+- A marriage joins one man and one woman who are alive and not in vows, and neither has another spouse.
+- Two such people who are single may marry just when both are 16, and neither descends from the other or from a parent of the other.
+- A house agrees for nothing just when its reasons add up to zero or more, unless a crowned head would lose the name. A price that it asks makes up exactly the shortfall. The match that a rival picks is one that both houses agree to for nothing.
+- A lawful proposal goes through just when the other house agrees, or asks no more than you have. The dice play no part in that, and don't change.
+- A match, a gentry wedding or vows move exactly the gold that the screens work out for them, and an order that fails changes nothing.
+
+**The end**
+- The campaign counts as won just when one member of your house holds every crown. It's lost just when someone else does, or nobody of your house is left alive and out of the cloister.
+
+## What's checked as it runs
+- Age and close kinship are checked again at every wedding, including the rivals'.
+- A save is refused unless its checksum is right, every person and house that it names exists, its parents, children and spouses agree, its rulers are alive, its descents are real, and its years, gold and ticks leave room to play on. Play is proved to keep all of those but the checksum and the room. A save's past successions and marriages aren't judged again, so a forgery that's consistent is loaded.
 
 ## What's only tested
-- The whole order of each line, and inheritance by nearest blood, against a slow model on generated inbred trees.
-- That the answers to "why" are true, and that a past succession still works out the same centuries later.
-- That a preview of several deaths matches a real year's.
-- The reasons that houses give, the payment of gold, and that rivals only wed when both houses agree.
-- That a saved campaign goes on exactly as it would have, survives a crash, and is refused if it's damaged.
+- The whole order of each line, for every share of Tress, against a slow model on generated inbred trees.
+- That the reasons and places in the answers to "why" are true, against that model, both at the time and long after. Real successions are also explained in the same words up to 120 years later.
+- That a preview names the same new houses as a real year does.
+- The reasons that houses give, that the price on the screen is the one that's paid, and that rivals hold only the weddings that they picked. The code that weighs and arranges matches is given no dice, and births and deaths are only decided in the year that they happen.
+- That a year stops at the death that gathers every crown.
+- That a saved campaign goes on exactly as it would have, survives a crash, and is never written over a file that can't be read. A save from the first release still loads.
+- That a save with one number changed, and its checksum redone, is refused or else plays with no panic. That's tried with seven wrong values for each number of a small save, and for a sample of a real one's.
 - The screens, with chosen and random keys.
 - That the game can be won. A simple scripted player does so in about half of its campaigns within 500 years, and the tests replay one of them.
