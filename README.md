@@ -64,7 +64,7 @@ The proofs are about calls that return, so none says that the game can't panic. 
 - The whole order of each line, for every share of Tress, against a slow model on generated inbred trees.
 - That the reasons and places in the answers to "why" are true, against that model, both at the time and long after. Real successions are also explained in the same words up to 120 years later.
 - That a preview names the same new houses as a real year does.
-- The reasons that houses give, that the price on the screen is the one that's paid, and that rivals hold only the weddings that they picked. The code that weighs and arranges matches is given no dice, and births and deaths are only decided in the year that they happen.
+- The reasons that houses give, that the price on the screen is the one that's paid, and that no rival wedding is held unless both houses agree. The code that weighs and arranges matches is given no dice, and births and deaths are only decided in the year that they happen.
 - That a year stops at the death that gathers every crown.
 - That a saved campaign goes on exactly as it would have, survives a crash, and is never written over a file that can't be read. A save from the first release still loads.
 - That a save with one number changed, and its checksum redone, is refused or else plays with no panic. That's tried with seven wrong values for each number of a small save, and for a sample of a real one's.

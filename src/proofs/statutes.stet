@@ -10,6 +10,8 @@ pub proof fn heirs_descent_is_true(tree: Tree, occasion: Occasion, heir: Id) {
   forebears = searched(tree, occasion)
   parents_lead_up(tree, occasion.ruler, :male)
   parents_lead_up(tree, occasion.ruler, :female)
+
+  // Under every law, each forebear who is searched is a parent of the one before.
   prove every at in 1..forebears.size { is_parent(tree, forebears[at], forebears[at - 1]) }
   if occasion.land.law is not :seniority
       and forebears.find_where(id => has_heir(tree, occasion, id)) is some(up) {

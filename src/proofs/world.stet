@@ -23,6 +23,7 @@ proof fn goes_by_share(before: World, after: World, person: Id, heirs: [Id], lan
       statutes.has_heir(tree, occasion, child) == can_inherit(tree, child)
     }
 
+    // So the branches that share the lands are just the living children.
     prove children.filter(child => statutes.has_heir(tree, occasion, child)) == heirs
     prove children.has(heir) and statutes.is_eligible(tree, occasion, heir)
     prove statutes.heir_in_branch(tree, occasion, person, occasion.share) == heir
