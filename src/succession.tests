@@ -75,6 +75,16 @@ test "lands are dealt among the branches that still have heirs" {
   expect shares(one_family + "\ndead: Bo Ida Jo") == "Ana Cora Dan"
 }
 
+test "the second in line in Tress is the one who would inherit if the heir died" {
+  // Without Bo, Ana's children would have all of Tress, and the second share would be Gia's.
+  expect line_of(one_family + "\ndead: Ana Cora Dan Ida Jo", :sorrel, "Rex", share: 1)
+    == "Bo Gia Finn"
+
+  // Without Ed, Al's own branch would take no turn, and the second share would be Cy's.
+  brothers = "Rex + Una: Al Bo Cy\nAl + Dora: Ed\ndead: Rex Una"
+  expect line_of(brothers, :sorrel, "Al", ["Rex"], share: 1) == "Ed Cy Bo"
+}
+
 test "a ruler with no kin has no heir" { expect line_of("Rex + Una:", each(Land.all), "Rex") == "" }
 
 test "every line agrees with the model" (seed: u32, choice: u16) {
