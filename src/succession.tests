@@ -1,7 +1,7 @@
 import random
 import ./model { everyone, paths }
 import ./years
-import ./sketch { named, sketch, some_occasion, tangled_tree }
+import ./sketch { late_year, named, sketch, some_occasion, tangled_tree }
 
 // Names those in line. Brackets mark the ones who have only their blood to go on.
 fn line_of(text: Str, land: Land, ruler: Str, descent: [Str] = [], share: Size = 0) -> Text {
@@ -93,6 +93,21 @@ test "every line agrees with the model" (seed: u32, choice: u16) {
     // Each share comes up once in the three lands of Tress.
     occasion = Occasion { ..some_occasion(tree, land, choice), share: Int(land) % 3 }
     expect line(tree, occasion).map(each => each.person) == model.line(tree, occasion)
+  }
+}
+
+// The heir is proved, so this settles every other place, with no model.
+test "when the heir dies, everyone else in line moves up one place" (seed: u32, choice: u16) {
+  whole = tangled_tree(seed, 150)
+  for land in Land.all {
+    var tree = copy whole
+    var occasion = Occasion { ..some_occasion(tree, land, choice), share: Int(land) % 3 }
+    order = line(tree, occasion).map(each => each.person)
+    for at, heir in order {
+      tree.depart(heir, :death, late_year)
+      occasion.tick = tree.now
+      expect line(tree, occasion).map(each => each.person) == order[at + 1..]
+    }
   }
 }
 
