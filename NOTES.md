@@ -19,6 +19,7 @@
 - The laws are stated in full in src/lands.stet, and shown by `l`. Three counties have laws too, and bring gold, but aren't needed to win.
 - A year brings deaths, then births, then rival weddings. People die one at a time, and their lands pass on at once. If a death gathers every crown, the year stops there.
 - The lands of Tress are dealt in the order Ambry, Sorrel, Quill.
+- Each place in a line of succession is for whoever would inherit that land if everyone ahead were dead, and the ruler held the same lands as now.
 - Of two who were born in one year, the elder is the one who came into the game first.
 - Children can reign. Nobody is born after their father's death.
 - People may marry at 16. Cousins may marry, but nobody may marry a descendant of their own or of either parent.

@@ -61,7 +61,7 @@ The proofs are about calls that return, so none says that the game can't panic. 
 - A save is refused unless its checksum is right, every person and house that it names exists, its parents, children and spouses agree, its rulers are alive, its descents are real, and its years, gold and ticks leave room to play on. Play is proved to keep all of those but the checksum and the room. A save's past successions and marriages aren't judged again, so a forgery that's consistent is loaded.
 
 ## What's only tested
-- The whole order of each line, for every share of Tress, against a slow model on generated inbred trees.
+- The whole order of each line, for every share of Tress, against a slow model on generated inbred trees, and that everyone moves up one place when the heir dies.
 - That the reasons and places in the answers to "why" are true, against that model, both at the time and long after. Real successions are also explained in the same words up to 120 years later.
 - That a preview names the same new houses as a real year does.
 - The reasons that houses give, that the price on the screen is the one that's paid, and that no rival wedding is held unless both houses agree. The code that weighs and arranges matches is given no dice, and births and deaths are only decided in the year that they happen.

@@ -57,25 +57,44 @@ fn takers(tree: Tree, ruler: Id, id: Id) -> List<Id> {
   )
 }
 
-// Says how each person on a path ranks among their brothers and sisters.
-fn precedences(tree: Tree, occasion: Occasion, path: [Id]) -> List<Int> {
-  var found = List<Int>(), share: Int = occasion.share
-  for at, child in path[1..] {
-    match occasion.land.law {
-      :youngest_child => found.push(-Int(child))
-      :sons_first if child.sex == :female => found.push(Int(child) + tree.people.size)
-      :partition => {
-        // The child whose turn it is comes first, and the rest follow in a ring.
-        ring = takers(tree, occasion.ruler, path[at])
-        seat = ring.find(child) else panic("only those who may reign are ranked")
-        found.push((seat - share).floor_mod(ring.size))
-        share /= ring.size
-      }
-      else => found.push(Int(child))
+// The path by which a land in Tress would be dealt to its heir.
+fn dealt_path(tree: Tree, occasion: Occasion) -> List<Id>? {
+  for top in forebears(tree, occasion) {
+    var path: List<Id> = [top], share: Int = occasion.share
+    loop {
+      last = path[path.size - 1]
+      if may_reign(tree, :partition, occasion.ruler, last) { return path }
+
+      ring = takers(tree, occasion.ruler, last)
+      if ring.is_empty() { break }
+      path.push(ring[share % ring.size])
+      share /= ring.size
     }
   }
 
-  found
+  none
+}
+
+// Buries one heir after another until the land would be dealt to this person. The key is how many
+// that took.
+fn rank_in_tress(tree: Tree, occasion: Occasion, id: Id) -> Rank? {
+  var left = copy tree, buried = 0
+  loop {
+    path = try dealt_path(left, occasion)
+    heir = path[path.size - 1]
+    if heir == id { return Rank { key: [buried], path } }
+    left.depart(heir, :death, 0)
+    buried += 1
+  }
+}
+
+// Says how a child ranks among their brothers and sisters.
+fn precedence(tree: Tree, law: Law, child: Id) -> Int {
+  match law {
+    :youngest_child => -Int(child)
+    :sons_first if child.sex == :female => Int(child) + tree.people.size
+    else => Int(child)
+  }
 }
 
 // Returns how the law ranks someone who may reign, or none if it gives them no place.
@@ -85,11 +104,13 @@ pub fn rank(tree: Tree, occasion: Occasion, id: Id) -> Rank? {
     return if id.house == occasion.ruler.house { Rank { key: [id.born, Int(id)] } } else { none }
   }
 
+  if law == :partition { return rank_in_tress(tree, occasion, id) }
+
   var ranks = List<Rank>()
   for up, top in forebears(tree, occasion) {
     for below in paths(tree, top, id, law != :distaff, law != :sword) {
-      path = [top] + below
-      ranks.push(Rank { key: [up] + precedences(tree, occasion, path), path })
+      key = [up] + below.map(child => precedence(tree, law, child))
+      ranks.push(Rank { key, path: [top] + below })
     }
   }
 

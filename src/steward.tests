@@ -131,7 +131,7 @@ test "a campaign can be won" {
 
   // This player wins about half of its campaigns within 500 years.
   // If the rules change, another seed may be needed.
-  var game = Campaign.new(1)
+  var game = Campaign.new(9)
   while campaign.outcome(game.world) is none and game.world.year < 1300 { play_year(edit game) }
   expect campaign.outcome(game.world) is some(:won(_))
 }

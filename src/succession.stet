@@ -155,20 +155,25 @@ fn by_blood(tree: Tree, occasion: Occasion) -> List<Claimant> {
     .map(kin => Claimant { person: kin.person, ground: :blood(kin) })
 }
 
-type Search {
-  has_heirs: SideTable<Id, Bool>,
-  // A child of cousins is reached twice, and only the first time counts.
-  is_done: SideTable<Id, Bool>,
-  found: List<Claimant> = [],
-}
+// Who has still to be given a place in the line, and whose branches hold any such person.
+type Search { is_waiting: SideTable<Id, Bool>, has_heirs: SideTable<Id, Bool> }
 
 spec fn Search.is_sound(self, tree: Tree, occasion: Occasion) -> Bool {
-  @has_heirs.items.size == tree.people.size
-    and (every id: Id {
-      if Int(id) < tree.people.size { @has_heirs[id] == has_heir(tree, occasion, id) }
-    })
-    and (every claimant in @found { is_eligible(tree, occasion, claimant.person) })
-    and (not @found.is_empty() or every is_done in @is_done.items { not is_done })
+  @is_waiting.items.size == tree.people.size
+    and @has_heirs.items.size == tree.people.size
+    and every id: Id {
+      if Int(id) < tree.people.size and @is_waiting[id] { is_eligible(tree, occasion, id) }
+    }
+}
+
+// Whether nobody has been struck out yet.
+spec fn Search.is_fresh(self, tree: Tree, occasion: Occasion) -> Bool {
+  @is_sound(tree, occasion) and every id: Id {
+    if Int(id) < tree.people.size {
+      @is_waiting[id] == is_eligible(tree, occasion, id)
+        and @has_heirs[id] == has_heir(tree, occasion, id)
+    }
+  }
 }
 
 // The first claimant is reached from the first of these forebears who has an heir.
@@ -182,122 +187,155 @@ spec fn is_first_route(tree: Tree, occasion: Occasion, forebears: [Id], found: [
     and path == path_in_branch(tree, occasion, forebears[up], occasion.share)
 }
 
-// Whether the first claimant is reached by this route.
-spec fn starts_by(found: [Claimant], up: Int, path: [Id]) -> Bool {
-  found.size > 0 and found[0].ground is :descent(route) and route.up == up and route.path == path
-}
-
+// Each place goes to whoever would inherit if all those ahead were dead. So each is found by a new
+// search, since under partition the turns shift whenever a branch dies out.
 fn by_descent(tree: Tree, occasion: Occasion) -> List<Claimant> {
   claim every claimant in result { is_eligible(tree, occasion, claimant.person) }
   claim result.first()?.person == heir_by_descent(tree, occasion, searched(tree, occasion))
   claim is_first_route(tree, occasion, searched(tree, occasion), result)
 
-  var search = Search {
-    has_heirs: branches_with_heirs(tree, occasion),
-    is_done: SideTable<Id, Bool>.filled(tree.people, false),
-  }
-
+  var search = Search.new(tree, occasion), found = List<Claimant>()
   forebears = lineage(tree, occasion)
   for up, forebear in forebears {
+    invariant search.is_sound(tree, occasion)
+      and (not found.is_empty() or search.is_fresh(tree, occasion))
+
     // The first one found is the statutes' heir in the branches that have been searched so far.
-    invariant search.found.first()?.person == heir_by_descent(tree, occasion, forebears[..up])
+    invariant found.first()?.person == heir_by_descent(tree, occasion, forebears[..up])
 
     // That one was reached by the statutes' route, too.
-    invariant is_first_route(tree, occasion, forebears[..up], search.found)
+    invariant is_first_route(tree, occasion, forebears[..up], found)
 
-    search.visit(tree, occasion, forebear, Route { up, path: [] }, occasion.share)
+    found.append(search.list_branch(tree, occasion, forebear, up))
   }
 
-  search.found
+  found
 }
 
-// Says of each person whether they could inherit, or pass a claim to a descendant who could.
-fn branches_with_heirs(tree: Tree, occasion: Occasion) -> SideTable<Id, Bool> {
-  claim result.items.size == tree.people.size
-  claim every id: Id {
-    if Int(id) < tree.people.size { result[id] == has_heir(tree, occasion, id) }
+fn Search.new(tree: Tree, occasion: Occasion) -> Search {
+  claim result.is_fresh(tree, occasion)
+
+  var search = Search {
+    is_waiting: SideTable<Id, Bool>.filled(tree.people, false),
+    has_heirs: SideTable<Id, Bool>.filled(tree.people, false),
   }
 
-  var has_heirs = SideTable<Id, Bool>.filled(tree.people, false)
-  for id: Id, person in reverse tree.people {
+  for id: Id, _ in reverse tree.people {
+    invariant search.is_sound(tree, occasion)
     invariant every later: Id {
       if Int(id) <= Int(later) < tree.people.size {
-        has_heirs[later] == has_heir(tree, occasion, later)
+        search.is_waiting[later] == is_eligible(tree, occasion, later)
+          and search.has_heirs[later] == has_heir(tree, occasion, later)
       }
     }
 
-    has_heirs[id] = bar(tree, occasion, id) is none
-      or (passes_claim(occasion.land.law, person.sex)
-        and person.children.any(child => has_heirs[child]))
+    search.is_waiting[id] = bar(tree, occasion, id) is none
+    search.has_heirs[id] = search.leads_to_heir(tree, occasion.land.law, id)
   }
 
-  has_heirs
+  search
 }
 
-// Lists this person and then their descendants, a whole branch at a time.
-fn Search.visit(edit self, tree: Tree, occasion: Occasion, id: Id, above: Route, share: Size) {
+// Whether this person is waiting, or passes a claim to a descendant who is.
+fn Search.leads_to_heir(self, tree: Tree, law: Law, id: Id) -> Bool {
+  @is_waiting[id] or (passes_claim(law, id.sex) and id.children.any(child => @has_heirs[child]))
+}
+
+// Lists and strikes out everyone who is waiting in the branch of the forebear `up` generations
+// back.
+fn Search.list_branch(
+  edit self,
+  tree: Tree,
+  occasion: Occasion,
+  forebear: Id,
+  up: Size,
+) -> List<Claimant> {
   proved require @is_sound(tree, occasion)
   claim @is_sound(tree, occasion)
-  claim @found.first()?.person
-    == ((old @found).first()?.person else heir_in_branch(tree, occasion, id, share))
-  claim if has_heir(tree, occasion, id) { not @found.is_empty() }
-  claim if not (old @found).is_empty() {
-    @found.first() == (old @found).first()
-  } else if has_heir(tree, occasion, id) {
-    path_in_branch(tree, occasion, id, share).size > 0
-      and starts_by(@found, above.up, above.path + path_in_branch(tree, occasion, id, share))
-  }
-
-  if @is_done[id] or not @has_heirs[id] { return }
-
-  route = Route { up: above.up, path: above.path + [id] }
-  if bar(tree, occasion, id) is none {
-    @found.push(Claimant { person: id, ground: :descent(route) })
-  }
-
-  if passes_claim(occasion.land.law, id.sex) {
-    branches = id.children.filter(child => @has_heirs[child])
-    spec before = @found
-    ordered = in_order(tree, occasion.land.law, branches, share)
-    for at, child in ordered {
-      invariant if at == 0 {
-        @found == before
-      } else {
-        not @found.is_empty()
-          and @found.first()?.person
-            == (before.first()?.person
-              else heir_in_branch(tree, occasion, ordered[0], share / branches.size))
-      }
-
-      invariant if not before.is_empty() {
-        @found.first() == before.first()
-      } else if at > 0 {
-        starts_by(
-          @found,
-          route.up,
-          route.path + path_in_branch(tree, occasion, ordered[0], share / branches.size),
-        )
-      }
-
-      @visit(tree, occasion, child, route, share / branches.size)
+  claim every claimant in result { is_eligible(tree, occasion, claimant.person) }
+  claim if result.is_empty() { identical(self, old self) }
+  claim if (old self).is_fresh(tree, occasion) {
+    if result.is_empty() {
+      not has_heir(tree, occasion, forebear)
+    } else {
+      is_heir_in_branch(tree, occasion, forebear, up, result[0])
     }
   }
 
-  @is_done[id] = true
+  var found = List<Claimant>()
+  while @has_heirs[forebear] {
+    invariant @is_sound(tree, occasion)
+    invariant if found.is_empty() {
+      identical(self, old self)
+    } else if (old self).is_fresh(tree, occasion) {
+      is_heir_in_branch(tree, occasion, forebear, up, found[0])
+    }
+
+    path = @path_to_next(tree, occasion, forebear, occasion.share)
+    person = path[path.size - 1]
+    found.push(Claimant { person, ground: :descent(Route { up, path }) })
+    @strike_out(tree, occasion, person)
+  }
+
+  found
 }
 
-// Takes children who are listed eldest first, and puts them in the law's order.
-fn in_order(tree: Tree, law: Law, children: [Id], share: Size) -> List<Id> {
-  claim result.first() == statutes.preferred(tree, law, children, share)
+// Whether this is the statutes' heir in the forebear's branch, by the statutes' route.
+spec fn is_heir_in_branch(
+  tree: Tree,
+  occasion: Occasion,
+  forebear: Id,
+  up: Int,
+  claimant: Claimant,
+) -> Bool {
+  has_heir(tree, occasion, forebear)
+    and heir_in_branch(tree, occasion, forebear, occasion.share) == claimant.person
+    and claimant.ground is :descent(route)
+    and route.up == up
+    and route.path.size > 0
+    and route.path == path_in_branch(tree, occasion, forebear, occasion.share)
+}
+
+// Leads from this person down to the first in their branch who is waiting. There has to be one.
+fn Search.path_to_next(self, tree: Tree, occasion: Occasion, id: Id, share: Size) -> List<Id> {
+  proved require @is_sound(tree, occasion)
+  claim result.size > 0 and is_eligible(tree, occasion, result[result.size - 1])
+  claim if @is_fresh(tree, occasion) and has_heir(tree, occasion, id) {
+    result == path_in_branch(tree, occasion, id, share)
+      and heir_in_branch(tree, occasion, id, share) == result[result.size - 1]
+  }
+
+  if @is_waiting[id] { return [id] }
+
+  branches = id.children.filter(child => @has_heirs[child])
+  next = favorite(tree, occasion.land.law, branches, share)
+  [id] + @path_to_next(tree, occasion, next, share / branches.size)
+}
+
+// Counts this person as dead from here on, along with each branch that had nobody else.
+fn Search.strike_out(edit self, tree: Tree, occasion: Occasion, person: Id) {
+  proved require @is_sound(tree, occasion)
+  claim @is_sound(tree, occasion)
+
+  @is_waiting[person] = false
+  var pending: List<Id> = [person]
+  while pending.pop() is some(id) {
+    if @has_heirs[id] and not @leads_to_heir(tree, occasion.land.law, id) {
+      @has_heirs[id] = false
+      pending.append(id.parents())
+    }
+  }
+}
+
+// Which of these children, who are listed eldest first, the law prefers.
+fn favorite(tree: Tree, law: Law, children: [Id], share: Size) -> Id {
+  require not children.is_empty()
+  claim statutes.preferred(tree, law, children, share) == result
 
   match law {
-    :sword | :distaff | :eldest_child | :seniority => copy children
-    :youngest_child => children.reversed()
-    :sons_first => children.filter(id => id.sex is :male) + children.filter(id => id.sex is :female)
-    :partition => {
-      if children.is_empty() { return [] }
-      turn = share % children.size
-      children[turn..] + children[..turn]
-    }
+    :sword | :distaff | :eldest_child | :seniority => children[0]
+    :youngest_child => children[children.size - 1]
+    :sons_first => children.filter(id => id.sex is :male).first() else children[0]
+    :partition => children[share % children.size]
   }
 }

@@ -138,8 +138,8 @@ fn precedes(tree: Tree, occasion: Occasion, heir: Id, person: Id, reason: Preced
           "as the elder" => (heirs.born, heirs) < (theirs.born, theirs)
           "as the younger" => (heirs.born, heirs) > (theirs.born, theirs)
           "as a son before a daughter" => heirs.sex == :male and theirs.sex == :female
-          // The model gives 0 to the child whose turn it is.
-          else => law == :partition and ahead.key[at + 1] == 0
+          // The model's first path is the one by which the land is dealt.
+          else => law == :partition and ahead.key == [0]
         }
     }
     :older => law == :seniority and (heir.born, heir) < (person.born, person)
