@@ -50,3 +50,14 @@ pub fn small_court() -> Seat {
 
   seat(Campaign.in_world(World.new(28, tree, rulers), 1))
 }
+
+// Rex holds Varn, and his son Bo holds everything else. Bo's son Wat is of the player's house.
+pub fn court_near_the_end() -> Seat {
+  var tree = sketch.sketch("Rex + Una: Bo\ndead: Una")
+  (rex, bo) = (named(tree, "Rex"), named(tree, "Bo"))
+  wilma = tree.add_stranger("Wilma", :female, family.player, 2)
+  tree.wed(bo, wilma, family.player, 20)
+  _ = tree.add_child(wilma, "Wat", :male, 21)
+  rulers = Land.all.map(land => if land is :varn { rex } else { bo })
+  seat(Campaign.in_world(World.new(28, tree, rulers), 1))
+}

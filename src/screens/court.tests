@@ -1,4 +1,4 @@
-import /src/playing { down, escape, left, right, small_court, up }
+import /src/playing { court_near_the_end, down, escape, left, right, small_court, up }
 
 test "the arrows walk the family tree" {
   var seat = small_court()
@@ -46,6 +46,17 @@ test "trying out deaths shows who would inherit, and changes nothing" {
   expect seat.press("x").contains("If Rex died")
   expect not seat.press(escape).contains("PREVIEW")
   expect seat.app.game.world == before
+}
+
+test "a preview stops at the death that gathers every crown, as a real year does" {
+  var seat = court_near_the_end()
+  var screen = seat.press("rxrx")
+  expect screen.contains("If Rex died") and screen.contains("Crowns: 0 of 7")
+  expect screen.contains("You would lose") and screen.contains("The campaign would be over")
+
+  // The same two deaths in the other order win it.
+  screen = seat.press(escape + "2rx1rx")
+  expect screen.contains("If Bo, then Rex died") and screen.contains("You would win")
 }
 
 test "an order is refused during a preview, whichever screen gives it" {
