@@ -51,6 +51,14 @@ pub type App {
 }
   // A preview shows what its deaths would do to the campaign as it stands now.
   claim if @preview is some(preview) { have_died(@game.world, preview.world, preview.dead) }
+  // A real year stops at the death that gathers every crown, so no death is tried after that one.
+  claim every method except [suppose_dead] {
+    if (old @game).world.sovereign() is none
+        and old @preview is some(before)
+        and before.world.sovereign() is not none {
+      (@preview?.dead else []).is_prefix_of(before.dead)
+    }
+  }
   // The lines and prices on the screen are never out of date.
   claim identical(@outlook, Outlook.new(shown(@game, @preview)))
   // Only orders and the passing of years change the campaign, and never during a preview.
@@ -163,7 +171,9 @@ pub fn App.try_death(edit self) {
   @suppose_dead(dead)
 }
 
-pub fn App.suppose_dead(edit self, dead: [Id]) {
+pub fn App.end_preview(edit self) { @suppose_dead([]) }
+
+fn App.suppose_dead(edit self, dead: [Id]) {
   claim (@preview?.dead else []) == dead
 
   @preview = if dead.is_empty() {

@@ -58,7 +58,7 @@ pub fn show(edit app: App) {
 
 fn scheme(edit app: App) {
   if is_typed('x') { app.try_death() }
-  if ui.is_pressed(:escape) { app.suppose_dead([]) }
+  if ui.is_pressed(:escape) { app.end_preview() }
   if is_typed('p') { matchmaking.open(edit app) }
   if is_typed('v') { vows.open(edit app) }
   if is_typed(' ') { app.advance() }
