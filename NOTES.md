@@ -30,6 +30,7 @@
 - The player starts with 150 gold, and gets 6 a year and 3 more for each land of the house. Rivals keep no treasury.
 - Vows are for the player's house, from 16. They cost 30 gold, and more for lands and near claims. They end a marriage, and pass lands on as a death does. The last of the house can't take them.
 - When fewer than eight houses are left, a landless one is raised.
+- A preview says if it would win or lose the campaign. Like a real year, it takes no more deaths once one has gathered every crown.
 - No order is taken during a preview, and a preview is never saved.
 - `n` passes at most ten years.
 - Ctrl-C or a signal saves the campaign if it has been played. A save is refused if something else has changed the file, and `--seed` is refused if the file exists.

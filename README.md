@@ -41,7 +41,7 @@ The proofs are about calls that return, so none says that the game can't panic. 
 - A child is born to the mother's husband, in the house that their marriage names. Parents and children always agree, and children are listed eldest first.
 
 **Previews and "why"**
-- A preview of any number of deaths passes the lands on one death at a time, by the same rule that a real year's deaths obey. The name of a new house in a preview is only tested.
+- A preview of any number of deaths passes the lands on one death at a time, by the same rule that a real year's deaths obey. No death can be tried after one that gathers every crown. The name of a new house in a preview is only tested.
 - A preview is always of the campaign as it stands, and the campaign can't change during one. The lines of succession that the court shows are never out of date.
 - Every succession is in the chronicle with its ruler, descent, share and moment. No entry, birth, parent, death or vow is ever rewritten.
 - For the line that it's given, "why" calls an eligible person the heir just when they're first, gives the true place of anyone that it says is behind, and only names a bar that applied at the time. Its other reasons, and its wording, are only tested.

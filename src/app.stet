@@ -161,11 +161,14 @@ pub fn App.try_death(edit self) {
   var dead = copy @preview?.dead else []
   if dead.find(@person) is some(at) {
     dead.truncate(at)
-  } else if @world().person(@person).died is none {
-    dead.push(@person)
-  } else {
+  } else if @world().person(@person).died is not none {
     @notice = "They're dead already."
     return
+  } else if @game.world.sovereign() is none and @world().sovereign() is not none {
+    @notice = "The campaign would be over before anyone else died."
+    return
+  } else {
+    dead.push(@person)
   }
 
   @suppose_dead(dead)

@@ -1,6 +1,7 @@
 // The main screen, with the family tree, the selected person, the map and a line of succession.
 import extra/term_ui as ui
 import /src/app { App, Preview, row_of }
+import /src/campaign { Outcome }
 import /src/family { Id }
 import /src/lands { Land }
 import /src/pedigree
@@ -221,9 +222,19 @@ fn foresight(real: World, preview: Preview) {
   supposed = preview.world
   var lines = paint.gains(real, supposed)
   if lines.is_empty() { lines.push([plain("No land would change hands.")]) }
+  if campaign.outcome(real) is none and campaign.outcome(supposed) is some(outcome) {
+    lines.push([paint.strong(foretold(outcome))])
+  }
+
   dead = preview.dead.map(id => supposed.person(id).name).join(", then ")
   ui.with_size(height: :fit, (columns, _) => {
     rows = paint.wrapped(lines, columns)
     paint.pane("If {dead} died", rows, height: :fixed(max(rows.size, 4) + 1))
   })
+}
+
+table foretold(outcome: Outcome) -> Str {
+  :won(_)    => "You would win, with every crown."
+  :beaten(_) => "You would lose to a rival with every crown."
+  :extinct   => "You would lose, with nobody left."
 }
