@@ -107,6 +107,19 @@ test "a crash or a failing disk leaves the old campaign or the new one" {
   expect saved_year() is some(28 | 29)
 }
 
+test "a save that fails after it has replaced the file isn't taken for someone else's" {
+  var game = playing.small_court().app.game, slot = Slot.new("crowns.save")
+  simulate(
+    replay: "lost_request(Disk.sync_yielding, 2), errors(Disk.sync, 1, failed(full))",
+    () => { expect slot.save(game) fails io.Error { .. } },
+  )
+
+  expect saved_year() == 28
+  game.advance()
+  slot.save(game)
+  expect saved_year() == 29
+}
+
 test "it says so if there's no terminal" {
   Terminal.attached = false
   expect main() == 1 and Log.lines.any(line => line.contains("can't use the terminal"))
