@@ -120,6 +120,21 @@ test "a save that fails after it has replaced the file isn't taken for someone e
   expect saved_year() == 29
 }
 
+test "however earlier saves failed, the next one works once the disk does" {
+  var game = playing.small_court().app.game, slot = Slot.new("crowns.save")
+  if each(false, true) { slot.save(game) }
+  simulate(
+    () => for _ in 0..2 {
+      game.advance()
+      slot.save(game) catch _ {}
+    }
+  )
+
+  game.advance()
+  slot.save(game)
+  expect saved_year() == 31
+}
+
 test "it says so if there's no terminal" {
   Terminal.attached = false
   expect main() == 1 and Log.lines.any(line => line.contains("can't use the terminal"))
