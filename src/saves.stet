@@ -22,8 +22,9 @@ Problem is Shown {
   }
 }
 
-// `contents` is what the file held when it was last read or written.
-pub type Slot { path: Path, contents: List<u8>? = none }
+// `known` has what the file held when it was last read or saved, and what each save since then
+// tried to write, as one that fails may still have replaced it.
+pub type Slot { path: Path, known: List<List<u8>> = [] }
 
 pub fn Slot.new(path: Path) -> Slot { Slot { path } }
 
@@ -31,25 +32,24 @@ pub fn Slot.new(path: Path) -> Slot { Slot { path } }
 pub fn Slot.load(edit self) -> Campaign? {
   contents = io.read(@path) catch io.Error { reason: :missing, .. } { return none }
   game = decode(contents) else fail Problem.damaged
-  @contents = contents
+  @known = [contents]
   game
 }
 
 // This won't replace a file that it hasn't seen, such as one that a second copy of the game saved.
 pub fn Slot.save(edit self, game: Campaign) {
   contents = encode(game)
+  @known.push_unique(contents)
   io.update(@path, had => {
-    if had is some(found) and found != contents and not @has_seen(found) {
+    if had is some(found) and not @known.any(seen => seen == found) {
       fail Problem.changed_elsewhere
     }
 
     contents
   })
 
-  @contents = contents
+  @known = [contents]
 }
-
-fn Slot.has_seen(self, found: [u8]) -> Bool { @contents is some(seen) and seen == found }
 
 fn encode(game: Campaign) -> List<u8> {
   body = bytes.encode(game)
