@@ -36,6 +36,12 @@ test "S saves at once, and Q quits without saving" {
   expect main() == 0 and saved_year() == 1001
 }
 
+test "Esc and a key that arrives right behind it are two keys" {
+  run_as_written()
+  Stdin.after(1s, "{playing.escape} SQ")
+  expect main() == 0 and saved_year() == 1001
+}
+
 test "Ctrl-C saves, but isn't a success" {
   run_as_written()
   Stdin.after(1s, "q \x03")
