@@ -23,6 +23,9 @@ Options is cli.Cli { file as "FILE" }
 // How long the program has to finish after a signal such as SIGTERM.
 const time_to_stop = 5s
 
+// No key uses Alt, so Esc and a key right behind it are read as two.
+const ui_options = ui.Options { uses_alt: false }
+
 type Sitting { app: App, slot: Slot, has_quit: Bool = false }
 
 type Failure { message: LogLine }
@@ -69,7 +72,7 @@ fn play(options: Options) -> ui.Ending {
   var ending = ui.Ending.interrupted, trouble: LogLine? = none
   {
     (ended, received) = terminal.full_screen(time_to_stop, screen => with ScreenIo = screen.io() {
-      ui.run(edit sitting, (edit draft, edit provider) => with ui.View = edit provider {
+      ui.run(edit sitting, ui_options, (edit draft, edit provider) => with ui.View = edit provider {
         view.show(edit draft.app)
         save_or_quit(edit draft)
       })
