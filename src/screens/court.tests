@@ -1,4 +1,6 @@
+import /src/campaign { Campaign }
 import /src/playing { court_near_the_end, down, escape, left, right, small_court, up }
+import /src/sketch
 
 test "the arrows walk the family tree" {
   var seat = small_court()
@@ -8,6 +10,27 @@ test "the arrows walk the family tree" {
   expect seat.selected_after(down + down) == "Wilma"
   expect seat.selected_after(left) == "Will"
   expect seat.selected_after(left + up) == "Will"
+}
+
+// A line of Wrens from Heir0 down, each of whom has a son and a daughter. Heir0 is selected.
+fn long_dynasty(generations: Size) -> playing.Seat {
+  var tree = sketch.empty_tree()
+  founder = tree.add_stranger("Heir0", :male, family.player, 0)
+  var father = founder
+  for count in 1..=generations {
+    year = 20 * count
+    mother = tree.add_stranger("Wife", :female, family.gentry, year - 20)
+    tree.wed(father, mother, family.player, year)
+    father = tree.add_child(mother, "Heir{count}", :male, year)
+    _ = tree.add_child(mother, "Sister{count}", :female, year)
+  }
+
+  playing.seat(Campaign.in_world(World.new(20 * generations, tree, Land.all.map(_ => founder)), 1))
+}
+
+test "names can still be read twenty generations down the tree" {
+  var seat = long_dynasty(20)
+  expect seat.press(right.repeat(20)).contains("♂ Heir20 Wren 0")
 }
 
 test "letters jump to relatives, and back" {
