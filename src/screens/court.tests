@@ -33,6 +33,17 @@ test "names can still be read twenty generations down the tree" {
   expect seat.press(right.repeat(20)).contains("♂ Heir20 Wren 0")
 }
 
+test "the tree shows the selected person's name and age, on every row of any depth" {
+  generations = each(1, 6, 7, 15, 40)
+  var seat = long_dynasty(generations)
+  seat.session.resize(each((80, 24), (120, 40)))
+  for _ in 0..2 * generations {
+    screen = seat.press(down)
+    label = paint.person_label(seat.app.world(), seat.app.person).map(run => run.text).join("")
+    expect screen.contains("─{label}")
+  }
+}
+
 test "letters jump to relatives, and back" {
   var seat = small_court()
   expect seat.selected_after(down + "m") == "Vera"
