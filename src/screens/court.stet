@@ -14,6 +14,9 @@ import ./matchmaking
 import ./paint { Line, faint, is_typed, plain }
 import ./vows
 
+// The tree scrolls sideways, so that the selected person is indented by no more columns than this.
+const deepest_indent = 12
+
 const main_hints: List<(Str, Str)> = [
   ("?", "keys"),
   ("0-9", "land"),
@@ -117,8 +120,10 @@ fn visit(edit app: App, person: Id?, if_missing: Str) {
 fn family_tree(app: App) {
   world = app.world()
   rows = pedigree.rows(world.tree, app.root)
+  cursor = row_of(rows, app.person)
+  hidden = max(rows[cursor].branches.char_count() - deepest_indent, 0)
   lines = rows.map(row => {
-    var line = [faint(row.branches)]
+    var line = [faint(scrolled(row.branches, hidden))]
       + paint.person_label(world, row.person)
       + paint.standings(app.outlook, row.person)
     if world.person(row.person).marriage is some(marriage) {
@@ -128,12 +133,19 @@ fn family_tree(app: App) {
     line
   })
 
-  paint.pane(
-    "Family of {world.tree.full_name(app.root)}",
-    lines,
-    row_of(rows, app.person),
-    app.focus is :tree,
-  )
+  paint.pane("Family of {world.tree.full_name(app.root)}", lines, cursor, app.focus is :tree)
+}
+
+// Leaves out the first columns of a row's branches, and marks the cut.
+fn scrolled(branches: Str, hidden: Size) -> Text {
+  if hidden == 0 { return branches }
+
+  var shown = "…"
+  for column, glyph in branches.char_list() {
+    if column > hidden { shown.push_char(glyph) }
+  }
+
+  shown
 }
 
 fn portrait(app: App) {
