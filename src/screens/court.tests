@@ -53,6 +53,13 @@ test "letters jump to relatives, and back" {
   expect seat.selected_after("o") == "Will"
 }
 
+test "a widow of the gentry isn't called free to marry" {
+  var seat = small_court()
+  screen = seat.press("vys")
+  expect screen.contains("Was wed to Will Wren") and not screen.contains("Free to marry")
+  expect seat.press("p").contains("The widowed gentry don't marry again.")
+}
+
 test "space turns the year and brings in the income" {
   var seat = small_court()
   expect seat.press(" ").starts_with("♛ Year 29   House Wren   165 gold +15")
