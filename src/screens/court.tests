@@ -60,6 +60,18 @@ test "a widow of the gentry isn't called free to marry" {
   expect seat.press("p").contains("The widowed gentry don't marry again.")
 }
 
+test "someone is called free to marry just when a match can be sought for them" {
+  var seat = playing.seat(Campaign.new(each(1, 2)))
+  tree = copy seat.app.game.world.tree
+  for id: Id, _ in tree.people {
+    seat.app.visit(id)
+    is_called_free = seat.press("").contains("Free to marry")
+    answer = seat.press("p")
+    expect is_called_free
+      == (answer.contains("A match for") or answer.contains("Nobody in your house is free"))
+  }
+}
+
 test "space turns the year and brings in the income" {
   var seat = small_court()
   expect seat.press(" ").starts_with("♛ Year 29   House Wren   165 gold +15")
