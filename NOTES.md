@@ -25,7 +25,7 @@
 - People may marry at 16. Cousins may marry, but nobody may marry a descendant of their own or of either parent.
 - Each marriage names the house of its children. Nobody ever changes house.
 - Rivals start matchmaking at 20, never propose to the player, and turn to the gentry at 24. They leave lesser members unwed when the house has young people enough.
-- Nobody in the player's house marries unless the player arranges it. A match within the house is free, and a spouse from the gentry costs 10 gold.
+- Nobody in the player's house marries unless the player arranges it. A match within the house is free, and a spouse from the gentry costs 10 gold. The gentry never marry a second time.
 - A house that gains by a match gives a dowry, and one that loses asks gold. It refuses outright below -110 points, or if a crowned head's children would take another name.
 - The player starts with 150 gold, and gets 6 a year and 3 more for each land of the house. Rivals keep no treasury.
 - Vows are for the player's house, from 16. They cost 30 gold, and more for lands and near claims. They end a marriage, and pass lands on as a death does. The last of the house can't take them.

@@ -188,7 +188,10 @@ fn wedlock(world: World, id: Id) -> Line {
     return [faint("Wed to "), paint.name(world, marriage.spouse), faint(", children named "), house]
   }
 
-  if person.is_single_adult(world.year) { return [plain("Free to marry")] }
+  if person.house != family.gentry and person.is_single_adult(world.year) {
+    return [plain("Free to marry")]
+  }
+
   if person.former_spouse is some(spouse) {
     return [faint("Was wed to "), paint.name(world, spouse)]
   }
