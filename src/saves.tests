@@ -47,6 +47,17 @@ fn eventful_campaign() -> Campaign {
 // The file, with a right checksum.
 fn sealed(body: [u8]) -> List<u8> { concat([header, crc.crc32(0, body).be_bytes(), body]) }
 
+test "a save is refused if a husband and wife name different houses for their children" {
+  body = bytes.encode(eventful_campaign())
+  for spot in forgery.numbers_in(body) {
+    game = decode(sealed(forgery.with_number(body, spot, Int(family.player)))) else continue
+    for person in game.world.tree.people {
+      marriage = person.marriage else continue
+      expect game.world.person(marriage.spouse).marriage?.house == marriage.house
+    }
+  }
+}
+
 // Opens every screen, gives every order and passes two years. Any bug panics.
 fn play_everywhere(game: Campaign) {
   var seat = playing.seat(game, (20, 14))
