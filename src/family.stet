@@ -118,11 +118,15 @@ fn is_elder(people: [Person], elder: Id, younger: Id) -> Bool {
     and people[Int(elder)].born <= people[Int(younger)].born
 }
 
-// Whether the spouse of the person at this position is of the other sex, and married to them.
+// Whether the spouse of the person at this position is of the other sex, and married to them on the
+// same terms.
 fn is_returned(people: [Person], at: Int, person: Person) -> Bool {
   marriage = person.marriage else return false
   spouse = people.get(Int(marriage.spouse)) else return false
-  spouse.sex != person.sex and spouse.marriage is some(returned) and Int(returned.spouse) == at
+  spouse.sex != person.sex
+    and spouse.marriage is some(returned)
+    and Int(returned.spouse) == at
+    and returned.house == marriage.house
 }
 
 // Nobody's birth or parents change, and each new arrival, death or vow has a later tick.
