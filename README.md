@@ -47,10 +47,11 @@ The proofs are about calls that return, so none says that the game can't panic. 
 - For the line that it's given, "why" calls an eligible person the heir just when they're first, gives the true place of anyone that it says is behind, and only names a bar that applied at the time. Its other reasons, and its wording, are only tested.
 
 **Marriage and gold**
-- A marriage joins one man and one woman who are alive and not in vows, and neither has another spouse.
+- A marriage joins one man and one woman who are alive and not in vows, and neither has another spouse. Both name the same house for their children.
 - Two such people who are single may marry just when both are 16, and neither descends from the other or from a parent of the other.
-- A house agrees for nothing just when its reasons add up to zero or more, unless a crowned head would lose the name. A price that it asks makes up exactly the shortfall. The match that a rival picks is one that both houses agree to for nothing.
+- A house agrees for nothing just when its reasons add up to zero or more, unless a crowned head would lose the name. It refuses just for that, or below -110. A price that it asks makes up exactly the shortfall, and a dowry is exactly its gain. The match that a rival picks is one that both houses agree to for nothing.
 - A lawful proposal goes through just when the other house agrees, or asks no more than you have. The dice play no part in that, and don't change.
+- Only grown members of your own house can be sent to the cloister or wed to the gentry, and such a wedding goes through if they're single and you can pay. That vows go through when they should is only tested.
 - A match, a gentry wedding or vows move exactly the gold that the screens work out for them, and an order that fails changes nothing.
 
 **The end**

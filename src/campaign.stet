@@ -149,10 +149,23 @@ pub fn Campaign.propose(edit self, offer: Match) {
   @world.wed(suitor, sought, children)
 }
 
+// Whether this is a grown and free member of the player's house.
+spec fn takes_orders(world: World, id: Id) -> Bool {
+  world.tree.people.get(Int(id)) is some(person)
+    and person.house == family.player
+    and person.is_free()
+    and world.year - person.born >= 16
+}
+
 pub fn Campaign.wed_gentry(edit self, person: Id) {
   claim if fails { identical(self, old self) }
   claim has_same_reigns(old @world, @world)
   claim if succeeds { @gold == old @gold - cost_of_gentry }
+  claim succeeds
+    == (outcome(old @world) is none
+      and takes_orders(old @world, person)
+      and (old @world).person(person).marriage is none
+      and old @gold >= cost_of_gentry)
 
   @check_authority(person)
   if person.marriage is not none { fail Objection.forbidden(:married) }
@@ -171,6 +184,10 @@ pub fn Campaign.cloister(edit self, person: Id) {
   claim if succeeds { has_departed(old @world, @world, person, :vows) }
   claim if succeeds {
     @gold == old @gold - endowment(Outlook.new(old @world), person)
+  }
+
+  claim if succeeds {
+    outcome(old @world) is none and takes_orders(old @world, person)
   }
 
   @check_authority(person)

@@ -3,6 +3,7 @@ import ./family { HouseId, Id, Temper }
 import ./kinship
 import ./outlook { Outlook }
 import ./world { World }
+import ./lands
 
 // No amount of gold makes up for a match that's worse than this.
 const worst_score_for_sale = -110
@@ -69,6 +70,10 @@ pub fn appraise(
   other: Id,
   children: HouseId,
 ) -> Appraisal {
+  claim result.is_beneath_a_crown
+    == (children != world.person(own).house
+      and any land: lands.Land { land.is_crown and world.ruler(land) == own })
+
   temper = world.tree.houses[world.person(own).house].temper
   keeps_name = children == world.person(own).house
   reasons = (
@@ -159,6 +164,8 @@ pub fn Appraisal.score(self) -> Int { @reasons.sum(reason => reason.points) }
 // A house that gains by a match shares the gain, and one that loses wants the loss made good.
 pub fn Appraisal.reply(self) -> Reply {
   claim (result is :gives_dowry(_)) == (@score() >= 0 and not @is_beneath_a_crown)
+  claim (result is :refuses(_)) == (@score() < -110 or @is_beneath_a_crown)
+  claim if result is :gives_dowry(gold) { gold == @score() }
   claim if result is :asks(gold) { gold > 0 and @score() * gold_per_point(@temper) + gold == 0 }
 
   score = @score()
