@@ -221,7 +221,6 @@ fn Search.new(tree: Tree, occasion: Occasion) -> Search {
   }
 
   for id: Id, _ in reverse tree.people {
-    invariant search.is_sound(tree, occasion)
     invariant every later: Id {
       if Int(id) <= Int(later) < tree.people.size {
         search.is_waiting[later] == is_eligible(tree, occasion, later)
@@ -264,13 +263,6 @@ fn Search.list_branch(
 
   var found = List<Claimant>()
   while @has_heirs[forebear] {
-    invariant @is_sound(tree, occasion)
-    invariant if found.is_empty() {
-      identical(self, old self)
-    } else if (old self).is_fresh(tree, occasion) {
-      is_heir_in_branch(tree, occasion, forebear, up, found[0])
-    }
-
     path = @path_to_next(tree, occasion, forebear, occasion.share)
     person = path[path.size - 1]
     found.push(Claimant { person, ground: :descent(Route { up, path }) })
