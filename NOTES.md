@@ -4,7 +4,7 @@
 - The spec doesn't say whether the heir has to be of the player's family. Here the player wins only if so, and loses if a rival gathers every crown or the player's house dies out.
 - The spec doesn't say what happens when a law finds nobody. Here the land goes to the last ruler's nearest blood relative, and failing that to a new house.
 - "The oldest of the royal house" is taken to include women, and to mean those born into the ruler's house.
-- The spec doesn't say how to deal lands of Tress that came to one ruler by different lines. Here they still count as one pile, so the second goes to the second branch of its own line. If a childless ruler had Ambry from his father and Sorrel from his mother, Sorrel skips her elder brother, who gets nothing. Each line's lands could be dealt separately instead.
+- The spec doesn't say how to deal lands of Tress that came to one ruler by different lines. Here they still count as one pile, so the second goes to the second branch of its own line. If a childless ruler had Ambry from his father and Sorrel from his mother, Sorrel skips the elder of her two brothers, who gets nothing. Each line's lands could be dealt separately instead.
 - Nor does it say whether a child of cousins shares in Tress once or twice. Here they stand in for each dead forebear, so they can get two lands while a living child of the ruler gets none. The stated law also says that they stand "in the better place", which could mean one share.
 - An edited save is played if it's consistent and has the right checksum, even if it puts a woman on the throne of Varn. Its rulers could be judged against the laws as it's loaded instead.
 
