@@ -1,12 +1,8 @@
 # Notes
 
 ## Open questions
-- The spec doesn't say whether the heir has to be of the player's family. Here the player wins only if so, and loses if a rival gathers every crown or the player's house dies out.
-- The spec doesn't say what happens when a law finds nobody. Here the land goes to the last ruler's nearest blood relative, and failing that to a new house.
-- "The oldest of the royal house" is taken to include women, and to mean those born into the ruler's house.
 - The spec doesn't say how to deal lands of Tress that came to one ruler by different lines. Here they still count as one pile, so the second goes to the second branch of its own line. If a childless ruler had Ambry from his father and Sorrel from his mother, Sorrel skips the elder of her two brothers, who gets nothing. Each line's lands could be dealt separately instead.
 - Nor does it say whether a child of cousins shares in Tress once or twice. Here they stand in for each dead forebear, so they can get two lands while a living child of the ruler gets none. The stated law also says that they stand "in the better place", which could mean one share.
-- An edited save is played if it's consistent and has the right checksum, even if it puts a woman on the throne of Varn. Its rulers could be judged against the laws as it's loaded instead.
 
 ## Rules that must always hold
 1. Every land passes as its stated law says, through cousin marriages, dead heirs and extinct branches, and always has one living ruler.
@@ -19,6 +15,9 @@
 
 ## Other rules
 - The laws are stated in full in src/lands.stet, and shown by `l`. Three counties have laws too, and bring gold, but aren't needed to win.
+- The player loses if a rival gathers every crown, or the player's house dies out.
+- A law that finds nobody falls to the last ruler's nearest blood, and then to a new house.
+- Elder law counts women, and means those born into the ruler's house.
 - A year brings deaths, then births, then rival weddings. People die one at a time, and their lands pass on at once. If a death gathers every crown, the year stops there.
 - The lands of Tress are dealt in the order Ambry, Sorrel, Quill.
 - Each place in a line of succession is for whoever would inherit that land if everyone ahead were dead, and the ruler held the same lands as now.
@@ -39,3 +38,4 @@
 - On any screen but the court, `q` goes back, as Esc does.
 - Ctrl-C or a signal saves the campaign if it has been played. A save is refused if something else has changed the file, even then, and `--seed` is refused if the file exists.
 - A save whose checksum is right is still refused as damaged if it names someone who doesn't exist, contradicts itself about a family, or has a number too large to play on from.
+- An edited save that's consistent is played, even if it puts a woman on the throne of Varn.
