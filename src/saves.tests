@@ -24,6 +24,27 @@ test "a save from the first release still loads, and is written back the same" {
   expect game.world.year == 1012 and encode(game) == first_release
 }
 
+// This was saved when all of a ruler's lands in Tress were dealt as one pile. Rex has just died,
+// and Sorrel has gone back to his mother's family of Bo, Cy and Di, and to Cy.
+const one_pile: [u8] = embed "samples/one-pile.bin"
+
+test "a succession that was dealt as one pile stands, and is explained as it was" {
+  var game = decode(one_pile) else panic("it's refused")
+  if each(false, true) { game = decode(encode(game)) else panic("it reads back") }
+  expect game.world.ruler(:sorrel) == named(game.world.tree, "Cy")
+
+  var seat = playing.seat(game)
+  screen = seat.press("5w{left}")
+  expect screen.contains("Sorrel in 40, after Rex Royal")
+  for (name, place) in [
+    ("Cy Other", "the heir"),
+    ("Di Other", "2nd in line"),
+    ("Bo Other", "3rd in line"),
+  ] {
+    expect screen.lines().any(row => row.starts_with(name) and row.contains(place))
+  }
+}
+
 test "a file that's cut short or has a wrong byte is refused" {
   whole = encode(Campaign.new(1))
   for at in 0..whole.size by 7 {

@@ -43,6 +43,29 @@ test "a childless ruler's share of Tress is dealt again" {
   expect [Land.ambry, :sorrel, :quill].all(land => world.ruler(land) == named(world.tree, "Bo"))
 }
 
+// Those who are named hold these lands, and Una holds the others.
+fn realm(text: Str, holders: [(Land, Str)]) -> World {
+  tree = sketch(text)
+  rulers =
+    Land.all.map(land => named(tree, holders.first_where(each => each.0 == land)?.1 else "Una"))
+  World.new(40, tree, rulers)
+}
+
+fn World.in_line(self, land: Land) -> Text {
+  @line(land).map(each => @person(each.person).name).join(" ")
+}
+
+test "a child of cousins takes the share of each forebear, and stands once in each line" {
+  how = each("dead", "vows")
+  var world = realm(
+    "Rex + Una: Al Bo Col\nAl + Dora: Ed\nBo + Fia: Gia\nEd + Gia: Bram\n{how}: Al Bo Ed Gia",
+    [(:ambry, "Rex"), (:sorrel, "Rex")],
+  )
+  expect world.in_line(:ambry) == "Bram Col" and world.in_line(:sorrel) == "Bram Col"
+  world.kill("Rex")
+  expect world.lands_of(named(world.tree, "Bram")) == [:ambry, :sorrel]
+}
+
 test "a ruler who takes vows is succeeded as if dead" {
   var cloistered = empire("Rex + Una: Ana Bo Cora Dan"), buried = copy cloistered
   cloistered.cloister(named(cloistered.tree, "Rex"))
