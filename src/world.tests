@@ -66,6 +66,57 @@ test "a child of cousins takes the share of each forebear, and stands once in ea
   expect world.lands_of(named(world.tree, "Bram")) == [:ambry, :sorrel]
 }
 
+const from_father: List<Text> = ["Fulk", "Abel"]
+const from_mother: List<Text> = ["Mauda", "Sim"]
+
+// Rex holds these lands, which came down by these forebears. Una holds the others.
+fn heir_of_two_lines(held: [(Land, List<Text>)], children: Str = "") -> World {
+  var world = realm(
+    """
+      Abel + Una: Fulk Ann Art
+      Sim + Eva: Mauda Bo Cy Di
+      Fulk + Mauda: Rex
+      Rex + Gia: {children}
+      dead: Abel Sim Fulk Mauda
+      """,
+    [],
+  )
+  for (land, forebears) in held {
+    descent = forebears.map(name => named(world.tree, name))
+    world.reigns[Int(land)] = Reign { ruler: named(world.tree, "Rex"), descent }
+  }
+
+  world
+}
+
+// Who would get each of Rex's lands. A death, vows and a preview have to agree.
+fn World.heirs_of_rex(self) -> Text {
+  rex = named(@tree, "Rex")
+  var buried = copy self, cloistered = copy self
+  buried.kill("Rex")
+  cloistered.cloister(rex)
+  expect cloistered.reigns == buried.reigns and @supposing_dead([rex]).reigns == buried.reigns
+  @lands_of(rex).map(land => buried.person(buried.ruler(land)).name).join(" ")
+}
+
+test "lands of Tress that stop at different people take no turn from each other" {
+  world = heir_of_two_lines([(:ambry, from_father), (:sorrel, from_mother)])
+  expect world.heirs_of_rex() == "Ann Bo"
+  expect world.in_line(:sorrel).starts_with("Bo Cy Di")
+}
+
+test "lands of Tress that stop at the same forebear are dealt together" {
+  (quill, heirs) = each((from_mother, "Ann Bo Cy"), (from_father, "Ann Bo Art"))
+  world = heir_of_two_lines([(:ambry, from_father), (:sorrel, from_mother), (:quill, quill)])
+  expect world.heirs_of_rex() == heirs
+}
+
+test "a ruler's own children share the lands of Tress, however those came" {
+  world = heir_of_two_lines([(:ambry, from_father), (:sorrel, from_mother)], "Kit Lil")
+  expect world.heirs_of_rex() == "Kit Lil"
+  expect world.in_line(:sorrel).starts_with("Lil Kit Bo Cy Di")
+}
+
 test "a ruler who takes vows is succeeded as if dead" {
   var cloistered = empire("Rex + Una: Ana Bo Cora Dan"), buried = copy cloistered
   cloistered.cloister(named(cloistered.tree, "Rex"))
