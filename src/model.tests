@@ -57,6 +57,15 @@ fn takers(tree: Tree, ruler: Id, id: Id) -> List<Id> {
   )
 }
 
+// Where a land in Tress stops: at the nearest person on its own line whose branch has an heir.
+pub fn stop(tree: Tree, ruler: Id, descent: [Id]) -> Id? {
+  for top in [ruler] + descent {
+    if may_reign(tree, :partition, ruler, top) or not takers(tree, ruler, top).is_empty() { return top }
+  }
+
+  none
+}
+
 // The path by which a land in Tress would be dealt to its heir.
 fn dealt_path(tree: Tree, occasion: Occasion) -> List<Id>? {
   for top in forebears(tree, occasion) {
@@ -158,4 +167,16 @@ pub fn deal(tree: Tree, ruler: Id, id: Id, pile: [Int], edit heirs: Map<Int, Id>
 
     deal(tree, ruler, child, hand, edit heirs)
   }
+}
+
+// Carries each of a ruler's lands in Tress back to where it stops, and deals each pile that this
+// makes. The lands are numbered as their descents are, and one that stops nowhere is left out.
+pub fn deal_tress(tree: Tree, ruler: Id, descents: [List<Id>]) -> Map<Int, Id> {
+  var piles = Map<Id, List<Int>>(), heirs = Map<Int, Id>()
+  for land, descent in descents {
+    if stop(tree, ruler, descent) is some(top) { piles.get_or_insert(top, []).push(land) }
+  }
+
+  for top, pile in piles { deal(tree, ruler, top, pile, edit heirs) }
+  heirs
 }

@@ -102,3 +102,14 @@ pub fn some_occasion(tree: Tree, land: Land, choice: u16) -> Occasion {
 
   Occasion { land, ruler, descent, tick: tree.now }
 }
+
+// Climbs from the ruler by either parent at each step, and now and then stops short.
+pub fn some_descent(tree: Tree, ruler: Id, edit rng: random.Rng) -> List<Id> {
+  var descent = List<Id>(), last = ruler
+  while rng.below(10) > 0 and rng.choice(last.parents()) is some(parent) {
+    descent.push(parent)
+    last = parent
+  }
+
+  descent
+}

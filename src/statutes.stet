@@ -95,6 +95,13 @@ pub spec fn searched(tree: Tree, occasion: Occasion) -> [Id] {
   }
 }
 
+// Whether the search along this line of forebears stops at this person: the nearest, of the ruler
+// and those forebears, whose branch has an heir.
+pub spec fn stops_at(tree: Tree, occasion: Occasion, descent: [Id], id: Id) -> Bool {
+  line = [occasion.ruler] + descent
+  line.find_where(each => has_heir(tree, occasion, each)) is some(up) and line[up] == id
+}
+
 // The heir in the first of these forebears' branches that has one.
 pub spec fn heir_by_descent(tree: Tree, occasion: Occasion, forebears: [Id]) -> Id? {
   last = forebears.last() else return none

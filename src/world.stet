@@ -157,6 +157,25 @@ spec fn has_passed_lawfully(before: World, after: World, person: Id, land: Land)
   }
 }
 
+// Those of this ruler's lands in Tress that stop at this person, each along its own line.
+spec fn pile_at(world: World, ruler: Id, stop: Id) -> [Land] {
+  [Land.ambry, :sorrel, :quill].filter(land => is_in_pile(world, ruler, stop, land))
+}
+
+spec fn is_in_pile(world: World, ruler: Id, stop: Id, land: Land) -> Bool {
+  occasion = occasion_of(world, land)
+  occasion.ruler == ruler and statutes.stops_at(world.tree, occasion, occasion.descent, stop)
+}
+
+// The lands that stop at one person take the first turns there, so no branch is skipped for a land
+// that went elsewhere.
+pub proof fn deals_each_pile_from_the_eldest(before: World, after: World, person: Id, stop: Id) {
+  require has_handed_on(before, after, person)
+  claim every turn, land in pile_at(before, person, stop) {
+    after.ruler(land) == statutes.heir_in_branch(before.tree, occasion_of(before, land), stop, turn)
+  }
+}
+
 // A ruler's lands in Tress go to the children in turn, so none gets two while another has none.
 // This is worded without the statutes, for a family in which no grandchild stands in for a parent.
 pub proof fn deals_tress_in_turn(before: World, after: World, person: Id, heirs: [Id]) {

@@ -1,4 +1,6 @@
-import ./sketch { named, sketch }
+import random
+import ./model
+import ./sketch { late_year, named, sketch, some_descent, tangled_tree }
 
 // Rex holds every land.
 fn empire(text: Str) -> World {
@@ -115,6 +117,85 @@ test "a ruler's own children share the lands of Tress, however those came" {
   world = heir_of_two_lines([(:ambry, from_father), (:sorrel, from_mother)], "Kit Lil")
   expect world.heirs_of_rex() == "Kit Lil"
   expect world.in_line(:sorrel).starts_with("Lil Kit Bo Cy Di")
+}
+
+// Many lines lead from the last born to Rex, and not all in the same number of steps.
+const cousins = """
+  Rex + Una: Al Bo Cy Dora Ed
+  Al + Eva: Finn Gia
+  Bo + Ida: Jo Kira Lev
+  Cy + Tova: Ulla
+  Dora + Ned: Mia
+  Finn + Kira: Odo
+  Jo + Mia: Rolf Sara
+  Odo + Sara: Val
+  Val + Ulla: Xan Yara
+  """
+
+// One of the last born in an inbred tree holds two or three lands of Tress, each by a line of its
+// own. The forebears on those lines are dead, as they are in play, and so are many others.
+fn tangled_realm(seed: Int) -> (World, Id) {
+  var tree = if seed % 2 == 0 { tangled_tree(seed, 150) } else { sketch(cousins) }
+  var rng = random.new(seed)
+  free = tree.living().filter(id => tree.people[id].is_free())
+  ruler = rng.choice(free.last_items(4)) else panic("someone is always left")
+  descents = List.filled_by(3, _ => some_descent(tree, ruler, edit rng))
+  for id in free {
+    if id != ruler and (descents.any(descent => descent.has(id)) or rng.below(2) == 0) {
+      tree.depart(id, :death, late_year)
+    }
+  }
+
+  outsider = tree.add_stranger("Hal", :male, family.player, 0)
+  var world = World.new(late_year, tree, Land.all.map(_ => outsider))
+  left_out = rng.below(6)
+  for at, land in [Land.ambry, :sorrel, :quill] {
+    if at != left_out {
+      world.reigns[Int(land)] = Reign { ruler, descent: descents[at] }
+    }
+  }
+
+  (world, ruler)
+}
+
+fn World.descents(self, ruler: Id) -> List<List<Id>> {
+  @lands_of(ruler).map(land => copy @reigns[Int(land)].descent)
+}
+
+test "whichever lines they came by, each place for a land of Tress is as the piles are dealt" (
+  seed: u32,
+) {
+  (world, ruler) = tangled_realm(seed)
+  after = world.supposing_dead([ruler])
+  for at, land in world.lands_of(ruler) {
+    var left = copy world.tree, dealt = List<Id>()
+    while model.deal_tress(left, ruler, world.descents(ruler)).get(at) is some(heir) {
+      dealt.push(heir)
+      left.depart(heir, :death, late_year)
+    }
+
+    expect world.line(land).filter(each => each.ground is :descent(_)).map(each => each.person)
+      == dealt
+    if dealt.first() is some(heir) { expect after.ruler(land) == heir }
+  }
+}
+
+test "down their lines of succession, the generated lands stop apart, and also meet again" {
+  var apart = 0, met = 0
+  for seed in 0..200 {
+    (world, ruler) = tangled_realm(seed)
+    [first, second, ..] = world.descents(ruler)[..] else panic("the ruler has two lands")
+    var left = copy world.tree
+    for claimant in world.line(world.lands_of(ruler)[1]) {
+      here = model.stop(left, ruler, first) else break
+      there = model.stop(left, ruler, second) else break
+      if here != there { apart += 1 }
+      if here == there and here != ruler and first[0] != second[0] { met += 1 }
+      left.depart(claimant.person, :death, late_year)
+    }
+  }
+
+  expect apart >= 20 and met >= 5
 }
 
 test "a ruler who takes vows is succeeded as if dead" {
