@@ -1,11 +1,10 @@
 # Notes
 
 ## Open questions
-- The spec doesn't say how to deal lands of Tress that came to one ruler by different lines. Here they still count as one pile, so the second goes to the second branch of its own line. If a childless ruler had Ambry from his father and Sorrel from his mother, Sorrel skips the elder of her two brothers, who gets nothing. Each line's lands could be dealt separately instead.
 - Nor does it say whether a child of cousins shares in Tress once or twice. Here they stand in for each dead forebear, so they can get two lands while a living child of the ruler gets none. The stated law also says that they stand "in the better place", which could mean one share.
 
 ## Rules that must always hold
-1. Every land passes as its stated law says, through cousin marriages, dead heirs and extinct branches, and always has one living ruler.
+1. Every land passes as its stated law says, through cousin marriages, dead heirs and extinct branches, and always has one living ruler. In Tress that holds whichever lines the ruler's lands came by.
 2. I can ask why anyone was passed over, today or in any past succession, and the answer is true.
 3. Trying someone out as dead shows just what their death would do, and changes nothing.
 4. A rival house accepts or refuses a match for reasons of its own, which I can read, and it knows nothing of births and deaths to come.
@@ -19,7 +18,8 @@
 - A law that finds nobody falls to the last ruler's nearest blood, and then to a new house.
 - Elder law counts women, and means those born into the ruler's house.
 - A year brings deaths, then births, then rival weddings. People die one at a time, and their lands pass on at once. If a death gathers every crown, the year stops there.
-- The lands of Tress are dealt in the order Ambry, Sorrel, Quill.
+- Each land of Tress goes back along its own line, to the nearest person whose branch has an heir. Lands that stop at the same person are dealt together, in the order Ambry, Sorrel, Quill, from the eldest branch. Lands that stop at different people take no turn from each other.
+- An older save's past successions, in which all of a ruler's lands in Tress were one pile, stand and are explained by that rule. Its later ones follow today's.
 - Each place in a line of succession is for whoever would inherit that land if everyone ahead were dead, and the ruler held the same lands as now.
 - Of two who were born in one year, the elder is the one who came into the game first.
 - Children can reign. Nobody is born after their father's death.

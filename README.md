@@ -36,7 +36,8 @@ The proofs are about calls that return, so none says that the game can't panic. 
 - Nobody stands in a line of succession who is dead, cloistered or of the gentry, and no woman stands in Varn's.
 - The first in line is the one person that the statutes name (src/statutes.stet), whatever the cousin marriages and dead branches. That covers which forebears are searched, which share of Tress a land is, and who is the elder of two born in one year. If the law finds nobody, it's the nearest eligible blood, and the line is empty only if there's none. The order behind the first is only tested.
 - At a death or at vows, each of that person's lands goes to that heir, or to a newcomer if there's none, and no other land moves. The descent that's recorded for the new ruler is the one that the statutes give, and is a real line of parents.
-- A ruler's lands in Tress go to the children in turn. That's proved in those words where no grandchild stands in for a parent, and otherwise as the statutes put it.
+- The lands of Tress that stop at one person, each along its own line, take the first turns there, in order, whatever else the ruler held.
+- A ruler's lands in Tress go to the children in turn, however they came. That's proved in those words where no grandchild stands in for a parent, and otherwise as the statutes put it.
 - Nothing else moves a land: not a wedding, a birth or a new house. Every land always has one ruler, who is alive and hasn't taken vows.
 - A child is born to the mother's husband, in the house that their marriage names. Parents and children always agree, and children are listed eldest first.
 
@@ -62,12 +63,12 @@ The proofs are about calls that return, so none says that the game can't panic. 
 - A save is refused unless its checksum is right, every person and house that it names exists, its parents, children and spouses agree, its rulers are alive, its descents are real, and its years, gold and ticks leave room to play on. Play is proved to keep all of those but the checksum and the room. A save's past successions and marriages aren't judged again, so a forgery that's consistent is loaded.
 
 ## What's only tested
-- The whole order of each line, for every share of Tress, against a slow model on generated inbred trees, and that everyone moves up one place when the heir dies.
+- The whole order of each line, for every share of Tress and whichever lines its lands came by, against a slow model on generated inbred trees, and that everyone moves up one place when the heir dies.
 - That the reasons and places in the answers to "why" are true, against that model, both at the time and long after. Real successions are also explained in the same words up to 120 years later.
 - That a preview names the same new houses as a real year does.
 - The reasons that houses give, that the price on the screen is the one that's paid, and that no rival wedding is held unless both houses agree. The code that weighs and arranges matches is given no dice, and births and deaths are only decided in the year that they happen.
 - That a year stops at the death that gathers every crown.
-- That a saved campaign goes on exactly as it would have, survives a crash, and is never written over a file that can't be read. A save from the first release still loads.
+- That a saved campaign goes on exactly as it would have, survives a crash, and is never written over a file that can't be read. Older saves still load, and their past successions are explained as they were dealt.
 - That a save with one number changed, and its checksum redone, is refused or else plays with no panic. That's tried with seven wrong values for each number of a small save, and for a sample of a real one's.
 - The screens, with chosen and random keys.
 - That the game can be won. A simple scripted player does so in about half of its campaigns within 500 years, and the tests replay one of them.

@@ -60,7 +60,9 @@ fn takers(tree: Tree, ruler: Id, id: Id) -> List<Id> {
 // Where a land in Tress stops: at the nearest person on its own line whose branch has an heir.
 pub fn stop(tree: Tree, ruler: Id, descent: [Id]) -> Id? {
   for top in [ruler] + descent {
-    if may_reign(tree, :partition, ruler, top) or not takers(tree, ruler, top).is_empty() { return top }
+    if may_reign(tree, :partition, ruler, top) or not takers(tree, ruler, top).is_empty() {
+      return top
+    }
   }
 
   none
@@ -69,7 +71,9 @@ pub fn stop(tree: Tree, ruler: Id, descent: [Id]) -> Id? {
 // The path by which a land in Tress would be dealt to its heir.
 fn dealt_path(tree: Tree, occasion: Occasion) -> List<Id>? {
   for top in forebears(tree, occasion) {
-    var path: List<Id> = [top], share: Int = occasion.share
+    var path: List<Id> = [top]
+    var share: Int = occasion.fixed_share
+      + occasion.earlier_descents.count(descent => stop(tree, occasion.ruler, descent) == top)
     loop {
       last = path[path.size - 1]
       if may_reign(tree, :partition, occasion.ruler, last) { return path }

@@ -19,9 +19,15 @@ test "a loaded campaign goes on exactly as the original does" {
 // The first release saved this, after vows, a wedding and twelve years with seed 7.
 const first_release: [u8] = embed "samples/first-release.bin"
 
-test "a save from the first release still loads, and is written back the same" {
+fn numbers_of(file: [u8]) -> List<Int> {
+  forgery.numbers_in(file[header.size + 4..]).map(spot => spot.value)
+}
+
+test "a save from the first release still loads, and is written back with all that it held" {
   game = decode(first_release) else panic("it's refused")
-  expect game.world.year == 1012 and encode(game) == first_release
+  written = encode(game)
+  expect game.world.year == 1012 and decode(written)?.world == game.world
+  expect numbers_of(written) == numbers_of(first_release)
 }
 
 // This was saved when all of a ruler's lands in Tress were dealt as one pile. Rex has just died,
@@ -77,6 +83,26 @@ test "a save is refused if a husband and wife name different houses for their ch
       expect game.world.person(marriage.spouse).marriage?.house == marriage.house
     }
   }
+}
+
+test "a save is refused if a land was dealt after one whose descent isn't real" {
+  // Al leaves Ambry to Bo, who has Sorrel. Both came from Rex.
+  var world = small_court().app.game.world
+  for name in ["Rex", "Al", "Bo"] { world.bury(named(world.tree, name), :illness) }
+  body = bytes.encode(Campaign.in_world(world, 1))
+  var seen = 0
+  for spot in forgery.numbers_in(body) {
+    game = decode(sealed(forgery.with_number(body, spot, 250))) else continue
+    for entry in game.world.chronicle {
+      :succession(occasion, _) = entry.event else continue
+      for forebear in occasion.earlier_descents.flat_map(descent => descent) {
+        expect forebear == named(world.tree, "Rex")
+        seen += 1
+      }
+    }
+  }
+
+  expect seen > 0
 }
 
 // Opens every screen, gives every order and passes two years. Any bug panics.

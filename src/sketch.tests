@@ -113,3 +113,13 @@ pub fn some_descent(tree: Tree, ruler: Id, edit rng: random.Rng) -> List<Id> {
 
   descent
 }
+
+// Puts this many of the ruler's lands before the occasion's. One time in three, they're only
+// counted, as in an older save.
+pub fn dealt_after(tree: Tree, occasion: Occasion, count: Size, seed: Int) -> Occasion {
+  var rng = random.new(seed)
+  if rng.below(3) == 0 { return Occasion { ..occasion, fixed_share: count } }
+
+  earlier_descents = List.filled_by(count, _ => some_descent(tree, occasion.ruler, edit rng))
+  Occasion { ..occasion, earlier_descents }
+}

@@ -102,11 +102,17 @@ pub spec fn stops_at(tree: Tree, occasion: Occasion, descent: [Id], id: Id) -> B
   line.find_where(each => has_heir(tree, occasion, each)) is some(up) and line[up] == id
 }
 
+// This land's turn, if it stops at this person. Only the lands that stop there too take a turn
+// first.
+pub spec fn share_at(tree: Tree, occasion: Occasion, id: Id) -> Int {
+  occasion.fixed_share + occasion.earlier_descents.count(each => stops_at(tree, occasion, each, id))
+}
+
 // The heir in the first of these forebears' branches that has one.
 pub spec fn heir_by_descent(tree: Tree, occasion: Occasion, forebears: [Id]) -> Id? {
   last = forebears.last() else return none
   heir_by_descent(tree, occasion, forebears[..forebears.size - 1])
-    else heir_in_branch(tree, occasion, last, occasion.share)
+    else heir_in_branch(tree, occasion, last, share_at(tree, occasion, last))
 }
 
 // The forebears through whom the land comes to its heir, nearest first. They lead up to the
@@ -116,7 +122,7 @@ pub spec fn descent_of_heir(tree: Tree, occasion: Occasion) -> [Id] {
   if occasion.land.law is :seniority { return [] }
   forebears = searched(tree, occasion)
   up = forebears.find_where(id => has_heir(tree, occasion, id)) else return []
-  path = path_in_branch(tree, occasion, forebears[up], occasion.share)
+  path = path_in_branch(tree, occasion, forebears[up], share_at(tree, occasion, forebears[up]))
   if path.is_empty() { [] } else { path.reversed()[1..] + forebears[up + 1..] }
 }
 

@@ -1,11 +1,12 @@
 // Who inherits a land, and in what order. Real successions, previews and explanations all come from
 // `line`.
+import bytes { Bytes }
 import ./family { Id, Sex, Tick, Tree }
 import ./kinship { Kin }
 import ./lands { Land, Law }
 import ./statutes {
   has_heir, heir_by_descent, heir_in_branch, is_eligible, is_led_by_oldest, path_in_branch,
-  searched,
+  searched, share_at,
 }
 
 // All that a succession depends on besides the tree. It's kept in the chronicle, so that a past
@@ -15,10 +16,15 @@ pub data Occasion {
   ruler: Id,
   // The ruler's forebears through whom the land came down, nearest first.
   descent: List<Id> = [],
-  // Under partition, how many of the ruler's lands are dealt out before this one.
-  share: Size = 0,
+  // Under partition, the descent of each of the ruler's lands that is dealt before this one.
+  earlier_descents: List<List<Id>> = [],
+  // An older save's successions have just the number of those lands instead. Each of them took a
+  // turn before this one, wherever it stopped.
+  fixed_share: Size = 0,
   tick: Tick,
 }
+
+pub Occasion is Bytes { fixed_share as "share" }
 
 // What keeps a person from inheriting, however near they stand.
 pub type Bar = ruler | unborn | dead | vowed | lowborn | woman
@@ -184,7 +190,8 @@ spec fn is_first_route(tree: Tree, occasion: Occasion, forebears: [Id], found: [
     and has_heir(tree, occasion, forebears[up])
     and (every at in 0..up { not has_heir(tree, occasion, forebears[at]) })
     and path.size > 0
-    and path == path_in_branch(tree, occasion, forebears[up], occasion.share)
+    and path
+      == path_in_branch(tree, occasion, forebears[up], share_at(tree, occasion, forebears[up]))
 }
 
 // Each place goes to whoever would inherit if all those ahead were dead. So each is found by a new
@@ -263,7 +270,7 @@ fn Search.list_branch(
 
   var found = List<Claimant>()
   while @has_heirs[forebear] {
-    path = @path_to_next(tree, occasion, forebear, occasion.share)
+    path = @path_to_next(tree, occasion, forebear, @share(tree, occasion, forebear))
     person = path[path.size - 1]
     found.push(Claimant { person, ground: :descent(Route { up, path }) })
     @strike_out(tree, occasion, person)
@@ -281,11 +288,44 @@ spec fn is_heir_in_branch(
   claimant: Claimant,
 ) -> Bool {
   has_heir(tree, occasion, forebear)
-    and heir_in_branch(tree, occasion, forebear, occasion.share) == claimant.person
+    and heir_in_branch(tree, occasion, forebear, share_at(tree, occasion, forebear))
+      == claimant.person
     and claimant.ground is :descent(route)
     and route.up == up
     and route.path.size > 0
-    and route.path == path_in_branch(tree, occasion, forebear, occasion.share)
+    and route.path == path_in_branch(tree, occasion, forebear, share_at(tree, occasion, forebear))
+}
+
+// This land's turn among those that stop at this forebear. It can grow as heirs are struck out,
+// since that sends the other lands further back.
+fn Search.share(self, tree: Tree, occasion: Occasion, forebear: Id) -> Size {
+  claim if @is_fresh(tree, occasion) { result == share_at(tree, occasion, forebear) }
+
+  var share = occasion.fixed_share
+  for at, descent in occasion.earlier_descents {
+    invariant if @is_fresh(tree, occasion) {
+      share
+        == occasion.fixed_share + occasion.earlier_descents[..at].count(
+          each => statutes.stops_at(tree, occasion, each, forebear)
+        )
+    }
+
+    if @stops_at(tree, occasion, descent, forebear) { share += 1 }
+  }
+
+  share
+}
+
+fn Search.stops_at(self, tree: Tree, occasion: Occasion, descent: [Id], forebear: Id) -> Bool {
+  claim if @is_fresh(tree, occasion) {
+    result == statutes.stops_at(tree, occasion, descent, forebear)
+  }
+
+  for id in [occasion.ruler] + descent {
+    if @has_heirs[id] { return id == forebear }
+  }
+
+  false
 }
 
 // Leads from this person down to the first in their branch who is waiting. There has to be one.

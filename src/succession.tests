@@ -1,16 +1,17 @@
 import random
 import ./model { everyone, paths }
 import ./years
-import ./sketch { late_year, named, sketch, some_occasion, tangled_tree }
+import ./sketch { dealt_after, late_year, named, sketch, some_occasion, tangled_tree }
 
 // Names those in line. Brackets mark the ones who have only their blood to go on.
 fn line_of(text: Str, land: Land, ruler: Str, descent: [Str] = [], share: Size = 0) -> Text {
   tree = sketch(text)
+  forebears = descent.map(name => named(tree, name))
   occasion = Occasion {
     land,
     ruler: named(tree, ruler),
-    descent: descent.map(name => named(tree, name)),
-    share,
+    descent: forebears,
+    earlier_descents: List.filled(share, forebears),
     tick: tree.now,
   }
 
@@ -91,7 +92,7 @@ test "every line agrees with the model" (seed: u32, choice: u16) {
   tree = tangled_tree(seed, 150)
   for land in Land.all {
     // Each share comes up once in the three lands of Tress.
-    occasion = Occasion { ..some_occasion(tree, land, choice), share: Int(land) % 3 }
+    occasion = dealt_after(tree, some_occasion(tree, land, choice), Int(land) % 3, seed)
     expect line(tree, occasion).map(each => each.person) == model.line(tree, occasion)
   }
 }
@@ -101,7 +102,7 @@ test "when the heir dies, everyone else in line moves up one place" (seed: u32, 
   whole = tangled_tree(seed, 150)
   for land in Land.all {
     var tree = copy whole
-    var occasion = Occasion { ..some_occasion(tree, land, choice), share: Int(land) % 3 }
+    var occasion = dealt_after(tree, some_occasion(tree, land, choice), Int(land) % 3, seed)
     order = line(tree, occasion).map(each => each.person)
     for at, heir in order {
       tree.depart(heir, :death, late_year)
@@ -121,14 +122,16 @@ test "every partition agrees with the model" (seed: u32, choice: u16) {
 
   for share in 0..3 {
     expected = heirs.get(share) else model.line(tree, occasion).first()
-    expect line(tree, Occasion { ..occasion, share }).first()?.person == expected
+    earlier_descents = List.filled(share, occasion.descent)
+    expect line(tree, Occasion { ..occasion, earlier_descents }).first()?.person == expected
+    expect line(tree, Occasion { ..occasion, fixed_share: share }).first()?.person == expected
   }
 }
 
 test "nothing that happens later changes a past line" (seed: u32, choice: u16) {
   (then, later) = (tangled_tree(seed, 100), tangled_tree(seed, 200))
   for land in Land.all {
-    occasion = Occasion { ..some_occasion(then, land, choice), share: choice % 3 }
+    occasion = dealt_after(then, some_occasion(then, land, choice), choice % 3, seed)
     expect line(later, occasion) == line(then, occasion)
   }
 }

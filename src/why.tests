@@ -1,7 +1,7 @@
 import random
 import ./lands { Land }
 import ./model
-import ./sketch { named, sketch, some_occasion, tangled_tree }
+import ./sketch { dealt_after, named, sketch, some_occasion, tangled_tree }
 import ./years
 
 const kin = """
@@ -12,7 +12,8 @@ const kin = """
 
 fn asked(name: Str, land: Land, more: Str = "dead:", ruler: Str = "Rex", share: Size = 0) -> Text {
   tree = sketch("{kin}\n{more}")
-  occasion = Occasion { land, ruler: named(tree, ruler), share, tick: tree.now }
+  earlier_descents = List.filled(share, List<Id>())
+  occasion = Occasion { land, ruler: named(tree, ruler), earlier_descents, tick: tree.now }
   explain(tree, occasion, succession.line(tree, occasion), named(tree, name))
 }
 
@@ -161,7 +162,7 @@ test "there's a true answer for everyone, at the time and long after" (seed: u32
   set_time_limit(120s)
   (then, later) = (tangled_tree(seed, 200), tangled_tree(seed, 260))
   for land in Land.all {
-    occasion = Occasion { ..some_occasion(then, land, choice), share: (Int(land) + choice) % 3 }
+    occasion = dealt_after(then, some_occasion(then, land, choice), (Int(land) + choice) % 3, seed)
     order = model.line(then, occasion)
     for tree in [copy then, copy later] {
       line = succession.line(tree, occasion)

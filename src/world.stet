@@ -62,28 +62,32 @@ spec fn is_within(tree: Tree, event: Event) -> Bool {
       Int(a) < count and Int(b) < count and Int(children) < tree.houses.size
     :succession(occasion, heir) => Int(heir) < count
       and occasion.tick <= tree.now
-      and occasion.share < 3
+      and occasion.fixed_share + occasion.earlier_descents.size < 3
       and statutes.is_true_descent(tree, occasion.ruler, occasion.descent)
+      and every descent in occasion.earlier_descents {
+        statutes.is_true_descent(tree, occasion.ruler, descent)
+      }
     :plague => true
   }
 }
 
-// The lands of Tress are dealt out in the order Ambry, Sorrel, Quill. This says how many of its
-// ruler's come before this one.
-spec fn share_of(world: World, land: Land) -> Int {
+// The lands of Tress are dealt out in the order Ambry, Sorrel, Quill. These are the ones that its
+// ruler holds before this one.
+spec fn earlier_lands(world: World, land: Land) -> [Land] {
   before: [Land] = match land {
     :sorrel => [:ambry]
     :quill => [:ambry, :sorrel]
     else => []
   }
 
-  before.count(other => world.ruler(other) == world.ruler(land))
+  before.filter(other => world.ruler(other) == world.ruler(land))
 }
 
 // The succession that's due if this land's ruler dies.
 spec fn occasion_of(world: World, land: Land) -> Occasion {
   Reign { ruler, descent } = world.reigns[Int(land)]
-  Occasion { land, ruler, descent, share: share_of(world, land), tick: world.tree.now }
+  earlier_descents = earlier_lands(world, land).map(other => world.reigns[Int(other)].descent)
+  Occasion { land, ruler, descent, earlier_descents, tick: world.tree.now }
 }
 
 // Whether this is the reign that the statutes give. Anyone who isn't in the tree yet is a newcomer.
@@ -174,6 +178,10 @@ pub proof fn deals_each_pile_from_the_eldest(before: World, after: World, person
   claim every turn, land in pile_at(before, person, stop) {
     after.ruler(land) == statutes.heir_in_branch(before.tree, occasion_of(before, land), stop, turn)
   }
+
+  takes_its_turn(before, after, person, stop, :ambry)
+  takes_its_turn(before, after, person, stop, :sorrel)
+  takes_its_turn(before, after, person, stop, :quill)
 }
 
 // A ruler's lands in Tress go to the children in turn, so none gets two while another has none.
@@ -256,13 +264,10 @@ pub fn World.occasion(self, land: Land) -> Occasion {
   claim result == occasion_of(self, land)
 
   Reign { ruler, descent } = @reigns[Int(land)]
-  share = if land.law is :partition {
-    Land.all[..Int(land)].count(other => other.law is :partition and @ruler(other) == ruler)
-  } else {
-    0
-  }
-
-  Occasion { land, ruler, descent, share, tick: @tree.now }
+  earlier_descents = Land.all[..Int(land)]
+    .filter(other => land.law is :partition and other.law is :partition and @ruler(other) == ruler)
+    .map(other => copy @reigns[Int(other)].descent)
+  Occasion { land, ruler, descent, earlier_descents, tick: @tree.now }
 }
 
 pub fn World.line(self, land: Land) -> List<Claimant> {

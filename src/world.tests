@@ -1,6 +1,7 @@
 import random
 import ./model
 import ./sketch { late_year, named, sketch, some_descent, tangled_tree }
+import ./why
 
 // Rex holds every land.
 fn empire(text: Str) -> World {
@@ -105,6 +106,12 @@ test "lands of Tress that stop at different people take no turn from each other"
   world = heir_of_two_lines([(:ambry, from_father), (:sorrel, from_mother)])
   expect world.heirs_of_rex() == "Ann Bo"
   expect world.in_line(:sorrel).starts_with("Bo Cy Di")
+  expect why.explain(
+    world.tree,
+    world.occasion(:sorrel),
+    world.line(:sorrel),
+    named(world.tree, "Cy"),
+  ).starts_with("Cy is 2nd in line, behind Bo: of Sim's children, Bo comes before Cy")
 }
 
 test "lands of Tress that stop at the same forebear are dealt together" {

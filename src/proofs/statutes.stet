@@ -1,4 +1,5 @@
-// Why the descent that the statutes give an heir is a real line of parents.
+// Why the descent that the statutes give an heir is a real line of parents, and where a land of
+// Tress finds its heir.
 part of statutes
 
 pub proof fn heirs_descent_is_true(tree: Tree, occasion: Occasion, heir: Id) {
@@ -15,7 +16,7 @@ pub proof fn heirs_descent_is_true(tree: Tree, occasion: Occasion, heir: Id) {
   prove every at in 1..forebears.size { is_parent(tree, forebears[at], forebears[at - 1]) }
   if occasion.land.law is not :seniority
       and forebears.find_where(id => has_heir(tree, occasion, id)) is some(up) {
-    path_leads_down(tree, occasion, forebears[up], occasion.share)
+    path_leads_down(tree, occasion, forebears[up], share_at(tree, occasion, forebears[up]))
     heir_is_in_first_branch(tree, occasion, forebears, up)
   }
 }
@@ -60,8 +61,49 @@ proof fn path_leads_down(tree: Tree, occasion: Occasion, id: Id, share: Int) {
 
 proof fn heir_is_in_first_branch(tree: Tree, occasion: Occasion, forebears: [Id], up: Int) {
   require 0 <= up < forebears.size,
-    heir_in_branch(tree, occasion, forebears[up], occasion.share) is not none
+    heir_in_branch(tree, occasion, forebears[up], share_at(tree, occasion, forebears[up]))
+      is not none
   require every at in 0..up { not has_heir(tree, occasion, forebears[at]) }
   claim heir_by_descent(tree, occasion, forebears)
-    == heir_in_branch(tree, occasion, forebears[up], occasion.share)
+    == heir_in_branch(tree, occasion, forebears[up], share_at(tree, occasion, forebears[up]))
+}
+
+pub proof fn heir_is_at_the_stop(tree: Tree, occasion: Occasion, stop: Id) {
+  require occasion.land.law is :partition, stops_at(tree, occasion, occasion.descent, stop)
+  claim heir_by_descent(tree, occasion, searched(tree, occasion)) is some(heir)
+    and heir_in_branch(tree, occasion, stop, share_at(tree, occasion, stop)) == heir
+
+  forebears = searched(tree, occasion)
+  path_leads_down(tree, occasion, stop, share_at(tree, occasion, stop))
+  if forebears.find_where(id => has_heir(tree, occasion, id)) is some(up) {
+    heir_is_in_first_branch(tree, occasion, forebears, up)
+  }
+}
+
+// The occasions differ in nothing that decides who is eligible.
+pub spec fn are_alike(a: Occasion, b: Occasion) -> Bool {
+  a.land.law == b.land.law and a.ruler == b.ruler and a.tick == b.tick
+}
+
+pub proof fn stops_alike(tree: Tree, a: Occasion, b: Occasion, stop: Id) {
+  require are_alike(a, b)
+  claim stops_at(tree, a, b.descent, stop) == stops_at(tree, b, b.descent, stop)
+
+  prove every id: Id { has_heir(tree, a, id) == has_heir(tree, b, id) } by {
+    has_heir_alike(tree, a, b, id)
+  }
+}
+
+proof fn has_heir_alike(tree: Tree, a: Occasion, b: Occasion, id: Id) {
+  require are_alike(a, b)
+  claim has_heir(tree, a, id) == has_heir(tree, b, id)
+  decreases tree.people.size - Int(id)
+
+  if Int(id) < tree.people.size {
+    prove every child in tree.people[id].children {
+      has_heir(tree, a, child) == has_heir(tree, b, child)
+    } by {
+      has_heir_alike(tree, a, b, child)
+    }
+  }
 }

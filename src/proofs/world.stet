@@ -12,13 +12,14 @@ proof fn goes_by_share(before: World, after: World, person: Id, heirs: [Id], lan
   }
 
   claim if before.ruler(land) == person {
-    after.ruler(land) == heirs[share_of(before, land) % heirs.size]
+    after.ruler(land) == heirs[earlier_lands(before, land).size % heirs.size]
   }
 
   if before.ruler(land) == person {
     (tree, occasion) = (before.tree, occasion_of(before, land))
     children = tree.people[person].children
-    heir = heirs[occasion.share % heirs.size]
+    share = earlier_lands(before, land).size
+    heir = heirs[share % heirs.size]
     prove every child in children {
       statutes.has_heir(tree, occasion, child) == can_inherit(tree, child)
     }
@@ -26,7 +27,14 @@ proof fn goes_by_share(before: World, after: World, person: Id, heirs: [Id], lan
     // So the branches that share the lands are just the living children.
     prove children.filter(child => statutes.has_heir(tree, occasion, child)) == heirs
     prove children.has(heir) and statutes.is_eligible(tree, occasion, heir)
-    prove statutes.heir_in_branch(tree, occasion, person, occasion.share) == heir
+    prove statutes.heir_in_branch(tree, occasion, person, share) == heir
+
+    // The ruler's own branch has an heir, so every land stops there.
+    prove every descent in occasion.earlier_descents {
+      statutes.stops_at(tree, occasion, descent, person)
+    }
+
+    prove statutes.share_at(tree, occasion, person) == share
     forebears = statutes.searched(tree, occasion)
     prove every count in 1..=forebears.size {
       statutes.heir_by_descent(tree, occasion, forebears[..count]) == heir
@@ -36,4 +44,38 @@ proof fn goes_by_share(before: World, after: World, person: Id, heirs: [Id], lan
     prove statutes.is_heir(tree, occasion, heir)
       and is_lawful(tree, occasion, after.reigns[Int(land)])
   }
+}
+
+proof fn takes_its_turn(before: World, after: World, person: Id, stop: Id, land: Land) {
+  require has_handed_on(before, after, person), land.law is :partition
+  claim if is_in_pile(before, person, stop, land) {
+    after.ruler(land) == statutes.heir_in_branch(
+      before.tree,
+      occasion_of(before, land),
+      stop,
+      turn_in_pile(before, person, stop, land),
+    )
+  }
+
+  if is_in_pile(before, person, stop, land) {
+    share_is_turn(before, person, stop, land)
+    statutes.heir_is_at_the_stop(before.tree, occasion_of(before, land), stop)
+    prove is_lawful(before.tree, occasion_of(before, land), after.reigns[Int(land)])
+  }
+}
+
+spec fn turn_in_pile(world: World, ruler: Id, stop: Id, land: Land) -> Int {
+  (if land != :ambry and is_in_pile(world, ruler, stop, :ambry) { 1 } else { 0 })
+    + (if land == :quill and is_in_pile(world, ruler, stop, :sorrel) { 1 } else { 0 })
+}
+
+proof fn share_is_turn(world: World, ruler: Id, stop: Id, land: Land) {
+  require land.law is :partition, world.ruler(land) == ruler
+  claim statutes.share_at(world.tree, occasion_of(world, land), stop)
+    == turn_in_pile(world, ruler, stop, land)
+
+  occasion = occasion_of(world, land)
+  (ambry, sorrel) = (occasion_of(world, :ambry), occasion_of(world, :sorrel))
+  if ambry.ruler == ruler { statutes.stops_alike(world.tree, occasion, ambry, stop) }
+  if sorrel.ruler == ruler { statutes.stops_alike(world.tree, occasion, sorrel, stop) }
 }

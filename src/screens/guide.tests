@@ -8,6 +8,21 @@ test "the guide gives the aim, the keys and every law" {
   expect seat.press(right).contains("You win when")
 }
 
+// The whole page, as one line.
+fn law_page() -> Text {
+  var seat = small_court()
+  seat.session.resize((80, 80))
+  seat.press("l").words().list().join(" ")
+}
+
+test "the law page says how lands of Tress that came by different lines are dealt" {
+  page = law_page()
+  expect page.contains(
+    "stop at the same person are dealt together, in the order Ambry, Sorrel, Quill"
+  )
+  expect page.contains("Lands that stop at different people take no turn from each other.")
+}
+
 test "wrapped text loses no letters" {
   var seat = small_court()
   seat.session.resize((each(60..100), 80))
