@@ -23,6 +23,14 @@ test "the law page says how lands of Tress that came by different lines are deal
   expect page.contains("Lands that stop at different people take no turn from each other.")
 }
 
+test "the law page says that a child of cousins can take two shares of Tress" {
+  page = law_page()
+  expect page.contains(
+    "under Gavel law they take the share of each dead or cloistered forebear for whom they stand"
+  )
+  expect page.contains("appears once in each land's line")
+}
+
 test "wrapped text loses no letters" {
   var seat = small_court()
   seat.session.resize((each(60..100), 80))
