@@ -1,7 +1,7 @@
 # Notes
 
 ## Open questions
-- Nor does it say whether a child of cousins shares in Tress once or twice. Here they stand in for each dead forebear, so they can get two lands while a living child of the ruler gets none. The stated law also says that they stand "in the better place", which could mean one share.
+None.
 
 ## Rules that must always hold
 1. Every land passes as its stated law says, through cousin marriages, dead heirs and extinct branches, and always has one living ruler. In Tress that holds whichever lines the ruler's lands came by.
@@ -19,6 +19,7 @@
 - Elder law counts women, and means those born into the ruler's house.
 - A year brings deaths, then births, then rival weddings. People die one at a time, and their lands pass on at once. If a death gathers every crown, the year stops there.
 - Each land of Tress goes back along its own line, to the nearest person whose branch has an heir. Lands that stop at the same person are dealt together, in the order Ambry, Sorrel, Quill, from the eldest branch. Lands that stop at different people take no turn from each other.
+- In Tress, a child of cousins takes the share of each dead or cloistered forebear for whom they stand, and appears once in each land's line.
 - An older save's past successions, in which all of a ruler's lands in Tress were one pile, stand and are explained by that rule. Its later ones follow today's.
 - Each place in a line of succession is for whoever would inherit that land if everyone ahead were dead, and the ruler held the same lands as now.
 - Of two who were born in one year, the elder is the one who came into the game first.
