@@ -15,8 +15,8 @@ with Env = FakeEnv.new(),
   Stdout, Console = FakeStdout.new(),
   Terminal = FakeTerminal.new()
 
-fn saved_year() -> Int? {
-  var slot = Slot.new("crowns.save")
+fn saved_year(path: Path = "crowns.save") -> Int? {
+  var slot = Slot.new(path)
   slot.load()?.world.year
 }
 
@@ -100,6 +100,37 @@ test "of two copies that save at once, one is told, and the other's campaign is 
   expect slot.load()?.world == games[if kept[0] { 0 } else { 1 }].world
 }
 
+// Runs main, and has something else happen two seconds in. Returns the exit status.
+fn run_while<E>(meddle: concurrent fn() fails E) -> u8 {
+  (status, _) = tasks.all(
+    () => main(),
+    () => {
+      _ = tasks.sleep(2s)
+      meddle()
+    },
+  )
+
+  status
+}
+
+fn has_logged(words: Str) -> Bool { Log.lines.any(line => line.contains(words)) }
+
+test "Ctrl-C saves beside a file that a second copy has saved" {
+  run_as_written()
+  var game = Campaign.new(1), slot = Slot.new("crowns.save")
+  slot.save(game)
+  game.advance()
+  Stdin.after(1s, " ".repeat(30))
+  Stdin.after(3s, "\x03")
+  status = run_while(() => {
+    var second = copy slot
+    second.save(game)
+  })
+
+  expect status == 1 and saved_year() == 1001
+  expect saved_year("crowns.save.rescued") == 1030 and has_logged("crowns.save.rescued")
+}
+
 test "a crash or a failing disk leaves the old campaign or the new one" {
   var game = playing.small_court().app.game, first = Slot.new("crowns.save")
   first.save(game)
@@ -143,6 +174,6 @@ test "however earlier saves failed, the next one works once the disk does" {
 
 test "it says so if there's no terminal" {
   Terminal.attached = false
-  expect main() == 1 and Log.lines.any(line => line.contains("can't use the terminal"))
+  expect main() == 1 and has_logged("can't use the terminal")
   expect saved_year() is none
 }
