@@ -1,5 +1,6 @@
 // These tests run the real main on a fake terminal and disk. Time is simulated, so waiting takes no
 // time.
+import file_details
 import sim
 import sockets { FakeSignals }
 import system { FakeDisk, FakeEnv, FakeLog, FakeStdin, FakeStdout }
@@ -129,6 +130,59 @@ test "Ctrl-C saves beside a file that a second copy has saved" {
 
   expect status == 1 and saved_year() == 1001
   expect saved_year("crowns.save.rescued") == 1030 and has_logged("crowns.save.rescued")
+}
+
+type Stop = ctrl_c | terminated | hung_up | input_closed
+type Intruder = other_bytes | empty_file | unreadable_file | folder
+
+test "however play is stopped and whatever took the file's place, neither is lost" {
+  run_as_written()
+  name = each("crowns.save", "games/second.save")
+  if name != "crowns.save" { Env.arguments = [name] }
+  path = system.any_path(name)
+  io.make_folders("games")
+  var slot = Slot.new(path)
+  slot.save(playing.small_court().app.game)
+  (taken, free) = each((0, ".rescued"), (1, ".rescued2"), (2, ".rescued3"))
+  for suffix in [".rescued", ".rescued2"][..taken] + [".rescued4"] {
+    Fs.files["{name}{suffix}"] = []
+  }
+
+  Stdin.after(1s, " ")
+  stop = each(Stop.all)
+  match stop {
+    :ctrl_c => Stdin.after(3s, "\x03")
+    :terminated => Signals.after(3s, :term)
+    :hung_up => Signals.after(3s, :hup)
+    :input_closed => {
+      Stdin.after(3s, "j")
+      Stdin.stays_open = false
+    }
+  }
+
+  intruder = each(Intruder.all)
+  status = run_while(() => match intruder {
+    :other_bytes => io.save(path, "shopping list")
+    :empty_file => io.save(path, "")
+    :unreadable_file => {
+      io.save(path, "shopping list")
+      file_details.chmod(path, 0)
+    }
+    :folder => {
+      io.remove(path)
+      io.make_folders(path)
+    }
+  })
+
+  expect status == 1 and (Signals.exit_signal is not none) == (stop is :terminated | :hung_up)
+  expect saved_year(system.any_path("{name}{free}")) == 29 and has_logged("{name}{free}")
+  expect match intruder {
+    :other_bytes | :unreadable_file => Fs.files[name] == "shopping list"
+    :empty_file => Fs.files[name].is_empty()
+    :folder => Fs.is_folder(name)
+  }
+
+  expect Fs.files.count((file, contents) => file != name and contents.is_empty()) == taken + 1
 }
 
 test "a crash or a failing disk leaves the old campaign or the new one" {
