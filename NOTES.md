@@ -9,7 +9,7 @@ None.
 3. Trying someone out as dead shows just what their death would do, and changes nothing.
 4. A rival house accepts or refuses a match for reasons of its own, which I can read, and it knows nothing of births and deaths to come.
 5. Nobody has two spouses, or marries under age or within their close family.
-6. A saved campaign goes on exactly as it would have, and a file that can't be read is never overwritten.
+6. A saved campaign goes on exactly as it would have, and a file that can't be read is never overwritten. Nor is a file that something else wrote, and such a file never costs me my play at Ctrl-C.
 7. The campaign can be won, and it's won just when one of my house holds every crown.
 
 ## Other rules
@@ -37,6 +37,7 @@ None.
 - `n` passes at most ten years.
 - `e` lists the unwed of other houses who are under 45, and hold a crown or are among the first five in line for one. Older ones can still be proposed to.
 - On any screen but the court, `q` goes back, as Esc does.
-- Ctrl-C or a signal saves the campaign if it has been played. A save is refused if something else has changed the file, even then, and `--seed` is refused if the file exists.
+- Ctrl-C, a signal or a lost terminal saves the campaign if it has been played. If something else has changed the file, it's saved beside it, under the first free name of FILE.rescued, FILE.rescued2 and so on, and the exit status is still that of a failed save. A file that has become a folder, or can't be opened any more, counts as changed.
+- `S` and `q` refuse to save over a changed file, and stay open. `--seed` is refused if the file exists.
 - A save whose checksum is right is still refused as damaged if it names someone who doesn't exist, contradicts itself about a family, or has a number too large to play on from.
 - An edited save that's consistent is played, even if it puts a woman on the throne of Varn.

@@ -29,6 +29,8 @@ It's laid out for a terminal of 80 by 24 or more, with 256 colors.
 | `h`, `c`, `l`, `?` | the houses, the chronicle, the laws, and all the keys |
 | `S`, `q`, `Q` | save, save and quit, or quit without saving |
 
+Ctrl-C, a signal or a lost terminal also saves a campaign that has been played. If something else has changed its file, such as a second copy of the game, that file is left alone. The campaign goes beside it, in `crowns.save.rescued`, or `.rescued2` and so on if that's taken, and standard error says where. Open it like any save, as in `tmp/main crowns.save.rescued`.
+
 ## What's proved
 The proofs are about calls that return, so none says that the game can't panic. They stop short of the screens: what's drawn, and which key does what, is only tested.
 
@@ -58,6 +60,9 @@ The proofs are about calls that return, so none says that the game can't panic. 
 **The end**
 - The campaign counts as won just when one member of your house holds every crown. It's lost just when someone else does, or nobody of your house is left alive and out of the cloister.
 
+**Saving**
+- Saving beside a changed file only ever makes a new file, and the name that it returns is one that it saved the campaign under. When that happens, which name is picked and the message are only tested.
+
 ## What's checked as it runs
 - Age and close kinship are checked again at every wedding, including the rivals'.
 - A save is refused unless its checksum is right, every person and house that it names exists, its parents, children and spouses agree, its rulers are alive, its descents are real, and its years, gold and ticks leave room to play on. Play is proved to keep all of those but the checksum and the room. A save's past successions and marriages aren't judged again, so a forgery that's consistent is loaded.
@@ -69,6 +74,7 @@ The proofs are about calls that return, so none says that the game can't panic. 
 - The reasons that houses give, that the price on the screen is the one that's paid, and that no rival wedding is held unless both houses agree. The code that weighs and arranges matches is given no dice, and births and deaths are only decided in the year that they happen.
 - That a year stops at the death that gathers every crown.
 - That a saved campaign goes on exactly as it would have, survives a crash, and is never written over a file that can't be read. Older saves still load, and their past successions are explained as they were dealt.
+- That a file which something else wrote is left alone, and that Ctrl-C, a signal or a lost terminal then saves the campaign beside it.
 - That a save with one number changed, and its checksum redone, is refused or else plays with no panic. That's tried with seven wrong values for each number of a small save, and for a sample of a real one's.
 - The screens, with chosen and random keys.
 - That the game can be won. A simple scripted player does so in about half of its campaigns within 500 years, and the tests replay one of them.

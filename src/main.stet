@@ -20,6 +20,9 @@ data Options {
 
 Options is cli.Cli { file as "FILE" }
 
+// The limits allow any file, so this says how little is done with that.
+claim never uses files except [files.read, io.update, io.save_new]
+
 // How long the program has to finish after a signal such as SIGTERM.
 const time_to_stop = 5s
 
@@ -67,6 +70,26 @@ fn Sitting.save(edit self) -> Bool {
   true
 }
 
+// The player can't be asked what to do any more, so if the file has been changed, this saves beside
+// it. That still counts as a failure.
+fn Sitting.save_or_rescue(edit self) {
+  @slot.save(@app.game) catch e {
+    cause: LogLine = match e {
+      saves.Problem(_) => "something else has changed the file"
+      io.Error(error) if saves.is_obstructed(error) => "{error}"
+      io.Error(error) => fail Failure { message: "can't save the campaign: {error}" }
+    }
+
+    rescued = @slot.rescue(@app.game) catch error {
+      fail Failure {
+        message: "can't save the campaign: {cause}, and saving beside it failed too: {error}",
+      }
+    }
+
+    fail Failure { message: "{cause}, so the campaign is saved in {rescued}" }
+  }
+}
+
 fn play(options: Options) -> ui.Ending {
   var sitting = begin(options)
   var ending = ui.Ending.interrupted, trouble: LogLine? = none
@@ -87,11 +110,7 @@ fn play(options: Options) -> ui.Ending {
   }
 
   // Nothing is lost to Ctrl-C, a signal or a terminal that has gone away.
-  if sitting.app.has_played and not sitting.has_quit {
-    sitting.slot.save(sitting.app.game) catch e {
-      fail Failure { message: "can't save the campaign: {e}" }
-    }
-  }
+  if sitting.app.has_played and not sitting.has_quit { sitting.save_or_rescue() }
 
   if trouble is some(message) { fail Failure { message } }
   ending

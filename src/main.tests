@@ -185,6 +185,38 @@ test "however play is stopped and whatever took the file's place, neither is los
   expect Fs.files.count((file, contents) => file != name and contents.is_empty()) == taken + 1
 }
 
+test "it says so if saving beside the file fails too" {
+  run_as_written()
+  Stdin.after(1s, "q ")
+  Stdin.after(3s, "\x03")
+  status = run_while(() => {
+    io.save("crowns.save", "shopping list")
+    Fs.free_bytes = 0
+  })
+
+  expect status == 1 and has_logged("saving beside it failed too")
+  expect Fs.files.keys() == ["crowns.save"] and Fs.files["crowns.save"] == "shopping list"
+}
+
+test "nothing is rescued by S, q or Q, or if nothing was played" {
+  run_as_written()
+  (keys, expected) = each(("q Sq", 0), ("q\x03", 130))
+  Stdin.after(3s, keys)
+  Stdin.after(4s, "Q")
+  expect run_while(() => io.save("crowns.save", "shopping list")) == expected
+  expect Stdout.out.contains("Not saved") == (expected == 0)
+  expect Fs.files.keys() == ["crowns.save"] and Fs.files["crowns.save"] == "shopping list"
+}
+
+test "copies that are rescued at once each get a file of their own" {
+  games = [1, 2, 3].map(seed => Campaign.new(u64(seed)))
+  paths = tasks.map(games, game => Slot.new("crowns.save").rescue(game))
+  for at, path in paths {
+    var slot = Slot.new(path)
+    expect slot.load()?.world == games[at].world
+  }
+}
+
 test "a crash or a failing disk leaves the old campaign or the new one" {
   var game = playing.small_court().app.game, first = Slot.new("crowns.save")
   first.save(game)

@@ -51,6 +51,27 @@ pub fn Slot.save(edit self, game: Campaign) {
   @known = [contents]
 }
 
+// Whether a save may have failed because the file's name now leads to something that can't be read.
+pub fn is_obstructed(error: io.Error) -> Bool {
+  error.reason is :denied | :is_folder | :not_file | :not_folder | :invalid | :changed
+}
+
+// Saves beside the file, under the first name that's free, and returns that name.
+pub fn Slot.rescue(self, game: Campaign) -> Path {
+  // It replaces nothing, and the name that it returns is one that it has saved the campaign under.
+  claim never uses files except [io.save_new]
+  claim if succeeds { io.save_new(result, encode(game)) returned _ }
+
+  contents = encode(game)
+  var number = 0
+  loop {
+    number += 1
+    path: Path = if number == 1 { "{@path}.rescued" } else { "{@path}.rescued{number}" }
+    io.save_new(path, contents) catch io.Error { reason: :exists, .. } { continue }
+    return path
+  }
+}
+
 fn encode(game: Campaign) -> List<u8> {
   body = bytes.encode(game)
   var contents = copy header.bytes
