@@ -1,4 +1,8 @@
+import /src/campaign { Campaign }
+import /src/lands { Land }
 import /src/playing { down, left, right, small_court }
+import /src/sketch { named, sketch }
+import /src/world { World }
 
 test "the houses are listed in turn, after the unwed heirs" {
   var seat = small_court()
@@ -9,6 +13,37 @@ test "the houses are listed in turn, after the unwed heirs" {
     and screen.contains("Ina Other")
     and not screen.contains("Rex")
   expect seat.selected_after("\r") == "Al"
+}
+
+// Al, who is 46, is heir to Varn, and Ed, who is 8, is fifth behind three married brothers. Ina,
+// who is 45, is heir to Elsmere, and Jana, who is 44, is second.
+fn court_with_old_heirs() -> playing.Seat {
+  var tree = sketch("Rex + Una:\nHal + Gia:")
+  (una, gia) = (named(tree, "Una"), named(tree, "Gia"))
+  will = tree.add_stranger("Will", :male, family.player, 20)
+  _ = tree.add_child(una, "Al", :male, 24)
+  _ = tree.add_child(gia, "Ina", :female, 25)
+  _ = tree.add_child(gia, "Jana", :female, 26)
+  brothers = ["Bo", "Cy", "Dan"].map(name => tree.add_child(una, name, :male, 30))
+  _ = tree.add_child(una, "Ed", :male, 62)
+  rulers = Land.all.map(land => match land {
+    :varn => named(tree, "Rex")
+    :elsmere => named(tree, "Hal")
+    else => will
+  })
+
+  var world = World.new(70, tree, rulers)
+  for brother in brothers { world.wed_gentry(brother) }
+  playing.seat(Campaign.in_world(world, 1))
+}
+
+test "a man of 46 is the last of the unwed heirs, and the screen says why a woman of 45 isn't one" {
+  var seat = court_with_old_heirs()
+  screen = seat.press("e")
+  rows = screen.lines().filter(row => row.starts_with("♂") or row.starts_with("♀"))
+  expect rows.map(row => row.words().list()[1]).join(" ") == "Jana Ed Al"
+  expect screen.contains("Women of 45 or more aren't listed, as they can't bear children.")
+  expect screen.contains("Men of 45 or more come last.")
 }
 
 test "u goes round the unwed of the player's house" {
