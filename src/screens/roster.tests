@@ -1,4 +1,5 @@
 import /src/campaign { Campaign }
+import /src/diplomacy
 import /src/lands { Land }
 import /src/playing { down, left, right, small_court }
 import /src/sketch { named, sketch }
@@ -44,6 +45,42 @@ test "a man of 46 is the last of the unwed heirs, and the screen says why a woma
   expect rows.map(row => row.words().list()[1]).join(" ") == "Jana Ed Al"
   expect screen.contains("Women of 45 or more aren't listed, as they can't bear children.")
   expect screen.contains("Men of 45 or more come last.")
+}
+
+test "every unwed rival near a crown is listed just if they can have children, and the old last" {
+  var game = Campaign.new(each(1, 2)), old_men = 0
+  for _ in 0..40 {
+    game.advance()
+
+    // Rivals soon marry again, so the mature are widowed here.
+    var world = copy game.world
+    for id in game.world.tree.living() {
+      if world.age(id) >= 43 and world.person(id).marriage is some(marriage) {
+        world.bury(marriage.spouse, :illness)
+      }
+    }
+
+    state = App.new(Campaign.in_world(world, 1))
+    near = lands.crowns.flat_map(
+      land => [world.ruler(land)] + world.line(land).first_items(5).map(each => each.person)
+    )
+    expected = near
+      .filter(id => world.person(id).house != family.player and world.person(id).marriage is none)
+      .filter(id => world.person(id).sex is :male or diplomacy.hope_of_children(world.age(id)) > 0)
+    people = listed(state, :heirs)
+    expect people.sorted() == Set.of(expected).keys().sorted()
+    expect people.map(id => world.age(id) > 44).is_sorted()
+    for _, group in people.group_by(id => world.age(id) > 44) {
+      expect group
+        .map(id => state.outlook.standings_of(id).sum(each => each.worth()))
+        .reversed()
+        .is_sorted()
+    }
+
+    old_men += people.count(id => world.age(id) > 44)
+  }
+
+  expect old_men > 0
 }
 
 test "u goes round the unwed of the player's house" {
