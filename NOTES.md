@@ -35,7 +35,7 @@ None.
 - A preview says if it would win or lose the campaign. Like a real year, it takes no more deaths once one has gathered every crown.
 - No order is taken during a preview, and a preview is never saved.
 - `n` passes at most ten years.
-- `e` lists the unwed of other houses who are under 45, and hold a crown or are among the first five in line for one. Older ones can still be proposed to.
+- `e` lists the unwed of other houses who hold a crown or are among the first five in line for one, the best claims first. Men of 45 or more come after everyone else. Women of 45 or more are left out, as the screen says, but can still be proposed to.
 - On any screen but the court, `q` goes back, as Esc does.
 - Ctrl-C, a signal or a lost terminal saves the campaign if it has been played. If something else has changed the file, it's saved beside it, under the first free name of FILE.rescued, FILE.rescued2 and so on, and the exit status is still that of a failed save. A file that has become a folder, or can't be opened any more, counts as changed.
 - `S` and `q` refuse to save over a changed file, and stay open. `--seed` is refused if the file exists.

@@ -5,6 +5,9 @@ import /src/family { HouseId, Id }
 import /src/rivals
 import ./paint { Line, faint, plain }
 
+// Women bear no children from this age.
+const old_age = 45
+
 pub type Page = heirs | house(HouseId)
 
 pub fn show(edit app: App, page: Page) {
@@ -28,10 +31,11 @@ fn listed(app: App, page: Page) -> List<Id> {
 
   world.tree.living()
     .filter(id => world.person(id).house != family.player and world.person(id).marriage is none)
-    .filter(
-      id => app.outlook.standings_of(id).any(each => each.land.is_crown) and world.age(id) < 45
+    .filter(id => app.outlook.standings_of(id).any(each => each.land.is_crown))
+    .filter(id => world.person(id).sex is :male or world.age(id) < old_age)
+    .sorted_by(
+      id => (world.age(id) >= old_age, -app.outlook.standings_of(id).sum(each => each.worth()))
     )
-    .sorted_by(id => -app.outlook.standings_of(id).sum(each => each.worth()))
 }
 
 fn title(app: App, page: Page) -> Text {
@@ -47,6 +51,8 @@ fn introduction(app: App, page: Page) -> Line {
     plain(
       "You can ask for them at {family.age_of_consent}. Their own houses start matchmaking at {rivals.age_of_matchmaking}."
     ),
+    plain("\nWomen of {old_age} or more aren't listed, as they can't bear children."),
+    plain("\nMen of {old_age} or more come last."),
   ]
 
   world = app.world()
