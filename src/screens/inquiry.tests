@@ -1,4 +1,6 @@
+import /src/campaign { Campaign }
 import /src/playing { down, escape, left, right, small_court }
+import /src/sketch { named }
 
 test "w asks about the selected person, and the arrows about anyone else" {
   var seat = small_court()
@@ -28,4 +30,14 @@ test "a succession in the chronicle leads to its inquiry" {
   expect screen.contains("Sorrel in 28, after Rex Royal")
     and screen.contains("Bo is the heir to Sorrel")
   expect seat.press(escape).contains("Family of")
+}
+
+test "the founder of a house that was raised for a land is called its heir" {
+  var world = small_court().app.game.world
+  for name in ["Ina", "Hal"] { world.bury(named(world.tree, name), :illness) }
+  founder = world.person(world.ruler(:skerry)).name
+  var seat = playing.seat(Campaign.in_world(world, 1))
+  screen = seat.press("7rw" + left)
+  expect screen.contains("Skerry in 28, after Hal Other")
+  expect screen.contains("{founder} is the heir to Skerry")
 }
