@@ -1,8 +1,11 @@
+import random
 import ./family
 import ./forgery
 import ./playing { down, escape, left, right, small_court, up }
+import ./screens/inquiry
 import ./sketch { named }
 import ./steward
+import ./years
 
 test "a loaded campaign goes on exactly as the original does" {
   var original = Campaign.new(each(1, 2))
@@ -48,6 +51,26 @@ test "a succession that was dealt as one pile stands, and is explained as it was
     ("Bo Other", "3rd in line"),
   ] {
     expect screen.lines().any(row => row.starts_with(name) and row.contains(place))
+  }
+}
+
+test "in an older save that's played on, why names the real heir of every past succession" {
+  older = decode(each(first_release, one_pile)) else panic("it's refused")
+  var world = copy older.world, dice = random.new(1)
+  for _ in 0..80 { years.pass_year(edit world, edit dice, _ => true) }
+
+  // Then everyone dies, the rulers last, so that lands fall to blood and to new houses too.
+  for id in world.tree.living().sorted_by(id => world.lands_of(id).size) { world.bury(id, :plague) }
+
+  var seat =
+    playing.seat(decode(encode(Campaign.in_world(world, 1))) else panic("it reads back"), (80, 200))
+  for entry in world.chronicle {
+    :succession(occasion, heir) = entry.event else continue
+    inquiry.open_past(edit seat.app, occasion, occasion.ruler)
+    crowned = seat.press("").lines().filter(row => row.contains("♛ the heir")).map(row => copy row)
+    expect crowned.size == 1 and crowned[0].starts_with(world.tree.full_name(heir))
+    inquiry.open_past(edit seat.app, occasion, heir)
+    expect seat.press("").contains("{world.person(heir).name} is the heir to {occasion.land.title}")
   }
 }
 
