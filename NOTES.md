@@ -5,7 +5,7 @@ None.
 
 ## Rules that must always hold
 1. Every land passes as its stated law says, through cousin marriages, dead heirs and extinct branches, and always has one living ruler. In Tress that holds whichever lines the ruler's lands came by.
-2. I can ask why anyone was passed over, today or in any past succession, and the answer is true.
+2. I can ask why anyone was passed over, today or in any past succession, and the answer is true. In any save, old or new, it names as heir of a past succession the person who really inherited, even the founder of a new house.
 3. Trying someone out as dead shows just what their death would do, and changes nothing.
 4. A rival house accepts or refuses a match for reasons of its own, which I can read, and it knows nothing of births and deaths to come.
 5. Nobody has two spouses, or marries under age or within their close family.

@@ -69,7 +69,7 @@ The proofs are about calls that return, so none says that the game can't panic. 
 
 ## What's only tested
 - The whole order of each line, for every share of Tress and whichever lines its lands came by, against a slow model on generated inbred trees, and that everyone moves up one place when the heir dies.
-- That the reasons and places in the answers to "why" are true, against that model, both at the time and long after. Real successions are also explained in the same words up to 120 years later.
+- That the reasons and places in the answers to "why" are true, against that model, both at the time and long after. Real successions are also explained in the same words up to 120 years later, and the heir that's named is the one who inherited, in older saves too.
 - That a preview names the same new houses as a real year does.
 - The reasons that houses give, that the price on the screen is the one that's paid, and that no rival wedding is held unless both houses agree. The code that weighs and arranges matches is given no dice, and births and deaths are only decided in the year that they happen.
 - That a year stops at the death that gathers every crown.

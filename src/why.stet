@@ -95,6 +95,12 @@ pub fn explain(tree: Tree, occasion: Occasion, line: [Claimant], person: Id) -> 
   }
 }
 
+// The answer for the founder of a house that was raised because nobody stood in line.
+pub fn explain_founder(tree: Tree, occasion: Occasion, founder: Id) -> Text {
+  (land, ruler) = (occasion.land, occasion.ruler.name)
+  "{founder.name} is the heir to {land.title}. {land.law.title} finds nobody, and {ruler} has no eligible blood, so a new house is raised."
+}
+
 fn bar_text(bar: Bar, land: Str) -> Text {
   match bar {
     :ruler => "is the ruler of {land}"

@@ -10,18 +10,20 @@ import /src/why { Answer }
 import /src/world { World }
 import ./paint { Line, faint, plain, strong }
 
+const the_heir = "♛ the heir"
+
 // `back` counts successions into the past, and is 0 for the one that's still to come.
 pub data Inquiry { back: Size, about: Id }
 
-// `year` is none if the succession is still to come.
-data Case { occasion: Occasion, year: Year? }
+// `year` and `heir` are none if the succession is still to come.
+data Case { occasion: Occasion, year: Year?, heir: Id? }
 
 // Returns a land's successions, the latest first.
 fn cases(world: World, land: Land) -> List<Case> {
-  var found: List<Case> = [Case { occasion: world.occasion(land), year: none }]
+  var found: List<Case> = [Case { occasion: world.occasion(land), year: none, heir: none }]
   for entry in reverse world.chronicle {
-    if entry.event is :succession(occasion, _) and occasion.land == land {
-      found.push(Case { occasion, year: entry.year })
+    if entry.event is :succession(occasion, heir) and occasion.land == land {
+      found.push(Case { occasion, year: entry.year, heir })
     }
   }
 
@@ -39,9 +41,12 @@ pub fn open_past(edit app: App, occasion: Occasion, heir: Id) {
 pub fn show(edit app: App, inquiry: Inquiry) {
   world = app.world()
   history = cases(world, app.land)
-  Case { occasion, year } = history[inquiry.back]
+  Case { occasion, year, heir } = history[inquiry.back]
   line = succession.line(world.tree, occasion)
-  (people, kin) = concerned(world, occasion, line, [app.person, inquiry.about])
+
+  // If nobody was in line, the land went to a stranger who was ennobled for it.
+  founder = if line.is_empty() { heir } else { none }
+  (people, kin) = concerned(world, occasion, line, founder, [app.person, inquiry.about])
   cursor = people.find(inquiry.about) else panic("the one who is asked about is listed")
 
   ruler = world.tree.full_name(occasion.ruler)
@@ -54,16 +59,23 @@ pub fn show(edit app: App, inquiry: Inquiry) {
   ui.styled_text([strong("{app.land.law.title}. "), plain(lands.statute(app.land.law))])
   paint.long_pane(title, people.size, cursor, at => {
     id = people[at]
-    answer = why.answer(world.tree, occasion, line, id)
+    brief: Text = if founder == id {
+      the_heir
+    } else {
+      in_brief(why.answer(world.tree, occasion, line, id))
+    }
+
     paint.padded(paint.padded([paint.name(world, id)], 24) + [faint(kin.get(id) else "")], 46)
-      + [plain(in_brief(answer))]
+      + [plain(brief)]
   })
 
-  paint.prose(
-    "Why",
-    [[plain(why.explain(world.tree, occasion, line, inquiry.about))]],
-    height: :fixed(5),
-  )
+  reason = if founder == inquiry.about {
+    why.explain_founder(world.tree, occasion, inquiry.about)
+  } else {
+    why.explain(world.tree, occasion, line, inquiry.about)
+  }
+
+  paint.prose("Why", [[plain(reason)]], height: :fixed(5))
   paint.footer(app.notice, [
     ("↑↓", "person"),
     ("←→", "earlier, later"),
@@ -94,11 +106,13 @@ fn concerned(
   world: World,
   occasion: Occasion,
   line: [Claimant],
+  founder: Id?,
   asked: [Id],
 ) -> (List<Id>, Map<Id, Text>) {
   near = kinship.relatives(world.tree, occasion.ruler, max_up: 2)
     .filter(kin => succession.bar(world.tree, occasion, kin.person) is not some(:ruler | :unborn))
   var people = Set.of(line.first_items(1).map(heir => heir.person))
+  if founder is some(heir) { people.add(heir) }
   people.extend(near.map(kin => kin.person))
   people.extend(line.filter(each => each.ground is not :blood(_)).map(each => each.person))
   people.extend(asked)
@@ -107,7 +121,7 @@ fn concerned(
 
 fn in_brief(answer: Answer) -> Text {
   match answer {
-    :inherits(_) => "♛ the heir"
+    :inherits(_) => the_heir
     :behind(place, _, _) => "{why.ordinal(place)} in line"
     :barred(:ruler) => "the ruler"
     :barred(:unborn) => "came later"
