@@ -60,7 +60,6 @@ proof fn takes_its_turn(before: World, after: World, person: Id, stop: Id, land:
   if is_in_pile(before, person, stop, land) {
     share_is_turn(before, person, stop, land)
     statutes.heir_is_at_the_stop(before.tree, occasion_of(before, land), stop)
-    prove is_lawful(before.tree, occasion_of(before, land), after.reigns[Int(land)])
   }
 }
 
