@@ -77,4 +77,4 @@ The proofs are about calls that return, so none says that the game can't panic. 
 - That a file which something else wrote is left alone, and that Ctrl-C, a signal or a lost terminal then saves the campaign beside it.
 - That a save with one number changed, and its checksum redone, is refused or else plays with no panic. That's tried with seven wrong values for each number of a small save, and for a sample of a real one's.
 - The screens, with chosen and random keys.
-- That the game can be won. A simple scripted player does so in about half of its campaigns within 500 years, and the tests replay one of them.
+- That the game can be won. A simple scripted player does so in about three quarters of its campaigns within 500 years, and the tests replay one of them.

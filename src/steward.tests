@@ -129,7 +129,7 @@ fn crown_in_turn(edit game: Campaign, champion: Id) {
 test "a campaign can be won" {
   set_time_limit(240s)
 
-  // This player wins about half of its campaigns within 500 years.
+  // This player wins about three quarters of its campaigns within 500 years.
   // If the rules change, another seed may be needed.
   var game = Campaign.new(9)
   while campaign.outcome(game.world) is none and game.world.year < 1300 { play_year(edit game) }
