@@ -1,7 +1,8 @@
 # Notes
 
 ## Open questions
-None.
+- "No wedding is held once the campaign is over" is taken to be about betrothed couples. Their betrothals stay on `B`, unkept, and no gold moves. The year in which the player's house dies out still runs to its end, with the rivals' own matches. Should it stop at that death?
+- `n` still stops when someone comes of age who is promised to a younger partner, since the ticket only adds stops. Should it pass them by, as `u` does?
 
 ## Rules that must always hold
 1. Every land passes as its stated law says, through cousin marriages, dead heirs and extinct branches, and always has one living ruler. In Tress that holds whichever lines the ruler's lands came by.
@@ -11,13 +12,15 @@ None.
 5. Nobody has two spouses, or marries under age or within their close family.
 6. A saved campaign goes on exactly as it would have, and a file that can't be read is never overwritten. Nor is a file that something else wrote, and such a file never costs me my play at Ctrl-C.
 7. The campaign can be won, and it's won just when one of my house holds every crown.
+8. Every standing betrothal can be kept: it joins two living, unwed, uncloistered people, promised only to each other, whose wedding will be lawful and comes in its year, unless the campaign is over by then.
+9. A betrothal's gold moves once, as stated. One that ends early never returns more than I paid.
 
 ## Other rules
 - The laws are stated in full in src/lands.stet, and shown by `l`. Three counties have laws too, and bring gold, but aren't needed to win.
 - The player loses if a rival gathers every crown, or the player's house dies out.
 - A law that finds nobody falls to the last ruler's nearest blood, and then to a new house.
 - Elder law counts women, and means those born into the ruler's house.
-- A year brings deaths, then births, then rival weddings. People die one at a time, and their lands pass on at once. If a death gathers every crown, the year stops there.
+- A year brings deaths, then births, then rival weddings, then rival betrothals. The betrothed wed as the next year begins. People die one at a time, and their lands pass on at once. If a death gathers every crown, the year stops there.
 - Each land of Tress goes back along its own line, to the nearest person whose branch has an heir. Lands that stop at the same person are dealt together, in the order Ambry, Sorrel, Quill, from the eldest branch. Lands that stop at different people take no turn from each other.
 - In Tress, a child of cousins takes the share of each dead or cloistered forebear for whom they stand, and appears once in each land's line.
 - An older save's past successions, in which all of a ruler's lands in Tress were one pile, stand and are explained by that rule. Its later ones follow today's.
@@ -26,15 +29,20 @@ None.
 - Children can reign. Nobody is born after their father's death.
 - People may marry at 16. Cousins may marry, but nobody may marry a descendant of their own or of either parent.
 - Each marriage names the house of its children. Nobody ever changes house.
-- Rivals start matchmaking at 20, never propose to the player, and turn to the gentry at 24. They leave lesser members unwed when the house has young people enough.
+- Rivals start arranging weddings at 20, never propose to the player, and turn to the gentry at 24. They leave lesser members unwed when the house has young people enough.
 - Nobody in the player's house marries unless the player arranges it. A match within the house is free, and a spouse from the gentry costs 10 gold. The gentry never marry a second time.
 - A house that gains by a match gives a dowry, and one that loses asks gold. It refuses outright below -110 points, or if a crowned head's children would take another name.
 - The player starts with 150 gold, and gets 6 a year and 3 more for each land of the house. Rivals keep no treasury.
 - Vows are for the player's house, from 16. They cost 30 gold, and more for lands and near claims. They end a marriage, and pass lands on as a death does. The last of the house can't take them.
+- For betrothals, on `p` and among rivals, the best claims are those that the children would have, as for weddings. So a claim to Khard doesn't move anyone up.
+- Rivals may betroth two of one house. No gold goes with their betrothals, and a crown ends one just as it ends the player's. None is made in the years before a campaign opens.
+- Vows are a breach even if they bring the partner a crown. If they crown someone who is promised to another of the player's house, that price comes back after the abbey is paid.
+- Breaking a betrothal within the player's house offends nobody. A betrothal can be broken at any age.
+- The news puts the player's betrothals first, and names a rival heir who turns 12.
 - When fewer than eight houses are left, a landless one is raised.
 - A preview says if it would win or lose the campaign. Like a real year, it takes no more deaths once one has gathered every crown.
 - No order is taken during a preview, and a preview is never saved.
-- `n` passes at most ten years.
+- `n` passes at most ten years. It stops for a widowed man of the player's house at any age, and for a widow under 45.
 - `e` lists the unwed of other houses who hold a crown or are among the first five in line for one, the best claims first. Men of 45 or more come after everyone else. Women of 45 or more are left out, as the screen says, but can still be proposed to.
 - On any screen but the court, `q` goes back, as Esc does.
 - Ctrl-C, a signal or a lost terminal saves the campaign if it has been played. If something else has changed the file, it's saved beside it, under the first free name of FILE.rescued, FILE.rescued2 and so on, and the exit status is still that of a failed save. A file that has become a folder, or can't be opened any more, counts as changed.
