@@ -1,4 +1,5 @@
 // The state of the interface: the campaign, and where the player is looking.
+import ./betrothals
 import ./campaign { Campaign, Objection, Outcome }
 import ./diplomacy { Match }
 import ./family { Id }
@@ -273,9 +274,13 @@ fn objection_text(objection: Objection) -> Text {
     :not_yours => "You can only give orders to your own house."
     :forbidden(:not_free) => "The dead and the cloistered are past such things."
     :forbidden(:married) => "They're already married."
+    :forbidden(:promised) => "They're already promised."
     :forbidden(:under_age) => "They have to be {family.age_of_consent} first."
     :forbidden(:same_sex) => "The church only marries a man to a woman."
     :forbidden(:close_kin) => "They're too near in blood."
+    :forbidden(:not_noble) => "Only nobles are betrothed."
+    :forbidden(:far_apart) => "They were born more than {betrothals.widest_gap} years apart."
+    :forbidden(:both_of_age) => "They're old enough to marry now."
     :wrong_house => "The children have to take the name of a noble parent."
     :refused(refusal) => "They refuse: {refusal.text}."
     :too_poor(price) => "That would take {price} gold, which is more than you have."

@@ -46,7 +46,17 @@ pub data Person {
 
 pub type Departure = death | vows
 
-pub type Impediment = not_free | married | under_age | same_sex | close_kin
+pub type Impediment =
+  | not_free
+  | married
+  | promised
+  | under_age
+  | same_sex
+  | close_kin
+  // These only forbid a betrothal.
+  | not_noble
+  | far_apart
+  | both_of_age
 
 pub type Tree {
   pub readonly houses: List<House>,

@@ -16,6 +16,7 @@ pub fn subject(event: Event) -> Id? {
       | :succession(_, id)
       | :house_raised(id)
       | :house_ended(id) => id
+    :betrothal(betrothal) | :betrothal_ended(betrothal, _) => betrothal.suitor
     :plague => none
   }
 }
@@ -25,6 +26,11 @@ pub fn weight(world: World, event: Event) -> Weight {
     :succession(_, _) | :house_raised(_) | :house_ended(_) | :plague => :great
     :birth(id) | :death(id, _) | :vows(id) => if is_ours(world, id) { :family } else { :common }
     :wedding(a, b, _) => if is_ours(world, a) or is_ours(world, b) { :family } else { :common }
+    :betrothal(betrothal) | :betrothal_ended(betrothal, _) => if betrothal.is_ours(world.tree) {
+      :family
+    } else {
+      :common
+    }
   }
 }
 

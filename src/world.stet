@@ -1,13 +1,14 @@
 // The continent as everyone can see it: its families, its rulers and its history. A World holds no
 // dice, so nothing that's given one can know the future.
 import bytes { Bytes }
-import ./family { Departure, HouseId, Id, Marriage, Person, Sex, Tree, Year }
+import ./betrothals { Betrothal, End }
+import ./family { Departure, HouseId, Id, Impediment, Marriage, Person, Sex, Tree, Year }
 import ./lands { Land }
 import ./names
 import ./statutes
 import ./succession { Claimant, Occasion }
 
-part proofs/world
+part promises, proofs/world
 
 const age_of_founders = 24
 
@@ -25,6 +26,8 @@ pub type Event =
   | house_raised(founder: Id)
   | house_ended(last: Id)
   | plague
+  | betrothal(Betrothal)
+  | betrothal_ended(Betrothal, End)  // If it ends in a wedding, this is that wedding's only entry.
 
 pub data Entry { year: Year, event: Event }
 
@@ -33,6 +36,7 @@ pub type World {
   pub readonly tree: Tree,
   reigns: List<Reign>,  // one for each land
   pub readonly chronicle: List<Entry> = [],
+  pub readonly betrothals: List<Betrothal> = [],  // those that stand, oldest first
 }
   // Every land has one ruler, who is alive and hasn't taken vows.
   claim @reigns.size == Land.all.size and every reign in @reigns { is_free(@tree, reign.ruler) }
@@ -43,6 +47,10 @@ pub type World {
   claim Int(family.player) < @tree.houses.size
   // Nobody was born in a year that's still to come.
   claim every person in @tree.people { person.born <= @year }
+  // A betrothal joins two living, unwed, uncloistered people, who are promised only to each other.
+  claim every betrothal in @betrothals { betrothals.is_sound(@tree, betrothal) }
+  // allow(slow-guard): each betrothal that stands has a living child in it, so they're few
+  claim betrothals.are_apart(@betrothals)
   // The chronicle is only added to.
   claim every method { (old @chronicle).is_prefix_of(@chronicle) }
   // Only a death or vows move a land. A wedding, a birth or a new house leaves each where it is.
@@ -68,7 +76,17 @@ spec fn is_within(tree: Tree, event: Event) -> Bool {
         statutes.is_true_descent(tree, occasion.ruler, descent)
       }
     :plague => true
+    :betrothal(betrothal) | :betrothal_ended(betrothal, :wedding | :broken) =>
+      is_known(tree, betrothal)
+    :betrothal_ended(betrothal, :death(id) | :crown(id) | :vows(id)) =>
+      is_known(tree, betrothal) and betrothal.binds(id)
   }
+}
+
+spec fn is_known(tree: Tree, betrothal: Betrothal) -> Bool {
+  Int(betrothal.suitor) < tree.people.size
+    and Int(betrothal.sought) < tree.people.size
+    and Int(betrothal.children) < tree.houses.size
 }
 
 // The lands of Tress are dealt out in the order Ambry, Sorrel, Quill. These are the ones that its
@@ -283,6 +301,7 @@ pub fn World.bury(edit self, person: Id, cause: Cause) {
   claim @deaths() == (old self).deaths() + [person]
 
   @record(:death(person, cause))
+  @release(person, :death(person))
   @depart(person, :death)
   house = person.house
   if house != family.gentry and not @tree.living().any(id => id.house == house) {
@@ -296,6 +315,7 @@ pub fn World.cloister(edit self, person: Id) {
   claim has_departed(old self, self, person, :vows)
 
   @record(:vows(person))
+  @release(person, :vows(person))
   @depart(person, :vows)
 }
 
@@ -319,7 +339,7 @@ pub fn World.supposing_dead(self, people: [Id]) -> World {
 
 fn World.depart(edit self, person: Id, how: Departure) {
   require Int(person) < @tree.people.size
-  proved require family.may_depart(@tree, person, how)
+  proved require family.may_depart(@tree, person, how), not @is_promised(person)
   claim every land: Land { has_passed_lawfully(old self, self, person, land) }
   claim has_departed(old self, self, person, how)
   claim @deaths() == (old self).deaths()
@@ -431,6 +451,7 @@ pub fn World.raise_house(edit self, sex: Sex) -> Id {
 }
 
 pub fn World.wed(edit self, a: Id, b: Id, children: HouseId) {
+  require not @is_promised(a), not @is_promised(b)
   claim @person(a).marriage == Marriage { spouse: b, house: children }
   claim (old self).age(a) >= 16 and (old self).age(b) >= 16
 

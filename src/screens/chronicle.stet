@@ -1,7 +1,8 @@
 // The chronicle, and the latest news from it.
 import extra/term_ui as ui
 import /src/app { App, moved }
-import /src/family { Id }
+import /src/betrothals { Betrothal, End }
+import /src/family { HouseId, Id }
 import /src/news { Weight }
 import /src/world { Cause, Entry, World }
 import ./inquiry
@@ -62,12 +63,7 @@ fn told(world: World, entry: Entry) -> Line {
       plain(" {manner(cause)}, aged {entry.year - world.person(person).born}"),
     ]
     :vows(person) => [name(world, person), plain(" takes vows")]
-    :wedding(a, b, children) => [
-      name(world, a),
-      plain(" weds "),
-      name(world, b),
-      faint(", children named {world.tree.houses[children].name}"),
-    ]
+    :wedding(a, b, children) => wedding(world, a, b, children)
     :succession(occasion, heir) => [
       strong("{occasion.land.title} passes to "),
       name(world, heir),
@@ -77,7 +73,35 @@ fn told(world: World, entry: Entry) -> Line {
     :house_raised(founder) => [name(world, founder), strong(" founds a new house")]
     :house_ended(last) => [strong("A house dies out with "), name(world, last)]
     :plague => [paint.tinted("Plague sweeps the continent", :red)]
+    :betrothal(betrothal) => [
+      name(world, betrothal.suitor),
+      plain(" is promised to "),
+      name(world, betrothal.sought),
+      plain(" for {betrothal.year(world.tree)}"),
+    ]
+    :betrothal_ended(betrothal, end) => ended(world, betrothal, end)
   }
+}
+
+fn wedding(world: World, a: Id, b: Id, children: HouseId) -> Line {
+  [
+    name(world, a),
+    plain(" weds "),
+    name(world, b),
+    faint(", children named {world.tree.houses[children].name}"),
+  ]
+}
+
+fn ended(world: World, betrothal: Betrothal, end: End) -> Line {
+  (who, deed): (Id, Str) = match end {
+    :wedding => return wedding(world, betrothal.suitor, betrothal.sought, betrothal.children)
+    :death(id) => (id, " dies betrothed to ")
+    :crown(id) => (id, ", now crowned, breaks with ")
+    :vows(id) => (id, ", taking vows, jilts ")
+    :broken => (betrothal.suitor, ", on your order, jilts ")
+  }
+
+  [name(world, who), plain(deed), name(world, betrothal.partner_of(who))]
 }
 
 fn parents_of(world: World, child: Id) -> Text {
