@@ -71,3 +71,46 @@ test "a death or vows end that betrothal alone, and leave the partner free" {
   expect world.betrothals == [standing] and world.bar("Cy", "Kira") is none
   expect world.chronicle.last()?.event == :betrothal_ended(ended, end)
 }
+
+fn World.ends(self) -> List<End> {
+  @chronicle.filter_map(entry => if entry.event is :betrothal_ended(_, end) { end } else { none })
+}
+
+test "a rival who gains a crown breaks it off, just if the children would bear another name" {
+  var world = nursery()
+  (al, rex, children) = (world.id("Al"), world.id("Rex"), each(royal, sketch.other))
+  (suitor, sought) = each(("Al", "Kira"), ("Kira", "Al"))
+  _ = world.promise(suitor, sought, children)
+  if each(false, true) { world.bury(rex, :illness) } else { world.cloister(rex) }
+  expect world.ruler(:varn) == al and world.is_promised(al) == (children == royal)
+  if children != royal { expect world.ends() == [End.crown(al)] }
+}
+
+// Will is of the player's house. Rex holds the crowns, and Hal the counties.
+fn cousins() -> World {
+  var tree = sketch("Rex + Una: Al Bo\nHal + Gia: Ina\nBo + Eva: Kira")
+  wilma = tree.add_stranger("Wilma", :female, family.player, 2)
+  tree.wed(named(tree, "Al"), wilma, family.player, sketch.late_year)
+  _ = tree.add_child(wilma, "Will", :male, 9)
+  tree.depart(named(tree, "Al"), :death, 10)
+  World.new(14, tree, Land.all.map(land => named(tree, if land.is_crown { "Rex" } else { "Hal" })))
+}
+
+test "a county ends no betrothal, and nor does a crown in the player's house" {
+  var world = cousins()
+  betrothal = world.promise("Will", "Ina", family.player)
+  for name in ["Hal", "Rex"] { world.bury(world.id(name), :illness) }
+  expect world.ruler(:garth) == world.id("Ina") and world.ruler(:varn) == world.id("Will")
+  expect world.betrothals == [betrothal]
+}
+
+test "if the partner's death or vows bring the crown, that's what ended it" {
+  var tree = copy cousins().tree
+  will = named(tree, "Will")
+  for name in ["Rex", "Una", "Bo", "Wilma"] { tree.depart(named(tree, name), :death, 10) }
+  var world = World.new(14, tree, Land.all.map(_ => will))
+  _ = world.promise("Will", "Kira", family.player)
+  end = each(End.death(will), End.vows(will))
+  if end is :death(_) { world.bury(will, :illness) } else { world.cloister(will) }
+  expect world.ruler(:elsmere) == world.id("Kira") and world.ends() == [end]
+}

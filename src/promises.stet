@@ -62,6 +62,18 @@ fn World.release(edit self, person: Id, end: End) {
   }
 }
 
+// A rival house breaks off a match that would give a crowned head's children another name.
+fn World.release_the_crowned(edit self) {
+  for land in lands.crowns {
+    ruler = @ruler(land)
+    if ruler.house != family.player
+        and @betrothal_of(ruler) is some(betrothal)
+        and betrothal.children != ruler.house {
+      @release(ruler, :crown(ruler))
+    }
+  }
+}
+
 fn World.end_betrothal(edit self, at: Size, end: End) {
   require at < @betrothals.size
   proved require is_within(@tree, :betrothal_ended(@betrothals[at], end))

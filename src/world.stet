@@ -300,9 +300,11 @@ pub fn World.bury(edit self, person: Id, cause: Cause) {
   claim has_departed(old self, self, person, :death)
   claim @deaths() == (old self).deaths() + [person]
 
+  // Their own betrothal ends first, so it counts as a death even if the partner inherits a crown.
   @record(:death(person, cause))
   @release(person, :death(person))
   @depart(person, :death)
+  @release_the_crowned()
   house = person.house
   if house != family.gentry and not @tree.living().any(id => id.house == house) {
     @record(:house_ended(person))
@@ -317,6 +319,7 @@ pub fn World.cloister(edit self, person: Id) {
   @record(:vows(person))
   @release(person, :vows(person))
   @depart(person, :vows)
+  @release_the_crowned()
 }
 
 // Returns the world as it would be if these people died now, in this order.
