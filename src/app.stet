@@ -241,7 +241,10 @@ pub fn App.give(edit self, order: Order) {
       @game.gold,
     )
     :wed_gentry(_) => @game.gold == old @game.gold - campaign.cost_of_gentry
-    :cloister(person) => @game.gold == old @game.gold - campaign.endowment(old @outlook, person)
+    :cloister(person) => @game.gold
+      == old @game.gold
+        - campaign.endowment(old @outlook, person)
+        + @game.world.gold_since(old @game.world.chronicle.size)
   }
 
   if not @is_ready_for_orders() { return }

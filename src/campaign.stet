@@ -1,6 +1,7 @@
 // One game: the world, the dice that only fate sees, and what the player may do.
 import bytes { Bytes }
 import random { Rng }
+import ./betrothals { Betrothal }
 import ./diplomacy { Match, Reply }
 import ./family { Id, Impediment, Marriage }
 import ./lands { Land }
@@ -15,6 +16,10 @@ pub const cost_of_gentry = 10
 const least_endowment = 30
 
 pub type Campaign { pub readonly world: World, pub readonly gold: Size, dice: Rng }
+  // A betrothed couple wed as their year begins, unless the campaign is over.
+  claim every betrothal in @world.betrothals {
+    @world.year < betrothal.year(@world.tree) or outcome(@world) is not none
+  }
 
 pub Campaign is Bytes { is_saved = true }
 
@@ -38,6 +43,8 @@ pub fn Campaign.new(seed: u64) -> Campaign {
 
 // Starts a campaign in a world that was set up by hand.
 pub fn Campaign.in_world(take world: World, seed: u64) -> Campaign {
+  require world.betrothals.all(betrothal => world.year < betrothal.year(world.tree))
+
   Campaign { world, gold: starting_gold, dice: random.new(seed) }
 }
 
@@ -76,12 +83,18 @@ pub fn income(world: World) -> Size {
 }
 
 pub fn Campaign.advance(edit self) {
-  claim if fails { identical(self, old self) } else { @gold == old @gold + income(@world) }
+  claim if fails {
+    identical(self, old self)
+  } else {
+    @gold == old @gold + income(@world) + @world.gold_since(old @world.chronicle.size)
+  }
 
   if outcome(@world) is not none { fail Objection.game_over }
 
+  first = @world.chronicle.size
   years.pass_year(edit @world, edit @dice, house => house != family.player)
-  @gold += income(@world)
+  if outcome(@world) is none { @world.keep_betrothals() }
+  @gold += income(@world) + @world.gold_since(first)
 }
 
 // What the house of the one who is sought would answer. The player's own house needs no persuading.
@@ -95,6 +108,14 @@ pub spec fn is_settled(reply: Reply, gold_before: Int, gold_after: Int) -> Bool 
   match reply {
     :asks(price) => gold_after == gold_before - price
     :gives_dowry(dowry) => gold_after == gold_before + dowry
+    :refuses(_) => false
+  }
+}
+
+spec fn is_affordable(reply: Reply, gold: Int) -> Bool {
+  match reply {
+    :gives_dowry(_) => true
+    :asks(price) => price <= gold
     :refuses(_) => false
   }
 }
@@ -124,29 +145,72 @@ pub fn Campaign.propose(edit self, offer: Match) {
     == (outcome(old @world) is none
       and is_in_order(old @world, offer)
       and (old @world).tree.impediment(offer.suitor, offer.sought, old @world.year) is none
-      and match reply_to(old @world, Outlook.new(old @world), offer) {
-        :gives_dowry(_) => true
-        :asks(price) => price <= old @gold
-        :refuses(_) => false
-      })
+      and not (old @world).is_promised(offer.suitor)
+      and not (old @world).is_promised(offer.sought)
+      and is_affordable(reply_to(old @world, Outlook.new(old @world), offer), old @gold))
 
   Match { suitor, sought, children } = offer
   @check_authority(suitor)
-  if @world.tree.impediment(suitor, sought, @world.year) is some(impediment) {
-    fail Objection.forbidden(impediment)
-  }
+  if @world.impediment(suitor, sought) is some(impediment) { fail Objection.forbidden(impediment) }
 
-  if children == family.gentry or (children != family.player and children != sought.house) {
+  (price, dowry) = negotiate(@world, offer)
+  @pay(price)
+  @gold += dowry
+  @world.wed(suitor, sought, children)
+}
+
+// Returns the price that the other house asks, and the dowry that it gives.
+fn negotiate(world: World, offer: Match) -> (Size, Size) {
+  Match { sought, children, .. } = offer
+  if children == family.gentry
+      or (children != family.player and children != world.person(sought).house) {
     fail Objection.wrong_house
   }
 
-  match reply_to(@world, Outlook.new(@world), offer) {
+  match reply_to(world, Outlook.new(world), offer) {
     :refuses(refusal) => fail Objection.refused(refusal)
-    :asks(price) => @pay(price)
-    :gives_dowry(dowry) => @gold += dowry
+    :asks(price) => (price, 0)
+    :gives_dowry(dowry) => (0, dowry)
+  }
+}
+
+// Whether this offer has become a betrothal on the terms of the reply, and just its price is paid.
+pub spec fn is_pledged(offer: Match, reply: Reply, before: Campaign, after: Campaign) -> Bool {
+  Match { suitor, sought, children } = offer
+  made = match reply {
+    :asks(price) => Betrothal { suitor, sought, children, price }
+    :gives_dowry(dowry) => Betrothal { suitor, sought, children, dowry }
+    :refuses(_) => return false
   }
 
-  @world.wed(suitor, sought, children)
+  after.world.betrothals == before.world.betrothals + [made]
+    and after.gold == before.gold - made.price
+}
+
+// Promises the hand of one of the player's house. A price is paid now, and a dowry waits.
+pub fn Campaign.betroth(edit self, offer: Match) {
+  claim if fails { identical(self, old self) }
+  claim identical(@dice, old @dice)
+  claim has_same_reigns(old @world, @world) and @world.tree == old @world.tree
+  claim if succeeds {
+    is_pledged(offer, reply_to(old @world, Outlook.new(old @world), offer), old self, self)
+  }
+
+  claim succeeds
+    == (outcome(old @world) is none
+      and is_in_order(old @world, offer)
+      and (old @world).impediment_to_betrothal(offer.suitor, offer.sought) is none
+      and is_affordable(reply_to(old @world, Outlook.new(old @world), offer), old @gold))
+
+  Match { suitor, sought, children } = offer
+  @check_membership(suitor)
+  if @world.impediment_to_betrothal(suitor, sought) is some(impediment) {
+    fail Objection.forbidden(impediment)
+  }
+
+  (price, dowry) = negotiate(@world, offer)
+  @pay(price)
+  @world.betroth(Betrothal { suitor, sought, children, price, dowry })
 }
 
 // Whether this is a grown and free member of the player's house.
@@ -165,10 +229,12 @@ pub fn Campaign.wed_gentry(edit self, person: Id) {
     == (outcome(old @world) is none
       and takes_orders(old @world, person)
       and (old @world).person(person).marriage is none
+      and not (old @world).is_promised(person)
       and old @gold >= cost_of_gentry)
 
   @check_authority(person)
   if person.marriage is not none { fail Objection.forbidden(:married) }
+  if @world.is_promised(person) { fail Objection.forbidden(:promised) }
 
   @pay(cost_of_gentry)
   @world.wed_gentry(person)
@@ -183,7 +249,10 @@ pub fn Campaign.cloister(edit self, person: Id) {
   claim if fails { identical(self, old self) }
   claim if succeeds { has_departed(old @world, @world, person, :vows) }
   claim if succeeds {
-    @gold == old @gold - endowment(Outlook.new(old @world), person)
+    @gold
+      == old @gold
+        - endowment(Outlook.new(old @world), person)
+        + @world.gold_since(old @world.chronicle.size)
   }
 
   claim if succeeds {
@@ -194,15 +263,23 @@ pub fn Campaign.cloister(edit self, person: Id) {
   if @world.members(family.player).size == 1 { fail Objection.last_of_the_house }
 
   @pay(endowment(Outlook.new(@world), person))
+
+  // The vows may crown someone whose house then returns the price of a betrothal.
+  first = @world.chronicle.size
   @world.cloister(person)
+  @gold += @world.gold_since(first)
 }
 
-// The player only disposes of grown members of their own house.
+// The player only weds or cloisters grown members of their own house.
 pub fn Campaign.check_authority(self, person: Id) {
+  @check_membership(person)
+  if @world.age(person) < family.age_of_consent { fail Objection.forbidden(:under_age) }
+}
+
+fn Campaign.check_membership(self, person: Id) {
   if outcome(@world) is not none { fail Objection.game_over }
   if person.house != family.player { fail Objection.not_yours }
   if not person.is_free() { fail Objection.forbidden(:not_free) }
-  if @world.age(person) < family.age_of_consent { fail Objection.forbidden(:under_age) }
 }
 
 fn Campaign.pay(edit self, price: Size) {

@@ -1,4 +1,5 @@
 import ./lands { Land }
+import ./seven { fated, who, with_rohese_promised }
 import ./sketch { named, royal, sketch }
 
 // Rex of the royal house holds every crown but Skerry, which is Hal's. The player has two
@@ -94,4 +95,76 @@ test "the game is won by one of the player's house, and lost to anyone else" {
   } else {
     will
   }))) is none
+}
+
+test "a betrothal is weighed with the couple's ages at the wedding, and its price is paid now" {
+  world = seven.new_game().world
+  reasons = diplomacy.appraise(
+    world,
+    Outlook.new(world),
+    who("Madoc"),
+    who("Rohese"),
+    family.player,
+  ).reasons
+  expect reasons.map(reason => "{reason.points} {reason.motive.name}").join(", ")
+    == "-30 claims_lost, -15 name_lost, -10 lower_rank, 8 friendship, -5 patience"
+  expect with_rohese_promised().gold == 46
+}
+
+// Passes a year in which just these of Rohese, Madoc and Vesna die. Returns the gold that came
+// beside the income.
+fn Campaign.windfall(edit self, dead: [Str] = []) -> Int {
+  self = fated(self, dead)
+  before = @gold
+  @advance()
+  @gold - before - income(@world)
+}
+
+test "the betrothed wed as their year begins, and only then does a dowry come" {
+  (named_after, dowry, is_crowned) =
+    each(("Rohese", 0, false), ("Madoc", 5, false), ("Madoc", 5, true))
+  var game = with_rohese_promised(named_after)
+  expect game.gold == if dowry == 0 { 46 } else { 150 }
+  if is_crowned {
+    expect game.windfall(["Vesna"]) == 0 and game.world.ruler(:ambry) == who("Madoc")
+  }
+
+  while game.world.year < 1006 { expect game.windfall() == 0 }
+  expect game.world.person(who("Rohese")).marriage is none
+
+  expect game.windfall() == dowry
+  expect game.world.person(who("Rohese")).marriage
+    == Marriage { spouse: who("Madoc"), house: game.world.person(who(named_after)).house }
+  wedding = game.world.chronicle.first_where(
+    entry => entry.event is :betrothal_ended(kept, :wedding) and kept.binds(who("Rohese"))
+  )
+  expect wedding?.year == 1007
+  expect game.windfall() == 0
+}
+
+test "a death returns half of the price, and a crown all of it, once" {
+  (dead, refund) = each(
+    ("Madoc", 52),
+    ("Rohese", 52),
+    ("Rohese Madoc", 52),
+    ("Vesna", 104),
+    ("Vesna Madoc", 104),
+    ("Madoc Vesna", 52),
+  )
+  var game = with_rohese_promised()
+  expect game.windfall(dead.words().list()) == refund
+  expect not game.world.is_promised(who("Rohese")) and not game.world.is_promised(who("Madoc"))
+  expect game.windfall() == 0
+}
+
+test "the promised can't be wed or promised again, even to the gentry" {
+  var game = seven.new_game()
+  game.betroth(seven.offer("Jarl", "Fenna", "Jarl"))
+  game.betroth(seven.offer("Tobren", "Una", "Tobren"))
+  expect game.wed_gentry(who("Jarl")) fails :forbidden(:promised)
+  expect game.propose(seven.offer("Jarl", "Emma", "Jarl")) fails :forbidden(:promised)
+  expect game.betroth(seven.offer("Tobren", "Petra", "Tobren")) fails :forbidden(:promised)
+  expect game.betroth(seven.offer("Madoc", "Rohese", "Madoc")) fails :not_yours
+  expect game.betroth(seven.offer("Rohese", "Madoc", "Rohese")) fails :too_poor(104)
+  expect game.gold == 150 - 69 - 14
 }

@@ -1,4 +1,5 @@
 // How a house weighs a match. It has only the world as it stands to go on.
+import ./betrothals
 import ./family { HouseId, Id, Temper }
 import ./kinship
 import ./outlook { Outlook }
@@ -97,7 +98,9 @@ fn of_the_couple(
   other: Id,
   keeps_name: Bool,
 ) -> List<(Motive, Int)> {
-  (age, other_age) = (world.age(own), world.age(other))
+  // A couple who are too young to marry are weighed at their ages on the wedding day.
+  wait = max(betrothals.wedding_year(world.tree, own, other) - world.year, 0)
+  (age, other_age) = (world.age(own) + wait, world.age(other) + wait)
   hope = hope_of_children(if world.person(own).sex is :female { age } else { other_age })
   (own_claims, other_claims) = (outlook.birthright(world, own), outlook.birthright(world, other))
   name = worth_of_name(world, outlook, own)

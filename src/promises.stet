@@ -53,6 +53,15 @@ pub fn World.keep_betrothals(edit self) {
   }
 }
 
+// What the player gets for the betrothals that have ended since this entry of the chronicle.
+pub fn World.gold_since(self, first: Size) -> Int {
+  @chronicle[first..].sum(entry => gold_from(entry.event))
+}
+
+fn gold_from(event: Event) -> Size {
+  if event is :betrothal_ended(betrothal, end) { betrothal.gold_at(end) } else { 0 }
+}
+
 // Ends this person's betrothal, if they have one.
 fn World.release(edit self, person: Id, end: End) {
   proved require end is not (:death(id) | :crown(id) | :vows(id)) or id == person

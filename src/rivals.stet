@@ -38,7 +38,7 @@ fn is_on_the_market(world: World, id: Id) -> Bool {
   person = world.person(id)
   last_age = if person.sex is :female { 40 } else { 58 }
   person.house != family.gentry
-    and person.is_single_adult(world.year)
+    and world.is_free_to_marry(id)
     and age_of_matchmaking <= world.age(id) <= last_age
 }
 

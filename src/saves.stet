@@ -3,6 +3,7 @@ import bytes
 import crc
 import io
 import ./campaign { Campaign }
+import ./world { World }
 
 const header = "Crowns by Marriage\n"
 
@@ -87,7 +88,14 @@ fn decode(contents: [u8]) -> Campaign? {
 
   // This tests the claims on Tree and World, which cover every id.
   game = try bytes.try_decode<Campaign>(rest[4..])
-  if has_room_to_go_on(game) { game } else { none }
+  if has_room_to_go_on(game) and has_lawful_betrothals(game.world) { game } else { none }
+}
+
+// The claims that a save is tested against leave out close kinship.
+fn has_lawful_betrothals(world: World) -> Bool {
+  world.betrothals.all(
+    each => world.tree.impediment(each.suitor, each.sought, each.year(world.tree)) is none
+  )
 }
 
 fn has_room_to_go_on(game: Campaign) -> Bool {
@@ -95,4 +103,7 @@ fn has_room_to_go_on(game: Campaign) -> Bool {
   world.year.abs() <= furthest_year
     and world.tree.people.all(person => person.born.abs() <= furthest_year)
     and max(game.gold, world.tree.now) <= largest_count
+    and world.betrothals.all(
+      each => each.price + each.dowry <= (largest_count - game.gold) / world.betrothals.size
+    )
 }

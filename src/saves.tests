@@ -1,8 +1,10 @@
 import random
+import ./betrothals { Betrothal }
 import ./family
 import ./forgery
 import ./playing { down, escape, left, right, small_court, up }
 import ./screens/inquiry
+import ./seven
 import ./sketch { named }
 import ./steward
 import ./years
@@ -83,12 +85,22 @@ test "a file that's cut short or has a wrong byte is refused" {
   }
 }
 
-// A short campaign with a birth, a wedding, vows, deaths, a new house and recorded descents.
+// A short campaign with births, a wedding, vows, deaths, a new house, recorded descents, a
+// betrothal that has ended and one that stands.
 fn eventful_campaign() -> Campaign {
   var world = small_court().app.game.world
   id = copy world.tree
   world.wed(named(id, "Wat"), named(id, "Cora"), family.player)
   world.bear_child(named(id, "Cora"), :male)
+  son = family.Id(world.tree.people.size - 1)
+  for is_lost in [true, false] {
+    world.bear_child(named(id, "Gia"), :female)
+    bride = family.Id(world.tree.people.size - 1)
+    world.betroth(Betrothal { suitor: son, sought: bride, children: sketch.other, price: 30 })
+    if is_lost { world.bury(bride, :illness) }
+  }
+
+  _ = world.raise_house(:male)
   world.cloister(named(id, "Dan"))
   for name in ["Will", "Ina", "Hal"] { world.bury(named(id, name), :illness) }
   Campaign.in_world(world, 1)
@@ -126,6 +138,33 @@ test "a save is refused if a land was dealt after one whose descent isn't real" 
   }
 
   expect seen > 0
+}
+
+test "a betrothal is saved, and older saves have none" {
+  game = seven.with_rohese_promised()
+  expect decode(encode(game))?.world == game.world
+  expect decode(each(first_release, one_pile))?.world.betrothals.size == 0
+}
+
+test "a save is refused if a betrothal couldn't be kept" {
+  set_time_limit(120s)
+  body = bytes.encode(seven.with_rohese_promised())
+  var loaded = 0
+  for spot in forgery.numbers_in(body)
+      .filter(each => each.value is 1000 or each.value == Int(seven.who("Madoc"))) {
+    for value in spot.value - 25..spot.value + 25 {
+      game = decode(sealed(forgery.with_number(body, spot, value))) else continue
+      var world = copy game.world
+      Betrothal { suitor, sought, .. } = world.betrothals[0]
+      expect min(world.age(suitor), world.age(sought)) < 16
+      while min(world.age(suitor), world.age(sought)) < 16 { world.end_year() }
+      world.keep_betrothals()
+      expect world.person(suitor).marriage?.spouse == sought
+      loaded += 1
+    }
+  }
+
+  expect loaded > 10
 }
 
 // Opens every screen, gives every order and passes two years. Any bug panics.
