@@ -25,7 +25,7 @@ pub type Screen =
   | guide(Topic)
   | ending(Outcome)
 
-pub type Order = propose(Match) | wed_gentry(Id) | cloister(Id)
+pub type Order = propose(Match) | betroth(Match) | wed_gentry(Id) | cloister(Id)
 
 // Which list the up and down arrows move in.
 pub type Focus = tree | line
@@ -240,6 +240,12 @@ pub fn App.give(edit self, order: Order) {
       old @game.gold,
       @game.gold,
     )
+    :betroth(offer) => campaign.is_pledged(
+      offer,
+      campaign.reply_to(old @game.world, old @outlook, offer),
+      old @game,
+      @game,
+    )
     :wed_gentry(_) => @game.gold == old @game.gold - campaign.cost_of_gentry
     :cloister(person) => @game.gold
       == old @game.gold
@@ -253,6 +259,7 @@ pub fn App.give(edit self, order: Order) {
   {
     match order {
       :propose(offer) => @game.propose(offer)
+      :betroth(offer) => @game.betroth(offer)
       :wed_gentry(person) => @game.wed_gentry(person)
       :cloister(person) => @game.cloister(person)
     }

@@ -4,6 +4,7 @@ import ./app { App }
 import ./campaign { Campaign }
 import ./family
 import ./lands { Land }
+import ./seven
 import ./sketch { named }
 import ./view
 import ./world { World }
@@ -30,6 +31,12 @@ pub fn Seat.press(edit self, keys: Str) -> Text {
 pub fn Seat.selected_after(edit self, keys: Str) -> Text {
   _ = @press(keys)
   @app.world().person(@app.person).name
+}
+
+// Goes to someone of seed 7's opening, types the keys, and returns the screen.
+pub fn Seat.press_on(edit self, name: Str, keys: Str) -> Text {
+  @app.visit(seven.who(name))
+  @press(keys)
 }
 
 // The player's Will holds the counties, Hal holds Skerry, and Rex holds the other crowns.

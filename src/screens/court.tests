@@ -60,12 +60,14 @@ test "a widow of the gentry isn't called free to marry" {
   expect seat.press("p").contains("The widowed gentry don't marry again.")
 }
 
-test "someone is called free to marry just when a match can be sought for them" {
+test "someone is called free to marry, or not yet of age, just when a match can be sought" {
   var seat = playing.seat(Campaign.new(each(1, 2)))
   tree = copy seat.app.game.world.tree
   for id: Id, _ in tree.people {
     seat.app.visit(id)
-    is_called_free = seat.press("").contains("Free to marry")
+    is_called_free = seat.press("")
+      .contains(if seat.app.game.world.age(id) >= 16 { "Free to marry" } else { "Comes of age in" })
+    expect seat.app.game.world.age(id) >= 16 or not seat.press("").contains("Free to marry")
     answer = seat.press("p")
     expect is_called_free
       == (answer.contains("A match for") or answer.contains("Nobody in your house is free"))

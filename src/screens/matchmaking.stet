@@ -2,6 +2,7 @@
 import extra/term_ui as ui
 import extra/tui
 import /src/app { App, moved }
+import /src/betrothals
 import /src/campaign
 import /src/diplomacy { Match, Reply }
 import /src/family { Id }
@@ -11,40 +12,50 @@ import ./paint { Line, faint, is_typed, plain, strong, tinted }
 // Whose name the children would bear.
 pub type Terms = our_name | their_name
 
+type Choice = wedding(Id) | gentry | betrothal(Id)
+
 // Opens the screen, or says why it can't.
 pub fn open(edit app: App) {
   if not app.is_ready_for_orders() { return }
 
-  person = app.game.world.person(app.person)
+  world = app.game.world
+  person = world.person(app.person)
   if not person.is_free() { return app.report(:forbidden(:not_free)) }
   if person.marriage is not none { return app.report(:forbidden(:married)) }
-  if app.game.world.age(app.person) < family.age_of_consent {
-    return app.report(:forbidden(:under_age))
-  }
 
-  if person.house == family.gentry {
+  if world.betrothal_of(app.person) is some(betrothal) {
+    partner = world.tree.full_name(betrothal.partner_of(app.person))
+    app.notice =
+      "They're promised to {partner}, and the wedding is set for {betrothal.year(world.tree)}."
+  } else if person.house == family.gentry {
     app.notice = "The widowed gentry don't marry again."
-  } else if person.house != family.player and candidates(app).is_empty() {
+  } else if choices(app).is_empty() {
     app.notice = "Nobody in your house is free to marry them."
   } else {
     app.open(:matchmaking(:our_name))
   }
 }
 
-// Everyone whom the selected person could marry by the player's doing, the best claims first.
-fn candidates(app: App) -> List<Id> {
+// Every match that the player could make for the selected person: today's weddings, the gentry, and
+// then betrothals. In each, the best claims come first.
+fn choices(app: App) -> List<Choice> {
   world = app.game.world
   is_ours = world.person(app.person).house == family.player
-  world.tree.living()
+  people = world.tree.living()
     .filter(id => if is_ours {
       world.person(id).house != family.gentry
     } else {
       world.person(id).house == family.player
     })
-    .filter(id => world.tree.impediment(app.person, id, world.year) is none)
     .sorted_by(
       id => (is_past_childbearing(world, id), -app.outlook.birthright(world, id), world.age(id))
     )
+  var found =
+    people.filter(id => world.impediment(app.person, id) is none).map(id => Choice.wedding(id))
+  if is_ours and world.is_free_to_marry(app.person) { found.push(:gentry) }
+  found + people
+    .filter(id => world.impediment_to_betrothal(app.person, id) is none)
+    .map(id => Choice.betrothal(id))
 }
 
 fn is_past_childbearing(world: World, id: Id) -> Bool {
@@ -68,17 +79,9 @@ fn offer_with(app: App, candidate: Id, terms: Terms) -> Match {
 
 pub fn show(edit app: App, terms: Terms) {
   world = app.game.world
-  people = candidates(app)
-  var lines = people.map(id => candidate_line(app, id, offer_with(app, id, terms)))
-
-  // The row after the last candidate is for the gentry.
-  if world.person(app.person).house == family.player {
-    lines.push(
-      paint.padded([plain("  Someone of the gentry")], 28) + [price(app, campaign.cost_of_gentry)]
-    )
-  }
-
-  chosen = people.get(app.cursor).map(id => offer_with(app, id, terms))
+  rows = choices(app)
+  lines = rows.map(choice => choice_line(app, choice, terms))
+  chosen = rows[app.cursor]
   ui.styled_text(
     [plain("A match for ")]
       + paint.person_label(world, app.person)
@@ -94,7 +97,7 @@ pub fn show(edit app: App, terms: Terms) {
     lines,
     app.cursor,
   )
-  envoys_report(app, chosen)
+  envoys_report(app, chosen, terms)
   paint.footer(app.notice, [
     ("↑↓", "choose"),
     ("t", "change the children's name"),
@@ -110,7 +113,23 @@ pub fn show(edit app: App, terms: Terms) {
   }
 
   if ui.is_pressed(:enter) {
-    app.give(if chosen is some(offer) { :propose(offer) } else { :wed_gentry(app.person) })
+    app.give(match chosen {
+      :wedding(id) => :propose(offer_with(app, id, terms))
+      :gentry => :wed_gentry(app.person)
+      :betrothal(id) => :betroth(offer_with(app, id, terms))
+    })
+  }
+}
+
+fn choice_line(app: App, choice: Choice, terms: Terms) -> Line {
+  match choice {
+    :gentry =>
+      paint.padded([plain("  Someone of the gentry")], 28) + [price(app, campaign.cost_of_gentry)]
+    :wedding(id) =>
+      candidate_line(app, id, offer_with(app, id, terms)) + paint.standings(app.outlook, id)
+    :betrothal(id) => candidate_line(app, id, offer_with(app, id, terms))
+      + [tinted(" weds in {betrothals.wedding_year(app.game.world.tree, app.person, id)}", :cyan)]
+      + paint.standings(app.outlook, id)
   }
 }
 
@@ -124,14 +143,19 @@ fn candidate_line(app: App, id: Id, offer: Match) -> Line {
   }
 
   paint.padded(paint.padded(paint.person_label(world, id), 28) + [answer], 43)
-    + paint.standings(app.outlook, id)
 }
 
 fn price(app: App, gold: Size) -> tui.Run {
   tinted("asks {gold} gold", if gold <= app.game.gold { :usual } else { :red })
 }
 
-fn envoys_report(app: App, chosen: Match?) {
+fn envoys_report(app: App, choice: Choice, terms: Terms) {
+  chosen: Match? = if choice is :wedding(id) | :betrothal(id) {
+    offer_with(app, id, terms)
+  } else {
+    none
+  }
+
   world = app.game.world
   var title = "Your envoy", lines = List<Line>()
   match chosen {
@@ -148,7 +172,11 @@ fn envoys_report(app: App, chosen: Match?) {
       house = world.tree.houses[world.person(offer.sought).house]
       appraisal = diplomacy.appraise(world, app.outlook, offer.sought, offer.suitor, offer.children)
       title = "How {house.temper.name} House {house.name} sees it"
-      lines.push([strong("{signed(appraisal.score())} in all, so {verdict(appraisal.reply())}")])
+      lines.push([
+        strong(
+          "{signed(appraisal.score())} in all, so {verdict(appraisal.reply(), choice is :betrothal(_))}"
+        ),
+      ])
       for reason in appraisal.reasons {
         lines.push([
           tinted(signed(reason.points), if reason.points > 0 { :green } else { :red }),
@@ -163,11 +191,12 @@ fn envoys_report(app: App, chosen: Match?) {
 
 fn signed(points: Int) -> Text { "{if points > 0 { "+" } else { "" }}{points}".pad_start(4) }
 
-fn verdict(reply: Reply) -> Text {
+fn verdict(reply: Reply, is_betrothal: Bool) -> Text {
+  (now, later) = if is_betrothal { (" now", " at the wedding") } else { ("", "") }
   match reply {
     :gives_dowry(0) => "they'd agree."
-    :gives_dowry(dowry) => "they'd agree, and give a dowry of {dowry} gold."
-    :asks(gold) => "they'd refuse, unless you pay {gold} gold."
+    :gives_dowry(dowry) => "they'd agree, and give a dowry of {dowry} gold{later}."
+    :asks(gold) => "they'd refuse, unless you pay {gold} gold{now}."
     :refuses(refusal) => "they'd refuse: {refusal.text}."
   }
 }

@@ -1,5 +1,6 @@
 import /src/campaign { Campaign }
-import /src/playing { down, escape, small_court }
+import /src/playing { Seat, down, escape, small_court }
+import /src/seven { who }
 
 test "a proposal shows the other house's reasons, and costs what it asked" {
   var seat = small_court()
@@ -50,7 +51,7 @@ test "every match on offer moves just the gold that the envoy named" {
   opening = playing.seat(Campaign.new(each(2, 7))).app.game
   var paid = 0, received = 0
   for keys in ["up", "upt", "uup", "uupt"] {
-    for row in 0..8 {
+    for row in 0..16 {
       var seat = playing.seat(opening)
       screen = seat.press(keys + down.repeat(row))
       if not screen.contains("in all, so") { continue }
@@ -60,11 +61,75 @@ test "every match on offer moves just the gold that the envoy named" {
       is_made = not screen.contains("they'd refuse:") and (price else 0) <= 150
       _ = seat.press("\r")
       expect (seat.app.game.world != opening.world) == is_made
-      expect seat.app.game.gold == if is_made { 150 - (price else 0) + (dowry else 0) } else { 150 }
+      owed = seat.app.game.world.betrothals.sum(betrothal => betrothal.dowry)
+      expect owed == if screen.contains("at the wedding") { dowry else 0 } else { 0 }
+      expect seat.app.game.gold + owed
+        == if is_made { 150 - (price else 0) + (dowry else 0) } else { 150 }
       if seat.app.game.gold < 150 { paid += 1 }
       if seat.app.game.gold > 150 { received += 1 }
     }
   }
 
   expect paid > 0 and received > 0
+}
+
+// Opens the screen for one person, and moves down to another.
+fn Seat.consider(edit self, name: Str, candidate: Str) -> Text {
+  _ = @press_on(name, "p")
+  row = choices(@app)
+    .find_where(each => each is :wedding(id) | :betrothal(id) and id == who(candidate))
+  @press(down.repeat(row else panic("{candidate} isn't listed")))
+}
+
+// Every row of the list, with single spaces.
+fn rows_for(game: Campaign, name: Str) -> List<Text> {
+  var seat = playing.seat(game, (80, 60))
+  seat.press_on(name, "p")
+    .lines()
+    .filter(row => row.starts_with("♂") or row.starts_with("♀") or row.contains("Someone of"))
+    .map(row => row.words().list().join(" "))
+}
+
+test "a child can be betrothed from either side, and then p says that they're promised" {
+  var seat = playing.seat(seven.new_game())
+  (name, candidate) = each(("Rohese", "Madoc"), ("Madoc", "Rohese"))
+  screen = seat.consider(name, candidate)
+  expect screen.lines()
+    .any(row => row.contains(candidate) and row.contains("asks 104 gold   weds in 1007"))
+  expect screen.contains("unless you pay 104 gold now.") and not screen.contains("gentry")
+  expect seat.press("\r").contains("46 gold")
+  expect seat.press_on("Rohese", "p")
+    .contains("They're promised to Madoc Corvane, and the wedding is set for 1007.")
+  expect seat.press_on("Madoc", "p").contains("They're promised to Rohese Wren")
+}
+
+test "a betrothal's dowry is named now, and isn't paid yet" {
+  var seat = playing.seat(seven.new_game())
+  _ = seat.consider("Rohese", "Madoc")
+  expect seat.press("t").contains("give a dowry of 5 gold at the wedding.")
+  expect seat.press("\r").contains("150 gold") and seat.app.game.world.is_promised(who("Madoc"))
+}
+
+test "betrothals are listed after today's brides and the gentry, the best claims first" {
+  game = seven.new_game()
+  rows = rows_for(game, "Jarl")
+  expect rows[9].starts_with("Someone of the gentry")
+  for at, row in rows { expect row.contains("weds in") == (at > 9) }
+  expect rows.any(row => row.starts_with("♀ Fenna Belisar 7 asks 69 gold weds in 1009"))
+  expect not rows.any(row => row.contains("Petra") or row.contains("Rohese"))
+
+  outlook = App.new(game).outlook
+  expect rows[10..]
+    .map(row => -outlook.birthright(game.world, who(row.words().list()[1])))
+    .is_sorted()
+}
+
+test "a grown woman who is promised to a boy is no longer anyone's bride" {
+  var seat = playing.seat(seven.new_game())
+  expect rows_for(seat.app.game, "Jarl").any(row => row.contains("Una Corvane"))
+  expect rows_for(seat.app.game, "Tobren")
+    .any(row => row.starts_with("♀ Una Corvane 16 asks 14 gold weds in 1003"))
+  _ = seat.consider("Tobren", "Una")
+  expect seat.press("\r").contains("136 gold")
+  expect not rows_for(seat.app.game, "Jarl").any(row => row.contains("Una Corvane"))
 }
