@@ -294,6 +294,7 @@ fn objection_text(objection: Objection) -> Text {
     :wrong_house => "The children have to take the name of a noble parent."
     :refused(refusal) => "They refuse: {refusal.text}."
     :too_poor(price) => "That would take {price} gold, which is more than you have."
+    :not_promised => "They aren't promised to anyone."
     :last_of_the_house => "The last of your house can't take vows."
   }
 }

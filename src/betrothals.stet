@@ -19,6 +19,12 @@ pub fn Betrothal.partner_of(self, id: Id) -> Id {
 // If only one of the couple is of the player's house, that's the suitor.
 pub fn Betrothal.is_ours(self, tree: Tree) -> Bool { tree.people[@suitor].house == family.player }
 
+// The rival house that the player would offend by breaking it.
+pub fn Betrothal.jilted_house(self, tree: Tree) -> HouseId? {
+  house = tree.people[@sought].house
+  if house == family.player { none } else { house }
+}
+
 pub fn Betrothal.year(self, tree: Tree) -> Int { wedding_year(tree, @suitor, @sought) }
 
 // The year in which the younger comes of age.

@@ -34,6 +34,7 @@ pub type Objection =
   | refused(diplomacy.Refusal)
   | too_poor(price: Size)
   | last_of_the_house
+  | not_promised
 
 pub fn Campaign.new(seed: u64) -> Campaign {
   var dice = random.new(seed)
@@ -211,6 +212,28 @@ pub fn Campaign.betroth(edit self, offer: Match) {
   (price, dowry) = negotiate(@world, offer)
   @pay(price)
   @world.betroth(Betrothal { suitor, sought, children, price, dowry })
+}
+
+pub fn Campaign.break_betrothal(edit self, person: Id) {
+  claim if fails { identical(self, old self) }
+  claim @gold == old @gold
+    and has_same_reigns(old @world, @world)
+    and @world.tree == old @world.tree
+  claim if succeeds {
+    every each: Betrothal {
+      @world.betrothals.has(each) == ((old @world).betrothals.has(each) and not each.binds(person))
+    }
+  }
+
+  claim succeeds
+    == (outcome(old @world) is none
+      and (old @world).person(person).house == family.player
+      and (old @world).is_promised(person))
+
+  @check_membership(person)
+  if not @world.is_promised(person) { fail Objection.not_promised }
+
+  @world.break_betrothal(person)
 }
 
 // Whether this is a grown and free member of the player's house.

@@ -168,3 +168,78 @@ test "the promised can't be wed or promised again, even to the gentry" {
   expect game.betroth(seven.offer("Rohese", "Madoc", "Rohese")) fails :too_poor(104)
   expect game.gold == 150 - 69 - 14
 }
+
+// The points for a breach that the house of `own` counts against a match with `other`.
+fn breach_points(world: World, own: Str, other: Str = "Jarl") -> Int {
+  diplomacy.appraise(
+    world,
+    Outlook.new(world),
+    who(own),
+    who(other),
+    world.person(who(other)).house,
+  ).reasons
+    .filter(reason => reason.motive is :breach)
+    .sum(reason => reason.points)
+}
+
+fn in_year(world: World, year: Int) -> World {
+  var later = world
+  while later.year < year { later.end_year() }
+  later
+}
+
+test "a breach returns nothing, and counts against the player's offers until 25 more years are out" {
+  var game = with_rohese_promised()
+  offer = seven.offer("Jarl", "Emma", "Jarl")
+  expect reply_to(game.world, Outlook.new(game.world), offer) == :asks(14)
+  expect game.break_betrothal(who("Madoc")) fails :not_yours
+  game.break_betrothal(who("Rohese"))
+  expect game.break_betrothal(who("Rohese")) fails :not_promised
+  expect game.gold == 46 and reply_to(game.world, Outlook.new(game.world), offer) == :asks(54)
+  expect breach_points(in_year(game.world, 1025), "Emma") == -20
+  expect breach_points(in_year(game.world, 1026), "Emma") == 0
+  expect breach_points(game.world, "Fenna") == 0
+    and breach_points(game.world, "Madoc", "Fenna") == 0
+  expect game.windfall() == 0
+}
+
+test "another breach restarts the time, and adds no points" {
+  var game = with_rohese_promised()
+  game.break_betrothal(who("Rohese"))
+  _ = game.windfall()
+  game.betroth(seven.offer("Rohese", "Madoc", "Madoc"))
+  game.break_betrothal(who("Rohese"))
+  for year in [1001, 1026] {
+    expect breach_points(in_year(game.world, year), "Madoc", "Rohese") == -20
+  }
+
+  expect breach_points(in_year(game.world, 1027), "Madoc", "Rohese") == 0
+}
+
+test "a death or a crown is no breach" {
+  var game = with_rohese_promised()
+  _ = game.windfall([each("Vesna", "Rohese")])
+  expect breach_points(game.world, "Emma") == 0
+}
+
+test "vows are a breach, and return nothing" {
+  var game = seven.new_game()
+  game.betroth(seven.offer("Jarl", "Fenna", "Jarl"))
+  cost = endowment(Outlook.new(game.world), who("Jarl"))
+  game.cloister(who("Jarl"))
+  expect game.gold == 150 - 69 - cost and game.world.betrothals.is_empty()
+  expect breach_points(game.world, "Fenna", "Tobren") == -20
+}
+
+test "a betrothal within the house is free, and breaking it offends nobody" {
+  var game = staged(0)
+  game = Campaign {
+    ..game,
+    world: World.new(12, game.world.tree, Land.all.map(land => game.world.ruler(land))),
+  }
+
+  game.betroth(game.offer("Will", "Wilma"))
+  game.break_betrothal(game.id(each("Will", "Wilma")))
+  outlook = Outlook.new(game.world)
+  expect game.gold == 0 and not outlook.houses().any(house => outlook.is_jilted(house))
+}

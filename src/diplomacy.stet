@@ -13,6 +13,9 @@ const worst_score_for_sale = -110
 const thin_house = 3
 const age_of_youth = 35
 
+// What a jilted house counts against the player's offers, whatever its temper.
+pub const points_for_a_breach = -20
+
 // `children` is the house that the couple's children will be born into.
 pub data Match { suitor: Id, sought: Id, children: HouseId }
 
@@ -31,6 +34,7 @@ pub table Motive | text: Str {
   friendship     | "The houses are already joined"
   fear           | "The other house grows too mighty"
   grudge         | "They lost a land to that house"
+  breach         | "You broke a betrothal with them"
 }
 
 pub data Reason { motive: Motive, points: Int }
@@ -159,6 +163,10 @@ fn of_the_houses(
     (:friendship, if is_joined { 8 } else { 0 }),
     (:fear, -7 * max(other_crowns - 3, 0)),
     (:grudge, if outlook.resents(own, other) { -16 } else { 0 }),
+    (
+      :breach,
+      if other == family.player and outlook.is_jilted(own) { points_for_a_breach } else { 0 },
+    ),
   ]
 }
 

@@ -67,3 +67,7 @@ test "a lost land is resented for twenty-five years" {
   world.end_year()
   expect view_of(world, "Kira", "Bo", royal).points(:grudge) == 0
 }
+
+test "no temper makes more or less of a breach" {
+  expect emphasis(each(Temper.all), :breach) == 100
+}

@@ -6,6 +6,7 @@ import ./succession { Claimant }
 import ./world { World }
 
 const years_of_a_grudge = 25
+pub const years_of_a_breach = 25
 
 // The percentage of a land's worth that's credited to its ruler, its heir, the next in line and so
 // on.
@@ -19,6 +20,7 @@ pub type Outlook {
   standings: Map<Id, List<Standing>>,
   members: Map<HouseId, List<Id>>,
   grudges: Set<(HouseId, HouseId)>,
+  jilted: Set<HouseId>,
 }
 
 pub fn Outlook.new(world: World) -> Outlook {
@@ -36,7 +38,7 @@ pub fn Outlook.new(world: World) -> Outlook {
   members = world.tree.living()
     .filter(id => world.person(id).is_free())
     .group_by(id => world.person(id).house)
-  Outlook { lines, standings, members, grudges: grudges(world) }
+  Outlook { lines, standings, members, grudges: grudges(world), jilted: jilted(world) }
 }
 
 // Returns each house that has lately lost a land, with the house that gained it.
@@ -47,6 +49,20 @@ fn grudges(world: World) -> Set<(HouseId, HouseId)> {
     if entry.event is :succession(occasion, heir)
         and world.person(occasion.ruler).house != world.person(heir).house {
       found.add((world.person(occasion.ruler).house, world.person(heir).house))
+    }
+  }
+
+  found
+}
+
+// Returns each house whose betrothal the player has lately broken.
+fn jilted(world: World) -> Set<HouseId> {
+  var found = Set<HouseId>()
+  for entry in reverse world.chronicle {
+    if world.year - entry.year > years_of_a_breach { break }
+    if entry.event is :betrothal_ended(betrothal, :broken | :vows(_))
+        and betrothal.jilted_house(world.tree) is some(house) {
+      found.add(house)
     }
   }
 
@@ -76,6 +92,8 @@ pub fn Outlook.houses(self) -> List<HouseId> {
 pub fn Outlook.resents(self, loser: HouseId, gainer: HouseId) -> Bool {
   @grudges.has((loser, gainer))
 }
+
+pub fn Outlook.is_jilted(self, house: HouseId) -> Bool { @jilted.has(house) }
 
 // The worth of the claims that this person's children would have through them. Elder law gives its
 // claims by a house's name, and not through a parent.

@@ -53,6 +53,9 @@ pub fn World.keep_betrothals(edit self) {
   }
 }
 
+// Breaks this person's betrothal, on the player's order.
+pub fn World.break_betrothal(edit self, person: Id) { @release(person, :broken) }
+
 // What the player gets for the betrothals that have ended since this entry of the chronicle.
 pub fn World.gold_since(self, first: Size) -> Int {
   @chronicle[first..].sum(entry => gold_from(entry.event))
