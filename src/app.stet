@@ -1,5 +1,5 @@
 // The state of the interface: the campaign, and where the player is looking.
-import ./betrothals
+import ./betrothals { Betrothal }
 import ./campaign { Campaign, Objection, Outcome }
 import ./diplomacy { Match }
 import ./family { Id }
@@ -21,11 +21,18 @@ pub type Screen =
   | inquiry(Inquiry)
   | matchmaking(Terms)
   | roster(Page)
+  | pledges
+  | breach(Betrothal)
   | vows
   | guide(Topic)
   | ending(Outcome)
 
-pub type Order = propose(Match) | betroth(Match) | wed_gentry(Id) | cloister(Id)
+pub type Order =
+  | propose(Match)
+  | betroth(Match)
+  | break_betrothal(Id)
+  | wed_gentry(Id)
+  | cloister(Id)
 
 // Which list the up and down arrows move in.
 pub type Focus = tree | line
@@ -246,6 +253,7 @@ pub fn App.give(edit self, order: Order) {
       old @game,
       @game,
     )
+    :break_betrothal(_) => @game.gold == old @game.gold
     :wed_gentry(_) => @game.gold == old @game.gold - campaign.cost_of_gentry
     :cloister(person) => @game.gold
       == old @game.gold
@@ -260,6 +268,7 @@ pub fn App.give(edit self, order: Order) {
     match order {
       :propose(offer) => @game.propose(offer)
       :betroth(offer) => @game.betroth(offer)
+      :break_betrothal(person) => @game.break_betrothal(person)
       :wed_gentry(person) => @game.wed_gentry(person)
       :cloister(person) => @game.cloister(person)
     }

@@ -299,7 +299,7 @@ pub fn Campaign.check_authority(self, person: Id) {
   if @world.age(person) < family.age_of_consent { fail Objection.forbidden(:under_age) }
 }
 
-fn Campaign.check_membership(self, person: Id) {
+pub fn Campaign.check_membership(self, person: Id) {
   if outcome(@world) is not none { fail Objection.game_over }
   if person.house != family.player { fail Objection.not_yours }
   if not person.is_free() { fail Objection.forbidden(:not_free) }

@@ -178,8 +178,10 @@ fn play_everywhere(game: Campaign) {
     "8w{left}{down}7{left}{escape}",
     "1\t{down}{up}xrx{escape}",
     "up{down.repeat(9)}\r{escape}",
+    "Bsx{escape}",
     "ovy{escape}",
     "  ",
+    "Bby{escape}",
   ] {
     _ = seat.press(keys)
   }

@@ -12,6 +12,7 @@ import ./screens/guide
 import ./screens/inquiry
 import ./screens/matchmaking
 import ./screens/paint { faint, plain, strong }
+import ./screens/pledges
 import ./screens/roster
 import ./screens/vows
 
@@ -31,6 +32,8 @@ pub fn show(edit app: App) {
     :roster(page) => roster.show(edit app, page)
     :guide(topic) => guide.show(edit app, topic)
     :ending(outcome) => ending.show(app, outcome)
+    :pledges => pledges.show(edit app)
+    :breach(betrothal) => pledges.show_breach(edit app, betrothal)
     :vows => vows.show(edit app)
     :chronicle(least) => chronicle.show(edit app, least)
   }

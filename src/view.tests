@@ -1,6 +1,7 @@
 import random
 import ./campaign { Campaign }
 import ./playing { down, escape, left, right, seat, small_court, up }
+import ./seven
 
 const keys: List<Text> = [
   up,
@@ -14,14 +15,19 @@ const keys: List<Text> = [
   "\t",
   "\x1b[5~",
   "\x1b[6~",
-] + "1234567890 nfmsobuuxxxwpptvyehcl?rq".char_list().map(key => "{key}")
+] + "1234567890 nfmsobuuxxxwpptvyehcl?rqB".char_list().map(key => "{key}")
 
 test "no run of keys breaks a screen, at any size, or lets a preview change the campaign" (
   seed: u32,
 ) {
   set_time_limit(120s)
   var rng = random.new(seed)
-  var at = if rng.below(4) == 0 { seat(Campaign.new(seed)) } else { small_court() }
+  var at = match rng.below(4) {
+    0 => seat(Campaign.new(seed))
+    1 => seat(seven.with_rohese_promised())
+    else => small_court()
+  }
+
   at.session.resize(
     rng.choice([(80, 24), (80, 24), (40, 12), (7, 3), (1, 1)]) else panic("there are sizes")
   )

@@ -73,6 +73,7 @@ fn consult(edit app: App) {
   if is_typed('w') { app.open(:inquiry(Inquiry { back: 0, about: app.person })) }
   if is_typed('h') { app.open(:roster(:house(family.player))) }
   if is_typed('e') { app.open(:roster(:heirs)) }
+  if is_typed('B') { app.open(:pledges) }
   if is_typed('c') { app.open(:chronicle(:great)) }
   if is_typed('l') { app.open(:guide(:laws)) }
   if is_typed('?') { app.open(:guide(:keys)) }

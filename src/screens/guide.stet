@@ -26,7 +26,8 @@ const keys: List<(Text, Text)> = [
   ("tab", "move between the tree and the line of succession"),
   ("w", "ask why this person is passed over, now or in the past"),
   ("x, esc", "try this person out as dead, and others too, or stop"),
-  ("p", "propose a match for this person"),
+  ("p", "propose a match for this person: a wedding or a betrothal"),
+  ("B", "list the betrothals, or break one of yours"),
   ("v", "send one of your house to the cloister"),
   ("e, h, c", "list the unwed heirs, the houses, or the chronicle"),
   ("space, n", "pass a year, or pass years until there's news"),

@@ -2,6 +2,7 @@
 import /src/app { App }
 import /src/campaign
 import ./paint { Line, is_typed, plain }
+import ./pledges
 
 pub fn open(edit app: App) {
   if not app.is_ready_for_orders() { return }
@@ -22,6 +23,10 @@ pub fn show(edit app: App) {
       paint.name(world, marriage.spouse),
       plain(" would end."),
     ])
+  }
+
+  if world.betrothal_of(id) is some(betrothal) {
+    lines.append(pledges.cost_of_breach(world, betrothal))
   }
 
   paint.prose("Send to the cloister?", lines + paint.gains(world, world.supposing_dead([id])))
