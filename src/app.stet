@@ -141,9 +141,7 @@ pub fn App.descend(edit self) {
 // The next of the player's house who is free to marry, going round from the youngest to the oldest.
 pub fn App.next_unwed(self) -> Id? {
   world = @world()
-  unwed = world.members(family.player)
-    .filter(id => world.person(id).is_single_adult(world.year))
-    .reversed()
+  unwed = world.members(family.player).filter(id => world.is_free_to_marry(id)).reversed()
   if unwed.find(@person) is some(at) { unwed[(at + 1) % unwed.size] } else { unwed.first() }
 }
 

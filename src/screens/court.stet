@@ -124,9 +124,11 @@ fn family_tree(app: App) {
   cursor = row_of(rows, app.person)
   hidden = max(rows[cursor].branches.char_count() - deepest_indent, 0)
   lines = rows.map(row => {
-    var line = [faint(scrolled(row.branches, hidden))]
-      + paint.person_label(world, row.person)
-      + paint.standings(app.outlook, row.person)
+    var line = [faint(scrolled(row.branches, hidden))] + paint.person_label(world, row.person)
+
+    // The mark goes before the claims, which often run off the pane.
+    if world.is_promised(row.person) { line.push(paint.tinted(" ◇", :cyan)) }
+    line.append(paint.standings(app.outlook, row.person))
     if world.person(row.person).marriage is some(marriage) {
       line.append([faint(" ∞ "), paint.name(world, marriage.spouse)])
     }
@@ -187,6 +189,11 @@ fn wedlock(world: World, id: Id) -> Line {
   if person.marriage is some(marriage) {
     house = paint.in_livery(world.tree.houses[marriage.house].name, marriage.house)
     return [faint("Wed to "), paint.name(world, marriage.spouse), faint(", children named "), house]
+  }
+
+  if world.betrothal_of(id) is some(betrothal) {
+    partner = paint.name(world, betrothal.partner_of(id))
+    return [faint("Promised to "), partner, faint(" for {betrothal.year(world.tree)}")]
   }
 
   if person.house != family.gentry and person.is_single_adult(world.year) {

@@ -1,5 +1,6 @@
 import /src/campaign { Campaign }
 import /src/playing { court_near_the_end, down, escape, left, right, small_court, up }
+import /src/seven
 import /src/sketch
 
 test "the arrows walk the family tree" {
@@ -134,4 +135,13 @@ test "the map names every land, however the terminal is sized" {
   seat.session.resize(each((80, 24), (100, 30), (200, 60)))
   screen = seat.press("").replace(" ", "")
   for land in Land.all { expect screen.contains("{paint.land_key(land)}{land.title}") }
+}
+
+test "the panel says to whom someone is promised, and the tree marks just them" {
+  (name, partner) = each(("Rohese", "Madoc Corvane"), ("Madoc", "Rohese Wren"))
+  var seat = playing.seat(seven.with_rohese_promised())
+  screen = seat.press_on(name, "")
+  marked = screen.lines().filter(row => row.contains("◇"))
+  expect marked.size == 1 and marked[0].contains(name)
+  expect screen.contains("Promised to {partner} for 1007")
 }

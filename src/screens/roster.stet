@@ -78,6 +78,8 @@ fn row(app: App, id: Id) -> Line {
   world = app.world()
   state: Line = if world.person(id).marriage is some(marriage) {
     [faint("∞ "), paint.name(world, marriage.spouse)]
+  } else if world.betrothal_of(id) is some(betrothal) {
+    [faint("promised to "), paint.name(world, betrothal.partner_of(id))]
   } else if world.person(id).is_single_adult(world.year) {
     [paint.tinted("free to marry", :green)]
   } else {

@@ -2,6 +2,7 @@ import /src/campaign { Campaign }
 import /src/diplomacy
 import /src/lands { Land }
 import /src/playing { down, left, right, small_court }
+import /src/seven
 import /src/sketch { named, sketch }
 import /src/world { World }
 
@@ -87,4 +88,24 @@ test "u goes round the unwed of the player's house" {
   var seat = small_court()
   expect ["u", "u", "u"].map(key => seat.selected_after(key)) == ["Wilma", "Wat", "Wilma"]
   expect seat.press("pjjjjj\rupjjjjj\ru").contains("Nobody in your house is free to marry.")
+}
+
+test "e and h say to whom someone is promised, and nothing calls them free to marry" {
+  var game = seven.new_game()
+  game.betroth(seven.offer("Tobren", "Una", "Tobren"))
+  var seat = playing.seat(game)
+  at = listed(seat.app, :heirs).find(seven.who("Una")) else panic("Una is listed")
+  screen = seat.press("e" + down.repeat(at))
+  una = screen.lines().first_where(line => line.starts_with("♀ Una")) else panic("Una is shown")
+  expect una.contains("promised to Tobren Wren") and not una.contains("free to marry")
+  expect not seat.press("\r").contains("Free to marry")
+  expect seat.press("h").contains("promised to Una Corvane")
+}
+
+test "u skips the promised" {
+  var game = seven.new_game()
+  is_promised = each(false, true)
+  if is_promised { game.betroth(seven.offer("Jarl", "Fenna", "Jarl")) }
+  var seat = playing.seat(game)
+  expect List.filled_by(10, _ => seat.selected_after("u")).has("Jarl") == not is_promised
 }
