@@ -39,6 +39,17 @@ pub fn Seat.press_on(edit self, name: Str, keys: Str) -> Text {
   @press(keys)
 }
 
+// The text of the court's left side at 80 columns, as one line.
+pub fn left_side(screen: Str) -> Text {
+  var text = ""
+  for row in screen.lines() {
+    for glyph in row.char_list().first_items(45) { text.push_char(glyph) }
+    text.add(" ")
+  }
+
+  text.words().list().join(" ")
+}
+
 // The player's Will holds the counties, Hal holds Skerry, and Rex holds the other crowns.
 pub fn small_court() -> Seat {
   var tree = sketch.sketch("Rex + Una: Al Bo Cora Dan\nHal + Gia: Ina")

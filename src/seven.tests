@@ -32,6 +32,22 @@ pub fn with_rohese_promised(named_after: Str = "Rohese") -> Campaign {
   game
 }
 
+// Six of the player's house are promised, with children named after their partners.
+pub fn with_all_promised() -> Campaign {
+  var game = with_rohese_promised("Madoc")
+  for (suitor, sought) in [
+    ("Merrick", "Nesta"),
+    ("Thyra", "Ivo"),
+    ("Estrid", "Vidar"),
+    ("Jarl", "Fenna"),
+    ("Tobren", "Una"),
+  ] {
+    game.betroth(offer(suitor, sought, sought))
+  }
+
+  game
+}
+
 // Changes the dice so that, of the people who are watched, just these die this year, in this order.
 // The campaign's gold is back at 150.
 pub fn fated(

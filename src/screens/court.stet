@@ -12,10 +12,14 @@ import ./inquiry { Inquiry }
 import ./map
 import ./matchmaking
 import ./paint { Line, faint, is_typed, plain }
+import ./pledges
 import ./vows
 
 // The tree scrolls sideways, so that the selected person is indented by no more columns than this.
 const deepest_indent = 12
+
+const portrait_rows = 7
+const fewest_tree_rows = 2
 
 const main_hints: List<(Str, Str)> = [
   ("?", "keys"),
@@ -33,11 +37,12 @@ const all_hints: List<(Str, Str)> =
 
 pub fn show(edit app: App) {
   ui.row(height: :fill, gap: 1, () => {
-    ui.column(width: :fill, () => {
+    ui.with_size((_, rows) => {
+      room = rows - portrait_rows - fewest_tree_rows
       family_tree(app)
       portrait(app)
       if app.preview is some(preview) {
-        foresight(app.game.world, preview)
+        foresight(app.game.world, preview, room)
       } else {
         chronicle.latest_news(app, :percent(24))
       }
@@ -241,7 +246,7 @@ fn line_of_succession(app: App) {
   )
 }
 
-fn foresight(real: World, preview: Preview) {
+fn foresight(real: World, preview: Preview, room: Int) {
   supposed = preview.world
   var lines = paint.gains(real, supposed)
   if lines.is_empty() { lines.push([plain("No land would change hands.")]) }
@@ -250,8 +255,12 @@ fn foresight(real: World, preview: Preview) {
   }
 
   dead = preview.dead.map(id => supposed.person(id).name).join(", then ")
+  summary = "betrothals end: {supposed.gold_since(real.chronicle.size)} gold back in all"
   ui.with_size(height: :fit, (columns, _) => {
-    rows = paint.wrapped(lines, columns)
+    var rows = paint.wrapped(lines, columns)
+    rows.append(
+      paint.fitted(pledges.foreseen(real, supposed), columns, room - 1 - rows.size, summary)
+    )
     paint.pane("If {dead} died", rows, height: :fixed(max(rows.size, 4) + 1))
   })
 }

@@ -1,5 +1,5 @@
 import /src/campaign { Campaign }
-import /src/playing { court_near_the_end, down, escape, left, right, small_court, up }
+import /src/playing { court_near_the_end, down, escape, left, left_side, right, small_court, up }
 import /src/seven
 import /src/sketch
 
@@ -144,4 +144,48 @@ test "the panel says to whom someone is promised, and the tree marks just them" 
   marked = screen.lines().filter(row => row.contains("◇"))
   expect marked.size == 1 and marked[0].contains(name)
   expect screen.contains("Promised to {partner} for 1007")
+}
+
+test "a preview says that a crown would end a betrothal, which stands after Esc" {
+  var seat = playing.seat(seven.with_rohese_promised())
+  told = left_side(seat.press_on("Vesna", "x"))
+  expect told.contains("Madoc Corvane gets Ambry")
+  expect told.contains(
+    "Rohese and Madoc: 104 gold back, as his house would break off the betrothal"
+  )
+  screen = seat.press(escape + "B")
+  expect screen.contains("46 gold") and screen.contains("paid 104")
+}
+
+test "a preview names the gold that the same deaths would really bring back" {
+  (dead, refund) = each(
+    ("Madoc", 52),
+    ("Rohese", 52),
+    ("Rohese Madoc", 52),
+    ("Vesna Madoc", 104),
+    ("Madoc Vesna", 52),
+  )
+  var seat = playing.seat(seven.with_rohese_promised())
+  for name in dead.words() { _ = seat.press_on(name, "x") }
+  told = left_side(seat.press(""))
+  expect told.contains("Rohese and Madoc: {refund} gold back") and told.count("gold back") == 1
+}
+
+test "a preview of many deaths lists every betrothal that they'd end" {
+  var seat = playing.seat(seven.with_all_promised())
+  standing = copy seat.app.game.world.betrothals
+  for betrothal in standing {
+    seat.app.visit(betrothal.sought)
+    _ = seat.press("x")
+  }
+
+  expect standing.size == 6 and seat.press("").count("gold back") == 6
+
+  // With every ruler dead too, there's only room to sum them up.
+  refund = standing.sum(betrothal => betrothal.price / 2)
+  screen = seat.press("1rx2rx3rx4rx5rx6rx7rx8rx9rx0rx")
+  expect screen.contains("5 more betrothals end: {refund} gold back in all")
+    and screen.contains("q quit")
+  seat.session.resize((80, 40))
+  expect seat.press("").count("gold back") == 6
 }

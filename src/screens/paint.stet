@@ -138,6 +138,19 @@ pub fn wrapped(paragraphs: [Line], columns: Size) -> List<Line> {
   lines
 }
 
+// Wraps the paragraphs, unless that takes more rows than there's room for. Then each gets one row,
+// so it should start with what matters most. Any that still don't fit are counted, before
+// `summary`.
+pub fn fitted(paragraphs: [Line], columns: Size, room: Int, summary: Str) -> List<Line> {
+  rows = wrapped(paragraphs, columns)
+  if rows.size <= room { return rows }
+  if paragraphs.size <= max(room, 1) { return paragraphs }
+
+  var shown = copy paragraphs[..max(room - 1, 0)]
+  shown.push([strong("{paragraphs.size - shown.size} more {summary}")])
+  shown
+}
+
 fn heading(edit frame: Frame, title: Str, is_active: Bool) {
   frame.put(0, 0, "─".repeat(frame.columns), Style { dim: true })
   frame.put(1, 0, " {title} ", Style {

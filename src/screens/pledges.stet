@@ -102,3 +102,28 @@ pub fn cost_of_breach(world: World, betrothal: Betrothal) -> List<Line> {
     [paint.strong(offense)],
   ]
 }
+
+// Lists the betrothals that a supposed death or crowning would end, the player's first.
+pub fn foreseen(real: World, supposed: World) -> List<Line> {
+  var ours = List<Line>(), others = List<Line>()
+  for entry in supposed.chronicle[real.chronicle.size..] {
+    :betrothal_ended(betrothal, end) = entry.event else continue
+    cause = match end {
+      :death(_) => "death would end the betrothal"
+      :crown(id) => "{if real.person(id).sex is :male { "his" } else { "her" }} house would break off the betrothal"
+      :wedding | :vows(_) | :broken => continue
+    }
+
+    couple = "{real.person(betrothal.suitor).name} and {real.person(betrothal.sought).name}"
+    if betrothal.is_ours(real.tree) {
+      ours.push([
+        paint.strong("{couple}: {betrothal.gold_at(end)} gold back"),
+        plain(", as {cause}"),
+      ])
+    } else {
+      others.push([plain("{couple}: {cause}")])
+    }
+  }
+
+  ours + others
+}

@@ -29,7 +29,12 @@ pub fn show(edit app: App) {
     lines.append(pledges.cost_of_breach(world, betrothal))
   }
 
-  paint.prose("Send to the cloister?", lines + paint.gains(world, world.supposing_dead([id])))
+  var supposed = copy world
+  supposed.cloister(id)
+  paint.prose(
+    "Send to the cloister?",
+    lines + paint.gains(world, supposed) + pledges.foreseen(world, supposed),
+  )
   paint.footer(app.notice, [("y", "take vows"), ("esc", "back")])
   if is_typed('y') { app.give(:cloister(app.person)) }
 }

@@ -1,5 +1,10 @@
+import /src/betrothals { Betrothal }
+import /src/family
+import /src/lands { Land }
 import /src/playing { escape, small_court }
 import /src/seven
+import /src/sketch { named }
+import /src/world { World }
 
 test "vows are asked about first, and then do what was shown" {
   var seat = small_court()
@@ -18,4 +23,27 @@ test "vows warn of the betrothal that they'd break" {
   expect screen.contains("You'd get nothing back of the 69 gold that you paid.")
   expect screen.contains("House Belisar would count the breach at -20")
   expect seat.press("yct").contains("Jarl Wren, taking vows, jilts Fenna Belisar")
+}
+
+test "vows that crown a promised rival say so, and bring back the price" {
+  // The player's Wilma holds Elsmere, and her son Al, who bears his father's name, is her heir.
+  var tree = sketch.sketch("Rex + Una: Bo")
+  wilma = tree.add_stranger("Wilma", :female, family.player, 2)
+  tree.wed(named(tree, "Bo"), wilma, sketch.royal, 20)
+  sought = tree.add_child(wilma, "Al", :male, 21)
+  suitor = tree.add_stranger("Wanda", :female, family.player, 22)
+  var world = World.new(28, tree, Land.all.map(land => if land is :elsmere {
+    wilma
+  } else {
+    named(tree, "Rex")
+  }))
+
+  world.betroth(Betrothal { suitor, sought, children: family.player, price: 77 })
+
+  var seat = playing.seat(campaign.Campaign.in_world(world, 1))
+  screen = seat.press("v")
+  expect screen.contains("The abbey asks 130 gold")
+    and screen.contains("Wanda and Al: 77 gold back")
+  _ = seat.press("y")
+  expect seat.app.game.gold == 150 - 130 + 77 and not seat.app.outlook.is_jilted(sketch.royal)
 }
