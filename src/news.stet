@@ -36,6 +36,10 @@ pub fn weight(world: World, event: Event) -> Weight {
 
 fn is_ours(world: World, id: Id) -> Bool { world.person(id).house == family.player }
 
+pub fn is_our_betrothal(world: World, event: Event) -> Bool {
+  event is :betrothal(betrothal) | :betrothal_ended(betrothal, _) and betrothal.is_ours(world.tree)
+}
+
 // Those who came of age this year, if they're of the player's house or are rulers or heirs of a
 // crown.
 pub fn debutants(world: World, outlook: Outlook) -> List<Id> {
@@ -54,7 +58,8 @@ pub fn calls_for_attention(world: World, outlook: Outlook, entries: [Entry]) -> 
     :death(id, _) => world.person(id).former_spouse is some(spouse)
       and is_ours(world, spouse)
       and world.person(spouse).is_single_adult(world.year)
-      and world.age(spouse) < 45
+      and (world.person(spouse).sex is :male or world.age(spouse) < 45)
+    :betrothal_ended(betrothal, _) => betrothal.is_ours(world.tree)
     else => false
   })
 }

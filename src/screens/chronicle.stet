@@ -4,7 +4,7 @@ import /src/app { App, moved }
 import /src/betrothals { Betrothal, End }
 import /src/family { HouseId, Id }
 import /src/news { Weight }
-import /src/world { Cause, Entry, World }
+import /src/world { Cause, Entry, Event, World }
 import ./inquiry
 import ./paint { Line, faint, is_typed, name, plain, strong }
 
@@ -46,13 +46,38 @@ table scope(least: Weight) -> Str {
 
 pub fn latest_news(app: App, height: ui.Length) {
   world = app.world()
-  entries =
-    world.chronicle[app.news_from..].sorted_by(entry => Int(news.weight(world, entry.event)))
+  entries = world.chronicle[app.news_from..]
+    .filter(entry => not news.is_our_betrothal(world, entry.event))
+    .sorted_by(entry => Int(news.weight(world, entry.event)))
   debuts: List<Line> = news.debutants(world, app.outlook)
     .map(id => [name(world, id), strong(" comes of age")] + paint.standings(app.outlook, id))
   great = entries.count(entry => news.weight(world, entry.event) is :great)
   lines = entries.map(entry => told(world, entry))
   paint.pane("News", lines[..great] + debuts + lines[great..], height: height)
+}
+
+// The player's betrothals have a pane of their own, so that no other news can crowd them out.
+pub fn news_of_betrothals(app: App, room: Int) {
+  world = app.world()
+  lines: List<Line> = world.chronicle[app.news_from..]
+    .filter(entry => news.is_our_betrothal(world, entry.event))
+    .map(entry => [strong(gold_note(entry.event))] + told(world, entry))
+  if lines.is_empty() { return }
+
+  ui.with_size(height: :fit, (columns, _) => {
+    rows = paint.fitted(lines, columns, room - 1, "are in the chronicle")
+    paint.pane("News of your betrothals", rows, height: :fixed(rows.size + 1))
+  })
+}
+
+fn gold_note(event: Event) -> Text {
+  match event {
+    :betrothal(made) if made.price > 0 => "{made.price} gold paid: "
+    :betrothal(made) if made.dowry > 0 => "{made.dowry} gold to come: "
+    :betrothal_ended(betrothal, end) if betrothal.gold_at(end) > 0 =>
+      "{betrothal.gold_at(end)} gold {if end is :wedding { "in dowry" } else { "back" }}: "
+    else => ""
+  }
 }
 
 fn told(world: World, entry: Entry) -> Line {

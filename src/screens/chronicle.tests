@@ -1,5 +1,6 @@
 import /src/campaign { Campaign }
-import /src/playing { escape, seat, small_court }
+import /src/playing { escape, left_side, seat, small_court }
+import /src/seven { fated, with_rohese_promised }
 
 test "the chronicle tells of a succession, and leads to the people in it" {
   var at = small_court()
@@ -18,4 +19,41 @@ test "n skips years until there's news" {
     expect 1 <= skipped <= 10
     expect ["comes of age", "passes to", " dies "].any(news => screen.contains(news))
   }
+}
+
+test "the news and the chronicle tell of a betrothal, and the news of its gold" {
+  (named_after, gold) = each(("Rohese", "104 gold paid"), ("Madoc", "5 gold to come"))
+  var at = seat(with_rohese_promised(named_after))
+  story = "Rohese Wren is promised to Madoc Corvane for 1007"
+  expect left_side(at.press("")).contains("{gold}: {story}")
+  expect at.press("ct").contains("1000  {story}")
+}
+
+test "n stops when the player's betrothal ends, and the news says why, with the gold" {
+  (dead, gold, story) = each(
+    ("Vesna", 104, "Madoc Corvane, now crowned, breaks with Rohese Wren"),
+    ("Madoc", 52, "Madoc Corvane dies betrothed to Rohese Wren"),
+  )
+  var at = seat(fated(with_rohese_promised(), [dead]))
+  expect left_side(at.press("n")).contains("{gold} gold back: {story}")
+  expect at.app.game.world.year == 1001 and at.press("ct").contains("1000  {story}")
+}
+
+test "the wedding is news as its year opens, and the chronicle dates it then" {
+  var game = with_rohese_promised("Madoc")
+  while game.world.year < 1006 {
+    game = fated(game)
+    game.advance()
+  }
+
+  var at = seat(fated(game))
+  story = "Rohese Wren weds Madoc Corvane, children named Corvane"
+  expect left_side(at.press("n")).contains("5 gold in dowry: {story}")
+  expect at.app.game.world.year == 1007 and at.press("ct").contains("1007  {story}")
+}
+
+test "the news has room for many betrothals" {
+  var at = seat(seven.with_all_promised())
+  screen = at.press("")
+  expect screen.count(" is prom") == 6 and screen.contains("q quit")
 }

@@ -20,6 +20,7 @@ const deepest_indent = 12
 
 const portrait_rows = 7
 const fewest_tree_rows = 2
+const news_percent = 24
 
 const main_hints: List<(Str, Str)> = [
   ("?", "keys"),
@@ -44,7 +45,8 @@ pub fn show(edit app: App) {
       if app.preview is some(preview) {
         foresight(app.game.world, preview, room)
       } else {
-        chronicle.latest_news(app, :percent(24))
+        chronicle.news_of_betrothals(app, room - rows * news_percent / 100)
+        chronicle.latest_news(app, :percent(news_percent))
       }
     })
 

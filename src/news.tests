@@ -1,0 +1,44 @@
+import ./betrothals { Betrothal }
+import ./lands { Land }
+import ./sketch { named, sketch }
+
+// Rex holds Varn, and his heir Al was born in 2. The player's Will, who holds the rest, and Wilma
+// were born in -30, and Wanda in 3.
+fn quiet_world(year: Int) -> World {
+  var tree = sketch("Rex + Una: Al Bo Cy Dan Ed\nHal + Gia: Ina")
+  will = tree.add_stranger("Will", :male, family.player, -30)
+  _ = tree.add_stranger("Wilma", :female, family.player, -30)
+  _ = tree.add_stranger("Wanda", :female, family.player, 3)
+  World.new(year, tree, Land.all.map(land => if land is :varn { named(tree, "Rex") } else { will }))
+}
+
+fn stops(world: World) -> Bool {
+  calls_for_attention(world, Outlook.new(world), world.chronicle)
+}
+
+test "the end or the wedding of a betrothal calls for attention just if it's the player's" {
+  var world = quiet_world(10)
+  (suitor, sought) = (named(world.tree, each("Wanda", "Ina")), named(world.tree, "Ed"))
+  world.betroth(Betrothal { suitor, sought, children: sketch.royal })
+  expect not stops(world)
+
+  if each(false, true) {
+    world.bury(sought, :illness)
+  } else {
+    while world.is_promised(sought) {
+      world.end_year()
+      world.keep_betrothals()
+    }
+  }
+
+  expect stops(world) == is_ours(world, suitor)
+}
+
+test "a widowed man of the player's calls for attention at any age, and a woman until 45" {
+  (name, age) = (each("Will", "Wilma"), each(44, 45, 80))
+  var world = quiet_world(age - 30)
+  person = named(world.tree, name)
+  world.wed_gentry(person)
+  world.bury(world.person(person).marriage?.spouse else panic("they're wed"), :illness)
+  expect stops(world) == (name == "Will" or age == 44)
+}
