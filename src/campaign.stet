@@ -93,7 +93,7 @@ pub fn Campaign.advance(edit self) {
   if outcome(@world) is not none { fail Objection.game_over }
 
   first = @world.chronicle.size
-  years.pass_year(edit @world, edit @dice, house => house != family.player)
+  years.pass_year(edit @world, edit @dice, house => house != family.player, rivals_betroth: true)
   if outcome(@world) is none { @world.keep_betrothals() }
   @gold += income(@world) + @world.gold_since(first)
 }

@@ -1,6 +1,7 @@
 // Which events matter to the player.
 import ./family { Id }
 import ./outlook { Outlook }
+import ./rivals
 import ./world { Entry, Event, World }
 
 // The weightiest come first.
@@ -46,14 +47,27 @@ pub fn debutants(world: World, outlook: Outlook) -> List<Id> {
   world.tree.living().filter(
     id => world.age(id) == family.age_of_consent
       and world.person(id).is_single_adult(world.year)
-      and (is_ours(world, id)
-        or outlook.standings_of(id).any(each => each.land.is_crown and each.place <= 1))
+      and (is_ours(world, id) or outlook.is_crowned_or_heir(id))
   )
 }
 
-// Whether these events, or the people who have come of age, are reason to stop skipping years.
+// The rival rulers and heirs whose houses will first seek a betrothal for them as this year ends.
+pub fn young_heirs(world: World, outlook: Outlook) -> List<Id> {
+  world.tree.living().filter(
+    id => world.age(id) == rivals.age_of_betrothal
+      and not is_ours(world, id)
+      and not world.is_promised(id)
+      and outlook.is_crowned_or_heir(id)
+  )
+}
+
+// Whether these events, or someone's reaching 12 or 16, are reason to stop skipping years.
 pub fn calls_for_attention(world: World, outlook: Outlook, entries: [Entry]) -> Bool {
-  not debutants(world, outlook).is_empty() or entries.any(entry => match entry.event {
+  if not debutants(world, outlook).is_empty() or not young_heirs(world, outlook).is_empty() {
+    return true
+  }
+
+  entries.any(entry => match entry.event {
     :succession(occasion, _) => occasion.land.is_crown or is_ours(world, occasion.ruler)
     :death(id, _) => world.person(id).former_spouse is some(spouse)
       and is_ours(world, spouse)

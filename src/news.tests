@@ -42,3 +42,12 @@ test "a widowed man of the player's calls for attention at any age, and a woman 
   world.bury(world.person(person).marriage?.spouse else panic("they're wed"), :illness)
   expect stops(world) == (name == "Will" or age == 44)
 }
+
+test "a rival's heir who turns 12 calls for attention unless promised, and the next in line doesn't" {
+  expect not stops(quiet_world(13)) and stops(quiet_world(14)) and not stops(quiet_world(15))
+
+  var world = quiet_world(14)
+  (suitor, sought) = (named(world.tree, "Wanda"), named(world.tree, "Al"))
+  world.betroth(Betrothal { suitor, sought, children: sketch.royal })
+  expect not stops(world)
+}

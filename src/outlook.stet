@@ -81,6 +81,10 @@ pub fn Outlook.line(self, land: Land) -> [Claimant] { @lines[Int(land)] }
 // The lands that this person rules or is near to inheriting, the best first.
 pub fn Outlook.standings_of(self, person: Id) -> List<Standing> { @standings.get(person) else [] }
 
+pub fn Outlook.is_crowned_or_heir(self, person: Id) -> Bool {
+  @standings_of(person).any(each => each.land.is_crown and each.place <= 1)
+}
+
 // The members of a house who are alive and haven't taken vows.
 pub fn Outlook.members_of(self, house: HouseId) -> List<Id> { @members.get(house) else [] }
 

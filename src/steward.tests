@@ -23,7 +23,7 @@ fn is_ours(world: World, id: Id) -> Bool { world.person(id).house == family.play
 
 fn is_marriageable(world: World, id: Id) -> Bool {
   person = world.person(id)
-  person.is_single_adult(world.year)
+  world.is_free_to_marry(id)
     and person.house != family.gentry
     and world.age(id) <= if person.sex is :female { 34 } else { 55 }
 }
@@ -129,9 +129,9 @@ fn crown_in_turn(edit game: Campaign, champion: Id) {
 test "a campaign can be won" {
   set_time_limit(240s)
 
-  // This player wins about three quarters of its campaigns within 500 years.
+  // This player wins about three fifths of its campaigns within 500 years.
   // If the rules change, another seed may be needed.
-  var game = Campaign.new(9)
+  var game = Campaign.new(6)
   while campaign.outcome(game.world) is none and game.world.year < 1300 { play_year(edit game) }
   expect campaign.outcome(game.world) is some(:won(_))
 }

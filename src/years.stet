@@ -38,12 +38,18 @@ table first_dynasty(land: Land) -> Dynasty {
 }
 
 // Deaths come first, so that the first of them meets just the world that the player last saw.
-// `arranges` says which houses make their own matches.
-pub fn pass_year(edit world: World, edit dice: Rng, arranges: fn(HouseId) -> Bool) {
+// `arranges` says which houses make their own weddings. Nobody is betrothed before a campaign.
+pub fn pass_year(
+  edit world: World,
+  edit dice: Rng,
+  arranges: fn(HouseId) -> Bool,
+  rivals_betroth: Bool = false,
+) {
   fate.reap(edit world, edit dice)
   if world.sovereign() is none {
     fate.bring_births(edit world, edit dice)
     rivals.hold_weddings(edit world, arranges)
+    if rivals_betroth { rivals.arrange_betrothals(edit world) }
     if living_houses(world) < fewest_houses { _ = world.raise_house(Sex.all[dice.below(2)]) }
   }
 

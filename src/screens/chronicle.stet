@@ -51,9 +51,12 @@ pub fn latest_news(app: App, height: ui.Length) {
     .sorted_by(entry => Int(news.weight(world, entry.event)))
   debuts: List<Line> = news.debutants(world, app.outlook)
     .map(id => [name(world, id), strong(" comes of age")] + paint.standings(app.outlook, id))
+  heirs: List<Line> = news.young_heirs(world, app.outlook).map(
+    id => [name(world, id), strong(" turns {world.age(id)}")] + paint.standings(app.outlook, id)
+  )
   great = entries.count(entry => news.weight(world, entry.event) is :great)
   lines = entries.map(entry => told(world, entry))
-  paint.pane("News", lines[..great] + debuts + lines[great..], height: height)
+  paint.pane("News", lines[..great] + heirs + debuts + lines[great..], height: height)
 }
 
 // The player's betrothals have a pane of their own, so that no other news can crowd them out.

@@ -17,7 +17,7 @@ test "n skips years until there's news" {
     screen = at.press("n")
     skipped = at.app.game.world.year - before
     expect 1 <= skipped <= 10
-    expect ["comes of age", "passes to", " dies "].any(news => screen.contains(news))
+    expect ["comes of age", "turns 12", "passes to", " dies "].any(news => screen.contains(news))
   }
 }
 

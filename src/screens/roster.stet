@@ -49,7 +49,7 @@ fn title(app: App, page: Page) -> Text {
 fn introduction(app: App, page: Page) -> Line {
   :house(house) = page else return [
     plain(
-      "You can ask for them at {family.age_of_consent}. Their own houses start matchmaking at {rivals.age_of_matchmaking}."
+      "Ask at any age. Rivals betroth rulers and heirs at {rivals.age_of_betrothal}, and wed the rest at {rivals.age_of_matchmaking}."
     ),
     plain("\nWomen of {old_age} or more aren't listed, as they can't bear children."),
     plain("\nMen of {old_age} or more come last."),
