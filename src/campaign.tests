@@ -243,3 +243,32 @@ test "a betrothal within the house is free, and breaking it offends nobody" {
   outlook = Outlook.new(game.world)
   expect game.gold == 0 and not outlook.houses().any(house => outlook.is_jilted(house))
 }
+
+test "no betrothed couple weds once the campaign is over" {
+  // Nobody survives a year at Rex's age or at Will's.
+  var tree = sketch("Rex + Una:")
+  bo = tree.add_child(named(tree, "Una"), "Bo", :male, 185)
+  tree.depart(named(tree, "Una"), :death, 190)
+  is_beaten = each(false, true)
+  suitor = tree.add_stranger("Ida", :female, if is_beaten { family.player } else { royal }, 185)
+  _ = tree.add_stranger("Will", :male, family.player, 0)
+  var world = World.new(200, tree, Land.all.map(land => match land {
+    :varn => named(tree, "Rex")
+    :skerry if not is_beaten => suitor
+    else => bo
+  }))
+
+  world.betroth(Betrothal {
+    suitor,
+    sought: bo,
+    children: royal,
+    dowry: if is_beaten { 40 } else { 0 },
+  })
+
+  var game = Campaign.in_world(world, 1)
+  game.advance()
+  expect outcome(game.world) == if is_beaten { Outcome.beaten(bo) } else { Outcome.extinct }
+  expect game.world.year == 201 and game.world.person(bo).marriage is none
+  expect game.gold == 150 + income(game.world)
+  expect bytes.try_decode<Campaign>(bytes.encode(game))?.world == game.world
+}
