@@ -263,3 +263,16 @@ test "it says so if there's no terminal" {
   expect main() == 1 and has_logged("can't use the terminal")
   expect saved_year() is none
 }
+
+test "a betrothal is listed again after saving and loading" {
+  run_as_written()
+  Env.arguments = ["--seed", "7"]
+
+  // Madoc is first in line for Ambry, and Rohese is the first of his two possible brides.
+  Stdin.after(1s, "q4\tjp\rq")
+  expect main() == 0
+  var slot = Slot.new("crowns.save")
+  var seat = playing.seat(slot.load() else panic("it was saved"))
+  screen = seat.press("B")
+  expect ["46 gold", "Rohese Wren", "Madoc Corvane", "paid 104"].all(text => screen.contains(text))
+}

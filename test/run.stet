@@ -67,5 +67,5 @@ fn main() {
 
   if io.read_text("campaign.save") != "shopping list" { panic("it wrote over the file") }
   io.rename("campaign.save.rescued", "campaign.save")
-  play([("", "Year 1002")])
+  play([("", "Year 1002"), ("B", "Betrothals"), ("q", "Family of")])
 }

@@ -1,4 +1,4 @@
-// The pages that explain the game: the aim, the keys and the laws.
+// The pages that explain the game: the aim, betrothals, the keys and the laws.
 import extra/term_ui as ui
 import /src/app { App, moved }
 import /src/lands { Land, Law }
@@ -6,6 +6,7 @@ import ./paint { Line, faint, plain, strong, tinted }
 
 pub table Topic | title: Str {
   aim           | "Crowns by Marriage"
+  betrothals    | "Betrothals"
   keys          | "Keys"
   laws          | "The laws of Orrowen"
 }
@@ -15,6 +16,29 @@ const aim: List<Text> = [
   "Your weapon is the wedding. Each match settles whose name the children bear, and a crown comes to your house when it passes to a child who bears yours. Other houses know that, and will name their price. If you let the children bear their name instead, they may pay you a dowry.",
   "Nobody in your house marries unless you arrange it. Once you have crowns, marry their heirs to each other, and send spare heirs to the cloister.",
   "To begin, press e to see the unwed heirs, Enter to go to one, and p to propose. Space turns the year.",
+]
+
+const betrothals: List<(Text, Text)> = [
+  (
+    "Making one.",
+    "Two nobles may be betrothed if only age keeps them from marrying, neither is promised, and they were born at most ten years apart. p lists betrothals last. A house weighs one as it would that wedding today, but with the couple's ages at the wedding. The children's name is agreed now, and you pay any price now. A dowry is fixed now, and comes at the wedding. Within your house it's free.",
+  ),
+  (
+    "While it stands.",
+    "Neither may marry anyone else. It changes no line of succession, and doesn't join the houses. They wed by themselves, on the agreed terms, as the year begins in which the younger is 16, unless the campaign is over. B lists them, and the tree marks them with ◇.",
+  ),
+  (
+    "Ending early.",
+    "There's no dowry then. If one of them dies, you get half of the price back, rounded down. If one who isn't of your house gains a crown, and the children would bear another name, their house breaks it off and returns the whole price. If their partner's death brought the crown, it counts as a death.",
+  ),
+  (
+    "A breach.",
+    "If you break it, from B, or send your own to the cloister, you get nothing back. That year and for 25 more, the jilted house counts -20 points against your offers. Another breach restarts the time, and adds no points.",
+  ),
+  (
+    "Rivals.",
+    "After each year's weddings, rivals seek a betrothal for each member of 12 to 15 who holds a crown or is heir to one, the best claims first. They take the one that they like best, with a partner of 12 or more, that both houses accept for nothing. They never involve your house. n stops when such a rival turns 12 unpromised, so that you can ask first, and when a betrothal of yours ends or becomes a wedding.",
+  ),
 ]
 
 const keys: List<(Text, Text)> = [
@@ -31,6 +55,7 @@ const keys: List<(Text, Text)> = [
   ("v", "send one of your house to the cloister"),
   ("e, h, c", "list the unwed heirs, the houses, or the chronicle"),
   ("space, n", "pass a year, or pass years until there's news"),
+  ("", "n stops for a widowed man of yours at any age, and a widow under 45"),
   ("l, ?", "read the laws, or these pages"),
   ("S, q, Q", "save, save and quit, or quit without saving"),
 ]
@@ -52,7 +77,11 @@ pub fn show(edit app: App, topic: Topic) {
     paint.pane(topic.title, lines[min(app.cursor, last_top)..])
   })
 
-  paint.footer(app.notice, [("←→", "aim, keys, laws"), ("↑↓", "scroll"), ("esc", "play")])
+  paint.footer(app.notice, [
+    ("←→", "aim, betrothals, keys, laws"),
+    ("↑↓", "scroll"),
+    ("esc", "play"),
+  ])
 
   if paint.vertical_step() is some(step) { app.cursor = moved(app.cursor, step, last_top + 1) }
   if paint.horizontal_step() is some(step) {
@@ -63,6 +92,7 @@ pub fn show(edit app: App, topic: Topic) {
 fn paragraphs(topic: Topic) -> List<Line> {
   match topic {
     :aim => aim.flat_map(text => spaced([plain(text)]))
+    :betrothals => betrothals.flat_map(((lead, text)) => spaced([strong("{lead} "), plain(text)]))
     :keys => keys.map(((key, action)) => paint.padded([tinted(key, :cyan)], 11) + [plain(action)])
     :laws =>
       Law.all.flat_map(law => about(law)) + lands.common_law.flat_map(text => spaced([plain(text)]))

@@ -1,4 +1,4 @@
-import /src/playing { right, small_court }
+import /src/playing { left, right, small_court }
 
 test "the guide gives the aim, the keys and every law" {
   var seat = small_court()
@@ -35,4 +35,20 @@ test "wrapped text loses no letters" {
   var seat = small_court()
   seat.session.resize((each(60..100), 80))
   expect not seat.press("l").contains("…")
+}
+
+test "the guide gives the rules of betrothal, and its key" {
+  var seat = small_court()
+  expect seat.press("?").contains("list the betrothals")
+  page = (seat.press(left) + seat.press("j".repeat(20))).words().list().join(" ")
+  for rule in [
+    "at most ten years apart",
+    "half of the price",
+    "the whole price",
+    "for 25 more",
+    "-20 points",
+    "12 to 15",
+  ] {
+    expect page.contains(rule)
+  }
 }
