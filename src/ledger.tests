@@ -82,7 +82,7 @@ test "rivals take the betrothals that they like best, the best claims first" {
   var dice = random.new(each(1..3)), world = years.opening_world(edit dice), made = 0
   for _ in 0..100 {
     var arranged = copy world
-    rivals.arrange_betrothals(edit arranged)
+    rivals.arrange_betrothals(edit arranged, Outlook.new(world))
     expect arranged.betrothals == with_rival_betrothals(world).betrothals
     made += arranged.betrothals.size
     years.pass_year(edit world, edit dice, _ => true)

@@ -14,15 +14,11 @@ pub const age_of_betrothal = 12
 const full_nursery = 5
 
 // Holds this year's weddings in these houses.
-pub fn hold_weddings(edit world: World, is_included: fn(HouseId) -> Bool) {
+pub fn hold_weddings(edit world: World, outlook: Outlook, is_included: fn(HouseId) -> Bool) {
   claim has_same_reigns(old world, world)
 
   singles = world.tree.living()
     .filter(id => is_included(world.person(id).house) and is_on_the_market(world, id))
-  if singles.is_empty() { return }
-
-  // No wedding changes a line of succession, so one outlook serves for all of them.
-  outlook = Outlook.new(world)
   for seeker in singles.sorted_by(id => -outlook.birthright(world, id)) {
     if not is_on_the_market(world, seeker) or not needs_a_spouse(world, outlook, seeker) {
       continue
@@ -38,7 +34,7 @@ pub fn hold_weddings(edit world: World, is_included: fn(HouseId) -> Bool) {
 }
 
 // Seeks a betrothal for each rival child who holds a crown or is heir to one.
-pub fn arrange_betrothals(edit world: World) {
+pub fn arrange_betrothals(edit world: World, outlook: Outlook) {
   claim has_same_reigns(old world, world)
     and world.tree == old world.tree
     and world.year == old world.year
@@ -50,11 +46,8 @@ pub fn arrange_betrothals(edit world: World) {
   }
 
   unwed = world.tree.living().filter(id => may_be_betrothed(world, id))
-  minors = unwed.filter(id => world.age(id) < family.age_of_consent)
-  if minors.is_empty() { return }
-
-  outlook = Outlook.new(world)
-  seekers = minors.filter(id => outlook.is_crowned_or_heir(id))
+  seekers =
+    unwed.filter(id => world.age(id) < family.age_of_consent and outlook.is_crowned_or_heir(id))
   for seeker in seekers.sorted_by(id => -outlook.birthright(world, id)) {
     candidates = unwed.filter(id => world.impediment_to_betrothal(seeker, id) is none)
     if best_match(world, outlook, seeker, candidates) is some(Match { suitor, sought, children }) {

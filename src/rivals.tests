@@ -16,7 +16,7 @@ fn realm(year: Int, daughters: [(Str, Int)] = [("Ina", 20)]) -> World {
 
 fn arranged(world: World) -> Text {
   var after = copy world
-  arrange_betrothals(edit after)
+  arrange_betrothals(edit after, Outlook.new(world))
   after.betrothals
     .map(each => "{world.person(each.suitor).name}+{world.person(each.sought).name}")
     .join(" ")

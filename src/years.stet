@@ -4,6 +4,7 @@ import ./family { House, HouseId, Id, Sex, Temper, Tree }
 import ./fate
 import ./lands { Land }
 import ./names
+import ./outlook { Outlook }
 import ./rivals
 import ./world { World }
 
@@ -48,8 +49,11 @@ pub fn pass_year(
   fate.reap(edit world, edit dice)
   if world.sovereign() is none {
     fate.bring_births(edit world, edit dice)
-    rivals.hold_weddings(edit world, arranges)
-    if rivals_betroth { rivals.arrange_betrothals(edit world) }
+
+    // No match changes a line of succession, so one outlook serves for all of them.
+    outlook = Outlook.new(world)
+    rivals.hold_weddings(edit world, outlook, arranges)
+    if rivals_betroth { rivals.arrange_betrothals(edit world, outlook) }
     if living_houses(world) < fewest_houses { _ = world.raise_house(Sex.all[dice.below(2)]) }
   }
 

@@ -1,5 +1,4 @@
 import ./diplomacy
-import ./outlook { Outlook }
 import ./sketch { named, sketch }
 import ./succession
 import ./world { Entry }
@@ -72,7 +71,7 @@ test "rivals wed only when both houses gain, and never touch a house that's left
     fate.reap(edit world, edit dice)
     fate.bring_births(edit world, edit dice)
     var replayed = copy world
-    rivals.hold_weddings(edit world, house => house != family.player)
+    rivals.hold_weddings(edit world, Outlook.new(replayed), house => house != family.player)
     for entry in news(replayed, world) {
       :wedding(a, b, children) = entry.event else panic("only weddings are held")
       expect world.person(a).house != family.player and world.person(b).house != family.player
