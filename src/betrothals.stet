@@ -62,7 +62,7 @@ pub spec fn is_sound(tree: Tree, betrothal: Betrothal) -> Bool {
       or (sought.house != family.player and betrothal.price == 0 and betrothal.dowry == 0))
 }
 
-spec fn is_unwed_noble(person: Person) -> Bool {
+pub spec fn is_unwed_noble(person: Person) -> Bool {
   person.is_free() and person.marriage is none and person.house != family.gentry
 }
 

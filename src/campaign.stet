@@ -6,7 +6,7 @@ import ./diplomacy { Match, Reply }
 import ./family { Id, Impediment, Marriage }
 import ./lands { Land }
 import ./outlook { Outlook }
-import ./world { World, has_departed, has_same_reigns }
+import ./world { World, has_departed, has_only_ended, has_same_reigns }
 import ./years
 
 const starting_gold = 150
@@ -17,9 +17,8 @@ const least_endowment = 30
 
 pub type Campaign { pub readonly world: World, pub readonly gold: Size, dice: Rng }
   // A betrothed couple wed as their year begins, unless the campaign is over.
-  claim every betrothal in @world.betrothals {
-    @world.year < betrothal.year(@world.tree) or outcome(@world) is not none
-  }
+  claim is_over(@world)
+    or every betrothal in @world.betrothals { @world.is_too_soon_for(betrothal) }
 
 pub Campaign is Bytes { is_saved = true }
 
@@ -44,12 +43,18 @@ pub fn Campaign.new(seed: u64) -> Campaign {
 
 // Starts a campaign in a world that was set up by hand.
 pub fn Campaign.in_world(take world: World, seed: u64) -> Campaign {
-  require world.betrothals.all(betrothal => world.year < betrothal.year(world.tree))
+  require world.betrothals.all(betrothal => world.is_too_soon_for(betrothal))
 
   Campaign { world, gold: starting_gold, dice: random.new(seed) }
 }
 
+spec fn is_over(world: World) -> Bool {
+  world.sovereign() is not none
+    or every person in world.tree.people { person.house != family.player or not person.is_free() }
+}
+
 pub fn outcome(world: World) -> Outcome? {
+  claim (result is not none) == is_over(world)
   claim (result is some(:won(_)))
     == (world.person(world.ruler(:varn)).house == family.player and every land: Land {
       if land.is_crown { world.ruler(land) == world.ruler(:varn) }
@@ -76,7 +81,12 @@ pub fn outcome(world: World) -> Outcome? {
     }
   }
 
-  if world.members(family.player).is_empty() { :extinct } else { none }
+  members = world.members(family.player)
+  prove every at, person in world.tree.people {
+    members.has(Id(at)) == (person.house == family.player and person.is_free())
+  }
+
+  if members.is_empty() { :extinct } else { none }
 }
 
 pub fn income(world: World) -> Size {
@@ -84,6 +94,7 @@ pub fn income(world: World) -> Size {
 }
 
 pub fn Campaign.advance(edit self) {
+  claim if succeeds { @world.year == old @world.year + 1 }
   claim if fails {
     identical(self, old self)
   } else {
@@ -200,7 +211,7 @@ pub fn Campaign.betroth(edit self, offer: Match) {
   claim succeeds
     == (outcome(old @world) is none
       and is_in_order(old @world, offer)
-      and (old @world).impediment_to_betrothal(offer.suitor, offer.sought) is none
+      and (old @world).may_betroth(offer.suitor, offer.sought)
       and is_affordable(reply_to(old @world, Outlook.new(old @world), offer), old @gold))
 
   Match { suitor, sought, children } = offer
@@ -219,12 +230,7 @@ pub fn Campaign.break_betrothal(edit self, person: Id) {
   claim @gold == old @gold
     and has_same_reigns(old @world, @world)
     and @world.tree == old @world.tree
-  claim if succeeds {
-    every each: Betrothal {
-      @world.betrothals.has(each) == ((old @world).betrothals.has(each) and not each.binds(person))
-    }
-  }
-
+  claim if succeeds { has_only_ended(old @world, @world, person) }
   claim succeeds
     == (outcome(old @world) is none
       and (old @world).person(person).house == family.player

@@ -213,6 +213,15 @@ pub spec fn are_too_close(tree: Tree, a: Id, b: Id) -> Bool {
   may_not_marry(tree, a, b) or may_not_marry(tree, b, a)
 }
 
+// Every change to a tree keeps the past, so a couple who may be betrothed never become too close.
+pub proof fn kinship_never_changes(before: Tree, after: Tree, a: Id, b: Id) {
+  require keeps_the_past(before, after), Int(a) < before.people.size, Int(b) < before.people.size
+  claim are_too_close(after, a, b) == are_too_close(before, a, b)
+
+  descent_never_changes(before, after, a)
+  descent_never_changes(before, after, b)
+}
+
 // Whether `other` is this person's child or grandchild, their brother or sister by either parent,
 // or a child of one. It's worded by the lists of children, as a check on `are_too_close`.
 spec fn is_in_household(tree: Tree, id: Id, other: Id) -> Bool {
@@ -378,6 +387,9 @@ pub fn Tree.living(self) -> List<Id> {
   claim every id: Id {
     result.has(id) == (Int(id) < @people.size and @people[id].died is none)
   }
+
+  // Everyone has an id, so nobody is left out.
+  claim @people.size <= 1 << 32
 
   var found = List<Id>()
   for id: Id, person in @people {

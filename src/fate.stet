@@ -35,6 +35,7 @@ pub fn reap(edit world: World, edit dice: Rng) {
   // The year's deaths obey the rule that a preview of them does.
   claim world.deaths().size >= (old world).deaths().size
     and have_died(old world, world, world.deaths()[(old world).deaths().size..])
+  claim every betrothal in world.betrothals { (old world).betrothals.has(betrothal) }
 
   is_plague = happens(edit dice, chance_of_plague)
   if is_plague { world.begin_plague() }
@@ -44,6 +45,7 @@ pub fn reap(edit world: World, edit dice: Rng) {
   spec var dead: [Id] = []
   for person in people {
     invariant have_died(old world, world, dead) and world.deaths() == (old world).deaths() + dead
+    invariant every betrothal in world.betrothals { (old world).betrothals.has(betrothal) }
 
     if cause_of_death(world, person, is_plague, edit dice) is some(cause) {
       world.bury(person, cause)

@@ -55,6 +55,9 @@ pub type World {
   claim every method { (old @chronicle).is_prefix_of(@chronicle) }
   // Only a death or vows move a land. A wedding, a birth or a new house leaves each where it is.
   claim every method except [bury, cloister, depart, pass_on] { has_same_reigns(old self, self) }
+  // A betrothal's gold goes with its end in the chronicle, and it gets just one, as it stops
+  // standing.
+  claim every method except [betroth, record] { has_same_tally(old self, self) }
 
 pub World is Bytes
 
@@ -148,8 +151,11 @@ pub spec fn have_died(before: World, after: World, dead: [Id]) -> Bool {
     else return after.tree == before.tree
       and after.year == before.year
       and has_same_reigns(before, after)
+      and after.betrothals == before.betrothals
   any between: World {
-    have_died(before, between, dead[..dead.size - 1]) and has_departed(between, after, last, :death)
+    have_died(before, between, dead[..dead.size - 1])
+      and has_departed(between, after, last, :death)
+      and has_released(between, after, last)
   }
 }
 
@@ -298,6 +304,7 @@ pub fn World.bury(edit self, person: Id, cause: Cause) {
   require person.died is none
   claim every land: Land { has_passed_lawfully(old self, self, person, land) }
   claim has_departed(old self, self, person, :death)
+  claim has_released(old self, self, person)
   claim @deaths() == (old self).deaths() + [person]
 
   // Their own betrothal ends first, so it counts as a death even if the partner inherits a crown.
@@ -315,6 +322,7 @@ pub fn World.cloister(edit self, person: Id) {
   require person.is_free()
   claim every land: Land { has_passed_lawfully(old self, self, person, land) }
   claim has_departed(old self, self, person, :vows)
+  claim has_released(old self, self, person)
 
   @record(:vows(person))
   @release(person, :vows(person))
@@ -397,6 +405,7 @@ fn World.depart(edit self, person: Id, how: Departure) {
     invariant every i in 0..before.tree.people.size { @tree.people[i] == before.tree.people[i] }
     invariant @deaths() == before.deaths() and @tree.now >= before.tree.now
     invariant before.chronicle.is_prefix_of(@chronicle)
+    invariant has_same_tally(before, self)
     invariant every i in 0..at {
       if occasions[i].ruler == person { is_chronicled(self, occasions[i]) }
     }
@@ -454,10 +463,10 @@ pub fn World.raise_house(edit self, sex: Sex) -> Id {
 }
 
 pub fn World.wed(edit self, a: Id, b: Id, children: HouseId) {
-  require not @is_promised(a), not @is_promised(b)
   claim @person(a).marriage == Marriage { spouse: b, house: children }
   claim (old self).age(a) >= 16 and (old self).age(b) >= 16
 
+  if @is_promised(a) or @is_promised(b) { panic("one of them is promised") }
   @tree.wed(a, b, children, @year)
   @record(:wedding(a, b, children))
 }

@@ -46,6 +46,8 @@ pub fn pass_year(
   arranges: fn(HouseId) -> Bool,
   rivals_betroth: Bool = false,
 ) {
+  claim if not rivals_betroth and (old world).betrothals.is_empty() { world.betrothals.is_empty() }
+
   fate.reap(edit world, edit dice)
   if world.sovereign() is none {
     fate.bring_births(edit world, edit dice)
@@ -69,9 +71,16 @@ fn living_houses(world: World) -> Size {
 // Plays out a few generations, so that there are family trees to scheme with. It tries again until
 // they make a fair start.
 pub fn opening_world(edit dice: Rng) -> World {
+  claim result.betrothals.is_empty()
+
   loop {
     var world = founders()
-    while world.year < first_year { pass_year(edit world, edit dice, _ => true) }
+    while world.year < first_year {
+      invariant world.betrothals.is_empty()
+
+      pass_year(edit world, edit dice, _ => true)
+    }
+
     if is_fair_start(world) { return world }
   }
 }

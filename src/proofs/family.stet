@@ -34,3 +34,15 @@ proof fn finds_every_ancestor(tree: Tree, id: Id, ancestor: Id, seen: Set<Id>) {
 proof fn household_is_too_close(tree: Tree, id: Id, other: Id) {
   claim if is_in_household(tree, id, other) { may_not_marry(tree, id, other) }
 }
+
+proof fn descent_never_changes(before: Tree, after: Tree, id: Id) {
+  require keeps_the_past(before, after), Int(id) < before.people.size
+  claim every ancestor: Id {
+    is_descendant(after, id, ancestor) == is_descendant(before, id, ancestor)
+  }
+
+  decreases Int(id)
+
+  if before.people[id].father is some(father) { descent_never_changes(before, after, father) }
+  if before.people[id].mother is some(mother) { descent_never_changes(before, after, mother) }
+}
