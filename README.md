@@ -23,13 +23,31 @@ It's laid out for a terminal of 80 by 24 or more, with 256 colors.
 | `1` to `0`, Tab | choose a land, and move down its line of succession |
 | `x` | try this person out as dead, and others after them. Esc ends the preview |
 | `w` | ask why this person is passed over. ← goes back through earlier successions |
-| `e`, `u`, `p` | list the unwed heirs, go to your own unwed, and propose a match |
+| `e`, `u`, `p` | list the unwed heirs, go to your own unwed, and propose a wedding or a betrothal |
+| `B` | list the betrothals. Enter and `s` go to the couple, and `b` breaks one of yours |
 | `v` | send one of your house to the cloister |
 | Space, `n` | pass a year, or pass years until there's news |
 | `h`, `c`, `l`, `?` | the houses, the chronicle, the laws, and all the keys |
 | `S`, `q`, `Q` | save, save and quit, or quit without saving |
 
 Ctrl-C, a signal or a lost terminal also saves a campaign that has been played. If something else has changed its file, such as a second copy of the game, that file is left alone. The campaign goes beside it, in `crowns.save.rescued`, or `.rescued2` and so on if that's taken, and standard error says where. Open it like any save, as in `tmp/main crowns.save.rescued`.
+
+## Betrothals
+Two nobles may be betrothed if only age keeps them from marrying, neither is promised, and they were born at most ten years apart. `p` works for children too, and lists betrothals last, each with its wedding year. A house weighs one as it would that wedding today, but with the couple's ages at the wedding, and refuses on the same grounds. The children's house is agreed now, and you pay any price now. A dowry is fixed now, and comes at the wedding. Within your house it's free.
+
+While it stands, neither may marry anyone else. It changes no line of succession, and the houses don't count as joined. The tree marks the couple with ◇, the panel, `e` and `h` name the partner, and `u` skips them. As the year begins in which the younger is 16, they wed by themselves on the agreed terms, unless the campaign is over.
+
+| It ends early, with no dowry, if | You get back |
+|-|-|
+| one of them dies, even if that crowns the other | half of the price, rounded down |
+| one who isn't of your house gains a crown, and the children would bear another name | the whole price |
+| you break it, or send your own to the cloister | nothing |
+
+The last is a breach. That year and for 25 more, the jilted rival house counts -20 points against your offers, whatever its temper. Another breach restarts the time, and adds no points. Both orders show this and ask first. A preview says which betrothals its deaths would end, and what you'd get back.
+
+After their weddings each year, rivals seek a betrothal for each unpromised member of 12 to 15 who holds a crown or is heir to one, the best claims first. They take the one that they like best, with a partner of 12 or more, that both houses accept for nothing. They never involve your house. New campaigns and older saves open with no betrothals.
+
+`n` stops when such a rival turns 12 unpromised, so that you can ask first. It also stops when one of your betrothals ends or becomes a wedding, and for a widowed man of yours at any age.
 
 ## What's proved
 The proofs are about calls that return, so none says that the game can't panic. They stop short of the screens: what's drawn, and which key does what, is only tested.
@@ -51,11 +69,19 @@ The proofs are about calls that return, so none says that the game can't panic. 
 
 **Marriage and gold**
 - A marriage joins one man and one woman who are alive and not in vows, and neither has another spouse. Both name the same house for their children.
-- Two such people who are single may marry just when both are 16, and neither descends from the other or from a parent of the other.
+- Two such people who are single and unpromised may marry just when both are 16, and neither descends from the other or from a parent of the other.
 - A house agrees for nothing just when its reasons add up to zero or more, unless a crowned head would lose the name. It refuses just for that, or below -110. A price that it asks makes up exactly the shortfall, and a dowry is exactly its gain. The match that a rival picks is one that both houses agree to for nothing.
 - A lawful proposal goes through just when the other house agrees, or asks no more than you have. The dice play no part in that, and don't change.
-- Only grown members of your own house can be sent to the cloister or wed to the gentry, and such a wedding goes through if they're single and you can pay. That vows go through when they should is only tested.
-- A match, a gentry wedding or vows move exactly the gold that the screens work out for them, and an order that fails changes nothing.
+- Only grown members of your own house can be sent to the cloister or wed to the gentry, and such a wedding goes through if they're single and unpromised, and you can pay. That vows go through when they should is only tested.
+- A match, a gentry wedding or vows move exactly the gold that the screens work out for them, beside any price that comes back because vows crowned someone. An order that fails changes nothing.
+
+**Betrothals**
+- A standing betrothal joins a man and a woman who are noble, alive, unwed and not in vows, were born at most ten years apart, and are promised only to each other. They aren't close kin when it's made, and nothing can make them so.
+- A betrothal that you offer goes through just when it's lawful, and the other house agrees or asks no more than you have. Just the price moves then.
+- While the campaign lasts, none stands once both are 16. Those that are kept become marriages on the agreed terms, and never early.
+- A death or vows end that person's betrothal, any that a rival's crown now forbids, and no other. A preview ends the same ones. Your breach ends just the one, and moves no gold.
+- A betrothal gets one end in the chronicle, as it stops standing. A year or an order pays just for the ends that it adds: the dowry for a wedding, half of the price for a death, all of it for a crown, and nothing for a breach. So an early end never returns more than you paid. That the right kind of end is recorded is only tested.
+- Rivals leave standing betrothals alone, and make none with your house or with anyone under 12.
 
 **The end**
 - The campaign counts as won just when one member of your house holds every crown. It's lost just when someone else does, or nobody of your house is left alive and out of the cloister.
@@ -64,17 +90,19 @@ The proofs are about calls that return, so none says that the game can't panic. 
 - Saving beside a changed file only ever makes a new file, and the name that it returns is one that it saved the campaign under. When that happens, which name is picked and the message are only tested.
 
 ## What's checked as it runs
-- Age and close kinship are checked again at every wedding, including the rivals'.
-- A save is refused unless its checksum is right, every person and house that it names exists, its parents, children and spouses agree, its rulers are alive, its descents are real, and its years, gold and ticks leave room to play on. Play is proved to keep all of those but the checksum and the room. A save's past successions and marriages aren't judged again, so a forgery that's consistent is loaded.
+- Age and close kinship are checked again at every wedding, including the rivals' and those of the betrothed. Every new betrothal is checked to be lawful.
+- A save is refused unless its checksum is right, every person and house that it names exists, its parents, children and spouses agree, its rulers are alive, its descents are real, its betrothals can be kept, and its years, gold and ticks leave room to play on. Play is proved to keep all of those but the checksum and the room. A save's past successions and marriages aren't judged again, so a forgery that's consistent is loaded.
 
 ## What's only tested
 - The whole order of each line, for every share of Tress and whichever lines its lands came by, against a slow model on generated inbred trees, and that everyone moves up one place when the heir dies.
 - That the reasons and places in the answers to "why" are true, against that model, both at the time and long after. Real successions are also explained in the same words up to 120 years later, and the heir that's named is the one who inherited, in older saves too.
 - That a preview names the same new houses as a real year does.
 - The reasons that houses give, that the price on the screen is the one that's paid, and that no rival wedding is held unless both houses agree. The code that weighs and arranges matches is given no dice, and births and deaths are only decided in the year that they happen.
+- Which betrothals stand, how they end and what gold moves, in random play against a plain model. So is which betrothals rivals pick.
+- The ages by which a betrothal is weighed, what a breach costs and for how long, the gold that a preview names, and that no betrothed couple weds once the campaign is over.
 - That a year stops at the death that gathers every crown.
 - That a saved campaign goes on exactly as it would have, survives a crash, and is never written over a file that can't be read. Older saves still load, and their past successions are explained as they were dealt.
 - That a file which something else wrote is left alone, and that Ctrl-C, a signal or a lost terminal then saves the campaign beside it.
 - That a save with one number changed, and its checksum redone, is refused or else plays with no panic. That's tried with seven wrong values for each number of a small save, and for a sample of a real one's.
 - The screens, with chosen and random keys.
-- That the game can be won. A simple scripted player does so in about three quarters of its campaigns within 500 years, and the tests replay one of them.
+- That the game can be won. A simple scripted player, who makes no betrothals, does so within 500 years in about three fifths of its campaigns (61 of the first 100 seeds), and the tests replay one of them.
