@@ -76,9 +76,9 @@ The proofs are about calls that return, so none says that the game can't panic. 
 - A match, a gentry wedding or vows move exactly the gold that the screens work out for them, beside any price that comes back because vows crowned someone. An order that fails changes nothing.
 
 **Betrothals**
-- A standing betrothal joins a man and a woman who are noble, alive, unwed and not in vows, were born at most ten years apart, and are promised only to each other. They aren't close kin when it's made, and nothing can make them so.
+- A standing betrothal joins a man and a woman who are noble, alive, unwed and not in vows, were born at most ten years apart, and are promised only to each other. Close kinship is checked whenever one is made, and nothing can make them close kin later.
 - A betrothal that you offer goes through just when it's lawful, and the other house agrees or asks no more than you have. Just the price moves then.
-- While the campaign lasts, none stands once both are 16. Those that are kept become marriages on the agreed terms, and never early.
+- While the campaign lasts, none stands once both are 16. Each that has come due becomes a marriage on the agreed terms.
 - A death or vows end that person's betrothal, any that a rival's crown now forbids, and no other. A preview ends the same ones. Your breach ends just the one, and moves no gold.
 - A betrothal gets one end in the chronicle, as it stops standing. A year or an order pays just for the ends that it adds: the dowry for a wedding, half of the price for a death, all of it for a crown, and nothing for a breach. So an early end never returns more than you paid. That the right kind of end is recorded is only tested.
 - Rivals leave standing betrothals alone, and make none with your house or with anyone under 12.
