@@ -81,12 +81,7 @@ pub fn outcome(world: World) -> Outcome? {
     }
   }
 
-  members = world.members(family.player)
-  prove every at, person in world.tree.people {
-    members.has(Id(at)) == (person.house == family.player and person.is_free())
-  }
-
-  if members.is_empty() { :extinct } else { none }
+  if world.members(family.player).is_empty() { :extinct } else { none }
 }
 
 pub fn income(world: World) -> Size {

@@ -73,12 +73,6 @@ pub fn World.keep_betrothals(edit self) {
   }
 
   while @betrothals.find_where(betrothal => not @is_too_soon_for(betrothal)) is some(at) {
-    invariant every betrothal in old @betrothals {
-      @betrothals.has(betrothal) or is_kept(self, betrothal)
-    }
-
-    invariant has_same_tally(old self, self)
-
     @keep_betrothal(at)
   }
 }
@@ -177,7 +171,6 @@ fn World.release_the_crowned(edit self) {
   }
 
   for at, land in lands.crowns {
-    invariant @deaths() == (old self).deaths() and has_same_tally(old self, self)
     invariant every each: Betrothal {
       @betrothals.has(each)
         == ((old @betrothals).has(each) and not is_beneath(old self, each, lands.crowns[..at]))

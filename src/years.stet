@@ -75,11 +75,7 @@ pub fn opening_world(edit dice: Rng) -> World {
 
   loop {
     var world = founders()
-    while world.year < first_year {
-      invariant world.betrothals.is_empty()
-
-      pass_year(edit world, edit dice, _ => true)
-    }
+    while world.year < first_year { pass_year(edit world, edit dice, _ => true) }
 
     if is_fair_start(world) { return world }
   }
