@@ -1,8 +1,7 @@
 # Notes
 
 ## Open questions
-- "No wedding is held once the campaign is over" is taken to be about betrothed couples. Their betrothals stay on `B`, unkept, and no gold moves. The year in which the player's house dies out still runs to its end, with the rivals' own matches. Should it stop at that death?
-- `n` still stops when someone comes of age who is promised to a younger partner, since the ticket only adds stops. Should it pass them by, as `u` does?
+None.
 
 ## Rules that must always hold
 1. Every land passes as its stated law says, through cousin marriages, dead heirs and extinct branches, and always has one living ruler. In Tress that holds whichever lines the ruler's lands came by.
@@ -14,10 +13,13 @@
 7. The campaign can be won, and it's won just when one of my house holds every crown.
 8. Every standing betrothal can be kept: it joins two living, unwed, uncloistered people, promised only to each other, whose wedding will be lawful and comes in its year, unless the campaign is over by then.
 9. A betrothal's gold moves once, as stated. One that ends early never returns more than I paid.
+10. Bringing someone home from the cloister costs exactly 80 gold, and moves no land. If it's refused, nothing changes.
+11. Nobody takes vows twice.
 
 ## Other rules
 - The laws are stated in full in src/lands.stet, and shown by `l`. Three counties have laws too, and bring gold, but aren't needed to win.
-- The player loses if a rival gathers every crown, or the player's house dies out.
+- The player loses if a rival gathers every crown, or nobody of the player's house is left outside the cloister. The year in which the house dies out runs to its end, with the rivals' own matches.
+- Once the campaign is over, betrothals stay on `B`, unkept, and no gold moves.
 - A law that finds nobody falls to the last ruler's nearest blood, and then to a new house.
 - Elder law counts women, and means those born into the ruler's house.
 - A year brings deaths, then births, then rival weddings, then rival betrothals. The betrothed wed as the next year begins. People die one at a time, and their lands pass on at once. If a death gathers every crown, the year stops there.
@@ -34,6 +36,8 @@
 - A house that gains by a match gives a dowry, and one that loses asks gold. It refuses outright below -110 points, or if a crowned head's children would take another name.
 - The player starts with 150 gold, and gets 6 a year and 3 more for each land of the house. Rivals keep no treasury.
 - Vows are for the player's house, from 16. They cost 30 gold, and more for lands and near claims. They end a marriage, and pass lands on as a death does. The last of the house can't take them.
+- Someone who is brought home stands in each line where its law puts them, counted from today's ruler. So a parent who gave up a land comes after the ruler's own line, and before the ruler's brothers and sisters. A succession that passed them over while they were in vows is still explained by those vows.
+- `v` shows the offer to bring someone home even if the player can't pay, as it does for vows, and `y` then refuses. The five places that it shows include those by blood alone.
 - For betrothals, on `p` and among rivals, the best claims are those that the children would have, as for weddings. So a claim to Khard doesn't move anyone up.
 - Rivals may betroth two of one house. No gold goes with their betrothals, and a crown ends one just as it ends the player's. None is made in the years before a campaign opens.
 - Vows are a breach even if they bring the partner a crown. If they crown someone who is promised to another of the player's house, that price comes back after the abbey is paid.
@@ -42,7 +46,8 @@
 - When fewer than eight houses are left, a landless one is raised.
 - A preview says if it would win or lose the campaign. Like a real year, it takes no more deaths once one has gathered every crown.
 - No order is taken during a preview, and a preview is never saved.
-- `n` passes at most ten years. It stops for a widowed man of the player's house at any age, and for a widow under 45.
+- `n` passes at most ten years. It stops for a widowed man of the player's house at any age, and for a widow under 45. Someone who has come home isn't widowed by the death of the spouse whom their vows left, nor the other way round.
+- `n` doesn't stop when someone who is promised turns 16, whether they're the player's or a rival. The news says that they came of age, even if `n` passed that year by.
 - `e` lists the unwed of other houses who hold a crown or are among the first five in line for one, the best claims first. Men of 45 or more come after everyone else. Women of 45 or more are left out, as the screen says, but can still be proposed to.
 - On any screen but the court, `q` goes back, as Esc does.
 - Ctrl-C, a signal or a lost terminal saves the campaign if it has been played. If something else has changed the file, it's saved beside it, under the first free name of FILE.rescued, FILE.rescued2 and so on, and the exit status is still that of a failed save. A file that has become a folder, or can't be opened any more, counts as changed.
