@@ -41,7 +41,8 @@ pub data Person {
   marriage: Marriage? = none,
   former_spouse: Id? = none,
   died: Date? = none,
-  vowed: Date? = none,
+  vowed: Date? = none,  // This stays after they come home, so that the past can be explained.
+  came_home: Date? = none,
 }
 
 pub type Departure = death | vows
@@ -98,6 +99,11 @@ pub type Tree {
       and (person.died?.tick else 0) <= @now
       and (person.vowed?.tick else 0) <= @now
   }
+  // Only someone who has taken vows comes home, and that too is in the past.
+  claim every person in @people {
+    person.came_home is not some(home)
+      or (person.vowed is some(vows) and vows.tick < home.tick <= @now)
+  }
   // Past successions are explained from today's tree, so no change may rewrite the past.
   claim every method { keeps_the_past(old self, self) }
   // Every marriage is made by `wed`, and so obeys its claims.
@@ -139,7 +145,8 @@ fn is_returned(people: [Person], at: Int, person: Person) -> Bool {
     and returned.house == marriage.house
 }
 
-// Nobody's birth or parents change, and each new arrival, death or vow has a later tick.
+// Nobody's birth or parents change, and each new arrival, death, vow or homecoming has a later
+// tick.
 spec fn keeps_the_past(before: Tree, after: Tree) -> Bool {
   after.now >= before.now
     and after.people.size >= before.people.size
@@ -150,6 +157,7 @@ spec fn keeps_the_past(before: Tree, after: Tree) -> Bool {
           and (now.father, now.mother) == (was.father, was.mother)
           and is_same_or_later(was.died, now.died, before.now)
           and is_same_or_later(was.vowed, now.vowed, before.now)
+          and is_same_or_later(was.came_home, now.came_home, before.now)
       } else {
         now.added > before.now
       }
@@ -187,6 +195,18 @@ pub spec fn has_only_lost(before: Tree, after: Tree, person: Id, how: Departure)
       now.died is not none and now == Person { ..was, died: now.died }
     } else {
       now.vowed is not none and now == Person { ..was, vowed: now.vowed }
+    }
+  }
+}
+
+// This person is free again and single, and nothing else about anyone has changed.
+pub spec fn has_only_regained(before: Tree, after: Tree, person: Id) -> Bool {
+  after.people.size == before.people.size and every at, was in before.people {
+    now = after.people[at]
+    if at != Int(person) {
+      now == was
+    } else {
+      now.is_free() and now.marriage is none and now == Person { ..was, came_home: now.came_home }
     }
   }
 }
@@ -235,8 +255,13 @@ pub fn Sex.opposite(self) -> Sex {
   if self is :male { :female } else { :male }
 }
 
-// Whether they're alive and haven't taken vows.
-pub fn Person.is_free(self) -> Bool { @died is none and @vowed is none }
+// Whether they're alive and not in vows.
+pub fn Person.is_free(self) -> Bool { @died is none and not @is_in_vows() }
+
+// Whether they're alive and in the cloister.
+pub fn Person.is_in_vows(self) -> Bool {
+  @died is none and @vowed is not none and @came_home is none
+}
 
 pub fn Person.age(self, year: Year) -> Int { year - @born }
 
@@ -381,6 +406,14 @@ pub fn Tree.depart(edit self, person: Id, how: Departure, year: Year) {
     :death => @people[person].died = date
     :vows => @people[person].vowed = date
   }
+}
+
+pub fn Tree.bring_home(edit self, person: Id, year: Year) {
+  require person.is_in_vows()
+  claim has_only_regained(old self, self, person)
+
+  @now += 1
+  @people[person].came_home = Date { year, tick: @now }
 }
 
 pub fn Tree.living(self) -> List<Id> {

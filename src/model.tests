@@ -11,7 +11,7 @@ pub data Rank { key: List<Int>, path: List<Id> = [] }
 pub fn may_reign(tree: Tree, law: Law, ruler: Id, id: Id) -> Bool {
   id != ruler
     and id.died is none
-    and id.vowed is none
+    and (id.vowed is none or id.came_home is not none)
     and id.house != family.gentry
     and (law != :sword or id.sex == :male)
 }

@@ -13,6 +13,7 @@ pub fn subject(event: Event) -> Id? {
     :birth(id)
       | :death(id, _)
       | :vows(id)
+      | :homecoming(id)
       | :wedding(id, _, _)
       | :succession(_, id)
       | :house_raised(id)
@@ -25,7 +26,11 @@ pub fn subject(event: Event) -> Id? {
 pub fn weight(world: World, event: Event) -> Weight {
   match event {
     :succession(_, _) | :house_raised(_) | :house_ended(_) | :plague => :great
-    :birth(id) | :death(id, _) | :vows(id) => if is_ours(world, id) { :family } else { :common }
+    :birth(id) | :death(id, _) | :vows(id) | :homecoming(id) => if is_ours(world, id) {
+      :family
+    } else {
+      :common
+    }
     :wedding(a, b, _) => if is_ours(world, a) or is_ours(world, b) { :family } else { :common }
     :betrothal(betrothal) | :betrothal_ended(betrothal, _) => if betrothal.is_ours(world.tree) {
       :family

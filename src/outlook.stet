@@ -85,7 +85,7 @@ pub fn Outlook.is_crowned_or_heir(self, person: Id) -> Bool {
   @standings_of(person).any(each => each.land.is_crown and each.place <= 1)
 }
 
-// The members of a house who are alive and haven't taken vows.
+// The members of a house who are alive and not in vows.
 pub fn Outlook.members_of(self, house: HouseId) -> List<Id> { @members.get(house) else [] }
 
 // The noble houses that still have such members.

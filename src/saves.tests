@@ -85,8 +85,8 @@ test "a file that's cut short or has a wrong byte is refused" {
   }
 }
 
-// A short campaign with births, a wedding, vows, deaths, a new house, recorded descents, a
-// betrothal that has ended and one that stands.
+// A short campaign with births, a wedding, vows, a homecoming, deaths, a new house, recorded
+// descents, a betrothal that has ended and one that stands.
 fn eventful_campaign() -> Campaign {
   var world = small_court().app.game.world
   id = copy world.tree
@@ -101,7 +101,8 @@ fn eventful_campaign() -> Campaign {
   }
 
   _ = world.raise_house(:male)
-  world.cloister(named(id, "Dan"))
+  for name in ["Dan", "Wilma", "Bo"] { world.cloister(named(id, name)) }
+  world.bring_home(named(id, "Bo"))
   for name in ["Will", "Ina", "Hal"] { world.bury(named(id, name), :illness) }
   Campaign.in_world(world, 1)
 }

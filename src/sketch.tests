@@ -36,6 +36,7 @@ pub fn sketch(text: Str) -> Tree {
     match left.words().list()[..] {
       ["dead"] => for name in names { tree.depart(named(tree, name), :death, late_year) }
       ["vows"] => for name in names { tree.depart(named(tree, name), :vows, late_year) }
+      ["home"] => for name in names { tree.bring_home(named(tree, name), late_year) }
       [first, "+", second] => add_family(edit tree, first, second, names)
       else => panic("can't read {line}")
     }
@@ -59,7 +60,8 @@ fn add_family(edit tree: Tree, first: Str, second: Str, children: [Str]) {
   }
 }
 
-// Grows a small, inbred population, in which many people die young and some take vows.
+// Grows a small, inbred population, in which many people die young, some take vows, and some of
+// those come home.
 pub fn tangled_tree(seed: Int, steps: Size) -> Tree {
   var tree = empty_tree(), rng = random.new(seed)
   for step in 0..steps {
@@ -70,9 +72,15 @@ pub fn tangled_tree(seed: Int, steps: Size) -> Tree {
       continue
     }
 
+    if rng.below(25) == 0
+        and rng.choice(tree.living().filter(id => tree.people[id].is_in_vows())) is some(monk) {
+      tree.bring_home(monk, step / 3)
+    }
+
     person = free[rng.below(free.size)]
     if rng.below(30) < free.size {
-      tree.depart(person, if rng.below(6) == 0 { :vows } else { :death }, step / 3)
+      takes_vows = rng.below(4) == 0 and tree.people[person].vowed is none
+      tree.depart(person, if takes_vows { :vows } else { :death }, step / 3)
     } else if tree.people[person].marriage is some(marriage) {
       mother = if tree.people[person].sex is :female { person } else { marriage.spouse }
       _ = tree.add_child(mother, "C{step}", sex, step / 3)

@@ -14,7 +14,8 @@ pub spec fn is_eligible(tree: Tree, occasion: Occasion, id: Id) -> Bool {
   id != occasion.ruler
     and person.added <= occasion.tick
     and not (person.died is some(death) and death.tick <= occasion.tick)
-    and not (person.vowed is some(vows) and vows.tick <= occasion.tick)
+    and (not (person.vowed is some(vows) and vows.tick <= occasion.tick)
+      or (person.came_home is some(home) and home.tick <= occasion.tick))
     and person.house != family.gentry
     and (person.sex is :male or occasion.land.law is not :sword)
 }

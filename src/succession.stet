@@ -43,7 +43,9 @@ pub spec fn is_true_bar(tree: Tree, occasion: Occasion, id: Id, reason: Bar) -> 
     :ruler => id == occasion.ruler
     :unborn => person.added > occasion.tick
     :dead => person.died is some(death) and death.tick <= occasion.tick
-    :vowed => person.vowed is some(vows) and vows.tick <= occasion.tick
+    :vowed => person.vowed is some(vows)
+      and vows.tick <= occasion.tick
+      and (person.came_home is not some(home) or occasion.tick < home.tick)
     :lowborn => person.house == family.gentry
     :woman => person.sex is :female and occasion.land.law is :sword
   }
@@ -57,7 +59,11 @@ pub fn bar(tree: Tree, occasion: Occasion, id: Id) -> Bar? {
   if id == occasion.ruler { return :ruler }
   if person.added > occasion.tick { return :unborn }
   if person.died is some(death) and death.tick <= occasion.tick { return :dead }
-  if person.vowed is some(vows) and vows.tick <= occasion.tick { return :vowed }
+  if person.vowed is some(vows) and vows.tick <= occasion.tick {
+    is_home = person.came_home is some(home) and home.tick <= occasion.tick
+    if not is_home { return :vowed }
+  }
+
   if person.house == family.gentry { return :lowborn }
   if occasion.land.law is :sword and person.sex is :female { return :woman }
   none

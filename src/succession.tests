@@ -49,6 +49,20 @@ test "the children of a dead or cloistered heir stand in his place" {
   expect line_of("{one_family}\n{how}: Bo", :elsmere, "Rex").starts_with("Jo Ida Dan")
 }
 
+test "someone who has come home stands where they stood before their vows" {
+  (land, name) = (each(Land.all), each("Ana", "Bo", "Jo"))
+  expect line_of("{one_family}\nvows: {name}\nhome: {name}", land, "Rex")
+    == line_of(one_family, land, "Rex")
+}
+
+test "a father who has come home follows the ruler's own line, and goes before its brothers" {
+  text = one_family + "\nvows: Rex\nhome: Rex"
+  expect line_of(text, :varn, "Bo", ["Rex"]) == "Jo Rex Dan (Finn)"
+  expect line_of(text, :elsmere, "Bo", ["Rex"]).starts_with("Jo Ida Rex Dan Ana")
+  expect line_of(text, :sorrel, "Dan", ["Rex"], share: 1).starts_with("Rex Bo")
+  expect line_of(text, :khard, "Ana").starts_with("Rex Bo")
+}
+
 test "when a branch dies out, the search goes back the way that the land came" {
   text = "Rex + Una: Ana Bo Cy\nCy + Dora: Ed\nAna + Gil: Finn\ndead: Rex Una Ana Bo"
   expect line_of(text, :wrenmoor, "Finn", ["Ana", "Rex"]) == "Cy Ed (Gil)"
@@ -150,6 +164,20 @@ test "the generated trees have cousin marriages and deep lines" {
   }
 
   expect doubled >= 20 and deepest >= 5
+}
+
+test "the generated trees have people who stay in vows, and who come home before or after a line" {
+  var stayed = 0, before = 0, after = 0
+  for seed in 0..20 {
+    (then, later) = (tangled_tree(seed, 100), tangled_tree(seed, 200))
+    for at, person in then.people {
+      if person.came_home is not none { before += 1 }
+      if not person.is_in_vows() { continue }
+      if later.people[at].came_home is none { stayed += 1 } else { after += 1 }
+    }
+  }
+
+  expect min(stayed, min(before, after)) >= 10
 }
 
 // The code searches back from the ruler by a descent that each succession updates. The model has no

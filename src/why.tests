@@ -72,7 +72,7 @@ fn is_true(tree: Tree, occasion: Occasion, order: [Id], person: Id, given: Answe
     :barred(:ruler) => person == ruler
     :barred(:unborn) => false
     :barred(:dead) => person.died is not none
-    :barred(:vowed) => person.vowed is not none
+    :barred(:vowed) => person.vowed is not none and person.came_home is none
     :barred(:lowborn) => person.house == family.gentry
     :barred(:woman) => law == :sword and person.sex == :female
     :inherits(ground) => order.first() == person and is_true_ground(tree, occasion, person, ground)

@@ -21,6 +21,7 @@ pub type Event =
   | birth(child: Id)
   | death(person: Id, Cause)
   | vows(person: Id)
+  | homecoming(person: Id)
   | wedding(Id, Id, children: HouseId)
   | succession(Occasion, heir: Id)
   | house_raised(founder: Id)
@@ -38,7 +39,7 @@ pub type World {
   pub readonly chronicle: List<Entry> = [],
   pub readonly betrothals: List<Betrothal> = [],  // those that stand, oldest first
 }
-  // Every land has one ruler, who is alive and hasn't taken vows.
+  // Every land has one ruler, who is alive and not in vows.
   claim @reigns.size == Land.all.size and every reign in @reigns { is_free(@tree, reign.ruler) }
   // Each land came down to its ruler by a real line of parents.
   claim every reign in @reigns { statutes.is_true_descent(@tree, reign.ruler, reign.descent) }
@@ -53,7 +54,7 @@ pub type World {
   claim betrothals.are_apart(@betrothals)
   // The chronicle is only added to.
   claim every method { (old @chronicle).is_prefix_of(@chronicle) }
-  // Only a death or vows move a land. A wedding, a birth or a new house leaves each where it is.
+  // Only a death or vows move a land. A wedding, a birth, a homecoming or a new house moves none.
   claim every method except [bury, cloister, depart, pass_on] { has_same_reigns(old self, self) }
   // A betrothal's gold goes with its end in the chronicle, and it gets just one, as it stops
   // standing.
@@ -68,7 +69,12 @@ fn is_free(tree: Tree, id: Id) -> Bool {
 spec fn is_within(tree: Tree, event: Event) -> Bool {
   count = tree.people.size
   match event {
-    :birth(id) | :death(id, _) | :vows(id) | :house_raised(id) | :house_ended(id) => Int(id) < count
+    :birth(id)
+      | :death(id, _)
+      | :vows(id)
+      | :homecoming(id)
+      | :house_raised(id)
+      | :house_ended(id) => Int(id) < count
     :wedding(a, b, children) =>
       Int(a) < count and Int(b) < count and Int(children) < tree.houses.size
     :succession(occasion, heir) => Int(heir) < count
@@ -141,6 +147,16 @@ pub spec fn has_departed(before: World, after: World, person: Id, how: Departure
     and every land: Land {
       if before.ruler(land) == person { is_chronicled(after, occasion_of(before, land)) }
     }
+}
+
+// All that a homecoming does: it frees this person and is recorded, and no land or betrothal moves.
+pub spec fn has_come_home(before: World, after: World, person: Id) -> Bool {
+  family.has_only_regained(before.tree, after.tree, person)
+    and has_same_reigns(before, after)
+    and after.betrothals == before.betrothals
+    and after.year == before.year
+    and after.chronicle
+      == before.chronicle + [Entry { year: before.year, event: :homecoming(person) }]
 }
 
 // These people have died one at a time, and each one's lands have passed on before the next.
@@ -260,7 +276,7 @@ pub fn World.crown_count(self, house: HouseId) -> Size {
   lands.crowns.count(land => @ruler(land).house == house)
 }
 
-// The members of a house who are alive and haven't taken vows, oldest first.
+// The members of a house who are alive and not in vows, oldest first.
 pub fn World.members(self, house: HouseId) -> List<Id> {
   claim every id: Id {
     result.has(id) == (is_free(@tree, id) and @tree.people[id].house == house)
@@ -319,7 +335,7 @@ pub fn World.bury(edit self, person: Id, cause: Cause) {
 }
 
 pub fn World.cloister(edit self, person: Id) {
-  require person.is_free()
+  require person.is_free(), person.vowed is none
   claim every land: Land { has_passed_lawfully(old self, self, person, land) }
   claim has_departed(old self, self, person, :vows)
   claim has_released(old self, self, person)
@@ -328,6 +344,14 @@ pub fn World.cloister(edit self, person: Id) {
   @release(person, :vows(person))
   @depart(person, :vows)
   @release_the_crowned()
+}
+
+pub fn World.bring_home(edit self, person: Id) {
+  require person.is_in_vows()
+  claim has_come_home(old self, self, person)
+
+  @tree.bring_home(person, @year)
+  @record(:homecoming(person))
 }
 
 // Returns the world as it would be if these people died now, in this order.

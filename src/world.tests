@@ -140,7 +140,8 @@ const cousins = """
   """
 
 // One of the last born in an inbred tree holds two or three lands of Tress, each by a line of its
-// own. The forebears on those lines are dead, as they are in play, and so are many others.
+// own. As in play, the forebears on those lines are dead, or have taken vows and come home. Many
+// others are gone too.
 fn tangled_realm(seed: Int) -> (World, Id) {
   var tree = if seed % 2 == 0 { tangled_tree(seed, 150) } else { sketch(cousins) }
   var rng = random.new(seed)
@@ -149,7 +150,12 @@ fn tangled_realm(seed: Int) -> (World, Id) {
   descents = List.filled_by(3, _ => some_descent(tree, ruler, edit rng))
   for id in free {
     if id != ruler and (descents.any(descent => descent.has(id)) or rng.below(2) == 0) {
-      tree.depart(id, :death, late_year)
+      if rng.below(8) == 0 and tree.people[id].vowed is none {
+        tree.depart(id, :vows, late_year)
+        tree.bring_home(id, late_year)
+      } else {
+        tree.depart(id, :death, late_year)
+      }
     }
   }
 
@@ -210,6 +216,32 @@ test "a ruler who takes vows is succeeded as if dead" {
   cloistered.cloister(named(cloistered.tree, "Rex"))
   buried.kill("Rex")
   expect cloistered.rulers() == buried.rulers()
+}
+
+test "a ruler who comes home gets no land back, but may inherit it again" {
+  var world = empire("Rex + Una: Bo Cy")
+  rex = named(world.tree, "Rex")
+  world.cloister(rex)
+  before = world.rulers()
+  world.bring_home(rex)
+  expect world.rulers() == before and world.lands_of(rex).is_empty()
+  expect world.is_free_to_marry(rex) and world.is_free_to_marry(named(world.tree, "Una"))
+
+  // Skerry went to Bo by blood, so it goes on through his mother.
+  world.kill("Bo")
+  expect world.rulers() == "Rex Rex Rex Rex Cy Rex Una Rex Cy Rex"
+}
+
+test "someone who has come home was still in vows at the successions that passed them over" {
+  var world = empire("Rex + Una: Al Bo Cy")
+  al = named(world.tree, "Al")
+  world.cloister(al)
+  passed_over = world.occasion(:varn)
+  world.kill("Rex")
+  world.bring_home(al)
+  expect why.explain(world.tree, passed_over, succession.line(world.tree, passed_over), al)
+    == "Al has taken vows, and given up every claim."
+  expect world.ruler(:varn) == named(world.tree, "Bo") and world.in_line(:varn) == "Al Cy"
 }
 
 test "a ruler with no kin is followed by new houses" {

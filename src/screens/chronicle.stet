@@ -91,6 +91,7 @@ fn told(world: World, entry: Entry) -> Line {
       plain(" {manner(cause)}, aged {entry.year - world.person(person).born}"),
     ]
     :vows(person) => [name(world, person), plain(" takes vows")]
+    :homecoming(person) => [name(world, person), plain(" comes home from the cloister")]
     :wedding(a, b, children) => wedding(world, a, b, children)
     :succession(occasion, heir) => [
       strong("{occasion.land.title} passes to "),

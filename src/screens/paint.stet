@@ -54,7 +54,7 @@ pub fn person_label(world: World, id: Id) -> Line {
   person = world.person(id)
   state = if person.died is some(death) {
     faint(" †{death.year}")
-  } else if person.vowed is not none {
+  } else if person.is_in_vows() {
     faint(" {world.age(id)} in vows")
   } else {
     plain(" {world.age(id)}")
