@@ -33,6 +33,7 @@ pub type Order =
   | break_betrothal(Id)
   | wed_gentry(Id)
   | cloister(Id)
+  | bring_home(Id)
 
 // Which list the up and down arrows move in.
 pub type Focus = tree | line
@@ -257,6 +258,7 @@ pub fn App.give(edit self, order: Order) {
       == old @game.gold
         - campaign.endowment(old @outlook, person)
         + @game.world.gold_since(old @game.world.chronicle.size)
+    :bring_home(_) => @game.gold == old @game.gold - campaign.cost_of_homecoming
   }
 
   if not @is_ready_for_orders() { return }
@@ -269,6 +271,7 @@ pub fn App.give(edit self, order: Order) {
       :break_betrothal(person) => @game.break_betrothal(person)
       :wed_gentry(person) => @game.wed_gentry(person)
       :cloister(person) => @game.cloister(person)
+      :bring_home(person) => @game.bring_home(person)
     }
   } catch objection {
     return @report(objection)
@@ -302,6 +305,8 @@ fn objection_text(objection: Objection) -> Text {
     :refused(refusal) => "They refuse: {refusal.text}."
     :too_poor(price) => "That would take {price} gold, which is more than you have."
     :not_promised => "They aren't promised to anyone."
+    :not_in_vows => "They aren't in the cloister."
+    :vowed_before => "They've come home from the cloister, and can't take vows again."
     :last_of_the_house => "The last of your house can't take vows."
   }
 }

@@ -6,7 +6,7 @@ import ./diplomacy { Match, Reply }
 import ./family { Id, Impediment, Marriage }
 import ./lands { Land }
 import ./outlook { Outlook }
-import ./world { World, has_departed, has_only_ended, has_same_reigns }
+import ./world { World, has_come_home, has_departed, has_only_ended, has_same_reigns }
 import ./years
 
 const starting_gold = 150
@@ -14,6 +14,7 @@ const income_from_estates = 6
 const income_per_land = 3
 pub const cost_of_gentry = 10
 const least_endowment = 30
+pub const cost_of_homecoming = 80
 
 pub type Campaign { pub readonly world: World, pub readonly gold: Size, dice: Rng }
   // A betrothed couple wed as their year begins, unless the campaign is over.
@@ -34,6 +35,8 @@ pub type Objection =
   | too_poor(price: Size)
   | last_of_the_house
   | not_promised
+  | not_in_vows
+  | vowed_before
 
 pub fn Campaign.new(seed: u64) -> Campaign {
   var dice = random.new(seed)
@@ -283,7 +286,10 @@ pub fn Campaign.cloister(edit self, person: Id) {
     outcome(old @world) is none and takes_orders(old @world, person)
   }
 
-  @check_authority(person)
+  // Nobody takes vows twice.
+  claim if succeeds { (old @world).person(person).vowed is none }
+
+  @check_vows(person)
   if @world.members(family.player).size == 1 { fail Objection.last_of_the_house }
 
   @pay(endowment(Outlook.new(@world), person))
@@ -294,6 +300,40 @@ pub fn Campaign.cloister(edit self, person: Id) {
   @gold += @world.gold_since(first)
 }
 
+pub fn Campaign.check_vows(self, person: Id) {
+  @check_authority(person)
+  if person.vowed is not none { fail Objection.vowed_before }
+}
+
+pub fn Campaign.bring_home(edit self, person: Id) {
+  claim if fails { identical(self, old self) }
+  claim identical(@dice, old @dice)
+  claim if succeeds {
+    @gold == old @gold - 80 and has_come_home(old @world, @world, person)
+  }
+
+  claim succeeds
+    == (outcome(old @world) is none and is_ours_in_vows(old @world, person) and old @gold >= 80)
+
+  @check_homecoming(person)
+  @pay(cost_of_homecoming)
+  @world.bring_home(person)
+}
+
+// Whether this is a living member of the player's house, who has taken vows and not come home.
+spec fn is_ours_in_vows(world: World, id: Id) -> Bool {
+  world.tree.people.get(Int(id)) is some(person)
+    and person.house == family.player
+    and person.died is none
+    and person.vowed is not none
+    and person.came_home is none
+}
+
+pub fn Campaign.check_homecoming(self, person: Id) {
+  @check_house(person)
+  if not person.is_in_vows() { fail Objection.not_in_vows }
+}
+
 // The player only weds or cloisters grown members of their own house.
 pub fn Campaign.check_authority(self, person: Id) {
   @check_membership(person)
@@ -301,9 +341,13 @@ pub fn Campaign.check_authority(self, person: Id) {
 }
 
 pub fn Campaign.check_membership(self, person: Id) {
+  @check_house(person)
+  if not person.is_free() { fail Objection.forbidden(:not_free) }
+}
+
+fn Campaign.check_house(self, person: Id) {
   if outcome(@world) is not none { fail Objection.game_over }
   if person.house != family.player { fail Objection.not_yours }
-  if not person.is_free() { fail Objection.forbidden(:not_free) }
 }
 
 fn Campaign.pay(edit self, price: Size) {

@@ -66,6 +66,54 @@ test "vows cost an endowment, and the last of the house can't take them" {
   expect game.cloister(game.id("Will")) fails :last_of_the_house
 }
 
+test "a homecoming costs 80 gold, and isn't had for less" {
+  var short = staged(30 + 79), enough = staged(30 + 80)
+  wilma = short.id("Wilma")
+  short.cloister(wilma)
+  enough.cloister(wilma)
+  expect short.bring_home(wilma) fails :too_poor(80)
+  expect short.gold == 79 and short.world == enough.world
+  enough.bring_home(wilma)
+  expect enough.gold == 0 and enough.world.is_free_to_marry(wilma)
+}
+
+test "only the player's own are brought home, while they live in vows, and none goes back" {
+  var game = staged(1000)
+  (wilma, dan) = (game.id("Wilma"), game.id("Dan"))
+  game.world.cloister(dan)
+  expect game.bring_home(dan) fails :not_yours
+  expect game.bring_home(wilma) fails :not_in_vows
+  game.cloister(wilma)
+
+  var bereaved = copy game
+  bereaved.world.bury(wilma, :illness)
+  expect bereaved.bring_home(wilma) fails :not_in_vows
+
+  game.bring_home(wilma)
+  expect game.bring_home(wilma) fails :not_in_vows
+  expect game.cloister(wilma) fails :vowed_before
+  expect game.gold == 1000 - 30 - 80
+}
+
+test "the campaign is lost with nobody outside the cloister, and no gold undoes that" {
+  var game = staged(1000)
+  game.cloister(game.id("Wilma"))
+  game.world.bury(game.id("Will"), :illness)
+  expect outcome(game.world) == :extinct
+  expect game.bring_home(game.id("Wilma")) fails :game_over
+}
+
+test "someone who has come home keeps the house alive, and can marry and have children" {
+  var game = staged(1000)
+  wilma = game.id("Wilma")
+  game.cloister(wilma)
+  game.bring_home(wilma)
+  game.world.bury(game.id("Will"), :illness)
+  game.wed_gentry(wilma)
+  for _ in 0..10 { game.advance() }
+  expect not game.world.person(wilma).children.is_empty()
+}
+
 test "the answer to a proposal doesn't depend on what the dice hold" (seed: u32) {
   var one = staged(150), another = staged(150, seed)
   offer = one.offer("Will", each("Cora", "Ina"))
@@ -229,6 +277,16 @@ test "vows are a breach, and return nothing" {
   game.cloister(who("Jarl"))
   expect game.gold == 150 - 69 - cost and game.world.betrothals.is_empty()
   expect breach_points(game.world, "Fenna", "Tobren") == -20
+}
+
+test "someone who has come home can be betrothed again, even to the one they jilted" {
+  var game = Campaign { ..seven.new_game(), gold: 1000 }
+  offer = seven.offer("Jarl", "Fenna", "Jarl")
+  game.betroth(offer)
+  game.cloister(who("Jarl"))
+  game.bring_home(who("Jarl"))
+  game.betroth(offer)
+  expect game.world.betrothals.map(each => each.price) == [69 + 20 * 3]
 }
 
 test "a betrothal within the house is free, and breaking it offends nobody" {

@@ -1,5 +1,5 @@
-// Plays at random, and replays each year's chronicle against a plain model of the betrothals and
-// their gold, which is written from the rules as the player reads them.
+// Plays at random, and replays each year's chronicle against a plain model of the betrothals, the
+// cloister and their gold, which is written from the rules as the player reads them.
 import random { Rng }
 import ./betrothals { Betrothal }
 import ./campaign { Campaign }
@@ -11,8 +11,14 @@ import ./rivals
 import ./world { World }
 import ./years
 
-// `seen` has the ways in which betrothals were made and ended.
-type Ledger { standing: List<Betrothal> = [], gold: Int = 150, seen: Set<Text> = Set() }
+// `seen` has the ways in which betrothals were made and ended, and people left the cloister.
+type Ledger {
+  standing: List<Betrothal> = [],
+  gold: Int = 150,
+  vowed: Set<Id> = Set(),
+  in_vows: List<Id> = [],
+  seen: Set<Text> = Set(),
+}
 
 fn is_ours(world: World, id: Id) -> Bool { world.person(id).house == family.player }
 
@@ -26,8 +32,16 @@ fn Ledger.close(edit self, person: Id, how: Str, gold: fn(Betrothal) -> Int) {
 fn Ledger.follow(edit self, before: World, after: World) {
   for entry in after.chronicle[before.chronicle.size..] {
     match entry.event {
-      :death(person, _) => @close(person, "death", each => each.price / 2)
-      :vows(person) => @close(person, "vows", _ => 0)
+      :death(person, _) => {
+        @close(person, "death", each => each.price / 2)
+        @in_vows.retain(id => id != person)
+      }
+      :vows(person) => {
+        @close(person, "vows", _ => 0)
+        expect not @vowed.has(person)
+        @vowed.add(person)
+        @in_vows.push(person)
+      }
       :succession(occasion, heir) if occasion.land.is_crown and not is_ours(after, heir) => {
         house = after.person(heir).house
         if @standing.any(each => [each.suitor, each.sought].has(heir) and each.children != house) {
@@ -127,6 +141,23 @@ fn Ledger.give_some_order(edit self, edit game: Campaign, edit rng: Rng) {
   @standing.push(Betrothal { suitor, sought, children, price, dowry })
 }
 
+// Asks for anyone who ever took vows, whether they're still in them, dead or home.
+fn Ledger.ask_an_abbey(edit self, edit game: Campaign, edit rng: Rng) {
+  person = rng.choice(@vowed.keys()) else return
+  before = copy game.world
+  is_due = @in_vows.has(person) and @gold >= 80
+  game.bring_home(person) catch _ {
+    expect not is_due and game.world == before
+    return
+  }
+
+  expect is_due and lands.Land.all.all(land => game.world.ruler(land) == before.ruler(land))
+  expect game.cloister(person) fails :vowed_before
+  @gold -= 80
+  @in_vows.retain(id => id != person)
+  @seen.add("homecoming")
+}
+
 fn Ledger.pass_year(edit self, edit game: Campaign) {
   before = copy game.world
   game.advance()
@@ -149,7 +180,7 @@ fn Ledger.pass_year(edit self, edit game: Campaign) {
   }
 }
 
-test "in random play, betrothals stand, end and move gold just as the model says" {
+test "in random play, betrothals and homecomings go, and move gold, just as the model says" {
   set_time_limit(120s)
   var seen = Set<Text>()
   for seed in 1..=12 {
@@ -159,6 +190,7 @@ test "in random play, betrothals stand, end and move gold just as the model says
       if turn % 3 == 2 {
         ledger.pass_year(edit game)
       } else {
+        if turn % 12 == 0 { ledger.ask_an_abbey(edit game, edit rng) }
         ledger.give_some_order(edit game, edit rng)
       }
 
@@ -168,5 +200,5 @@ test "in random play, betrothals stand, end and move gold just as the model says
     seen.add_all(ledger.seen)
   }
 
-  expect seen.keys().sorted().join(" ") == "breach crown death rival vows wedding"
+  expect seen.keys().sorted().join(" ") == "breach crown death homecoming rival vows wedding"
 }

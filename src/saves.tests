@@ -35,6 +35,17 @@ test "a save from the first release still loads, and is written back with all th
   expect numbers_of(written) == numbers_of(first_release)
 }
 
+test "someone who took vows in the first release can be brought home, and saved again" {
+  var game = decode(first_release) else panic("it's refused")
+  [monk] = game.world.tree.living().filter(id => game.world.person(id).is_in_vows())[..]
+    else panic("one Wren is in vows")
+  gold = game.gold
+  game.bring_home(monk)
+  loaded = decode(encode(game)) else panic("it reads back")
+  expect loaded.world == game.world and loaded.gold == gold - 80
+  expect loaded.world.line(:wrenmoor).any(each => each.person == monk)
+}
+
 // This was saved when all of a ruler's lands in Tress were dealt as one pile. Rex has just died,
 // and Sorrel has gone back to his mother's family of Bo, Cy and Di, and to Cy.
 const one_pile: [u8] = embed "samples/one-pile.bin"

@@ -6,7 +6,7 @@ import ./pledges
 
 pub fn open(edit app: App) {
   if not app.is_ready_for_orders() { return }
-  app.game.check_authority(app.person) catch objection { return app.report(objection) }
+  app.game.check_vows(app.person) catch objection { return app.report(objection) }
   app.open(:vows)
 }
 
