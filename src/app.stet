@@ -24,6 +24,7 @@ pub type Screen =
   | pledges
   | breach(Betrothal)
   | vows
+  | homecoming
   | guide(Topic)
   | ending(Outcome)
 

@@ -46,6 +46,22 @@ test "someone who took vows in the first release can be brought home, and saved 
   expect loaded.world.line(:wrenmoor).any(each => each.person == monk)
 }
 
+test "a homecoming is saved, and after loading Merrick can wed but can't take vows again" {
+  var before = playing.seat(seven.new_game())
+  _ = before.press_on("Merrick", "vyvy")
+  var seat = playing.seat(decode(encode(before.app.game)) else panic("it reads back"))
+  expect seat.app.game.world == before.app.game.world and seat.app.game.gold == 36
+  expect seat.press_on("Merrick", "v").contains("can't take vows again")
+
+  _ = seat.press("o")
+  expect ["u"; 10].any(key => seat.selected_after(key) == "Merrick")
+  _ = seat.press("p")
+  expect [down; 40].any(key => seat.press(key).contains("The gentry bring no claims"))
+  _ = seat.press("\r")
+  spouse = seat.app.world().person(seven.who("Merrick")).marriage?.spouse else panic("he's wed")
+  expect seat.app.world().person(spouse).house == family.gentry and seat.app.game.gold == 26
+}
+
 // This was saved when all of a ruler's lands in Tress were dealt as one pile. Rex has just died,
 // and Sorrel has gone back to his mother's family of Bo, Cy and Di, and to Cy.
 const one_pile: [u8] = embed "samples/one-pile.bin"
@@ -182,6 +198,14 @@ test "a save is refused if a betrothal couldn't be kept" {
 // Opens every screen, gives every order and passes two years. Any bug panics.
 fn play_everywhere(game: Campaign) {
   var seat = playing.seat(game, (20, 14))
+
+  // This has a seat of its own, to leave gold for the other orders.
+  if game.world.tree.living().last_where(id => game.world.person(id).is_in_vows()) is some(monk) {
+    var abbey = playing.seat(game, (20, 14))
+    abbey.app.visit(monk)
+    _ = abbey.press("vy{escape} ")
+  }
+
   for keys in [
     "{right}{down}{left}{left}sfmb",
     "ctt{escape}",

@@ -9,6 +9,7 @@ import ./screens/chronicle
 import ./screens/court
 import ./screens/ending
 import ./screens/guide
+import ./screens/homecoming
 import ./screens/inquiry
 import ./screens/matchmaking
 import ./screens/paint { faint, plain, strong }
@@ -35,6 +36,7 @@ pub fn show(edit app: App) {
     :pledges => pledges.show(edit app)
     :breach(betrothal) => pledges.show_breach(edit app, betrothal)
     :vows => vows.show(edit app)
+    :homecoming => homecoming.show(edit app)
     :chronicle(least) => chronicle.show(edit app, least)
   }
 

@@ -22,9 +22,14 @@ test "no run of keys breaks a screen, at any size, or lets a preview change the 
 ) {
   set_time_limit(120s)
   var rng = random.new(seed)
-  var at = match rng.below(4) {
+  var at = match rng.below(5) {
     0 => seat(Campaign.new(seed))
     1 => seat(seven.with_rohese_promised())
+    2 => {
+      var cloistered = seat(seven.new_game())
+      _ = cloistered.press_on("Merrick", "vyv")
+      cloistered
+    }
     else => small_court()
   }
 

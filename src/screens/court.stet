@@ -8,6 +8,7 @@ import /src/pedigree
 import /src/why
 import /src/world { World }
 import ./chronicle
+import ./homecoming
 import ./inquiry { Inquiry }
 import ./map
 import ./matchmaking
@@ -71,7 +72,11 @@ fn scheme(edit app: App) {
   if is_typed('x') { app.try_death() }
   if ui.is_pressed(:escape) { app.end_preview() }
   if is_typed('p') { matchmaking.open(edit app) }
-  if is_typed('v') { vows.open(edit app) }
+  if is_typed('v') {
+    is_in_vows = app.world().person(app.person).is_in_vows()
+    if is_in_vows { homecoming.open(edit app) } else { vows.open(edit app) }
+  }
+
   if is_typed(' ') { app.advance() }
   if is_typed('n') { app.skip_to_news() }
 }

@@ -1,4 +1,4 @@
-// Vows can't be undone, so the player is shown what they'd do and asked first.
+// Vows pass lands on and end a marriage, so the player is shown what they'd do and asked first.
 import /src/app { App }
 import /src/campaign
 import ./paint { Line, is_typed, plain }
@@ -14,7 +14,7 @@ pub fn show(edit app: App) {
   (world, id) = (app.game.world, app.person)
   var lines: List<Line> = [
     paint.person_label(world, id) + paint.standings(app.outlook, id),
-    [plain("Vows give up every land and claim for good, though not the children's claims.")],
+    [plain("Vows give up every land and claim, though not the children's claims.")],
     [plain("The abbey asks {campaign.endowment(app.outlook, id)} gold.")],
   ]
   if world.person(id).marriage is some(marriage) {
