@@ -285,6 +285,11 @@ pub fn World.members(self, house: HouseId) -> List<Id> {
   @tree.living().filter(id => id.house == house and id.is_free()).sorted_by(id => id.born)
 }
 
+// The living members of a house who are in vows, oldest first.
+pub fn World.members_in_vows(self, house: HouseId) -> List<Id> {
+  @tree.living().filter(id => id.house == house and id.is_in_vows()).sorted_by(id => id.born)
+}
+
 // The member with the most crowns, then the most lands, and then the most years.
 pub fn World.head_of(self, house: HouseId) -> Id? {
   @members(house).min_by(id => {

@@ -27,7 +27,7 @@ pub fn show(edit app: App, page: Page) {
 
 fn listed(app: App, page: Page) -> List<Id> {
   world = app.world()
-  if page is :house(house) { return world.members(house) }
+  if page is :house(house) { return world.members(house) + world.members_in_vows(house) }
 
   world.tree.living()
     .filter(id => world.person(id).house != family.player and world.person(id).marriage is none)

@@ -42,8 +42,7 @@ fn court_with_old_heirs() -> playing.Seat {
 test "a man of 46 is the last of the unwed heirs, and the screen says why a woman of 45 isn't one" {
   var seat = court_with_old_heirs()
   screen = seat.press("e")
-  rows = screen.lines().filter(row => row.starts_with("♂") or row.starts_with("♀"))
-  expect rows.map(row => row.words().list()[1]).join(" ") == "Jana Ed Al"
+  expect rows_of(screen).map(row => row.words().list()[1]).join(" ") == "Jana Ed Al"
   expect screen.contains("Women of 45 or more aren't listed, as they can't bear children.")
   expect screen.contains("Men of 45 or more come last.")
 }
@@ -82,6 +81,33 @@ test "every unwed rival near a crown is listed just if they can have children, a
   }
 
   expect old_men > 0
+}
+
+fn rows_of(screen: Str) -> List<Text> {
+  screen.lines().filter(row => row.starts_with("♂") or row.starts_with("♀")).map(row => copy row)
+}
+
+test "h lists the living who are in vows after the others, oldest first, and leads to them" {
+  var seat = playing.seat(seven.new_game())
+  count = rows_of(seat.press("h")).size
+  _ = seat.press_on("Merrick", "vy")
+  var rows = rows_of(seat.press("h"))
+  expect rows.size == count and rows[count - 2].starts_with("♀ Rohese Wren")
+  expect rows[count - 1].trim() == "♂ Merrick Wren 22 in vows"
+
+  _ = seat.press_on("Imogen", "vy")
+  rows = rows_of(seat.press("h"))
+  expect rows.size == count and rows[count - 2].starts_with("♀ Imogen Wren")
+  expect seat.selected_after(down.repeat(count) + "\r") == "Merrick"
+}
+
+test "h drops someone who dies in the cloister, and puts back someone who comes home" {
+  var seat = playing.seat(seven.new_game())
+  before = rows_of(seat.press("h"))
+  _ = seat.press_on("Merrick", "vy")
+  var bereaved = playing.seat(seven.fated(seat.app.game, ["Merrick"], ["Merrick"]))
+  expect not bereaved.press(" h").contains("Merrick")
+  expect rows_of(seat.press("vyh")) == before
 }
 
 test "u goes round the unwed of the player's house" {
