@@ -78,7 +78,23 @@ pub fn calls_for_attention(world: World, outlook: Outlook, entries: [Entry]) -> 
       and is_ours(world, spouse)
       and world.person(spouse).is_single_adult(world.year)
       and (world.person(spouse).sex is :male or world.age(spouse) < 45)
+      and not were_parted_by_vows(world, id, spouse)
     :betrothal_ended(betrothal, _) => betrothal.is_ours(world.tree)
     else => false
   })
+}
+
+// Whether one of these two has come home since the dead one's last wedding. Nobody comes home
+// married, so then the death has widowed nobody.
+fn were_parted_by_vows(world: World, dead: Id, spouse: Id) -> Bool {
+  for entry in reverse world.chronicle {
+    match entry.event {
+      :homecoming(id) if id == dead or id == spouse => return true
+      :wedding(a, b, _) if a == dead or b == dead => return false
+      :betrothal_ended(betrothal, :wedding) if betrothal.binds(dead) => return false
+      else => {}
+    }
+  }
+
+  false
 }

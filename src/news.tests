@@ -43,6 +43,22 @@ test "a widowed man of the player's calls for attention at any age, and a woman 
   expect stops(world) == (name == "Will" or age == 44)
 }
 
+test "a death widows nobody if vows had ended the marriage, unless the two wed again" {
+  var world = quiet_world(10)
+  (will, wilma) = (named(world.tree, "Will"), named(world.tree, "Wilma"))
+  world.wed(will, wilma, family.player)
+  world.cloister(wilma)
+  world.bring_home(wilma)
+  has_wed_again = each(false, true)
+  if has_wed_again { world.wed(will, wilma, family.player) }
+
+  // Only the death is looked at, and not the successions that follow Will's.
+  first = world.chronicle.size
+  world.bury(each(will, wilma), :illness)
+  expect calls_for_attention(world, Outlook.new(world), world.chronicle[first..first + 1])
+    == has_wed_again
+}
+
 test "a rival's heir who turns 12 calls for attention unless promised, and the next in line doesn't" {
   expect not stops(quiet_world(13)) and stops(quiet_world(14)) and not stops(quiet_world(15))
 
