@@ -56,6 +56,8 @@ pub type App {
   trail: List<Id> = [],
   // The chronicle's entries from here on are news.
   pub readonly news_from: Size,
+  // Those whose coming of age is news, the latest first. It includes the years that were skipped.
+  pub readonly debutants: List<Id>,
   pub readonly has_played: Bool = false,  // since the program started
   pub notice: Text = "",
 }
@@ -82,8 +84,10 @@ pub type App {
 pub fn App.new(take game: Campaign) -> App {
   world = game.world
   person = world.head_of(family.player) else world.ruler(:wrenmoor)
+  outlook = Outlook.new(world)
   App {
-    outlook: Outlook.new(world),
+    debutants: news.debutants(world, outlook),
+    outlook,
     person,
     root: pedigree.root_for(world.tree, person),
     news_from: world.chronicle.partition_point(entry => entry.year < world.year - 1),
@@ -226,10 +230,13 @@ fn App.pass_years(edit self, most: Size) {
   if not @is_ready_for_orders() { return }
 
   first_news = @game.world.chronicle.size
+  var debutants = List<Id>()
   for _ in 0..most {
     @game.advance() catch objection { return @report(objection) }
     (@news_from, @has_played) = (first_news, true)
     @outlook = Outlook.new(@game.world)
+    debutants = news.debutants(@game.world, @outlook) + debutants
+    @debutants = debutants
     @return_to_play()
     if @screen is :ending(_)
         or news.calls_for_attention(@game.world, @outlook, @game.world.chronicle[first_news..]) {
@@ -280,6 +287,7 @@ pub fn App.give(edit self, order: Order) {
 
   (@news_from, @has_played) = (first_news, true)
   @outlook = Outlook.new(@game.world)
+  @debutants = news.debutants(@game.world, @outlook)
   @return_to_play()
 }
 

@@ -66,9 +66,11 @@ pub fn young_heirs(world: World, outlook: Outlook) -> List<Id> {
   )
 }
 
-// Whether these events, or someone's reaching 12 or 16, are reason to stop skipping years.
+// Whether these events, or someone's reaching 12 or 16, are reason to stop skipping years. Nothing
+// is left to arrange for someone who is promised.
 pub fn calls_for_attention(world: World, outlook: Outlook, entries: [Entry]) -> Bool {
-  if not debutants(world, outlook).is_empty() or not young_heirs(world, outlook).is_empty() {
+  if debutants(world, outlook).any(id => not world.is_promised(id))
+      or not young_heirs(world, outlook).is_empty() {
     return true
   }
 

@@ -59,6 +59,17 @@ test "a death widows nobody if vows had ended the marriage, unless the two wed a
     == has_wed_again
 }
 
+test "a Wren or a rival's heir who turns 16 is news, but calls for attention only if unpromised" {
+  (name, year) = each(("Wanda", 19), ("Al", 18))
+  var world = quiet_world(year)
+  person = named(world.tree, name)
+  expect stops(world)
+
+  sought = named(world.tree, if name == "Al" { "Ina" } else { "Ed" })
+  world.betroth(Betrothal { suitor: person, sought, children: sketch.royal })
+  expect not stops(world) and debutants(world, Outlook.new(world)) == [person]
+}
+
 test "a rival's heir who turns 12 calls for attention unless promised, and the next in line doesn't" {
   expect not stops(quiet_world(13)) and stops(quiet_world(14)) and not stops(quiet_world(15))
 

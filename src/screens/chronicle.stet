@@ -49,8 +49,9 @@ pub fn latest_news(app: App, height: ui.Length) {
   entries = world.chronicle[app.news_from..]
     .filter(entry => not news.is_our_betrothal(world, entry.event))
     .sorted_by(entry => Int(news.weight(world, entry.event)))
-  debuts: List<Line> = news.debutants(world, app.outlook)
-    .map(id => [name(world, id), strong(" comes of age")] + paint.standings(app.outlook, id))
+  debuts: List<Line> = app.debutants.map(
+    id => [name(world, id), strong(" comes of age")] + paint.standings(app.outlook, id)
+  )
   heirs: List<Line> = news.young_heirs(world, app.outlook).map(
     id => [name(world, id), strong(" turns {world.age(id)}")] + paint.standings(app.outlook, id)
   )

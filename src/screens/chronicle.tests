@@ -1,6 +1,11 @@
+import /src/betrothals { Betrothal }
 import /src/campaign { Campaign }
+import /src/family
+import /src/lands { Land }
 import /src/playing { escape, left_side, seat, small_court }
 import /src/seven { fated, with_rohese_promised }
+import /src/sketch
+import /src/world { World }
 
 test "the chronicle tells of a succession, and leads to the people in it" {
   var at = small_court()
@@ -56,4 +61,33 @@ test "the news has room for many betrothals" {
   var at = seat(seven.with_all_promised())
   screen = at.press("")
   expect screen.count(" is prom") == 6 and screen.contains("q quit")
+}
+
+// It's the year 100. Wat Wren is 15 and Ina is 12, and the two rulers have no kin.
+fn quiet_court(is_promised: Bool) -> playing.Seat {
+  var tree = sketch.empty_tree()
+  rex = tree.add_stranger("Rex", :male, sketch.royal, 70)
+  una = tree.add_stranger("Una", :female, sketch.royal, 70)
+  suitor = tree.add_stranger("Wat", :male, family.player, 85)
+  sought = tree.add_stranger("Ina", :female, sketch.other, 88)
+  var world = World.new(100, tree, Land.all.map(land => if land is :skerry { una } else { rex }))
+  if is_promised {
+    world.betroth(Betrothal { suitor, sought, children: family.player })
+  }
+
+  seat(Campaign.in_world(world, 1), (80, 60))
+}
+
+test "n passes the year in which a promised Wren turns 16, and stops for the wedding" {
+  var at = quiet_court(true)
+  screen = left_side(at.press("n"))
+  expect at.app.game.world.year == 104 and screen.contains("Wat Wren weds Ina Other")
+  expect screen.count("Wat Wren comes of age") == 1
+  expect not at.press(" ").contains("comes of age")
+}
+
+test "with no betrothal n stops at 16, and that year's news says so either way" {
+  (is_promised, key) = each((false, "n"), (true, " "))
+  var at = quiet_court(is_promised)
+  expect at.press(key).contains("Wat Wren comes of age") and at.app.game.world.year == 101
 }
