@@ -42,7 +42,8 @@ pub const common_law: List<Text> = [
   "Except under Elder law, a dead heir's children stand in that heir's place. If the ruler's line has died out, the search goes back a generation at a time, along the line by which the land came down. Under Sword law it goes back through the ruler's fathers, and under Distaff law through the mothers.",
   "Under Gavel law each land goes back along its own line, and stops at the nearest person, the ruler or a forebear, whose branch has an heir. Lands that stop at the same person are dealt together, in the order Ambry, Sorrel, Quill, from the eldest branch. Lands that stop at different people take no turn from each other. So a ruler's own children share all of the ruler's lands in Tress, however those came.",
   "Someone who descends by two lines, as after a cousin marriage, appears once in each land's line, and stands in the better place. But under Gavel law they take the share of each dead or cloistered forebear for whom they stand.",
-  "The gentry never inherit. Nor does anyone who has taken vows, though their children may.",
+  "The gentry never inherit. Nor does anyone who is in vows, though their children may.",
+  "Someone who is brought home from the cloister stands in every line where its law puts them. No land moves as they come home, though a former ruler may inherit the same land again. Nobody takes vows twice.",
   "If a law finds nobody, the ruler's nearest blood inherits and founds a new line: descendants first, then the parents and their descendants, and so on, the nearer generation and then the elder first. Under Sword law it must still be a man. If there's no kin at all, a new house is raised.",
 ]
 

@@ -12,9 +12,10 @@ pub table Topic | title: Str {
 }
 
 const aim: List<Text> = [
-  "You head House Wren, which holds the little county of Wrenmoor. Orrowen has seven crowns, under five laws that pull them apart. You win when one Wren wears them all. You lose if a rival does, or if your house dies out.",
+  "You head House Wren, which holds the little county of Wrenmoor. Orrowen has seven crowns, under five laws that pull them apart. You win when one Wren wears them all. You lose if a rival does, or if nobody of yours is left outside the cloister.",
   "Your weapon is the wedding. Each match settles whose name the children bear, and a crown comes to your house when it passes to a child who bears yours. Other houses know that, and will name their price. If you let the children bear their name instead, they may pay you a dowry.",
   "Nobody in your house marries unless you arrange it. Once you have crowns, marry their heirs to each other, and send spare heirs to the cloister.",
+  "For 80 gold, v brings one of them home, and h lists them last. They come back single, and stand in every line again, but no land moves. A betrothal that their vows broke stays broken, and nobody takes vows twice.",
   "To begin, press e to see the unwed heirs, Enter to go to one, and p to propose. Space turns the year.",
 ]
 
@@ -52,10 +53,11 @@ const keys: List<(Text, Text)> = [
   ("x, esc", "try this person out as dead, and others too, or stop"),
   ("p", "propose a match for this person: a wedding or a betrothal"),
   ("B", "list the betrothals, or break one of yours"),
-  ("v", "send one of your house to the cloister"),
+  ("v", "send one of your house to the cloister, or bring them home"),
   ("e, h, c", "list the unwed heirs, the houses, or the chronicle"),
   ("space, n", "pass a year, or pass years until there's news"),
   ("", "n stops for a widowed man of yours at any age, and a widow under 45"),
+  ("", "n doesn't stop just because someone who is promised turns 16"),
   ("l, ?", "read the laws, or these pages"),
   ("S, q, Q", "save, save and quit, or quit without saving"),
 ]

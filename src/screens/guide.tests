@@ -52,3 +52,12 @@ test "the guide gives the rules of betrothal, and its key" {
     expect page.contains(rule)
   }
 }
+
+test "the guide and the law page give the rule of coming home" {
+  var seat = small_court()
+  expect seat.press("?").contains("or bring them home")
+  aim = seat.press(left + left).words().list().join(" ")
+  expect aim.contains("For 80 gold") and aim.contains("nobody takes vows twice")
+  expect aim.contains("Space turns the year.")  // It still fits on the first screen.
+  expect law_page().contains("No land moves as they come home, though a former ruler may inherit")
+}
