@@ -355,6 +355,21 @@ pub fn World.bring_home(edit self, person: Id) {
   require person.is_in_vows()
   claim has_come_home(old self, self, person)
 
+  // Their vows no longer bar them from any land, even one that they gave up.
+  claim every land: Land {
+    statutes.is_eligible(@tree, occasion_of(self, land), person)
+      == (@tree.people[person].house != family.gentry
+        and (@tree.people[person].sex is :male or land.law is not :sword))
+  }
+
+  // They don't turn up in a succession that has already passed them over.
+  claim every entry in old @chronicle {
+    if entry.event is :succession(occasion, _) {
+      statutes.is_eligible(@tree, occasion, person)
+        == statutes.is_eligible(old @tree, occasion, person)
+    }
+  }
+
   @tree.bring_home(person, @year)
   @record(:homecoming(person))
 }
