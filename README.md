@@ -25,7 +25,7 @@ It's laid out for a terminal of 80 by 24 or more, with 256 colors.
 | `w` | ask why this person is passed over. ← goes back through earlier successions |
 | `e`, `u`, `p` | list the unwed heirs, go to your own unwed, and propose a wedding or a betrothal |
 | `B` | list the betrothals. Enter and `s` go to the couple, and `b` breaks one of yours |
-| `v` | send one of your house to the cloister |
+| `v` | send one of your house to the cloister, or bring them home |
 | Space, `n` | pass a year, or pass years until there's news |
 | `h`, `c`, `l`, `?` | the houses, the chronicle, the laws, and all the keys |
 | `S`, `q`, `Q` | save, save and quit, or quit without saving |
@@ -47,7 +47,14 @@ The last is a breach. That year and for 25 more, the jilted rival house counts -
 
 After their weddings each year, rivals seek a betrothal for each unpromised member of 12 to 15 who holds a crown or is heir to one, the best claims first. They take the one that they like best, with a partner of 12 or more, that both houses accept for nothing. They never involve your house. New campaigns and older saves open with no betrothals.
 
-`n` stops when such a rival turns 12 unpromised, so that you can ask first. It also stops when one of your betrothals ends or becomes a wedding, and for a widowed man of yours at any age.
+`n` stops when such a rival turns 12 unpromised, so that you can ask first. It also stops when one of your betrothals ends or becomes a wedding, and for a widowed man of yours at any age. It doesn't stop just because someone who is promised turns 16, though the news still says so.
+
+## Coming home from the cloister
+`v` on a living member of your house who is in vows offers to bring them home, for 80 gold. It shows each land for which they'd be among the first five in line, with the place. `y` does it, and Esc leaves things alone. It's refused if you can't pay, during a preview, or once the campaign is over. `h` lists those in vows after the rest of your house.
+
+They then stand in every line of succession where its law puts them, and can marry, be betrothed and have children like anyone else. No land moves as they come home, though a former ruler may inherit the same land again. They come back single: a marriage or betrothal that their vows ended stays ended, and a breach runs its time. Nobody takes vows twice. The chronicle and the news record the return, and it works in older saves too.
+
+The campaign is still lost when nobody of yours is left outside the cloister.
 
 ## What's proved
 The proofs are about calls that return, so none says that the game can't panic. They stop short of the screens: what's drawn, and which key does what, is only tested.
@@ -58,13 +65,13 @@ The proofs are about calls that return, so none says that the game can't panic. 
 - At a death or at vows, each of that person's lands goes to that heir, or to a newcomer if there's none, and no other land moves. The descent that's recorded for the new ruler is the one that the statutes give, and is a real line of parents.
 - The lands of Tress that stop at one person, each along its own line, take the first turns there, in order, whatever else the ruler held.
 - A ruler's lands in Tress go to the children in turn, however they came. That's proved in those words where no grandchild stands in for a parent, and otherwise as the statutes put it.
-- Nothing else moves a land: not a wedding, a birth or a new house. Every land always has one ruler, who is alive and hasn't taken vows.
+- Nothing else moves a land: not a wedding, a birth, a homecoming or a new house. Every land always has one ruler, who is alive and not in vows.
 - A child is born to the mother's husband, in the house that their marriage names. Parents and children always agree, and children are listed eldest first.
 
 **Previews and "why"**
 - A preview of any number of deaths passes the lands on one death at a time, by the same rule that a real year's deaths obey. No death can be tried after one that gathers every crown. The name of a new house in a preview is only tested.
 - A preview is always of the campaign as it stands, and the campaign can't change during one. The lines of succession that the court shows are never out of date.
-- Every succession is in the chronicle with its ruler, descent, share and moment. No entry, birth, parent, death or vow is ever rewritten.
+- Every succession is in the chronicle with its ruler, descent, share and moment. No entry, birth, parent, death, vow or homecoming is ever rewritten.
 - For the line that it's given, "why" calls an eligible person the heir just when they're first, gives the true place of anyone that it says is behind, and only names a bar that applied at the time. Its other reasons, and its wording, are only tested.
 
 **Marriage and gold**
@@ -83,6 +90,12 @@ The proofs are about calls that return, so none says that the game can't panic. 
 - A betrothal gets one end in the chronicle, as it stops standing. A year or an order pays just for the ends that it adds: the dowry for a wedding, half of the price for a death, all of it for a crown, and nothing for a breach. So an early end never returns more than you paid. That the right kind of end is recorded is only tested.
 - Rivals leave standing betrothals alone, and make none with your house or with anyone under 12.
 
+**Coming home**
+- Someone is brought home just when they're of your house, alive and in vows, you have 80 gold, and the campaign isn't over. It costs exactly 80. If it's refused, nothing changes.
+- They're then out of vows and single, and the chronicle says so. No land moves, no betrothal is made or ended, and nobody else changes.
+- Their vows no longer bar them from any land, but still bar them from each past succession that fell while they were in the cloister.
+- Nobody takes vows twice.
+
 **The end**
 - The campaign counts as won just when one member of your house holds every crown. It's lost just when someone else does, or nobody of your house is left alive and out of the cloister.
 
@@ -91,7 +104,7 @@ The proofs are about calls that return, so none says that the game can't panic. 
 
 ## What's checked as it runs
 - Age and close kinship are checked again at every wedding, including the rivals' and those of the betrothed. Every new betrothal is checked to be lawful.
-- A save is refused unless its checksum is right, every person and house that it names exists, its parents, children and spouses agree, its rulers are alive, its descents are real, its betrothals can be kept, and its years, gold and ticks leave room to play on. Play is proved to keep all of those but the checksum and the room. A save's past successions and marriages aren't judged again, so a forgery that's consistent is loaded.
+- A save is refused unless its checksum is right, every person and house that it names exists, its parents, children and spouses agree, its rulers are alive, nobody comes home before taking vows, its descents are real, its betrothals can be kept, and its years, gold and ticks leave room to play on. Play is proved to keep all of those but the checksum and the room. A save's past successions and marriages aren't judged again, so a forgery that's consistent is loaded.
 
 ## What's only tested
 - The whole order of each line, for every share of Tress and whichever lines its lands came by, against a slow model on generated inbred trees, and that everyone moves up one place when the heir dies.
@@ -100,6 +113,7 @@ The proofs are about calls that return, so none says that the game can't panic. 
 - The reasons that houses give, that the price on the screen is the one that's paid, and that no rival wedding is held unless both houses agree. The code that weighs and arranges matches is given no dice, and births and deaths are only decided in the year that they happen.
 - Which betrothals stand, how they end and what gold moves, in random play against a plain model. So is which betrothals rivals pick.
 - The ages by which a betrothal is weighed, what a breach costs and for how long, the gold that a preview names, and that no betrothed couple weds once the campaign is over.
+- The places that the offer of a homecoming shows, who is listed on `h`, and when `n` stops.
 - That a year stops at the death that gathers every crown.
 - That a saved campaign goes on exactly as it would have, survives a crash, and is never written over a file that can't be read. Older saves still load, and their past successions are explained as they were dealt.
 - That a file which something else wrote is left alone, and that Ctrl-C, a signal or a lost terminal then saves the campaign beside it.
