@@ -57,38 +57,40 @@ They then stand in every line of succession where its law puts them, and can mar
 The campaign is still lost when nobody of yours is left outside the cloister.
 
 ## What's proved
-The proofs are about calls that return, so none says that the game can't panic. They stop short of the screens: what's drawn, and which key does what, is only tested.
+None of the proofs says that the game can't crash. They also stop short of the screens: what's drawn, and which key does what, is only tested.
 
 **Succession**
-- Nobody stands in a line of succession who is dead, cloistered or of the gentry, and no woman stands in Varn's.
-- The first in line is the one person that the statutes name (src/statutes.stet), whatever the cousin marriages and dead branches. That covers which forebears are searched, which share of Tress a land is, and who is the elder of two born in one year. If the law finds nobody, it's the nearest eligible blood, and the line is empty only if there's none. The order behind the first is only tested.
-- At a death or at vows, each of that person's lands goes to that heir, or to a newcomer if there's none, and no other land moves. The descent that's recorded for the new ruler is the one that the statutes give, and is a real line of parents.
-- The lands of Tress that stop at one person, each along its own line, take the first turns there, in order, whatever else the ruler held.
-- A ruler's lands in Tress go to the children in turn, however they came. That's proved in those words where no grandchild stands in for a parent, and otherwise as the statutes put it.
+- Nobody stands in a line of succession who is dead, cloistered or of the gentry (the untitled spouses), and no woman stands in Varn's.
+- The first in line is the one person that the land's law names (as written out in src/statutes.stet), whatever the cousin marriages and dead branches. If the law finds nobody, it's the nearest relative who may inherit, and the line is empty only if there's none. The order behind the first is only tested.
+- At a death or at vows, each of that person's lands goes to the first in line, or to a newcomer if there's nobody, and no other land moves. The forebears through whom it came are recorded truly.
+- A ruler's lands in Tress (Ambry, Sorrel and Quill) go to the children in turn, however the ruler came by them. A dead or cloistered child's share is dealt among that child's children.
+- If the ruler has no descendant who may inherit, each land of Tress goes back the way that it came, to the nearest forebear whose branch has an heir. Lands that reach the same forebear are dealt in turn from the eldest branch, which loses no turn to a land that went elsewhere.
 - Nothing else moves a land: not a wedding, a birth, a homecoming or a new house. Every land always has one ruler, who is alive and not in vows.
 - A child is born to the mother's husband, in the house that their marriage names. Parents and children always agree, and children are listed eldest first.
 
 **Previews and "why"**
 - A preview of any number of deaths passes the lands on one death at a time, by the same rule that a real year's deaths obey. No death can be tried after one that gathers every crown. The name of a new house in a preview is only tested.
 - A preview is always of the campaign as it stands, and the campaign can't change during one. The lines of succession that the court shows are never out of date.
-- Every succession is in the chronicle with its ruler, descent, share and moment. No entry, birth, parent, death, vow or homecoming is ever rewritten.
-- For the line that it's given, "why" calls an eligible person the heir just when they're first, gives the true place of anyone that it says is behind, and only names a bar that applied at the time. Its other reasons, and its wording, are only tested.
+- Every succession is in the chronicle, with all that's needed to work it out again. No entry, birth, parent, death, vow or homecoming is ever rewritten.
+- "Why" calls someone the heir just when they're first in line, and if it says that they're behind the heir, it gives their place in that line. If it says that they're barred, as by death, vows or sex, that was so at the time. That it's asked about the right line is only tested, as are its other reasons and its wording.
 
 **Marriage and gold**
+
+Here and for betrothals, the proofs take a house's reasons, and the prices of vows and of the gentry, as given. Working those out, and putting your offer to the right house, are only tested.
 - A marriage joins one man and one woman who are alive and not in vows, and neither has another spouse. Both name the same house for their children.
 - Two such people who are single and unpromised may marry just when both are 16, and neither descends from the other or from a parent of the other.
-- A house agrees for nothing just when its reasons add up to zero or more, unless a crowned head would lose the name. It refuses just for that, or below -110. A price that it asks makes up exactly the shortfall, and a dowry is exactly its gain. The match that a rival picks is one that both houses agree to for nothing.
-- A lawful proposal goes through just when the other house agrees, or asks no more than you have. The dice play no part in that, and don't change.
-- Only grown members of your own house can be sent to the cloister or wed to the gentry, and such a wedding goes through if they're single and unpromised, and you can pay. That vows go through when they should is only tested.
-- A match, a gentry wedding or vows move exactly the gold that the screens work out for them, beside any price that comes back because vows crowned someone. An order that fails changes nothing.
+- A house refuses outright just when its crowned head's children would take another name, or its reasons add up to less than -110 points. Otherwise it agrees for nothing just when they add up to zero or more. A price that it asks makes up exactly the shortfall, and a dowry is exactly its gain. The match that a rival picks is one that both houses agree to for nothing.
+- While the campaign lasts, a lawful proposal goes through just when the other house agrees, or asks no more than you have. Luck plays no part in that.
+- Only grown members of your own house can be sent to the cloister or wed to the gentry. An order to wed the gentry is accepted if they're single and unpromised, and you can pay. That they then really marry, and that vows are accepted when they should be, are only tested.
+- A match moves exactly its price or dowry. A gentry wedding or vows cost exactly their price, though vows that crown someone may also bring a betrothal's price back. An order that fails changes nothing.
 
 **Betrothals**
 - A standing betrothal joins a man and a woman who are noble, alive, unwed and not in vows, were born at most ten years apart, and are promised only to each other. Close kinship is checked whenever one is made, and nothing can make them close kin later.
 - A betrothal that you offer goes through just when it's lawful, and the other house agrees or asks no more than you have. Just the price moves then.
 - While the campaign lasts, none stands once both are 16. Each that has come due becomes a marriage on the agreed terms.
 - A death or vows end that person's betrothal, any that a rival's crown now forbids, and no other. A preview ends the same ones. Your breach ends just the one, and moves no gold.
-- A betrothal gets one end in the chronicle, as it stops standing. A year or an order pays just for the ends that it adds: the dowry for a wedding, half of the price for a death, all of it for a crown, and nothing for a breach. So an early end never returns more than you paid. That the right kind of end is recorded is only tested.
-- Rivals leave standing betrothals alone, and make none with your house or with anyone under 12.
+- When a betrothal ends, the chronicle records that just once. You're then owed the dowry for a wedding, half of the price for a death, all of it for a crown, and nothing for a breach. So an early end never owes you more than you paid. That the right kind of end is recorded, and that you're paid just what you're owed, are only tested.
+- Rivals make no betrothal with your house or with anyone under 12, and break none to make another.
 
 **Coming home**
 - Someone is brought home just when they're of your house, alive and in vows, you have 80 gold, and the campaign isn't over. It costs exactly 80. If it's refused, nothing changes.
@@ -100,7 +102,7 @@ The proofs are about calls that return, so none says that the game can't panic. 
 - The campaign counts as won just when one member of your house holds every crown. It's lost just when someone else does, or nobody of your house is left alive and out of the cloister.
 
 **Saving**
-- Saving beside a changed file only ever makes a new file, and the name that it returns is one that it saved the campaign under. When that happens, which name is picked and the message are only tested.
+- Saving beside a changed file never replaces any file, and if it succeeds, the campaign is in a new one. When that happens, which name is picked and the message are only tested.
 
 ## What's checked as it runs
 - Age and close kinship are checked again at every wedding, including the rivals' and those of the betrothed. Every new betrothal is checked to be lawful.
