@@ -22,3 +22,25 @@ One bug, which is rare. No wrong heir, wrong preview or panic was found.
 - **Saves.** Two copies at once, a link, a dangling link, an empty or cut file, a folder, odd and long names, and 150 saves with a byte changed and the checksum redone. Each was refused or played, and no file of another's was overwritten. Saves written by four earlier builds loaded, and Imogen came home in each.
 - **The terminal.** Ctrl-C, SIGTERM, SIGHUP, SIGINT, SIGQUIT and a closed terminal all saved when no keys were waiting. Function keys and pasted text didn't quit or save. About 14,000 random keys, at sizes from 5 by 2 to 160 by 50, broke nothing. In the 2,000-year save, each key that I timed took under 0.2 s.
 - **What's called proved.** In a scratch copy, the claims on the orders and on passing a year still held after three slips: a gentry wedding that takes the gold and weds nobody, an offer weighed for the wrong house, and a betrothal whose every end pays its price on top. The real code has none of them, and README.md now lists those jobs as only tested.
+
+## 2027-01-07, at 970bec8
+One more bug, which is rare. No wrong heir, wrong preview or panic was found. The code is the same as at 9d0e80e, so the bug and the questions above are still open.
+
+### Bugs
+**1. A second Ctrl-C can lose all play since the last save, with no message.**
+- Input: on a terminal of 80 by 24, run `tmp/main new.save --seed 7`. Type `q` and three spaces, and wait for 1003. Send Ctrl-C, and send it again as soon as the game leaves its screen (when it writes `ESC [?1049l`).
+- Right answer: new.save holds the campaign in 1003, as it does after one Ctrl-C. README.md and NOTES.md both say that Ctrl-C saves a campaign that has been played.
+- What it did: in 20 runs of 20, it printed only `^C`, died of SIGINT, and left no new.save and no rescued copy. Closing the terminal in place of the second Ctrl-C lost it too, in 20 of 20. A second SIGTERM after a first lost nothing. No earlier save was damaged, but a hidden `.saving~` file is sometimes left.
+- The second key has to land within a few milliseconds on this machine, so a double tap 10 to 200 ms apart always saved. But a player who keeps pressing Ctrl-C at a game that's behind can hit it. In a scripted player's save of the year 1600, with 473 people alive, I held Space for 1.5 s, and then tapped Ctrl-C six times a second until the game closed. The file was still at 1600 in 4 runs of 75. I didn't try a slower disk.
+
+### For the owner to decide
+- **A rescued campaign is easy to miss, and `q` doesn't offer one.** Open one save of 1000 in two copies. Play the first to 1001 and quit, and play the second to 1010. Its `q` says to move the file away, or that "Q quits without saving", but not that Ctrl-C would keep both. If its terminal is closed, 1010 is rescued, but nobody sees the message, and the next start opens 1001 without a word. Should `q` offer to save beside the file, and should the game mention a rescued copy as it starts?
+- **One parent of a cousin marriage looks childless in the tree.** With `--seed 7`, wed Merrick Wren to Thyra Wren and pass six years. Their daughter Ilse is drawn under Merrick alone, and neither Thyra's row nor her panel shows that she has a child, though → finds her. The help tells the player to marry heirs to each other, and neither it, README.md nor NOTES.md gives this rule. Should the other parent have a mark?
+- **Not every signal saves.** README.md says that "a signal" does, but SIGUSR1, SIGALRM and SIGXCPU each ended the game and lost the play. Are the four usual ones enough?
+
+### What I tried
+- **Leaving from a real shell.** Under bash, closing the terminal, hanging up the shell, and SIGTERM with SIGHUP or a close right behind it all saved, in 16 runs each. So did Ctrl-Z followed by `kill %1` or a close, and a signal while the terminal wasn't reading.
+- **Saving at any moment.** A random player, who also betroths, breaks betrothals, takes vows and brings people home, saved and loaded about 45,000 times in 80 campaigns of up to 300 years, between orders as well as between years. Seven of them reached their end. No save was refused, and each came back the same.
+- **Deep previews and the screens.** About 124,000 keys in 105 sittings, on new, old and finished campaigns, caused no panic. They tried out up to 90 rulers in a row as dead, often until a land had no heir left, and then browsed, asked why and gave orders. In the 80 campaigns above, the longest answer to "why" for anyone in a past line was 199 characters, which fits `w` at 80 columns.
+- **Odd input.** Mouse clicks in three encodings, and function keys whose codes end in `Q` or `S`, didn't quit or save. Seeds out of range, `-`, an empty name and /dev/null were refused with a reason.
+- **A large house.** With 473 alive and 6,572 in the tree, loading and each key that I timed took at most about 0.05 s, even at the top of the family tree. The slowest of 80 new campaigns took 0.7 s to start.
