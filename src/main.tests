@@ -6,7 +6,9 @@ import sockets { FakeSignals }
 import system { FakeDisk, FakeEnv, FakeLog, FakeStdin, FakeStdout }
 import tasks
 import unix { FakeTerminal }
-import ./playing
+import extra/tui
+import ./playing { down, escape }
+import ./seven
 
 with Env = FakeEnv.new(),
   Fs, Disk, FileInfo, FileControl = FakeDisk.new(),
@@ -37,9 +39,57 @@ test "S saves at once, and Q quits without saving" {
   expect main() == 0 and saved_year() == 1001
 }
 
+// What the terminal last showed before the game left its screen.
+fn last_screen() -> Text {
+  var pane = tui.Pane.new(Terminal.columns, Terminal.rows, 0)
+  _ = pane.push(Stdout.out.cut_bytes("\x1b[?1049l").0)
+  pane.frame(0).text()
+}
+
+// Begins the campaign of seed 7, and types each of these a second after the one before.
+fn play_seven(keys: [Str]) -> u8 {
+  run_as_written()
+  Env.arguments = ["--seed", "7"]
+  for at, each in [escape] + keys { Stdin.after(1s * (at + 1), each) }
+  main()
+}
+
+const question = "Quit without saving?"
+
+test "Q asks on any screen if there's unsaved play, and Ctrl-C then saves" {
+  opening = each("", "h", "e", "c", "B", "w", "?", "x", "up", "uv")
+  expect play_seven(["   ", opening, "Q", "\x03"]) == 130
+  expect last_screen().contains(question) and saved_year() == 1003
+}
+
+test "y or Y then quits without saving, and isn't taken for an answer to the screen behind" {
+  expect play_seven(["   ", each("h", "uv"), "Q", each("y", "Y")]) == 0
+  expect Fs.files.is_empty()
+}
+
+test "any other key goes back to the same row, and does nothing else" {
+  other = each("Q", "q", "S", " ", "n", "\r", "\x1a", "\x1bOP", "\x1b[200~y\x1b[201~", down, escape)
+  (opening, rest) = each(("h{down}{down}", ""), ("h{down}{down}", "\r"), ("", ""))
+  var unasked = playing.seat(seven.new_game())
+  expected = unasked.press("   {opening}{rest}")
+  expect play_seven(["   {opening}", "Q", other, rest, "\x03"]) == 130
+  expect last_screen() == expected
+}
+
+test "Q quits at once if nothing has been played since the last save" {
+  (keys, year) = each(("hq", none), ("   S", some(1003)), ("   Sx", some(1003)))
+  expect play_seven([keys, "Q", "\x03"]) == 0 and saved_year() == year
+}
+
+test "Q asks again once a year or a wedding has followed the save" {
+  merrick_weds_thyra = "uuuuup{down}\r"
+  expect play_seven(["   S", each(" ", merrick_weds_thyra), "Q", "\x03"]) == 130
+  expect last_screen().contains(question)
+}
+
 test "Esc and a key that arrives right behind it are two keys" {
   run_as_written()
-  Stdin.after(1s, "{playing.escape} SQ")
+  Stdin.after(1s, "{escape} SQ")
   expect main() == 0 and saved_year() == 1001
 }
 
