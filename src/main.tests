@@ -1,6 +1,7 @@
 // These tests run the real main on a fake terminal and disk. Time is simulated, so waiting takes no
 // time.
 import file_details
+import random
 import sim
 import sockets { FakeSignals }
 import system { FakeDisk, FakeEnv, FakeLog, FakeStdin, FakeStdout }
@@ -182,7 +183,50 @@ test "Ctrl-C saves beside a file that a second copy has saved" {
   expect saved_year("crowns.save.rescued") == 1030 and has_logged("crowns.save.rescued")
 }
 
-type Stop = ctrl_c | terminated | hung_up | input_closed
+type Stop = ctrl_c | signal(unix.SignalKind) | input_closed
+
+const stops: List<Stop> = [
+  :ctrl_c,
+  :signal(:term),
+  :signal(:hup),
+  :signal(:int),
+  :signal(:quit),
+  :input_closed,
+]
+
+fn stop_after(time: Duration, stop: Stop) {
+  match stop {
+    :ctrl_c => Stdin.after(time, "\x03")
+    :signal(kind) => Signals.after(time, kind)
+    :input_closed => {
+      Stdin.after(time, "j")
+      Stdin.stays_open = false
+    }
+  }
+}
+
+// These play, save, quit, answer questions, and move between screens.
+const mixed_keys: List<Text> = [escape, "up\r", "uv"] + "   nhySqQQ".char_list().map(key => "{key}")
+
+test "whatever I press and however I leave, what I last saw is saved, unless I said yes" {
+  set_time_limit(120s)
+  run_as_written()
+  var rng = random.new(each(0..60)), slot = Slot.new("crowns.save"), last = ""
+  slot.save(playing.small_court().app.game)
+  count = 1 + rng.below(8)
+  for at in 0..count {
+    key = mixed_keys[rng.below(mixed_keys.size)]
+    if last == "Q" and key == "y" { continue }
+    Stdin.after(1s * (at + 1), key)
+    last = key
+  }
+
+  stop_after(1s * (count + 1), stops[rng.below(stops.size)])
+  _ = main()
+  game = slot.load() else panic("it was saved")
+  expect last_screen().contains("Year {game.world.year}   House Wren   {game.gold} gold")
+}
+
 type Intruder = other_bytes | empty_file | unreadable_file | folder
 
 test "however play is stopped and whatever took the file's place, neither is lost" {
@@ -199,17 +243,8 @@ test "however play is stopped and whatever took the file's place, neither is los
   }
 
   Stdin.after(1s, " ")
-  stop = each(Stop.all)
-  match stop {
-    :ctrl_c => Stdin.after(3s, "\x03")
-    :terminated => Signals.after(3s, :term)
-    :hung_up => Signals.after(3s, :hup)
-    :input_closed => {
-      Stdin.after(3s, "j")
-      Stdin.stays_open = false
-    }
-  }
-
+  stop = each(stops)
+  stop_after(3s, stop)
   intruder = each(Intruder.all)
   status = run_while(() => match intruder {
     :other_bytes => io.save(path, "shopping list")
@@ -224,7 +259,7 @@ test "however play is stopped and whatever took the file's place, neither is los
     }
   })
 
-  expect status == 1 and (Signals.exit_signal is not none) == (stop is :terminated | :hung_up)
+  expect status == 1 and (Signals.exit_signal is not none) == (stop is :signal(_))
   expect saved_year(system.any_path("{name}{free}")) == 29 and has_logged("{name}{free}")
   expect match intruder {
     :other_bytes | :unreadable_file => Fs.files[name] == "shopping list"
