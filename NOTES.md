@@ -15,6 +15,7 @@ None.
 9. A betrothal's gold moves once, as stated. One that ends early never returns more than I paid.
 10. Bringing someone home from the cloister costs exactly 80 gold, and moves no land. If it's refused, nothing changes.
 11. Nobody takes vows twice.
+12. If I leave by `q`, `Q`, Ctrl-C, SIGTERM, SIGHUP, SIGINT, SIGQUIT or a closed terminal, and my folder can be written to, my play is saved or rescued, unless I said yes to losing it.
 
 ## Other rules
 - The laws are stated in full in src/lands.stet, and shown by `l`. Three counties have laws too, and bring gold, but aren't needed to win.
@@ -50,7 +51,8 @@ None.
 - `n` doesn't stop when someone who is promised turns 16, whether they're the player's or a rival. The news says that they came of age, even if `n` passed that year by.
 - `e` lists the unwed of other houses who hold a crown or are among the first five in line for one, the best claims first. Men of 45 or more come after everyone else. Women of 45 or more are left out, as the screen says, but can still be proposed to.
 - On any screen but the court, `q` goes back, as Esc does.
-- Ctrl-C, a signal or a lost terminal saves the campaign if it has been played. If something else has changed the file, it's saved beside it, under the first free name of FILE.rescued, FILE.rescued2 and so on, and the exit status is still that of a failed save. A file that has become a folder, or can't be opened any more, counts as changed.
+- Play is a year passed or an order carried out. `Q` asks only about play that no save has followed, so it doesn't look at whether something else has changed the file since.
+- Ctrl-C, SIGTERM, SIGHUP, SIGINT, SIGQUIT or a lost terminal saves the campaign if it has been played. If something else has changed the file, it's saved beside it, under the first free name of FILE.rescued, FILE.rescued2 and so on, and the exit status is still that of a failed save. A file that has become a folder, or can't be opened any more, counts as changed.
 - `S` and `q` refuse to save over a changed file, and stay open. `--seed` is refused if the file exists.
 - A save whose checksum is right is still refused as damaged if it names someone who doesn't exist, contradicts itself about a family, or has a number too large to play on from.
 - An edited save that's consistent is played, even if it puts a woman on the throne of Varn.

@@ -39,6 +39,9 @@ pub type Order =
 // Which list the up and down arrows move in.
 pub type Focus = tree | line
 
+// What has become of the play since the program started.
+pub type Progress = unplayed | unsaved | saved
+
 // The world as it would be if the people in `dead` died now, in that order.
 pub data Preview { dead: List<Id>, world: World }
 
@@ -58,7 +61,7 @@ pub type App {
   pub readonly news_from: Size,
   // Those whose coming of age is news, the latest first. It includes the years that were skipped.
   pub readonly debutants: List<Id>,
-  pub readonly has_played: Bool = false,  // since the program started
+  pub readonly progress: Progress = :unplayed,
   pub notice: Text = "",
 }
   // A preview shows what its deaths would do to the campaign as it stands now.
@@ -79,6 +82,10 @@ pub type App {
   }
   claim every method {
     if old @preview is not none { identical(@game, old @game) }
+  }
+  // Any change to the campaign counts as unsaved play, until a save is noted.
+  claim every method except [note_saved] {
+    if old @progress is :unsaved or not identical(@game, old @game) { @progress is :unsaved }
   }
 
 pub fn App.new(take game: Campaign) -> App {
@@ -233,7 +240,7 @@ fn App.pass_years(edit self, most: Size) {
   var debutants = List<Id>()
   for _ in 0..most {
     @game.advance() catch objection { return @report(objection) }
-    (@news_from, @has_played) = (first_news, true)
+    (@news_from, @progress) = (first_news, :unsaved)
     @outlook = Outlook.new(@game.world)
     debutants = news.debutants(@game.world, @outlook) + debutants
     @debutants = debutants
@@ -285,7 +292,7 @@ pub fn App.give(edit self, order: Order) {
     return @report(objection)
   }
 
-  (@news_from, @has_played) = (first_news, true)
+  (@news_from, @progress) = (first_news, :unsaved)
   @outlook = Outlook.new(@game.world)
   @debutants = news.debutants(@game.world, @outlook)
   @return_to_play()
@@ -293,6 +300,11 @@ pub fn App.give(edit self, order: Order) {
 
 pub fn App.return_to_play(edit self) {
   @open(if campaign.outcome(@game.world) is some(outcome) { :ending(outcome) } else { :court })
+}
+
+pub fn App.note_saved(edit self) {
+  if @progress is :unsaved { @progress = :saved }
+  @notice = "Saved."
 }
 
 pub fn App.report(edit self, objection: Objection) { @notice = objection_text(objection) }

@@ -10,6 +10,7 @@ import ./app { App }
 import ./campaign { Campaign }
 import ./saves { Slot }
 import ./screens/paint { is_typed }
+import ./screens/quitting
 import ./view
 
 // Crowns by Marriage, a game of dynasties.
@@ -29,7 +30,7 @@ const time_to_stop = 5s
 // No key uses Alt, so Esc and a key right behind it are read as two.
 const ui_options = ui.Options { uses_alt: false }
 
-type Sitting { app: App, slot: Slot, has_quit: Bool = false }
+type Sitting { app: App, slot: Slot, is_asking_to_quit: Bool = false, has_quit: Bool = false }
 
 type Failure { message: LogLine }
 
@@ -51,13 +52,32 @@ fn begin(options: Options) -> Sitting {
   Sitting { app, slot }
 }
 
+// The question isn't one of the app's screens, so that it leaves the open one just as it was.
+fn show(edit sitting: Sitting) {
+  if sitting.is_asking_to_quit {
+    view.header(sitting.app)
+    if quitting.ask() is some(is_yes) {
+      sitting.is_asking_to_quit = false
+      if is_yes { sitting.quit() }
+    }
+  } else {
+    view.show(edit sitting.app)
+    save_or_quit(edit sitting)
+  }
+}
+
 // These keys are handled here because they reach the file. If q can't save, the game stays open.
 fn save_or_quit(edit sitting: Sitting) {
   if is_typed('S') { _ = sitting.save() }
-  if (is_typed('q') and sitting.save()) or is_typed('Q') {
-    sitting.has_quit = true
-    ui.quit()
+  if is_typed('q') and sitting.save() { sitting.quit() }
+  if is_typed('Q') {
+    if sitting.app.progress is :unsaved { sitting.is_asking_to_quit = true } else { sitting.quit() }
   }
+}
+
+fn Sitting.quit(edit self) {
+  @has_quit = true
+  ui.quit()
 }
 
 fn Sitting.save(edit self) -> Bool {
@@ -66,7 +86,7 @@ fn Sitting.save(edit self) -> Bool {
     return false
   }
 
-  @app.notice = "Saved."
+  @app.note_saved()
   true
 }
 
@@ -96,8 +116,7 @@ fn play(options: Options) -> ui.Ending {
   {
     (ended, received) = terminal.full_screen(time_to_stop, screen => with ScreenIo = screen.io() {
       ui.run(edit sitting, ui_options, (edit draft, edit provider) => with ui.View = edit provider {
-        view.show(edit draft.app)
-        save_or_quit(edit draft)
+        show(edit draft)
       })
     })
 
@@ -110,7 +129,7 @@ fn play(options: Options) -> ui.Ending {
   }
 
   // Nothing is lost to Ctrl-C, a signal or a terminal that has gone away.
-  if sitting.app.has_played and not sitting.has_quit { sitting.save_or_rescue() }
+  if sitting.app.progress is not :unplayed and not sitting.has_quit { sitting.save_or_rescue() }
 
   if trouble is some(message) { fail Failure { message } }
   ending

@@ -36,7 +36,7 @@ test "q saves and quits, the terminal is put back, and the next run carries on" 
 
 test "S saves at once, and Q quits without saving" {
   run_as_written()
-  Stdin.after(1s, "q S Q")
+  Stdin.after(1s, "q S Qy")
   expect main() == 0 and saved_year() == 1001
 }
 
@@ -121,7 +121,7 @@ test "the game stays open if it can't be saved" {
   run_as_written()
   Fs.free_bytes = 0
   Stdin.after(1s, "q q")
-  Stdin.after(2s, "Q")
+  Stdin.after(2s, "Qy")
   expect main() == 0 and Stdout.out.contains("Not saved") and saved_year() is none
 }
 
@@ -287,7 +287,7 @@ test "nothing is rescued by S, q or Q, or if nothing was played" {
   run_as_written()
   (keys, expected) = each(("q Sq", 0), ("q\x03", 130))
   Stdin.after(3s, keys)
-  Stdin.after(4s, "Q")
+  Stdin.after(4s, "Qy")
   expect run_while(() => io.save("crowns.save", "shopping list")) == expected
   expect Stdout.out.contains("Not saved") == (expected == 0)
   expect Fs.files.keys() == ["crowns.save"] and Fs.files["crowns.save"] == "shopping list"

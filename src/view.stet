@@ -45,7 +45,7 @@ pub fn show(edit app: App) {
   }
 }
 
-fn header(app: App) {
+pub fn header(app: App) {
   world = app.world()
   var line: paint.Line = [
     strong("♛ Year {world.year}   "),

@@ -59,7 +59,7 @@ const keys: List<(Text, Text)> = [
   ("", "n stops for a widowed man of yours at any age, and a widow under 45"),
   ("", "n doesn't stop just because someone who is promised turns 16"),
   ("l, ?", "read the laws, or these pages"),
-  ("S, q, Q", "save, save and quit, or quit without saving"),
+  ("S, q, Q", "save, save and quit, or quit without saving. Q asks before losing play"),
 ]
 
 table counsel(law: Law) -> Str {
