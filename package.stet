@@ -4,4 +4,4 @@ stet 55 sha384:26ddffcae810c9e652173bd82c143449b901fbec22662ef3d37be99e9c436ea6b
 limits src/main.stet
   // A rescued campaign goes beside FILE, in any folder, and no narrower limit can name that.
   may edit anything
-  only src/saves, test/run may use files
+  only src/saves, test/ may use files
