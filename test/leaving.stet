@@ -8,6 +8,17 @@ import ./game { Game }
 
 type Stop = signal(unix.SignalKind) | closed_terminal
 
+const stops: List<Stop> = [
+  :signal(:term),
+  :signal(:hup),
+  :signal(:int),
+  :signal(:quit),
+  :closed_terminal,
+]
+
+// Input that previews, plays, browses, opens screens, saves, asks, and does nothing at all.
+const floods: List<Text> = ["x", " ", "n", "jk", "eq", "S", "Q", "\x1b[<64;5;5M"]
+
 fn new_game_in_1003(columns: Size = 80, rows: Size = 24) -> Game {
   io.remove_tree("saves")
   var game = Game.start(columns, rows)
@@ -27,7 +38,8 @@ fn year_shown(game: Game) -> Int {
 }
 
 fn year_saved() -> Int {
-  if not io.exists("saves/campaign.save") { panic("nothing was saved: {io.read_text("errors")}") }
+  names = io.list_names("saves")
+  if names != ["campaign.save"] { panic("the folder holds {names}") }
   var game = Game.start()
   year = year_shown(game)
   game.press("Q")
@@ -50,13 +62,13 @@ fn stop_while_behind(keys: Str, stop: Stop) {
   if not errors.is_empty() { panic("after {stop}, it said {errors}") }
 
   saved = year_saved()
-  if saved < shown or (saved != 1003 and not keys.has(' ')) {
+  if saved < shown or (saved != 1003 and not keys.has(' ') and not keys.has('n')) {
     panic("after {stop}, it saved {saved}, and had shown {shown}")
   }
 }
 
 fn main() {
-  for key in ["x", " "] {
-    for stop in [Stop.signal(:term), :closed_terminal] { stop_while_behind(key.repeat(4000), stop) }
+  for keys in floods {
+    for stop in stops { stop_while_behind(keys.repeat(4000 / keys.size), stop) }
   }
 }
