@@ -53,6 +53,7 @@ None.
 - On any screen but the court, `q` goes back, as Esc does.
 - Play is a year passed or an order carried out. `Q` asks only about play that no save has followed, so it doesn't look at whether something else has changed the file since.
 - Ctrl-C, SIGTERM, SIGHUP, SIGINT, SIGQUIT or a lost terminal saves the campaign if it has been played. If something else has changed the file, it's saved beside it, under the first free name of FILE.rescued, FILE.rescued2 and so on, and the exit status is still that of a failed save. A file that has become a folder, or can't be opened any more, counts as changed.
+- A signal or a lost terminal drops the keys that are still waiting. The save may be ahead of what the screen last showed, but never behind it.
 - `S` and `q` refuse to save over a changed file, and stay open. `--seed` is refused if the file exists.
 - A save whose checksum is right is still refused as damaged if it names someone who doesn't exist, contradicts itself about a family, or has a number too large to play on from.
 - An edited save that's consistent is played, even if it puts a woman on the throne of Varn.

@@ -4,6 +4,7 @@
 import cli
 import io
 import screen_io { ScreenIo }
+import tasks
 import terminal
 import extra/term_ui as ui
 import ./app { App }
@@ -117,10 +118,13 @@ fn play(options: Options) -> ui.Ending {
     (ended, received) = terminal.full_screen(time_to_stop, screen => with ScreenIo = screen.io() {
       ui.run(edit sitting, ui_options, (edit draft, edit provider) => with ui.View = edit provider {
         show(edit draft)
+
+        // A signal is only noticed at a wait, and there's none between keys that arrive together.
+        if not tasks.yield_now() { ui.quit() }
       })
     })
 
-    ending = ended
+    ending = if received is none { ended } else { :interrupted }
 
     // If a signal stopped the program, it exits by that signal once main has returned.
     if received is some(signal) { Signals.exit_with_signal(signal) }
