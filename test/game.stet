@@ -1,10 +1,21 @@
 // The built program, PROGRAM, on a terminal of its own, for the scripts beside this file.
 import exec
 import io
-import net
+import net { Net }
 import settings
 import tasks
+import unix
 import extra/tui
+
+pub type Stop = signal(unix.SignalKind) | closed_terminal
+
+pub const stops: List<Stop> = [
+  :signal(:term),
+  :signal(:hup),
+  :signal(:int),
+  :signal(:quit),
+  :closed_terminal,
+]
 
 // `screen` is a terminal emulator, on which the program's output is played.
 pub data Game { child: exec.Child, terminal: net.ConnId, screen: tui.Pane }
@@ -33,6 +44,14 @@ pub fn Game.start(columns: Size = 80, rows: Size = 24) -> Game {
   game
 }
 
+// A new campaign, in an empty folder, with three years of unsaved play.
+pub fn Game.in_1003(columns: Size = 80, rows: Size = 24) -> Game {
+  io.remove_tree("saves")
+  var game = Game.start(columns, rows)
+  game.press("q   ", "Year 1003")
+  game
+}
+
 // Returns the next piece of output, or none at its end.
 pub fn Game.read(edit self) -> List<u8>? {
   output = try tasks.limit_waits(10s, () => @terminal.next())
@@ -42,6 +61,10 @@ pub fn Game.read(edit self) -> List<u8>? {
 
 pub fn Game.text(self) -> Text { @screen.frame(0).text() }
 
+pub fn Game.year(self) -> Int {
+  @text().words().get(2)?.to_int() else panic("there's no year in {@text()}")
+}
+
 // Types the keys, and waits until the screen shows `text`.
 pub fn Game.press(edit self, keys: Str, text: Str = "") {
   @terminal.add(keys.bytes)
@@ -50,9 +73,30 @@ pub fn Game.press(edit self, keys: Str, text: Str = "") {
   }
 }
 
+pub fn Game.stop(self, stop: Stop) {
+  match stop {
+    :signal(kind) => _ = Exec.signal(@child, kind, false)
+    :closed_terminal => Net.close(@terminal)
+  }
+}
+
 pub fn Game.expect_exit(edit self, status: Int) {
   // Read to the end, since it can't end while the terminal's buffer is full.
   while @read() is not none {}
   :exited(code) = exec.wait_for_end(@child) else panic("it didn't exit")
   if code != status { panic("it exited with {code}") }
+}
+
+// Hidden files count too.
+pub fn expect_files(expected: [Text]) {
+  names = io.list_names("saves")
+  if names != expected { panic("the folder holds {names}") }
+}
+
+pub fn year_saved() -> Int {
+  var game = Game.start()
+  year = game.year()
+  game.press("Q")
+  game.expect_exit(0)
+  year
 }
