@@ -81,8 +81,9 @@ fn Sitting.quit(edit self) {
   ui.quit()
 }
 
+// A signal may arrive along with the key, and doesn't cut this short.
 fn Sitting.save(edit self) -> Bool {
-  @slot.save(@app.game) catch e {
+  tasks.uncanceled(forever, () => @slot.save(@app.game)) catch e {
     @app.notice = "Not saved: {e}. Q quits without saving."
     return false
   }
