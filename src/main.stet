@@ -4,6 +4,7 @@
 import cli
 import io
 import screen_io { ScreenIo }
+import sockets
 import tasks
 import terminal
 import extra/term_ui as ui
@@ -24,6 +25,10 @@ Options is cli.Cli { file as "FILE" }
 
 // The limits allow any file, so this says how little is done with that.
 claim never uses files except [files.read, io.update, io.save_new]
+
+// A campaign is only written while no signal can end the program on the spot.
+claim before io.update(_, _, _, _) inside sockets.ignore_signals { true }
+claim before io.save_new(_, _) inside sockets.ignore_signals { true }
 
 // How long the program has to finish after a signal such as SIGTERM.
 const time_to_stop = 5s

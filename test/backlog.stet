@@ -2,7 +2,7 @@
 import exec
 import io
 import tasks
-import ./game { Game, Stop, expect_files, stops, year_saved }
+import ./game { Game, Stop, expect_files, sudden_stops, year_saved }
 
 // Input that previews, plays, browses, opens screens, saves, asks, and does nothing at all.
 const floods: List<Text> = ["x", " ", "n", "jk", "eq", "S", "Q", "\x1b[<64;5;5M"]
@@ -30,6 +30,6 @@ fn stop_while_behind(keys: Str, stop: Stop) {
 
 fn main() {
   for keys in floods {
-    for stop in stops { stop_while_behind(keys.repeat(4000 / keys.size), stop) }
+    for stop in sudden_stops { stop_while_behind(keys.repeat(4000 / keys.size), stop) }
   }
 }

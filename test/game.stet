@@ -7,9 +7,10 @@ import tasks
 import unix
 import extra/tui
 
-pub type Stop = signal(unix.SignalKind) | closed_terminal
+pub type Stop = ctrl_c | signal(unix.SignalKind) | closed_terminal
 
-pub const stops: List<Stop> = [
+// Unlike Ctrl-C, these don't wait their turn behind other keys.
+pub const sudden_stops: List<Stop> = [
   :signal(:term),
   :signal(:hup),
   :signal(:int),
@@ -75,6 +76,7 @@ pub fn Game.press(edit self, keys: Str, text: Str = "") {
 
 pub fn Game.stop(self, stop: Stop) {
   match stop {
+    :ctrl_c => @terminal.add("\x03".bytes) catch _ {}  // The game may have gone already.
     :signal(kind) => _ = Exec.signal(@child, kind, false)
     :closed_terminal => Net.close(@terminal)
   }

@@ -1,24 +1,17 @@
 // Stops the built program again just as it leaves its screen, and checks that the play was kept.
 import exec
 import io
-import ./game { Game, Stop, expect_files, year_saved }
+import ./game { Game, Stop, expect_files, sudden_stops, year_saved }
 
-// With no `second`, that's another Ctrl-C.
-fn stop_twice(second: Stop?, is_file_taken: Bool) {
+fn stop_twice(first: Stop, second: Stop, is_file_taken: Bool) {
   var game = Game.in_1003(), output = List<u8>()
   if is_file_taken { io.save("saves/campaign.save", "shopping list") }
-  game.press("\x03")
+  game.stop(first)
   while not output.contains("\x1b[?1049l") {
     output.append(game.read() else panic("it didn't leave its screen"))
   }
 
-  // If the game has already gone, there's nothing to type into.
-  if second is some(stop) {
-    game.stop(stop)
-  } else {
-    game.press("\x03") catch _ {}
-  }
-
+  game.stop(second)
   _ = exec.wait_for_end(game.child)
   if is_file_taken {
     expect_files(["campaign.save", "campaign.save.rescued"])
@@ -32,8 +25,14 @@ fn stop_twice(second: Stop?, is_file_taken: Bool) {
 }
 
 fn main() {
-  for attempt in 0..25 {
-    stop_twice(none, is_file_taken: attempt >= 20)
-    stop_twice(:closed_terminal, is_file_taken: attempt >= 20)
+  for _ in 0..20 {
+    for second in [Stop.ctrl_c, :closed_terminal] { stop_twice(:ctrl_c, second, false) }
+  }
+
+  stops = [Stop.ctrl_c] + sudden_stops
+  for first in stops.filter(stop => stop is not :closed_terminal) {
+    for second in stops {
+      for is_file_taken in [false, true] { stop_twice(first, second, is_file_taken) }
+    }
   }
 }
