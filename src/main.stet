@@ -7,6 +7,7 @@ import screen_io { ScreenIo }
 import sockets
 import tasks
 import terminal
+import unix
 import extra/term_ui as ui
 import ./app { App }
 import ./campaign { Campaign }
@@ -29,6 +30,8 @@ claim never uses files except [files.read, io.update, io.save_new]
 // A campaign is only written while no signal can end the program on the spot.
 claim before io.update(_, _, _, _) inside sockets.ignore_signals { true }
 claim before io.save_new(_, _) inside sockets.ignore_signals { true }
+
+const stop_signals: List<unix.SignalKind> = [:term, :hup, :int, :quit]
 
 // How long the program has to finish after a signal such as SIGTERM.
 const time_to_stop = 5s
@@ -117,8 +120,7 @@ fn Sitting.save_or_rescue(edit self) {
   }
 }
 
-fn play(options: Options) -> ui.Ending {
-  var sitting = begin(options)
+fn play(edit sitting: Sitting) -> ui.Ending {
   var ending = ui.Ending.interrupted, trouble: LogLine? = none
   {
     (ended, received) = terminal.full_screen(time_to_stop, screen => with ScreenIo = screen.io() {
@@ -145,11 +147,18 @@ fn play(options: Options) -> ui.Ending {
   ending
 }
 
+fn report(failure: Failure) -> u8 { io.report(1, "crowns: {failure.message}") }
+
 fn main() -> u8 {
   options = cli.read<Options>("crowns") catch e { return cli.report(e) }
-  ending = play(options) catch failure { return io.report(1, "crowns: {failure.message}") }
-  match ending {
-    :quit => 0
-    :interrupted => 130  // as a shell reports Ctrl-C
-  }
+  var sitting = begin(options) catch failure { return report(failure) }
+
+  // The screen catches these while it's up. After that, they mustn't cut the last steps short.
+  sockets.ignore_signals(stop_signals, () => {
+    ending = play(edit sitting) catch failure { return report(failure) }
+    match ending {
+      :quit => 0
+      :interrupted => 130  // as a shell reports Ctrl-C
+    }
+  })
 }
