@@ -361,3 +361,14 @@ test "a betrothal is listed again after saving and loading" {
   screen = seat.press("B")
   expect ["46 gold", "Rohese Wren", "Madoc Corvane", "paid 104"].all(text => screen.contains(text))
 }
+
+test "a campaign doesn't start in a missing folder, but does once that has been made" {
+  run_as_written()
+  Env.arguments = if each(false, true) { ["nodir/x.save", "--seed", "7"] } else { ["nodir/x.save"] }
+  Stdin.after(1s, "{escape}SQ")
+  expect main() == 1 and has_logged("folder is missing") and has_logged("nodir")
+  expect Stdout.out.is_empty() and Fs.files.is_empty() and not Fs.is_folder("nodir")
+
+  io.make_folders("nodir")
+  expect main() == 0 and saved_year("nodir/x.save") == 1000
+}
