@@ -372,3 +372,30 @@ test "a campaign doesn't start in a missing folder, but does once that has been 
   io.make_folders("nodir")
   expect main() == 0 and saved_year("nodir/x.save") == 1000
 }
+
+test "whatever FILE names, either the game refuses to start or my play is kept" {
+  set_time_limit(120s)
+  run_as_written()
+  io.make_folders("games")
+  io.save("list", "shopping list")
+  before = copy Fs.files
+  (folder, is_there) = each(
+    ("", true),
+    ("games/", true),
+    ("games/../", true),
+    ("gone/", false),
+    ("games/gone/", false),
+    ("gone/../", false),
+    ("/gone/", false),
+    ("list/", false),
+  )
+  name = each("x.save", "x.save/", ".", "..")
+  Env.arguments = ["{folder}{name}", "--seed", "7"]
+  Stdin.after(1s, "{escape} \x03")
+  status = main()
+  if is_there and name == "x.save" {
+    expect status == 130 and saved_year(system.any_path("{folder}{name}")) == 1001
+  } else {
+    expect status == 1 and Stdout.out.is_empty() and Fs.files == before
+  }
+}
