@@ -1,7 +1,7 @@
 # Notes
 
 ## Open questions
-None.
+- Rule 12 has one known gap. If the terminal has stopped taking output, as a frozen one may, a signal ends the game after five seconds with nothing saved, since the terminal library can't give up a frame that it has half written. Closing that terminal does save. Is that acceptable? README.md gives it as a limit.
 
 ## Rules that must always hold
 1. Every land passes as its stated law says, through cousin marriages, dead heirs and extinct branches, and always has one living ruler. In Tress that holds whichever lines the ruler's lands came by.

@@ -5,6 +5,7 @@ import cli
 import io
 import screen_io { ScreenIo }
 import sockets
+import system { Setting }
 import tasks
 import terminal
 import unix
@@ -44,7 +45,12 @@ type Sitting { app: App, slot: Slot, is_asking_to_quit: Bool = false, has_quit: 
 type Failure { message: LogLine }
 
 fn begin(options: Options) -> Sitting {
-  var slot = Slot.new(if options.file is some(file) { file.path() } else { "crowns.save" })
+  file: Setting = if options.file is some(named) { named.setting() } else { "crowns.save" }
+  if saves.missing_folder(file) is some(folder) {
+    fail Failure { message: "can't start a campaign, as its folder is missing: {folder}" }
+  }
+
+  var slot = Slot.new("{file}")
   saved = slot.load() catch e { fail Failure { message: "can't load the campaign: {e}" } }
   if saved is some(game) {
     if options.seed is not none {

@@ -2,6 +2,7 @@
 import bytes
 import crc
 import io
+import system { Setting }
 import ./campaign { Campaign }
 import ./world { World }
 
@@ -28,6 +29,18 @@ Problem is Shown {
 pub type Slot { path: Path, known: List<List<u8>> = [] }
 
 pub fn Slot.new(path: Path) -> Slot { Slot { path } }
+
+// Returns the folder that a campaign of this name would be saved or rescued in, if it's missing.
+pub fn missing_folder(file: Setting) -> Setting? {
+  // The suffix makes this a file's name, even if it ended in a slash or a dot.
+  beside: Setting = "{file}.rescued"
+  folder = beside.parent_folder()
+  _ = io.real_path("{folder}") catch error {
+    if error.reason is :missing { return folder }
+  }
+
+  none
+}
 
 // Returns none if there's no file yet.
 pub fn Slot.load(edit self) -> Campaign? {
