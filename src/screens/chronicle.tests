@@ -91,3 +91,32 @@ test "with no betrothal n stops at 16, and that year's news says so either way" 
   var at = quiet_court(is_promised)
   expect at.press(key).contains("Wat Wren comes of age") and at.app.game.world.year == 101
 }
+
+// The rows of the pane of news, which are the last above the footer at 80 by 24.
+fn news_rows(screen: Str) -> List<Text> {
+  rows = screen.lines().map(row => left_side(row))
+  expect rows[18].starts_with("─ News ─")
+  rows[19..23]
+}
+
+test "a Wren's coming of age goes before a plague and successions, which keep their order" {
+  [debut, plague, quill, garth] =
+    news_rows(seat(Campaign.new(22)).press("nnnnnnnn"))[..] else panic("there are four rows")
+  expect debut.starts_with("Hale Wren comes of age") and plague == "Plague sweeps the continent"
+  expect quill.starts_with("Quill passes to") and garth.starts_with("Garth passes to")
+}
+
+test "four comings of age are all named, and of more, three are named and the rest counted" {
+  var tree = sketch.empty_tree()
+  rex = tree.add_stranger("Rex", :male, sketch.royal, 70)
+  una = tree.add_stranger("Una", :female, sketch.royal, 70)
+  (count, last) = each(
+    (4, "W3 Wren comes of age"),
+    (5, "2 more of your house come of age"),
+    (6, "3 more of your house come of age"),
+  )
+  for at in 0..count { _ = tree.add_stranger("W{at}", :male, family.player, 85) }
+  world = World.new(100, tree, Land.all.map(land => if land is :skerry { una } else { rex }))
+  expect news_rows(seat(Campaign.in_world(world, 1)).press(" "))
+    == ["W0", "W1", "W2"].map(name => "{name} Wren comes of age") + [last]
+}
