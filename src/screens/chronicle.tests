@@ -1,3 +1,4 @@
+import random
 import /src/betrothals { Betrothal }
 import /src/campaign { Campaign }
 import /src/family
@@ -119,4 +120,47 @@ test "four comings of age are all named, and of more, three are named and the re
   world = World.new(100, tree, Land.all.map(land => if land is :skerry { una } else { rex }))
   expect news_rows(seat(Campaign.in_world(world, 1)).press(" "))
     == ["W0", "W1", "W2"].map(name => "{name} Wren comes of age") + [last]
+}
+
+// It's the year 100, and every ruler is likely to die. Up to nine Wrens are near 16, and some of
+// them are promised, to partners who may be older or younger.
+fn crowded_court(seed: Int) -> playing.Seat {
+  var rng = random.new(seed), tree = sketch.empty_tree(), promises = List<Betrothal>()
+  rulers = Land.all.map(land => tree.add_stranger("Old{Int(land)}", :male, sketch.royal, 15))
+  share_promised = rng.below(4)
+  for at in 0..=rng.below(9) {
+    suitor = tree.add_stranger("Wat{at}", :male, family.player, 85 + rng.below(4) / 2)
+    sought = tree.add_stranger("Ina{at}", :female, sketch.other, 83 + rng.below(8))
+    if rng.below(3) < share_promised {
+      promises.push(Betrothal { suitor, sought, children: family.player })
+    }
+  }
+
+  _ = tree.add_stranger("Heir", :male, sketch.royal, 85)
+  var world = World.new(100, tree, rulers)
+  for promise in promises { world.betroth(promise) }
+  seat(Campaign.in_world(world, u64(seed)))
+}
+
+test "whatever else happens, the news opens by naming or counting each Wren who came of age" {
+  set_time_limit(120s)
+  var at = crowded_court(each(0..40))
+  key = each(" ", "n")
+  for _ in 0..2 {
+    before = at.app.game.world.year
+    var screen = at.press(key)
+    if at.app.screen is :ending(_) { screen = at.press(escape) }
+    world = at.app.game.world
+    grown = world.tree.people
+      .filter(person => person.house == family.player)
+      .filter(person => before < person.born + 16 <= (person.died?.year else world.year))
+      .sorted_by(person => -person.born)
+    rows = news_rows(screen)
+    named = if grown.size <= 4 { grown.size } else { 3 }
+    for row, person in grown[..named] {
+      expect rows[row].starts_with("{person.name} Wren comes of age")
+    }
+
+    expect named == grown.size or rows[3].starts_with("{grown.size - named} more")
+  }
 }
