@@ -16,6 +16,7 @@
 10. Bringing someone home from the cloister costs exactly 80 gold, and moves no land. If it's refused, nothing changes.
 11. Nobody takes vows twice.
 12. If I leave by `q`, `Q`, Ctrl-C, SIGTERM, SIGHUP, SIGINT, SIGQUIT or a closed terminal, and my folder can be written to, my play is saved or rescued, unless I said yes to losing it.
+13. When someone of my house comes of age, the news on an 80 by 24 screen names them or counts them.
 
 ## Other rules
 - The laws are stated in full in src/lands.stet, and shown by `l`. Three counties have laws too, and bring gold, but aren't needed to win.
@@ -43,7 +44,8 @@
 - Rivals may betroth two of one house. No gold goes with their betrothals, and a crown ends one just as it ends the player's. None is made in the years before a campaign opens.
 - Vows are a breach even if they bring the partner a crown. If they crown someone who is promised to another of the player's house, that price comes back after the abbey is paid.
 - Breaking a betrothal within the player's house offends nobody. A betrothal can be broken at any age.
-- The news puts the player's betrothals first, and names a rival heir who turns 12.
+- The player's betrothals have a pane of their own, above the news. The news opens with the comings of age in the player's house, the latest first, and if those alone don't fit, its last row counts the rest of them. Then come great events, rival heirs who turn 12 or 16, and everything else.
+- One of the player's who weds by a betrothal as they turn 16 is still said to come of age. After an order, the news keeps only that year's comings of age who are still single and out of vows.
 - When fewer than eight houses are left, a landless one is raised.
 - A preview says if it would win or lose the campaign. Like a real year, it takes no more deaths once one has gathered every crown.
 - No order is taken during a preview, and a preview is never saved.

@@ -294,7 +294,10 @@ pub fn App.give(edit self, order: Order) {
 
   (@news_from, @progress) = (first_news, :unsaved)
   @outlook = Outlook.new(@game.world)
+
+  // After an order, they're only a reminder of who is still unwed.
   @debutants = news.debutants(@game.world, @outlook)
+    .filter(id => @game.world.person(id).is_single_adult(@game.world.year))
   @return_to_play()
 }
 

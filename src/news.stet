@@ -40,19 +40,19 @@ pub fn weight(world: World, event: Event) -> Weight {
   }
 }
 
-fn is_ours(world: World, id: Id) -> Bool { world.person(id).house == family.player }
+pub fn is_ours(world: World, id: Id) -> Bool { world.person(id).house == family.player }
 
 pub fn is_our_betrothal(world: World, event: Event) -> Bool {
   event is :betrothal(betrothal) | :betrothal_ended(betrothal, _) and betrothal.is_ours(world.tree)
 }
 
-// Those who came of age this year, if they're of the player's house or are rulers or heirs of a
-// crown.
+// Those who came of age this year, if they're of the player's house or are unwed rulers or heirs of
+// a crown. The player's count even if a betrothal wed them as the year began.
 pub fn debutants(world: World, outlook: Outlook) -> List<Id> {
   world.tree.living().filter(
     id => world.age(id) == family.age_of_consent
-      and world.person(id).is_single_adult(world.year)
-      and (is_ours(world, id) or outlook.is_crowned_or_heir(id))
+      and (is_ours(world, id)
+        or (world.person(id).is_single_adult(world.year) and outlook.is_crowned_or_heir(id)))
   )
 }
 
@@ -69,7 +69,7 @@ pub fn young_heirs(world: World, outlook: Outlook) -> List<Id> {
 // Whether these events, or someone's reaching 12 or 16, are reason to stop skipping years. Nothing
 // is left to arrange for someone who is promised.
 pub fn calls_for_attention(world: World, outlook: Outlook, entries: [Entry]) -> Bool {
-  if debutants(world, outlook).any(id => not world.is_promised(id))
+  if debutants(world, outlook).any(id => world.is_free_to_marry(id))
       or not young_heirs(world, outlook).is_empty() {
     return true
   }

@@ -44,20 +44,27 @@ table scope(least: Weight) -> Str {
   :common => "everything"
 }
 
+// The player's comings of age go first, since the chronicle has no record of them.
 pub fn latest_news(app: App, height: ui.Length) {
   world = app.world()
   entries = world.chronicle[app.news_from..]
     .filter(entry => not news.is_our_betrothal(world, entry.event))
     .sorted_by(entry => Int(news.weight(world, entry.event)))
-  debuts: List<Line> = app.debutants.map(
-    id => [name(world, id), strong(" comes of age")] + paint.standings(app.outlook, id)
-  )
+  ours = app.debutants.filter(id => news.is_ours(world, id)).map(id => debut(app, id))
+  theirs = app.debutants.filter(id => not news.is_ours(world, id)).map(id => debut(app, id))
   heirs: List<Line> = news.young_heirs(world, app.outlook).map(
     id => [name(world, id), strong(" turns {world.age(id)}")] + paint.standings(app.outlook, id)
   )
   great = entries.count(entry => news.weight(world, entry.event) is :great)
   lines = entries.map(entry => told(world, entry))
-  paint.pane("News", lines[..great] + heirs + debuts + lines[great..], height: height)
+  rest = lines[..great] + heirs + theirs + lines[great..]
+  ui.with_size(height: height, (_, rows) => {
+    paint.pane("News", paint.abridged(ours, rows - 1, "of your house come of age") + rest)
+  })
+}
+
+fn debut(app: App, id: Id) -> Line {
+  [name(app.world(), id), strong(" comes of age")] + paint.standings(app.outlook, id)
 }
 
 // The player's betrothals have a pane of their own, so that no other news can crowd them out.

@@ -164,3 +164,11 @@ test "whatever else happens, the news opens by naming or counting each Wren who 
     expect named == grown.size or rows[3].starts_with("{grown.size - named} more")
   }
 }
+
+test "an order leaves a coming of age in the news, until it weds that person" {
+  var at = seat(seven.new_game())
+  _ = at.press("   ")
+  expect news_rows(at.press_on("Merrick", "p\r"))[0] == "Tobren Wren comes of age"
+  screen = at.press_on("Tobren", "p\r")
+  expect screen.contains("Tobren Wren weds") and not screen.contains("comes of age")
+}

@@ -139,15 +139,18 @@ pub fn wrapped(paragraphs: [Line], columns: Size) -> List<Line> {
 }
 
 // Wraps the paragraphs, unless that takes more rows than there's room for. Then each gets one row,
-// so it should start with what matters most. Any that still don't fit are counted, before
-// `summary`.
+// so it should start with what matters most. Any that still don't fit are counted.
 pub fn fitted(paragraphs: [Line], columns: Size, room: Int, summary: Str) -> List<Line> {
   rows = wrapped(paragraphs, columns)
-  if rows.size <= room { return rows }
-  if paragraphs.size <= max(room, 1) { return paragraphs }
+  if rows.size <= room { rows } else { abridged(paragraphs, room, summary) }
+}
 
-  var shown = copy paragraphs[..max(room - 1, 0)]
-  shown.push([strong("{paragraphs.size - shown.size} more {summary}")])
+// If the lines don't all fit, the last row has the number that are left out, and then `summary`.
+pub fn abridged(lines: [Line], room: Int, summary: Str) -> List<Line> {
+  if lines.size <= max(room, 1) { return lines }
+
+  var shown = copy lines[..max(room - 1, 0)]
+  shown.push([strong("{lines.size - shown.size} more {summary}")])
   shown
 }
 
