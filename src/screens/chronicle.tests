@@ -172,3 +172,16 @@ test "an order leaves a coming of age in the news, until it weds that person" {
   screen = at.press_on("Tobren", "p\r")
   expect screen.contains("Tobren Wren weds") and not screen.contains("comes of age")
 }
+
+test "n doesn't stop for the death of a wife whose vows had ended the marriage" {
+  var game = seven.new_game()
+  game.propose(seven.offer("Merrick", "Thyra", "Merrick"))
+  game.cloister(seven.who("Thyra"))
+  var at = seat(game)
+  for year in [1002, 1003, 1004, 1006, 1007, 1008, 1012, 1013, 1016, 1019] {
+    _ = at.press("n")
+    expect at.app.game.world.year == year
+  }
+
+  expect at.app.game.world.person(seven.who("Thyra")).died?.year == 1016
+}
