@@ -1,3 +1,4 @@
+import random
 import ./betrothals { Betrothal }
 import ./lands { Land }
 import ./sketch { named, sketch }
@@ -52,11 +53,68 @@ test "a death widows nobody if vows had ended the marriage, unless the two wed a
   has_wed_again = each(false, true)
   if has_wed_again { world.wed(will, wilma, family.player) }
 
-  // Only the death is looked at, and not the successions that follow Will's.
+  expect stops_for_death(edit world, each(will, wilma)) == has_wed_again
+}
+
+// Buries someone, and looks only at the death, and not at any successions that follow it.
+fn stops_for_death(edit world: World, person: Id) -> Bool {
   first = world.chronicle.size
-  world.bury(each(will, wilma), :illness)
-  expect calls_for_attention(world, Outlook.new(world), world.chronicle[first..first + 1])
-    == has_wed_again
+  world.bury(person, :illness)
+  calls_for_attention(world, Outlook.new(world), world.chronicle[first..first + 1])
+}
+
+test "a man is widowed by his wife's death, and not by that of an earlier wife in vows" {
+  var world = quiet_world(10)
+  (will, wilma) = (named(world.tree, "Will"), named(world.tree, "Wilma"))
+  world.wed(will, wilma, family.player)
+  world.cloister(wilma)
+  world.wed_gentry(will)
+  expect stops_for_death(edit world, world.person(will).marriage?.spouse else panic("he's wed"))
+  expect not stops_for_death(edit world, wilma)
+}
+
+test "vows that came before a betrothal's wedding don't hide a widowing" {
+  var world = quiet_world(19)
+  (suitor, sought) = (named(world.tree, "Wanda"), named(world.tree, "Ed"))
+  world.cloister(suitor)
+  world.bring_home(suitor)
+  world.betroth(Betrothal { suitor, sought, children: sketch.royal })
+  while world.is_promised(sought) {
+    world.end_year()
+    world.keep_betrothals()
+  }
+
+  expect stops_for_death(edit world, sought)
+}
+
+test "after any weddings, vows and homecomings, a death is a widowing just if it ends a marriage" {
+  set_time_limit(120s)
+  var rng = random.new(each(0..100)), tree = sketch.empty_tree()
+  rex = tree.add_stranger("Rex", :male, sketch.royal, 0)
+  people = List.filled_by(6, at => {
+    tree.add_stranger(
+      "P{at}",
+      family.Sex.all[at % 2],
+      if at < 4 { family.player } else { sketch.other },
+      0,
+    )
+  })
+
+  var world = World.new(30, tree, Land.all.map(_ => rex))
+  for _ in 0..60 {
+    (id, other) = (people[rng.below(6)], people[rng.below(6)])
+    person = copy world.person(id)
+    if person.died is not none { continue }
+    match rng.below(12) {
+      0 => expect stops_for_death(edit world, id)
+        == (person.marriage is some(marriage) and is_ours(world, marriage.spouse))
+      1 | 2 if person.vowed is none => world.cloister(id)
+      3 | 4 if person.is_in_vows() => world.bring_home(id)
+      else => if world.tree.impediment(id, other, world.year) is none {
+        world.wed(id, other, family.player)
+      }
+    }
+  }
 }
 
 test "a Wren or a rival's heir who turns 16 is news, but calls for attention only if unpromised" {
