@@ -17,6 +17,7 @@
 11. Nobody takes vows twice.
 12. If I leave by `q`, `Q`, Ctrl-C, SIGTERM, SIGHUP, SIGINT, SIGQUIT or a closed terminal, and my folder can be written to, my play is saved or rescued, unless I said yes to losing it.
 13. When someone of my house comes of age, the news on an 80 by 24 screen names them or counts them.
+14. `n` takes a death for a widowing only if the two were married until that death.
 
 ## Other rules
 - The laws are stated in full in src/lands.stet, and shown by `l`. Three counties have laws too, and bring gold, but aren't needed to win.
@@ -49,7 +50,7 @@
 - When fewer than eight houses are left, a landless one is raised.
 - A preview says if it would win or lose the campaign. Like a real year, it takes no more deaths once one has gathered every crown.
 - No order is taken during a preview, and a preview is never saved.
-- `n` passes at most ten years. It stops for a widowed man of the player's house at any age, and for a widow under 45. Someone who has come home isn't widowed by the death of the spouse whom their vows left, nor the other way round.
+- `n` passes at most ten years. It stops for a widowed man of the player's house at any age, and for a widow under 45. Once vows have ended a marriage, neither is widowed by the other's death, in the cloister or after coming home.
 - `n` doesn't stop when someone who is promised turns 16, whether they're the player's or a rival. The news says that they came of age, even if `n` passed that year by.
 - `e` lists the unwed of other houses who hold a crown or are among the first five in line for one, the best claims first. Men of 45 or more come after everyone else. Women of 45 or more are left out, as the screen says, but can still be proposed to.
 - On any screen but the court, `q` goes back, as Esc does.

@@ -86,12 +86,12 @@ pub fn calls_for_attention(world: World, outlook: Outlook, entries: [Entry]) -> 
   })
 }
 
-// Whether one of these two has come home since the dead one's last wedding. Nobody comes home
-// married, so then the death has widowed nobody.
+// Whether one of these two has taken vows since the dead one's last wedding. That ended the
+// marriage, so then the death has widowed nobody.
 fn were_parted_by_vows(world: World, dead: Id, spouse: Id) -> Bool {
   for entry in reverse world.chronicle {
     match entry.event {
-      :homecoming(id) if id == dead or id == spouse => return true
+      :vows(id) if id == dead or id == spouse => return true
       :wedding(a, b, _) if a == dead or b == dead => return false
       :betrothal_ended(betrothal, :wedding) if betrothal.binds(dead) => return false
       else => {}
