@@ -106,6 +106,7 @@ Here and for betrothals, the proofs take a house's reasons, and the prices of vo
 - The campaign counts as won just when one member of your house holds every crown. It's lost just when someone else does, or nobody of your house is left alive and out of the cloister.
 
 **Saving**
+- Any change to the campaign counts as unsaved play until a save is noted. That one is only noted once it has succeeded, and that `Q` then asks, are only tested.
 - Saving beside a changed file never replaces any file, and if it succeeds, the campaign is in a new one. When that happens, which name is picked and the message are only tested.
 
 ## What's checked as it runs
@@ -123,6 +124,8 @@ Here and for betrothals, the proofs take a house's reasons, and the prices of vo
 - That a year stops at the death that gathers every crown.
 - That a saved campaign goes on exactly as it would have, survives a crash, and is never written over a file that can't be read. Older saves still load, and their past successions are explained as they were dealt.
 - That a file which something else wrote is left alone, and that Ctrl-C, a signal or a lost terminal then saves the campaign beside it.
+- That every way of leaving keeps what the screen last showed, unless you said yes to losing it. The built game is also stopped with thousands of keys waiting, and stopped twice in a row. That a missing folder is refused.
+- That the news names or counts each of your house who comes of age, and that `n` takes a death for a widowing just if it ended a marriage.
 - That a save with one number changed, and its checksum redone, is refused or else plays with no panic. That's tried with seven wrong values for each number of a small save, and for a sample of a real one's.
 - The screens, with chosen and random keys.
 - That the game can be won. A simple scripted player, who makes no betrothals, does so within 500 years in about three fifths of its campaigns (61 of the first 100 seeds), and the tests replay one of them.

@@ -28,7 +28,7 @@ Options is cli.Cli { file as "FILE" }
 // The limits allow any file, so this says how little is done with that.
 claim never uses files except [files.read, io.update, io.save_new]
 
-// A campaign is only written while no signal can end the program on the spot.
+// A campaign is only written while signals are being caught.
 claim before io.update(_, _, _, _) inside sockets.ignore_signals { true }
 claim before io.save_new(_, _) inside sockets.ignore_signals { true }
 
