@@ -34,7 +34,7 @@ If you've played since the last save, `Q` asks first. `y` or `Y` then quits, Ctr
 
 Ctrl-C, SIGTERM, SIGHUP, SIGINT, SIGQUIT or a lost terminal also saves a campaign that has been played. If something else has changed its file, such as a second copy of the game, that file is left alone. The campaign goes beside it, in `crowns.save.rescued`, or `.rescued2` and so on if that's taken, and standard error says where. Open it like any save, as in `tmp/main crowns.save.rescued`.
 
-A campaign won't start in a folder that's missing. But play since the last save can still be lost to a disk that fails, or to a folder that goes away later or can't be written to. It can also be lost if a signal comes while the terminal is stalled, and takes none of the game's output.
+A campaign won't start in a folder that's missing. But play since the last save can still be lost to a disk that fails, or to a folder that goes away later or can't be written to. A signal can also lose it if the terminal stays open and takes no output for five seconds after that signal.
 
 ## Betrothals
 Two nobles may be betrothed if only age keeps them from marrying, neither is promised, and they were born at most ten years apart. `p` works for children too, and lists betrothals last, each with its wedding year. A house weighs one as it would that wedding today, but with the couple's ages at the wedding, and refuses on the same grounds. The children's house is agreed now, and you pay any price now. A dowry is fixed now, and comes at the wedding. Within your house it's free.
