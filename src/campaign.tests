@@ -19,6 +19,8 @@ fn staged(gold: Size, seed: Int = 1) -> Campaign {
   Campaign { world: World.new(28, tree, rulers), gold, dice: random.new(seed) }
 }
 
+pub fn with_gold(game: Campaign, gold: Size) -> Campaign { Campaign { ..game, gold } }
+
 fn Campaign.id(self, name: Str) -> Id { named(@world.tree, name) }
 
 fn Campaign.offer(self, suitor: Str, sought: Str) -> Match {

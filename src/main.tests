@@ -8,8 +8,10 @@ import system { FakeDisk, FakeEnv, FakeLog, FakeStdin, FakeStdout }
 import tasks
 import unix { FakeTerminal }
 import extra/tui
+import ./lands { Land }
 import ./playing { down, escape }
 import ./seven
+import ./world { World }
 
 with Env = FakeEnv.new(),
   Fs, Disk, FileInfo, FileControl = FakeDisk.new(),
@@ -115,6 +117,49 @@ test "a preview is never saved" {
   var slot = Slot.new("crowns.save")
   game = slot.load() else panic("it was saved")
   expect not game.world.chronicle.any(entry => entry.event is :death(_, :supposed))
+}
+
+test "a preview is just as it was after Q and Esc" {
+  var unasked = playing.seat(seven.new_game())
+  expected = unasked.press(" 1rx")
+  expect expected.contains("Year 1001") and expected.contains("If Osric died")
+  expect play_seven([" 1rx", "Q", escape, "\x03"]) == 130 and last_screen() == expected
+}
+
+test "S saves the real world during a preview, which stays on the screen" {
+  run_as_written()
+  Env.arguments = ["new.save", "--seed", "7"]
+  Stdin.after(1s, "{escape} 1rxQ{escape}S")
+
+  // A key would clear the notice. The signal saves too, so the file is read before it comes.
+  Signals.after(3s, :term)
+  _ = run_while(() => {
+    var slot = Slot.new("new.save")
+    world = (slot.load() else panic("it was saved")).world
+    expect world.year == 1001 and world.person(seven.who("Osric")).died is none
+  })
+
+  expect last_screen().contains("Saved.") and last_screen().contains("If Osric died")
+}
+
+test "vows that give a rival every crown lose the campaign, and Q asks on that page too" {
+  run_as_written()
+  (imogen, ferrant) = (seven.who("Imogen"), seven.who("Ferrant"))
+  rulers = Land.all.map(land => if land is :elsmere { imogen } else { ferrant })
+  world = World.new(1000, seven.new_game().world.tree, rulers)
+  var slot = Slot.new("crowns.save")
+  slot.save(campaign.with_gold(Campaign.in_world(world, 1), 1000))
+  (keys, is_asking) = each(("", false), ("Q", true), ("Qj", false))
+  Stdin.after(1s, "2rvy{keys}")
+  Stdin.after(2s, "\x03")
+  expect main() == 130
+  page = last_screen().words().list().join(" ")
+  expect page.contains(question) == is_asking
+  expect is_asking
+    or (page.contains("─ Defeat ─")
+      and page.contains(
+        "After 0 years, every crown of Orrowen is gathered, but it's Ferrant Corvane who wears them."
+      ))
 }
 
 test "the game stays open if it can't be saved" {

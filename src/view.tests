@@ -1,21 +1,10 @@
 import random
 import ./campaign { Campaign }
-import ./playing { down, escape, left, right, seat, small_court, up }
+import ./playing { down, escape, left, page_down, page_up, right, seat, small_court, up }
 import ./seven
 
-const keys: List<Text> = [
-  up,
-  down,
-  down,
-  left,
-  right,
-  escape,
-  "\r",
-  "\r",
-  "\t",
-  "\x1b[5~",
-  "\x1b[6~",
-] + "1234567890 nfmsobuuxxxwpptvyehcl?rqB".char_list().map(key => "{key}")
+const keys: List<Text> = [up, down, down, left, right, escape, "\r", "\r", "\t", page_up, page_down]
+  + "1234567890 nfmsobuuxxxwpptvyehcl?rqB".char_list().map(key => "{key}")
 
 test "no run of keys breaks a screen, at any size, or lets a preview change the campaign" (
   seed: u32,

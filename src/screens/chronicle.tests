@@ -16,6 +16,18 @@ test "the chronicle tells of a succession, and leads to the people in it" {
   expect at.selected_after("tt" + playing.down + "\r") == "Hal"
 }
 
+test "t takes the chronicle from great events to everything, and round again" {
+  var at = seat(seven.new_game())
+  for (key, shown) in [
+    ("c", "great events"),
+    ("t", "great events, and your house"),
+    ("t", "everything"),
+    ("t", "great events"),
+  ] {
+    expect at.press(key).contains("Chronicle of Orrowen: {shown} ─")
+  }
+}
+
 test "n skips years until there's news" {
   var at = seat(Campaign.new(2))
   for _ in 0..12 {

@@ -189,3 +189,30 @@ test "a preview of many deaths lists every betrothal that they'd end" {
   seat.session.resize((80, 40))
   expect seat.press("").count("gold back") == 6
 }
+
+test "a child can't take vows, and has no spouse to go to" {
+  var seat = playing.seat(seven.new_game())
+  expect seat.press_on("Rohese", "v").contains("They have to be 16 first.")
+  expect seat.press("s").contains("They've never married.")
+}
+
+test "the dead can't be tried out as dead, or proposed for" {
+  var seat = playing.seat(seven.new_game())
+  expect seat.press("of")
+    .lines()
+    .any(row => row.contains("─ Caspar Wren, ") and row.contains("–988"))
+  expect seat.press("x").contains("They're dead already.") and seat.app.preview is none
+  expect seat.press("p").contains("The dead and the cloistered are past such things.")
+}
+
+test "a preview says so if no land would change hands" {
+  var seat = playing.seat(seven.new_game())
+  screen = seat.press_on("Merrick", "x")
+  expect screen.contains("If Merrick died") and screen.contains("No land would change hands.")
+}
+
+test "the court's footer names four more keys from 120 columns on" {
+  (columns, last) = each((119, "q quit"), (120, "q quit  n skip  u unwed  v vows  c chronicle"))
+  var seat = playing.seat(seven.new_game(), (columns, 24))
+  expect seat.press("").lines()[23].trim().ends_with(last)
+}

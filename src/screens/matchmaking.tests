@@ -133,3 +133,22 @@ test "a grown woman who is promised to a boy is no longer anyone's bride" {
   expect seat.press("\r").contains("136 gold")
   expect not rows_for(seat.app.game, "Jarl").any(row => row.contains("Una Corvane"))
 }
+
+test "t keeps the chosen row, and Enter weds the couple on the new terms" {
+  var seat = playing.seat(seven.new_game())
+  expect seat.press_on("Merrick", "p{down}")
+    .lines()
+    .any(row => row.contains("Emma Corvane") and row.contains("asks 12 gold"))
+  screen = seat.press("t")
+  expect screen.lines().any(row => row.contains("Emma Corvane") and row.contains("gives 6 gold"))
+  expect screen.contains("give a dowry of 6 gold.")
+  expect seat.press("\r").contains("156 gold")
+  expect seat.press("ct").contains("Merrick Wren weds Emma Corvane, children named Corvane")
+}
+
+test "the envoy has nobody to ask about a match within the house" {
+  var seat = playing.seat(seven.new_game())
+  expect seat.press_on("Merrick", "p{down.repeat(3)}")
+    .contains("Both are of your house, so there's nobody to ask.")
+  expect seat.press("\r").contains("Merrick Wren weds Thyra Wren")
+}

@@ -1,7 +1,7 @@
 import /src/campaign { Campaign }
 import /src/diplomacy
 import /src/lands { Land }
-import /src/playing { down, left, right, small_court }
+import /src/playing { down, left, page_down, page_up, right, small_court }
 import /src/seven
 import /src/sketch { named, sketch }
 import /src/world { World }
@@ -134,4 +134,25 @@ test "u skips the promised" {
   if is_promised { game.betroth(seven.offer("Jarl", "Fenna", "Jarl")) }
   var seat = playing.seat(game)
   expect List.filled_by(10, _ => seat.selected_after("u")).has("Jarl") == not is_promised
+}
+
+test "Page Down and Page Up move ten rows in h and e, and stop at the ends" {
+  (keys, name) = each(
+    ("h{page_down}", "Rohese Wren"),
+    ("h{page_down}{page_up}", "Rhian Wren"),
+    ("e{page_down}", "Dagny Corvane"),
+  )
+  var seat = playing.seat(seven.new_game())
+  expect rows_of(seat.press("h")).size == 9
+  expect rows_of(seat.press("qe"))[10].contains("Dagny Corvane")
+  _ = seat.press("q{keys}\r")
+  expect seat.app.world().tree.full_name(seat.app.person) == name
+}
+
+test "h gives each rival house's temper and lands, and goes round past the unwed heirs" {
+  var seat = playing.seat(seven.new_game())
+  expect seat.press("h{right}").contains("A proud house, jealous of its name. It holds Varn.")
+  expect seat.press(right).contains("An ambitious house, hungry for claims. It holds Elsmere.")
+  expect seat.press("qh{left}").contains("Unwed heirs")
+  expect seat.press(left).contains("House Harrow, oldest first")
 }
