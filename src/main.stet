@@ -106,26 +106,6 @@ fn Sitting.save(edit self) -> Bool {
   true
 }
 
-// The player can't be asked what to do any more, so if the file has been changed, this saves beside
-// it. That still counts as a failure.
-fn Sitting.save_or_rescue(edit self) {
-  @slot.save(@app.game) catch e {
-    cause: LogLine = match e {
-      saves.Problem(_) => "something else has changed the file"
-      io.Error(error) if saves.is_obstructed(error) => "{error}"
-      io.Error(error) => fail Failure { message: "can't save the campaign: {error}" }
-    }
-
-    rescued = @slot.rescue(@app.game) catch error {
-      fail Failure {
-        message: "can't save the campaign: {cause}, and saving beside it failed too: {error}",
-      }
-    }
-
-    fail Failure { message: "{cause}, so the campaign is saved in {rescued}" }
-  }
-}
-
 fn play(edit sitting: Sitting) -> ui.Ending {
   var ending = ui.Ending.interrupted, trouble: LogLine? = none
   {
@@ -147,7 +127,9 @@ fn play(edit sitting: Sitting) -> ui.Ending {
   }
 
   // Nothing is lost to Ctrl-C, a signal or a terminal that has gone away.
-  if sitting.app.progress is not :unplayed and not sitting.has_quit { sitting.save_or_rescue() }
+  if sitting.app.progress is not :unplayed and not sitting.has_quit {
+    sitting.slot.save_or_rescue(sitting.app.game) catch e { fail Failure { message: "{e}" } }
+  }
 
   if trouble is some(message) { fail Failure { message } }
   ending

@@ -24,16 +24,33 @@ Problem is Shown {
   }
 }
 
+// Why `save_or_rescue` didn't leave the campaign in its own file.
+pub type Mishap =
+  | not_saved(io.Error)
+  | rescued(cause: LogLine, Path)
+  | not_rescued(cause: LogLine, io.Error)
+
+Mishap is Shown {
+  fn text(self) -> LogLine {
+    match self {
+      :not_saved(error) => "can't save the campaign: {error}"
+      :rescued(cause, path) => "{cause}, so the campaign is saved in {path}"
+      :not_rescued(cause, error) =>
+        "can't save the campaign: {cause}, and saving beside it failed too: {error}"
+    }
+  }
+}
+
 // `known` has what the file held when it was last read or saved, and what each save since then
 // tried to write, as one that fails may still have replaced it.
 pub type Slot { path: Path, known: List<List<u8>> = [] }
 
 pub fn Slot.new(path: Path) -> Slot { Slot { path } }
 
-// Returns the folder that a campaign of this name would be saved or rescued in, if it's missing.
+// Returns the folder that a campaign of this name would be saved in, if it's missing.
 pub fn missing_folder(file: Setting) -> Setting? {
-  // The suffix makes this a file's name, even if it ended in a slash or a dot.
-  beside: Setting = "{file}.rescued"
+  // Any suffix makes this a file's name, even if it ended in a slash or a dot.
+  beside: Setting = "{file}.suffix"
   folder = beside.parent_folder()
   _ = io.real_path("{folder}") catch error {
     if error.reason is :missing { return folder }
@@ -65,8 +82,23 @@ pub fn Slot.save(edit self, game: Campaign) {
   @known = [contents]
 }
 
+// This is for when the player can't be asked what to do any more. If the file has been changed, it
+// saves beside it, which still counts as a failure.
+pub fn Slot.save_or_rescue(edit self, game: Campaign) {
+  @save(game) catch e {
+    cause: LogLine = match e {
+      Problem(_) => "something else has changed the file"
+      io.Error(error) if is_obstructed(error) => "{error}"
+      io.Error(error) => fail Mishap.not_saved(error)
+    }
+
+    path = @rescue(game) catch error { fail Mishap.not_rescued(cause, error) }
+    fail Mishap.rescued(cause, path)
+  }
+}
+
 // Whether a save may have failed because the file's name now leads to something that can't be read.
-pub fn is_obstructed(error: io.Error) -> Bool {
+fn is_obstructed(error: io.Error) -> Bool {
   error.reason is :denied | :is_folder | :not_file | :not_folder | :invalid | :changed
 }
 
