@@ -1,6 +1,9 @@
 // crowns [FILE] [--seed N]
 //
 // Plays the campaign that's saved in FILE, or starts one.
+//
+// Rule 12 of NOTES.md says that leaving loses no play. S, q and Q are in `save_or_quit`. Any other
+// way of leaving just ends `run_screen`, and then `play` saves.
 import cli
 import io
 import screen_io { ScreenIo }
@@ -40,9 +43,26 @@ const time_to_stop = 5s
 // No key uses Alt, so Esc and a key right behind it are read as two.
 const ui_options = ui.Options { uses_alt: false }
 
-type Sitting { app: App, slot: Slot, is_asking_to_quit: Bool = false, has_quit: Bool = false }
+// `has_quit` means that the player left by q or Q, and so has settled what's to be saved. ui.Ending
+// can't tell us that, since `run_screen` also calls ui.quit after a signal, and since there's no
+// Ending if the terminal fails.
+type Stage = playing | asking_to_quit | has_quit
 
+type Sitting { app: App, slot: Slot, stage: Stage = :playing }
+
+// How the screen came to close.
+type Closing = quit | interrupted | terminal_failed(reason: LogLine)
+
+// Why a campaign can't be begun.
 type Failure { message: LogLine }
+
+fn main() -> u8 {
+  options = cli.read<Options>("crowns") catch e { return cli.report(e) }
+  var sitting = begin(options) catch failure { return report(failure.message) }
+
+  // The screen catches these while it's up. After that, they mustn't cut the last steps short.
+  sockets.ignore_signals(stop_signals, () => play(edit sitting))
+}
 
 fn begin(options: Options) -> Sitting {
   file: Setting = if options.file is some(named) { named.setting() } else { "crowns.save" }
@@ -67,13 +87,49 @@ fn begin(options: Options) -> Sitting {
   Sitting { app, slot }
 }
 
+// Returns the exit status.
+fn play(edit sitting: Sitting) -> u8 {
+  closing = run_screen(edit sitting)
+  if sitting.is_owed_a_save() {
+    sitting.slot.save_or_rescue(sitting.app.game) catch mishap { return report("{mishap}") }
+  }
+
+  match closing {
+    :quit => 0
+    :interrupted => 130  // as a shell reports Ctrl-C
+    :terminal_failed(reason) => report("can't use the terminal: {reason}")
+  }
+}
+
+// Nothing is lost to Ctrl-C, a signal or a terminal that has gone away.
+fn Sitting.is_owed_a_save(self) -> Bool {
+  @stage is not :has_quit and @app.progress is not :unplayed
+}
+
+fn run_screen(edit sitting: Sitting) -> Closing {
+  (ending, received) = terminal.full_screen(time_to_stop, screen => with ScreenIo = screen.io() {
+    ui.run(edit sitting, ui_options, (edit draft, edit provider) => with ui.View = edit provider {
+      show(edit draft)
+
+      // A signal is only noticed at a wait, and there's none between keys that arrive together.
+      if not tasks.yield_now() { ui.quit() }
+    })
+  }) catch e {
+    return :terminal_failed("{e}")
+  }
+
+  // If a signal stopped the program, it exits by that signal once main has returned.
+  if received is some(signal) { Signals.exit_with_signal(signal) }
+
+  if ending is :quit and received is none { :quit } else { :interrupted }
+}
+
 // The question isn't one of the app's screens, so that it leaves the open one just as it was.
 fn show(edit sitting: Sitting) {
-  if sitting.is_asking_to_quit {
+  if sitting.stage is :asking_to_quit {
     view.header(sitting.app)
     if quitting.ask() is some(is_yes) {
-      sitting.is_asking_to_quit = false
-      if is_yes { sitting.quit() }
+      if is_yes { sitting.quit() } else { sitting.stage = :playing }
     }
   } else {
     view.show(edit sitting.app)
@@ -86,12 +142,12 @@ fn save_or_quit(edit sitting: Sitting) {
   if is_typed('S') { _ = sitting.save() }
   if is_typed('q') and sitting.save() { sitting.quit() }
   if is_typed('Q') {
-    if sitting.app.progress is :unsaved { sitting.is_asking_to_quit = true } else { sitting.quit() }
+    if sitting.app.progress is :unsaved { sitting.stage = :asking_to_quit } else { sitting.quit() }
   }
 }
 
 fn Sitting.quit(edit self) {
-  @has_quit = true
+  @stage = :has_quit
   ui.quit()
 }
 
@@ -106,47 +162,4 @@ fn Sitting.save(edit self) -> Bool {
   true
 }
 
-fn play(edit sitting: Sitting) -> ui.Ending {
-  var ending = ui.Ending.interrupted, trouble: LogLine? = none
-  {
-    (ended, received) = terminal.full_screen(time_to_stop, screen => with ScreenIo = screen.io() {
-      ui.run(edit sitting, ui_options, (edit draft, edit provider) => with ui.View = edit provider {
-        show(edit draft)
-
-        // A signal is only noticed at a wait, and there's none between keys that arrive together.
-        if not tasks.yield_now() { ui.quit() }
-      })
-    })
-
-    ending = if received is none { ended } else { :interrupted }
-
-    // If a signal stopped the program, it exits by that signal once main has returned.
-    if received is some(signal) { Signals.exit_with_signal(signal) }
-  } catch e {
-    trouble = "can't use the terminal: {e}"
-  }
-
-  // Nothing is lost to Ctrl-C, a signal or a terminal that has gone away.
-  if sitting.app.progress is not :unplayed and not sitting.has_quit {
-    sitting.slot.save_or_rescue(sitting.app.game) catch e { fail Failure { message: "{e}" } }
-  }
-
-  if trouble is some(message) { fail Failure { message } }
-  ending
-}
-
-fn report(failure: Failure) -> u8 { io.report(1, "crowns: {failure.message}") }
-
-fn main() -> u8 {
-  options = cli.read<Options>("crowns") catch e { return cli.report(e) }
-  var sitting = begin(options) catch failure { return report(failure) }
-
-  // The screen catches these while it's up. After that, they mustn't cut the last steps short.
-  sockets.ignore_signals(stop_signals, () => {
-    ending = play(edit sitting) catch failure { return report(failure) }
-    match ending {
-      :quit => 0
-      :interrupted => 130  // as a shell reports Ctrl-C
-    }
-  })
-}
+fn report(message: LogLine) -> u8 { io.report(1, "crowns: {message}") }
