@@ -17,12 +17,12 @@ pub fn Betrothal.partner_of(self, id: Id) -> Id {
 }
 
 // If only one of the couple is of the player's house, that's the suitor.
-pub fn Betrothal.is_ours(self, tree: Tree) -> Bool { tree.people[@suitor].house == family.player }
+pub fn Betrothal.is_ours(self, tree: Tree) -> Bool { tree.people[@suitor].is_ours() }
 
 // The rival house that the player would offend by breaking it.
 pub fn Betrothal.jilted_house(self, tree: Tree) -> HouseId? {
-  house = tree.people[@sought].house
-  if house == family.player { none } else { house }
+  sought = tree.people[@sought]
+  if sought.is_ours() { none } else { sought.house }
 }
 
 pub fn Betrothal.year(self, tree: Tree) -> Int { wedding_year(tree, @suitor, @sought) }

@@ -77,11 +77,7 @@ pub fn outcome(world: World) -> Outcome? {
   }
 
   if world.sovereign() is some(sovereign) {
-    return if world.person(sovereign).house == family.player {
-      :won(sovereign)
-    } else {
-      :beaten(sovereign)
-    }
+    return if world.is_ours(sovereign) { :won(sovereign) } else { :beaten(sovereign) }
   }
 
   if world.members(family.player).is_empty() { :extinct } else { none }
@@ -109,7 +105,7 @@ pub fn Campaign.advance(edit self) {
 
 // What the house of the one who is sought would answer. The player's own house needs no persuading.
 pub fn reply_to(world: World, outlook: Outlook, offer: Match) -> Reply {
-  if world.person(offer.sought).house == family.player { return :gives_dowry(0) }
+  if world.is_ours(offer.sought) { return :gives_dowry(0) }
   diplomacy.appraise(world, outlook, offer.sought, offer.suitor, offer.children).reply()
 }
 
@@ -347,7 +343,7 @@ pub fn Campaign.check_membership(self, person: Id) {
 
 fn Campaign.check_house(self, person: Id) {
   if outcome(@world) is not none { fail Objection.game_over }
-  if person.house != family.player { fail Objection.not_yours }
+  if not person.is_ours() { fail Objection.not_yours }
 }
 
 fn Campaign.pay(edit self, price: Size) {

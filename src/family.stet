@@ -263,6 +263,9 @@ pub fn Person.is_in_vows(self) -> Bool {
   @died is none and @vowed is not none and @came_home is none
 }
 
+// Whether they're of the player's house.
+pub fn Person.is_ours(self) -> Bool { @house == player }
+
 pub fn Person.age(self, year: Year) -> Int { year - @born }
 
 pub fn Person.parents(self) -> List<Id> {

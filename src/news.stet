@@ -26,12 +26,12 @@ pub fn subject(event: Event) -> Id? {
 pub fn weight(world: World, event: Event) -> Weight {
   match event {
     :succession(_, _) | :house_raised(_) | :house_ended(_) | :plague => :great
-    :birth(id) | :death(id, _) | :vows(id) | :homecoming(id) => if is_ours(world, id) {
+    :birth(id) | :death(id, _) | :vows(id) | :homecoming(id) => if world.is_ours(id) {
       :family
     } else {
       :common
     }
-    :wedding(a, b, _) => if is_ours(world, a) or is_ours(world, b) { :family } else { :common }
+    :wedding(a, b, _) => if world.is_ours(a) or world.is_ours(b) { :family } else { :common }
     :betrothal(betrothal) | :betrothal_ended(betrothal, _) => if betrothal.is_ours(world.tree) {
       :family
     } else {
@@ -39,8 +39,6 @@ pub fn weight(world: World, event: Event) -> Weight {
     }
   }
 }
-
-pub fn is_ours(world: World, id: Id) -> Bool { world.person(id).house == family.player }
 
 pub fn is_our_betrothal(world: World, event: Event) -> Bool {
   event is :betrothal(betrothal) | :betrothal_ended(betrothal, _) and betrothal.is_ours(world.tree)
@@ -51,7 +49,7 @@ pub fn is_our_betrothal(world: World, event: Event) -> Bool {
 pub fn debutants(world: World, outlook: Outlook) -> List<Id> {
   world.tree.living().filter(
     id => world.age(id) == family.age_of_consent
-      and (is_ours(world, id)
+      and (world.is_ours(id)
         or (world.person(id).is_single_adult(world.year) and outlook.is_crowned_or_heir(id)))
   )
 }
@@ -60,7 +58,7 @@ pub fn debutants(world: World, outlook: Outlook) -> List<Id> {
 pub fn young_heirs(world: World, outlook: Outlook) -> List<Id> {
   world.tree.living().filter(
     id => world.age(id) == rivals.age_of_betrothal
-      and not is_ours(world, id)
+      and not world.is_ours(id)
       and not world.is_promised(id)
       and outlook.is_crowned_or_heir(id)
   )
@@ -75,9 +73,9 @@ pub fn calls_for_attention(world: World, outlook: Outlook, entries: [Entry]) -> 
   }
 
   entries.any(entry => match entry.event {
-    :succession(occasion, _) => occasion.land.is_crown or is_ours(world, occasion.ruler)
+    :succession(occasion, _) => occasion.land.is_crown or world.is_ours(occasion.ruler)
     :death(id, _) => world.person(id).former_spouse is some(spouse)
-      and is_ours(world, spouse)
+      and world.is_ours(spouse)
       and world.person(spouse).is_single_adult(world.year)
       and (world.person(spouse).sex is :male or world.age(spouse) < 45)
       and not were_parted_by_vows(world, id, spouse)

@@ -32,7 +32,7 @@ test "the end or the wedding of a betrothal calls for attention just if it's the
     }
   }
 
-  expect stops(world) == is_ours(world, suitor)
+  expect stops(world) == world.is_ours(suitor)
 }
 
 test "a widowed man of the player's calls for attention at any age, and a woman until 45" {
@@ -107,7 +107,7 @@ test "after any weddings, vows and homecomings, a death is a widowing just if it
     if person.died is not none { continue }
     match rng.below(12) {
       0 => expect stops_for_death(edit world, id)
-        == (person.marriage is some(marriage) and is_ours(world, marriage.spouse))
+        == (person.marriage is some(marriage) and world.is_ours(marriage.spouse))
       1 | 2 if person.vowed is none => world.cloister(id)
       3 | 4 if person.is_in_vows() => world.bring_home(id)
       else => if world.tree.impediment(id, other, world.year) is none {

@@ -177,7 +177,7 @@ fn World.release_the_crowned(edit self) {
     }
 
     ruler = @ruler(land)
-    if ruler.house != family.player
+    if not ruler.is_ours()
         and @betrothal_of(ruler) is some(betrothal)
         and betrothal.children != ruler.house {
       @release(ruler, :crown(ruler))

@@ -66,7 +66,7 @@ spec fn is_among_rivals(world: World, made: Betrothal) -> Bool {
 
 fn may_be_betrothed(world: World, id: Id) -> Bool {
   person = world.person(id)
-  person.house != family.player and person.marriage is none and world.age(id) >= age_of_betrothal
+  not person.is_ours() and person.marriage is none and world.age(id) >= age_of_betrothal
 }
 
 fn is_on_the_market(world: World, id: Id) -> Bool {

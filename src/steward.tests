@@ -19,8 +19,6 @@ pub fn play_year(edit game: Campaign) {
   game.advance()
 }
 
-fn is_ours(world: World, id: Id) -> Bool { world.person(id).house == family.player }
-
 fn is_marriageable(world: World, id: Id) -> Bool {
   person = world.person(id)
   world.is_free_to_marry(id)
@@ -45,7 +43,7 @@ fn best_offer(game: Campaign, outlook: Outlook) -> Match? {
   world = game.world
   singles = world.tree.living().filter(id => is_marriageable(world, id))
   var best: Match? = none, best_value = 0
-  for suitor in singles.filter(id => is_ours(world, id)) {
+  for suitor in singles.filter(id => world.is_ours(id)) {
     own = outlook.birthright(world, suitor)
     for sought in singles {
       if world.tree.impediment(suitor, sought, world.year) is not none { continue }
@@ -56,7 +54,7 @@ fn best_offer(game: Campaign, outlook: Outlook) -> Match? {
         :gives_dowry(_) => 0
       }
 
-      value = if is_ours(world, sought) {
+      value = if world.is_ours(sought) {
         3 * min(own, outlook.birthright(world, sought)) - 40
       } else {
         gain = prize(world, outlook, sought)

@@ -262,6 +262,8 @@ pub fn World.person(self, id: Id) -> read Person { @tree.people[id] }
 
 pub fn World.age(self, id: Id) -> Int { id.age(@year) }
 
+pub fn World.is_ours(self, id: Id) -> Bool { id.is_ours() }
+
 pub fn World.ruler(self, land: Land) -> Id { @reigns[Int(land)].ruler }
 
 pub fn World.lands_of(self, person: Id) -> List<Land> {

@@ -50,8 +50,8 @@ pub fn latest_news(app: App, height: ui.Length) {
   entries = world.chronicle[app.news_from..]
     .filter(entry => not news.is_our_betrothal(world, entry.event))
     .sorted_by(entry => Int(news.weight(world, entry.event)))
-  ours = app.debutants.filter(id => news.is_ours(world, id)).map(id => debut(app, id))
-  theirs = app.debutants.filter(id => not news.is_ours(world, id)).map(id => debut(app, id))
+  ours = app.debutants.filter(id => world.is_ours(id)).map(id => debut(app, id))
+  theirs = app.debutants.filter(id => not world.is_ours(id)).map(id => debut(app, id))
   heirs: List<Line> = news.young_heirs(world, app.outlook).map(
     id => [name(world, id), strong(" turns {world.age(id)}")] + paint.standings(app.outlook, id)
   )

@@ -40,13 +40,9 @@ pub fn open(edit app: App) {
 // then betrothals. In each, the best claims come first.
 fn choices(app: App) -> List<Choice> {
   world = app.game.world
-  is_ours = world.person(app.person).house == family.player
+  is_ours = world.is_ours(app.person)
   people = world.tree.living()
-    .filter(id => if is_ours {
-      world.person(id).house != family.gentry
-    } else {
-      world.person(id).house == family.player
-    })
+    .filter(id => if is_ours { world.person(id).house != family.gentry } else { world.is_ours(id) })
     .sorted_by(
       id => (is_past_childbearing(world, id), -app.outlook.birthright(world, id), world.age(id))
     )
@@ -64,7 +60,7 @@ fn is_past_childbearing(world: World, id: Id) -> Bool {
 
 fn offer_with(app: App, candidate: Id, terms: Terms) -> Match {
   world = app.game.world
-  (suitor, sought) = if world.person(app.person).house == family.player {
+  (suitor, sought) = if world.is_ours(app.person) {
     (app.person, candidate)
   } else {
     (candidate, app.person)
@@ -161,7 +157,7 @@ fn envoys_report(app: App, choice: Choice, terms: Terms) {
   match chosen {
     none =>
       lines.push([plain("The gentry bring no claims, and the children always bear your name.")])
-    some(offer) if world.person(offer.sought).house == family.player => {
+    some(offer) if world.is_ours(offer.sought) => {
       lines.push([
         plain(
           "Both are of your house, so there's nobody to ask. Their children would join their claims."

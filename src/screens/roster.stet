@@ -30,7 +30,7 @@ fn listed(app: App, page: Page) -> List<Id> {
   if page is :house(house) { return world.members(house) + world.members_in_vows(house) }
 
   world.tree.living()
-    .filter(id => world.person(id).house != family.player and world.person(id).marriage is none)
+    .filter(id => not world.is_ours(id) and world.person(id).marriage is none)
     .filter(id => app.outlook.standings_of(id).any(each => each.land.is_crown))
     .filter(id => world.person(id).sex is :male or world.age(id) < old_age)
     .sorted_by(
