@@ -95,7 +95,7 @@ pub fn Campaign.advance(edit self) {
     @gold == old @gold + income(@world) + @world.gold_since(old @world.chronicle.size)
   }
 
-  if outcome(@world) is not none { fail Objection.game_over }
+  @check_not_over()
 
   first = @world.chronicle.size
   years.pass_year(edit @world, edit @dice, house => house != family.player, rivals_betroth: true)
@@ -156,7 +156,8 @@ pub fn Campaign.propose(edit self, offer: Match) {
       and is_affordable(reply_to(old @world, Outlook.new(old @world), offer), old @gold))
 
   Match { suitor, sought, children } = offer
-  @check_authority(suitor)
+  @check_not_over()
+  @check_ours_free_and_grown(suitor)
   if @world.impediment(suitor, sought) is some(impediment) { fail Objection.forbidden(impediment) }
 
   (price, dowry) = negotiate(@world, offer)
@@ -209,7 +210,8 @@ pub fn Campaign.betroth(edit self, offer: Match) {
       and is_affordable(reply_to(old @world, Outlook.new(old @world), offer), old @gold))
 
   Match { suitor, sought, children } = offer
-  @check_membership(suitor)
+  @check_not_over()
+  @check_ours_and_free(suitor)
   if @world.impediment_to_betrothal(suitor, sought) is some(impediment) {
     fail Objection.forbidden(impediment)
   }
@@ -230,10 +232,14 @@ pub fn Campaign.break_betrothal(edit self, person: Id) {
       and (old @world).person(person).house == family.player
       and (old @world).is_promised(person))
 
-  @check_membership(person)
-  if not @world.is_promised(person) { fail Objection.not_promised }
-
+  @check_breach(person)
   @world.break_betrothal(person)
+}
+
+pub fn Campaign.check_breach(self, person: Id) {
+  @check_not_over()
+  @check_ours_and_free(person)
+  if not @world.is_promised(person) { fail Objection.not_promised }
 }
 
 // Whether this is a grown and free member of the player's house.
@@ -255,7 +261,8 @@ pub fn Campaign.wed_gentry(edit self, person: Id) {
       and not (old @world).is_promised(person)
       and old @gold >= cost_of_gentry)
 
-  @check_authority(person)
+  @check_not_over()
+  @check_ours_free_and_grown(person)
   if person.marriage is not none { fail Objection.forbidden(:married) }
   if @world.is_promised(person) { fail Objection.forbidden(:promised) }
 
@@ -297,7 +304,8 @@ pub fn Campaign.cloister(edit self, person: Id) {
 }
 
 pub fn Campaign.check_vows(self, person: Id) {
-  @check_authority(person)
+  @check_not_over()
+  @check_ours_free_and_grown(person)
   if person.vowed is not none { fail Objection.vowed_before }
 }
 
@@ -326,24 +334,27 @@ spec fn is_ours_in_vows(world: World, id: Id) -> Bool {
 }
 
 pub fn Campaign.check_homecoming(self, person: Id) {
-  @check_house(person)
+  @check_not_over()
+  @check_ours(person)
   if not person.is_in_vows() { fail Objection.not_in_vows }
 }
 
-// The player only weds or cloisters grown members of their own house.
-pub fn Campaign.check_authority(self, person: Id) {
-  @check_membership(person)
-  if @world.age(person) < family.age_of_consent { fail Objection.forbidden(:under_age) }
+fn Campaign.check_not_over(self) {
+  if outcome(@world) is not none { fail Objection.game_over }
 }
 
-pub fn Campaign.check_membership(self, person: Id) {
-  @check_house(person)
+fn Campaign.check_ours(self, person: Id) {
+  if not person.is_ours() { fail Objection.not_yours }
+}
+
+fn Campaign.check_ours_and_free(self, person: Id) {
+  @check_ours(person)
   if not person.is_free() { fail Objection.forbidden(:not_free) }
 }
 
-fn Campaign.check_house(self, person: Id) {
-  if outcome(@world) is not none { fail Objection.game_over }
-  if not person.is_ours() { fail Objection.not_yours }
+fn Campaign.check_ours_free_and_grown(self, person: Id) {
+  @check_ours_and_free(person)
+  if @world.age(person) < family.age_of_consent { fail Objection.forbidden(:under_age) }
 }
 
 fn Campaign.pay(edit self, price: Size) {

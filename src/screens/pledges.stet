@@ -65,7 +65,7 @@ fn in_columns(cells: [Line]) -> Line {
 
 fn open_breach(edit app: App, betrothal: Betrothal) {
   if not app.is_ready_for_orders() { return }
-  app.game.check_membership(betrothal.suitor) catch objection { return app.report(objection) }
+  app.game.check_breach(betrothal.suitor) catch objection { return app.report(objection) }
   app.open(:breach(betrothal))
 }
 
