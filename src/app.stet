@@ -21,7 +21,7 @@ pub type Screen =
   | inquiry(Inquiry)
   | matchmaking(Terms)
   | roster(Page)
-  | pledges
+  | betrothals
   | breach(Betrothal)
   | vows
   | homecoming
@@ -261,7 +261,7 @@ pub fn App.give(edit self, order: Order) {
       old @game.gold,
       @game.gold,
     )
-    :betroth(offer) => campaign.is_pledged(
+    :betroth(offer) => campaign.has_made_betrothal(
       offer,
       campaign.reply_to(old @game.world, old @outlook, offer),
       old @game,
@@ -318,7 +318,7 @@ fn objection_text(objection: Objection) -> Text {
     :not_yours => "You can only give orders to your own house."
     :forbidden(:not_free) => "The dead and the cloistered are past such things."
     :forbidden(:married) => "They're already married."
-    :forbidden(:promised) => "They're already promised."
+    :forbidden(:betrothed) => "They're already promised."
     :forbidden(:under_age) => "They have to be {family.age_of_consent} first."
     :forbidden(:same_sex) => "The church only marries a man to a woman."
     :forbidden(:close_kin) => "They're too near in blood."
@@ -328,7 +328,7 @@ fn objection_text(objection: Objection) -> Text {
     :wrong_house => "The children have to take the name of a noble parent."
     :refused(refusal) => "They refuse: {refusal.text}."
     :too_poor(price) => "That would take {price} gold, which is more than you have."
-    :not_promised => "They aren't promised to anyone."
+    :not_betrothed => "They aren't promised to anyone."
     :not_in_vows => "They aren't in the cloister."
     :vowed_before => "They've come home from the cloister, and can't take vows again."
     :last_of_the_house => "The last of your house can't take vows."

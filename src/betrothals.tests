@@ -22,7 +22,7 @@ fn World.bar(self, a: Str, b: Str) -> Impediment? {
   found
 }
 
-fn World.promise(edit self, a: Str, b: Str, children: HouseId = royal) -> Betrothal {
+fn World.betroth_by_name(edit self, a: Str, b: Str, children: HouseId = royal) -> Betrothal {
   betrothal = Betrothal { suitor: @id(a), sought: @id(b), children }
   @betroth(betrothal)
   betrothal
@@ -39,18 +39,18 @@ test "two nobles may be betrothed if only age parts them, and by at most ten yea
 test "the promised can't marry or be promised to anyone else" {
   var world = nursery(26)
   expect world.impediment(world.id("Al"), world.id("Ina")) is none
-  _ = world.promise("Al", "Kira")
-  expect world.impediment(world.id("Al"), world.id("Ina")) == :promised
-  expect world.bar("Bo", "Kira") == :promised and not world.is_free_to_marry(world.id("Al"))
+  _ = world.betroth_by_name("Al", "Kira")
+  expect world.impediment(world.id("Al"), world.id("Ina")) == :betrothed
+  expect world.bar("Bo", "Kira") == :betrothed and not world.is_free_to_marry(world.id("Al"))
 }
 
 test "each couple weds in the year that the younger is 16" {
   var world = nursery()
-  promised = [world.promise("Al", "Kira"), world.promise("Ina", "Bo")]
+  couples = [world.betroth_by_name("Al", "Kira"), world.betroth_by_name("Ina", "Bo")]
   while world.year < 30 {
     world.end_year()
     world.keep_betrothals()
-    for (betrothal, year) in [(promised[0], 28), (promised[1], 26)] {
+    for (betrothal, year) in [(couples[0], 28), (couples[1], 26)] {
       expect world.betrothals.has(betrothal) == (world.year < year)
       expect world.person(betrothal.suitor).marriage
         == if world.year < year {
@@ -64,7 +64,7 @@ test "each couple weds in the year that the younger is 16" {
 
 test "a death or vows end that betrothal alone, and leave the partner free" {
   var world = nursery()
-  (ended, standing) = (world.promise("Al", "Kira"), world.promise("Bo", "Ina"))
+  (ended, standing) = (world.betroth_by_name("Al", "Kira"), world.betroth_by_name("Bo", "Ina"))
   al = world.id("Al")
   end = each(End.death(al), End.vows(al))
   if end is :death(_) { world.bury(al, :illness) } else { world.cloister(al) }
@@ -80,9 +80,9 @@ test "a rival who gains a crown breaks it off, just if the children would bear a
   var world = nursery()
   (al, rex, children) = (world.id("Al"), world.id("Rex"), each(royal, sketch.other))
   (suitor, sought) = each(("Al", "Kira"), ("Kira", "Al"))
-  _ = world.promise(suitor, sought, children)
+  _ = world.betroth_by_name(suitor, sought, children)
   if each(false, true) { world.bury(rex, :illness) } else { world.cloister(rex) }
-  expect world.ruler(:varn) == al and world.is_promised(al) == (children == royal)
+  expect world.ruler(:varn) == al and world.is_betrothed(al) == (children == royal)
   if children != royal { expect world.ends() == [End.crown(al)] }
 }
 
@@ -98,7 +98,7 @@ fn cousins() -> World {
 
 test "a county ends no betrothal, and nor does a crown in the player's house" {
   var world = cousins()
-  betrothal = world.promise("Will", "Ina", family.player)
+  betrothal = world.betroth_by_name("Will", "Ina", family.player)
   for name in ["Hal", "Rex"] { world.bury(world.id(name), :illness) }
   expect world.ruler(:garth) == world.id("Ina") and world.ruler(:varn) == world.id("Will")
   expect world.betrothals == [betrothal]
@@ -109,7 +109,7 @@ test "if the partner's death or vows bring the crown, that's what ended it" {
   will = named(tree, "Will")
   for name in ["Rex", "Una", "Bo", "Wilma"] { tree.depart(named(tree, name), :death, 10) }
   var world = World.new(14, tree, Land.all.map(_ => will))
-  _ = world.promise("Will", "Kira", family.player)
+  _ = world.betroth_by_name("Will", "Kira", family.player)
   end = each(End.death(will), End.vows(will))
   if end is :death(_) { world.bury(will, :illness) } else { world.cloister(will) }
   expect world.ruler(:elsmere) == world.id("Kira") and world.ends() == [end]

@@ -34,7 +34,7 @@ pub type Objection =
   | refused(diplomacy.Refusal)
   | too_poor(price: Size)
   | last_of_the_house
-  | not_promised
+  | not_betrothed
   | not_in_vows
   | vowed_before
 
@@ -151,8 +151,8 @@ pub fn Campaign.propose(edit self, offer: Match) {
     == (outcome(old @world) is none
       and is_in_order(old @world, offer)
       and (old @world).tree.impediment(offer.suitor, offer.sought, old @world.year) is none
-      and not (old @world).is_promised(offer.suitor)
-      and not (old @world).is_promised(offer.sought)
+      and not (old @world).is_betrothed(offer.suitor)
+      and not (old @world).is_betrothed(offer.sought)
       and is_affordable(reply_to(old @world, Outlook.new(old @world), offer), old @gold))
 
   Match { suitor, sought, children } = offer
@@ -182,7 +182,12 @@ fn negotiate(world: World, offer: Match) -> (Size, Size) {
 }
 
 // Whether this offer has become a betrothal on the terms of the reply, and just its price is paid.
-pub spec fn is_pledged(offer: Match, reply: Reply, before: Campaign, after: Campaign) -> Bool {
+pub spec fn has_made_betrothal(
+  offer: Match,
+  reply: Reply,
+  before: Campaign,
+  after: Campaign,
+) -> Bool {
   Match { suitor, sought, children } = offer
   made = match reply {
     :asks(price) => Betrothal { suitor, sought, children, price }
@@ -200,7 +205,7 @@ pub fn Campaign.betroth(edit self, offer: Match) {
   claim identical(@dice, old @dice)
   claim has_same_reigns(old @world, @world) and @world.tree == old @world.tree
   claim if succeeds {
-    is_pledged(offer, reply_to(old @world, Outlook.new(old @world), offer), old self, self)
+    has_made_betrothal(offer, reply_to(old @world, Outlook.new(old @world), offer), old self, self)
   }
 
   claim succeeds
@@ -230,7 +235,7 @@ pub fn Campaign.break_betrothal(edit self, person: Id) {
   claim succeeds
     == (outcome(old @world) is none
       and (old @world).person(person).house == family.player
-      and (old @world).is_promised(person))
+      and (old @world).is_betrothed(person))
 
   @check_breach(person)
   @world.break_betrothal(person)
@@ -239,7 +244,7 @@ pub fn Campaign.break_betrothal(edit self, person: Id) {
 pub fn Campaign.check_breach(self, person: Id) {
   @check_not_over()
   @check_ours_and_free(person)
-  if not @world.is_promised(person) { fail Objection.not_promised }
+  if not @world.is_betrothed(person) { fail Objection.not_betrothed }
 }
 
 // Whether this is a grown and free member of the player's house.
@@ -258,13 +263,13 @@ pub fn Campaign.wed_gentry(edit self, person: Id) {
     == (outcome(old @world) is none
       and takes_orders(old @world, person)
       and (old @world).person(person).marriage is none
-      and not (old @world).is_promised(person)
+      and not (old @world).is_betrothed(person)
       and old @gold >= cost_of_gentry)
 
   @check_not_over()
   @check_ours_free_and_grown(person)
   if person.marriage is not none { fail Objection.forbidden(:married) }
-  if @world.is_promised(person) { fail Objection.forbidden(:promised) }
+  if @world.is_betrothed(person) { fail Objection.forbidden(:betrothed) }
 
   @pay(cost_of_gentry)
   @world.wed_gentry(person)

@@ -1,5 +1,5 @@
 import ./lands { Land }
-import ./seven { fated, who, with_rohese_promised }
+import ./seven { fated, who, with_rohese_betrothed }
 import ./sketch { named, royal, sketch }
 
 // Rex of the royal house holds every crown but Skerry, which is Hal's. The player has two
@@ -158,7 +158,7 @@ test "a betrothal is weighed with the couple's ages at the wedding, and its pric
   ).reasons
   expect reasons.map(reason => "{reason.points} {reason.motive.name}").join(", ")
     == "-30 claims_lost, -15 name_lost, -10 lower_rank, 8 friendship, -5 patience"
-  expect with_rohese_promised().gold == 46
+  expect with_rohese_betrothed().gold == 46
 }
 
 // Passes a year in which just these of Rohese, Madoc and Vesna die. Returns the gold that came
@@ -173,7 +173,7 @@ fn Campaign.windfall(edit self, dead: [Str] = []) -> Int {
 test "the betrothed wed as their year begins, and only then does a dowry come" {
   (named_after, dowry, is_crowned) =
     each(("Rohese", 0, false), ("Madoc", 5, false), ("Madoc", 5, true))
-  var game = with_rohese_promised(named_after)
+  var game = with_rohese_betrothed(named_after)
   expect game.gold == if dowry == 0 { 46 } else { 150 }
   if is_crowned {
     expect game.windfall(["Vesna"]) == 0 and game.world.ruler(:ambry) == who("Madoc")
@@ -201,9 +201,9 @@ test "a death returns half of the price, and a crown all of it, once" {
     ("Vesna Madoc", 104),
     ("Madoc Vesna", 52),
   )
-  var game = with_rohese_promised()
+  var game = with_rohese_betrothed()
   expect game.windfall(dead.words().list()) == refund
-  expect not game.world.is_promised(who("Rohese")) and not game.world.is_promised(who("Madoc"))
+  expect not game.world.is_betrothed(who("Rohese")) and not game.world.is_betrothed(who("Madoc"))
   expect game.windfall() == 0
 }
 
@@ -211,9 +211,9 @@ test "the promised can't be wed or promised again, even to the gentry" {
   var game = seven.new_game()
   game.betroth(seven.offer("Jarl", "Fenna", "Jarl"))
   game.betroth(seven.offer("Tobren", "Una", "Tobren"))
-  expect game.wed_gentry(who("Jarl")) fails :forbidden(:promised)
-  expect game.propose(seven.offer("Jarl", "Emma", "Jarl")) fails :forbidden(:promised)
-  expect game.betroth(seven.offer("Tobren", "Petra", "Tobren")) fails :forbidden(:promised)
+  expect game.wed_gentry(who("Jarl")) fails :forbidden(:betrothed)
+  expect game.propose(seven.offer("Jarl", "Emma", "Jarl")) fails :forbidden(:betrothed)
+  expect game.betroth(seven.offer("Tobren", "Petra", "Tobren")) fails :forbidden(:betrothed)
   expect game.betroth(seven.offer("Madoc", "Rohese", "Madoc")) fails :not_yours
   expect game.betroth(seven.offer("Rohese", "Madoc", "Rohese")) fails :too_poor(104)
   expect game.gold == 150 - 69 - 14
@@ -239,12 +239,12 @@ fn in_year(world: World, year: Int) -> World {
 }
 
 test "a breach returns nothing, and counts against the player's offers until 25 more years are out" {
-  var game = with_rohese_promised()
+  var game = with_rohese_betrothed()
   offer = seven.offer("Jarl", "Emma", "Jarl")
   expect reply_to(game.world, Outlook.new(game.world), offer) == :asks(14)
   expect game.break_betrothal(who("Madoc")) fails :not_yours
   game.break_betrothal(who("Rohese"))
-  expect game.break_betrothal(who("Rohese")) fails :not_promised
+  expect game.break_betrothal(who("Rohese")) fails :not_betrothed
   expect game.gold == 46 and reply_to(game.world, Outlook.new(game.world), offer) == :asks(54)
   expect breach_points(in_year(game.world, 1025), "Emma") == -20
   expect breach_points(in_year(game.world, 1026), "Emma") == 0
@@ -254,7 +254,7 @@ test "a breach returns nothing, and counts against the player's offers until 25 
 }
 
 test "another breach restarts the time, and adds no points" {
-  var game = with_rohese_promised()
+  var game = with_rohese_betrothed()
   game.break_betrothal(who("Rohese"))
   _ = game.windfall()
   game.betroth(seven.offer("Rohese", "Madoc", "Madoc"))
@@ -267,7 +267,7 @@ test "another breach restarts the time, and adds no points" {
 }
 
 test "a death or a crown is no breach" {
-  var game = with_rohese_promised()
+  var game = with_rohese_betrothed()
   _ = game.windfall([each("Vesna", "Rohese")])
   expect breach_points(game.world, "Emma") == 0
 }

@@ -50,7 +50,7 @@ pub type Departure = death | vows
 pub type Impediment =
   | not_free
   | married
-  | promised
+  | betrothed
   | under_age
   | same_sex
   | close_kin

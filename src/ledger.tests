@@ -109,7 +109,7 @@ fn Ledger.give_some_order(edit self, edit game: Campaign, edit rng: Rng) {
   world = copy game.world
   suitor = rng.choice(world.members(family.player).filter(id => world.person(id).marriage is none))
     else return
-  if world.is_promised(suitor) {
+  if world.is_betrothed(suitor) {
     if rng.below(30) == 0 {
       game.break_betrothal(suitor)
       @close(suitor, "breach", _ => 0)

@@ -59,7 +59,7 @@ pub fn young_heirs(world: World, outlook: Outlook) -> List<Id> {
   world.tree.living().filter(
     id => world.age(id) == rivals.age_of_betrothal
       and not world.is_ours(id)
-      and not world.is_promised(id)
+      and not world.is_betrothed(id)
       and outlook.is_crowned_or_heir(id)
   )
 }

@@ -26,7 +26,7 @@ test "the end or the wedding of a betrothal calls for attention just if it's the
   if each(false, true) {
     world.bury(sought, :illness)
   } else {
-    while world.is_promised(sought) {
+    while world.is_betrothed(sought) {
       world.end_year()
       world.keep_betrothals()
     }
@@ -79,7 +79,7 @@ test "vows that came before a betrothal's wedding don't hide a widowing" {
   world.cloister(suitor)
   world.bring_home(suitor)
   world.betroth(Betrothal { suitor, sought, children: sketch.royal })
-  while world.is_promised(sought) {
+  while world.is_betrothed(sought) {
     world.end_year()
     world.keep_betrothals()
   }

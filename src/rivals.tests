@@ -34,7 +34,7 @@ test "n stops when a rival heir is 12, and his house betroths him unless the pla
   var seat: Seat = playing.seat(Campaign.in_world(realm(31), 1))
   al = named(seat.app.game.world.tree, "Al")
   expect seat.press("n").contains("Al Royal turns 12")
-  expect seat.app.game.world.year == 32 and not seat.app.game.world.is_promised(al)
+  expect seat.app.game.world.year == 32 and not seat.app.game.world.is_betrothed(al)
 
   bride = each("Ina Other", "Wanda Wren")
   if bride == "Wanda Wren" {

@@ -169,14 +169,14 @@ test "a save is refused if a land was dealt after one whose descent isn't real" 
 }
 
 test "a betrothal is saved, and older saves have none" {
-  game = seven.with_rohese_promised()
+  game = seven.with_rohese_betrothed()
   expect decode(encode(game))?.world == game.world
   expect decode(each(first_release, one_pile))?.world.betrothals.size == 0
 }
 
 test "a save is refused if a betrothal couldn't be kept" {
   set_time_limit(120s)
-  body = bytes.encode(seven.with_rohese_promised())
+  body = bytes.encode(seven.with_rohese_betrothed())
   var loaded = 0
   for spot in forgery.numbers_in(body)
       .filter(each => each.value is 1000 or each.value == Int(seven.who("Madoc"))) {

@@ -26,15 +26,15 @@ pub fn offer(suitor: Str, sought: Str, named_after: Str) -> Match {
 }
 
 // Rohese Wren is promised to Madoc Corvane, and their children would be named after one of them.
-pub fn with_rohese_promised(named_after: Str = "Rohese") -> Campaign {
+pub fn with_rohese_betrothed(named_after: Str = "Rohese") -> Campaign {
   var game = new_game()
   game.betroth(offer("Rohese", "Madoc", named_after))
   game
 }
 
 // Six of the player's house are promised, with children named after their partners.
-pub fn with_all_promised() -> Campaign {
-  var game = with_rohese_promised("Madoc")
+pub fn with_all_betrothed() -> Campaign {
+  var game = with_rohese_betrothed("Madoc")
   for (suitor, sought) in [
     ("Merrick", "Nesta"),
     ("Thyra", "Ivo"),

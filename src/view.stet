@@ -5,6 +5,7 @@ import ./app { App }
 import ./campaign
 import ./family
 import ./lands
+import ./screens/breach
 import ./screens/chronicle
 import ./screens/court
 import ./screens/ending
@@ -13,7 +14,7 @@ import ./screens/homecoming
 import ./screens/inquiry
 import ./screens/matchmaking
 import ./screens/paint { faint, plain, strong }
-import ./screens/pledges
+import ./screens/betrothals
 import ./screens/roster
 import ./screens/vows
 
@@ -33,8 +34,8 @@ pub fn show(edit app: App) {
     :roster(page) => roster.show(edit app, page)
     :guide(topic) => guide.show(edit app, topic)
     :ending(outcome) => ending.show(app, outcome)
-    :pledges => pledges.show(edit app)
-    :breach(betrothal) => pledges.show_breach(edit app, betrothal)
+    :betrothals => betrothals.show(edit app)
+    :breach(betrothal) => breach.show(edit app, betrothal)
     :vows => vows.show(edit app)
     :homecoming => homecoming.show(edit app)
     :chronicle(least) => chronicle.show(edit app, least)

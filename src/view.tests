@@ -13,7 +13,7 @@ test "no run of keys breaks a screen, at any size, or lets a preview change the 
   var rng = random.new(seed)
   var at = match rng.below(5) {
     0 => seat(Campaign.new(seed))
-    1 => seat(seven.with_rohese_promised())
+    1 => seat(seven.with_rohese_betrothed())
     2 => {
       var cloistered = seat(seven.new_game())
       _ = cloistered.press_on("Merrick", "vyv")

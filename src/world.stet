@@ -8,7 +8,7 @@ import ./names
 import ./statutes
 import ./succession { Claimant, Occasion }
 
-part promises, proofs/world
+part world/betrothals, proofs/world
 
 const age_of_founders = 24
 
@@ -396,7 +396,7 @@ pub fn World.supposing_dead(self, people: [Id]) -> World {
 
 fn World.depart(edit self, person: Id, how: Departure) {
   require Int(person) < @tree.people.size
-  proved require family.may_depart(@tree, person, how), not @is_promised(person)
+  proved require family.may_depart(@tree, person, how), not @is_betrothed(person)
   claim every land: Land { has_passed_lawfully(old self, self, person, land) }
   claim has_departed(old self, self, person, how)
   claim @deaths() == (old self).deaths()
@@ -512,7 +512,7 @@ pub fn World.wed(edit self, a: Id, b: Id, children: HouseId) {
   claim @person(a).marriage == Marriage { spouse: b, house: children }
   claim (old self).age(a) >= 16 and (old self).age(b) >= 16
 
-  if @is_promised(a) or @is_promised(b) { panic("one of them is promised") }
+  if @is_betrothed(a) or @is_betrothed(b) { panic("one of them is promised") }
   @tree.wed(a, b, children, @year)
   @record(:wedding(a, b, children))
 }

@@ -4,7 +4,7 @@ import /src/campaign { Campaign }
 import /src/family
 import /src/lands { Land }
 import /src/playing { escape, left_side, seat, small_court }
-import /src/seven { fated, with_rohese_promised }
+import /src/seven { fated, with_rohese_betrothed }
 import /src/sketch
 import /src/world { World }
 
@@ -41,7 +41,7 @@ test "n skips years until there's news" {
 
 test "the news and the chronicle tell of a betrothal, and the news of its gold" {
   (named_after, gold) = each(("Rohese", "104 gold paid"), ("Madoc", "5 gold to come"))
-  var at = seat(with_rohese_promised(named_after))
+  var at = seat(with_rohese_betrothed(named_after))
   story = "Rohese Wren is promised to Madoc Corvane for 1007"
   expect left_side(at.press("")).contains("{gold}: {story}")
   expect at.press("ct").contains("1000  {story}")
@@ -52,13 +52,13 @@ test "n stops when the player's betrothal ends, and the news says why, with the 
     ("Vesna", 104, "Madoc Corvane, now crowned, breaks with Rohese Wren"),
     ("Madoc", 52, "Madoc Corvane dies betrothed to Rohese Wren"),
   )
-  var at = seat(fated(with_rohese_promised(), [dead]))
+  var at = seat(fated(with_rohese_betrothed(), [dead]))
   expect left_side(at.press("n")).contains("{gold} gold back: {story}")
   expect at.app.game.world.year == 1001 and at.press("ct").contains("1000  {story}")
 }
 
 test "the wedding is news as its year opens, and the chronicle dates it then" {
-  var game = with_rohese_promised("Madoc")
+  var game = with_rohese_betrothed("Madoc")
   while game.world.year < 1006 {
     game = fated(game)
     game.advance()
@@ -71,20 +71,20 @@ test "the wedding is news as its year opens, and the chronicle dates it then" {
 }
 
 test "the news has room for many betrothals" {
-  var at = seat(seven.with_all_promised())
+  var at = seat(seven.with_all_betrothed())
   screen = at.press("")
   expect screen.count(" is prom") == 6 and screen.contains("q quit")
 }
 
 // It's the year 100. Wat Wren is 15 and Ina is 12, and the two rulers have no kin.
-fn quiet_court(is_promised: Bool) -> playing.Seat {
+fn quiet_court(is_betrothed: Bool) -> playing.Seat {
   var tree = sketch.empty_tree()
   rex = tree.add_stranger("Rex", :male, sketch.royal, 70)
   una = tree.add_stranger("Una", :female, sketch.royal, 70)
   suitor = tree.add_stranger("Wat", :male, family.player, 85)
   sought = tree.add_stranger("Ina", :female, sketch.other, 88)
   var world = World.new(100, tree, Land.all.map(land => if land is :skerry { una } else { rex }))
-  if is_promised {
+  if is_betrothed {
     world.betroth(Betrothal { suitor, sought, children: family.player })
   }
 
@@ -100,8 +100,8 @@ test "n passes the year in which a promised Wren turns 16, and stops for the wed
 }
 
 test "with no betrothal n stops at 16, and that year's news says so either way" {
-  (is_promised, key) = each((false, "n"), (true, " "))
-  var at = quiet_court(is_promised)
+  (is_betrothed, key) = each((false, "n"), (true, " "))
+  var at = quiet_court(is_betrothed)
   expect at.press(key).contains("Wat Wren comes of age") and at.app.game.world.year == 101
 }
 
@@ -137,20 +137,20 @@ test "four comings of age are all named, and of more, three are named and the re
 // It's the year 100, and every ruler is likely to die. Up to nine Wrens are near 16, and some of
 // them are promised, to partners who may be older or younger.
 fn crowded_court(seed: Int) -> playing.Seat {
-  var rng = random.new(seed), tree = sketch.empty_tree(), promises = List<Betrothal>()
+  var rng = random.new(seed), tree = sketch.empty_tree(), betrothals = List<Betrothal>()
   rulers = Land.all.map(land => tree.add_stranger("Old{Int(land)}", :male, sketch.royal, 15))
-  share_promised = rng.below(4)
+  share_betrothed = rng.below(4)
   for at in 0..=rng.below(9) {
     suitor = tree.add_stranger("Wat{at}", :male, family.player, 85 + rng.below(4) / 2)
     sought = tree.add_stranger("Ina{at}", :female, sketch.other, 83 + rng.below(8))
-    if rng.below(3) < share_promised {
-      promises.push(Betrothal { suitor, sought, children: family.player })
+    if rng.below(3) < share_betrothed {
+      betrothals.push(Betrothal { suitor, sought, children: family.player })
     }
   }
 
   _ = tree.add_stranger("Heir", :male, sketch.royal, 85)
   var world = World.new(100, tree, rulers)
-  for promise in promises { world.betroth(promise) }
+  for betrothal in betrothals { world.betroth(betrothal) }
   seat(Campaign.in_world(world, u64(seed)))
 }
 

@@ -1,7 +1,6 @@
 // The main screen, with the family tree, the selected person, the map and a line of succession.
 import extra/term_ui as ui
-import /src/app { App, Preview, row_of }
-import /src/campaign { Outcome }
+import /src/app { App, row_of }
 import /src/family { Id }
 import /src/lands { Land }
 import /src/pedigree
@@ -13,7 +12,7 @@ import ./inquiry { Inquiry }
 import ./map
 import ./matchmaking
 import ./paint { Line, faint, is_typed, plain }
-import ./pledges
+import ./preview
 import ./vows
 
 // The tree scrolls sideways, so that the selected person is indented by no more columns than this.
@@ -43,8 +42,8 @@ pub fn show(edit app: App) {
       room = rows - portrait_rows - fewest_tree_rows
       family_tree(app)
       portrait(app)
-      if app.preview is some(preview) {
-        foresight(app.game.world, preview, room)
+      if app.preview is some(supposed) {
+        preview.show(app.game.world, supposed, room)
       } else {
         chronicle.news_of_betrothals(app, room - rows * news_percent / 100)
         chronicle.latest_news(app, :percent(news_percent))
@@ -85,7 +84,7 @@ fn consult(edit app: App) {
   if is_typed('w') { app.open(:inquiry(Inquiry { back: 0, about: app.person })) }
   if is_typed('h') { app.open(:roster(:house(family.player))) }
   if is_typed('e') { app.open(:roster(:heirs)) }
-  if is_typed('B') { app.open(:pledges) }
+  if is_typed('B') { app.open(:betrothals) }
   if is_typed('c') { app.open(:chronicle(:great)) }
   if is_typed('l') { app.open(:guide(:laws)) }
   if is_typed('?') { app.open(:guide(:keys)) }
@@ -139,7 +138,7 @@ fn family_tree(app: App) {
     var line = [faint(scrolled(row.branches, hidden))] + paint.person_label(world, row.person)
 
     // The mark goes before the claims, which often run off the pane.
-    if world.is_promised(row.person) { line.push(paint.tinted(" ◇", :cyan)) }
+    if world.is_betrothed(row.person) { line.push(paint.tinted(" ◇", :cyan)) }
     line.append(paint.standings(app.outlook, row.person))
     if world.person(row.person).marriage is some(marriage) {
       line.append([faint(" ∞ "), paint.name(world, marriage.spouse)])
@@ -251,29 +250,4 @@ fn line_of_succession(app: App) {
     is_active,
     follows_cursor: is_active,
   )
-}
-
-fn foresight(real: World, preview: Preview, room: Int) {
-  supposed = preview.world
-  var lines = paint.gains(real, supposed)
-  if lines.is_empty() { lines.push([plain("No land would change hands.")]) }
-  if campaign.outcome(real) is none and campaign.outcome(supposed) is some(outcome) {
-    lines.push([paint.strong(foretold(outcome))])
-  }
-
-  dead = preview.dead.map(id => supposed.person(id).name).join(", then ")
-  summary = "betrothals end: {supposed.gold_since(real.chronicle.size)} gold back in all"
-  ui.with_size(height: :fit, (columns, _) => {
-    var rows = paint.wrapped(lines, columns)
-    rows.append(
-      paint.fitted(pledges.foreseen(real, supposed), columns, room - 1 - rows.size, summary)
-    )
-    paint.pane("If {dead} died", rows, height: :fixed(max(rows.size, 4) + 1))
-  })
-}
-
-table foretold(outcome: Outcome) -> Str {
-  :won(_)    => "You would win, with every crown."
-  :beaten(_) => "You would lose to a rival with every crown."
-  :extinct   => "You would lose, with nobody left."
 }

@@ -67,7 +67,7 @@ test "Jarl comes home once he can be paid for, and his betrothal stays broken" {
   expect seat.press("vy").contains("Free to marry") and seat.app.game.gold == gold - 80
 
   var world = copy seat.app.game.world
-  expect not world.is_promised(who("Jarl"))
+  expect not world.is_betrothed(who("Jarl"))
   while world.year <= 1026 {
     appraisal =
       diplomacy.appraise(world, Outlook.new(world), who("Fenna"), who("Jarl"), family.player)

@@ -107,7 +107,7 @@ test "a betrothal's dowry is named now, and isn't paid yet" {
   var seat = playing.seat(seven.new_game())
   _ = seat.consider("Rohese", "Madoc")
   expect seat.press("t").contains("give a dowry of 5 gold at the wedding.")
-  expect seat.press("\r").contains("150 gold") and seat.app.game.world.is_promised(who("Madoc"))
+  expect seat.press("\r").contains("150 gold") and seat.app.game.world.is_betrothed(who("Madoc"))
 }
 
 test "betrothals are listed after today's brides and the gentry, the best claims first" {

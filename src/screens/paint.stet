@@ -75,17 +75,6 @@ pub fn standings(outlook: Outlook, id: Id) -> Line {
   })
 }
 
-// Lists the lands that would change hands, grouped by who would get them.
-pub fn gains(real: World, supposed: World) -> List<Line> {
-  passing = Land.all.filter(land => supposed.ruler(land) != real.ruler(land))
-  var lines = List<Line>()
-  for heir, gained in passing.group_by(land => supposed.ruler(land)) {
-    lines.push([name(supposed, heir), plain(" gets {gained.map(land => land.title).join(", ")}")])
-  }
-
-  lines
-}
-
 // Adds spaces, so that whatever follows starts in a column.
 pub fn padded(line: Line, columns: Size) -> Line {
   line + [plain(" ".repeat(max(columns - tui.row_width(line), 1)))]

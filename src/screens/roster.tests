@@ -130,10 +130,10 @@ test "e and h say to whom someone is promised, and nothing calls them free to ma
 
 test "u skips the promised" {
   var game = seven.new_game()
-  is_promised = each(false, true)
-  if is_promised { game.betroth(seven.offer("Jarl", "Fenna", "Jarl")) }
+  is_betrothed = each(false, true)
+  if is_betrothed { game.betroth(seven.offer("Jarl", "Fenna", "Jarl")) }
   var seat = playing.seat(game)
-  expect List.filled_by(10, _ => seat.selected_after("u")).has("Jarl") == not is_promised
+  expect List.filled_by(10, _ => seat.selected_after("u")).has("Jarl") == not is_betrothed
 }
 
 test "Page Down and Page Up move ten rows in h and e, and stop at the ends" {

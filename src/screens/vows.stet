@@ -1,8 +1,9 @@
 // Vows pass lands on and end a marriage, so the player is shown what they'd do and asked first.
 import /src/app { App }
 import /src/campaign
+import ./breach
 import ./paint { Line, is_typed, plain }
-import ./pledges
+import ./preview
 
 pub fn open(edit app: App) {
   if not app.is_ready_for_orders() { return }
@@ -25,15 +26,13 @@ pub fn show(edit app: App) {
     ])
   }
 
-  if world.betrothal_of(id) is some(betrothal) {
-    lines.append(pledges.cost_of_breach(world, betrothal))
-  }
+  if world.betrothal_of(id) is some(betrothal) { lines.append(breach.cost(world, betrothal)) }
 
   var supposed = copy world
   supposed.cloister(id)
   paint.prose(
     "Send to the cloister?",
-    lines + paint.gains(world, supposed) + pledges.foreseen(world, supposed),
+    lines + preview.gains(world, supposed) + preview.ended_betrothals(world, supposed),
   )
   paint.footer(app.notice, [("y", "take vows"), ("esc", "back")])
   if is_typed('y') { app.give(:cloister(app.person)) }

@@ -5,15 +5,17 @@ pub fn World.betrothal_of(self, id: Id) -> Betrothal? {
   @betrothals.first_where(betrothal => betrothal.binds(id))
 }
 
-pub fn World.is_promised(self, id: Id) -> Bool { @betrothals.any(betrothal => betrothal.binds(id)) }
+pub fn World.is_betrothed(self, id: Id) -> Bool {
+  @betrothals.any(betrothal => betrothal.binds(id))
+}
 
 pub fn World.is_free_to_marry(self, id: Id) -> Bool {
-  @person(id).is_single_adult(@year) and not @is_promised(id)
+  @person(id).is_single_adult(@year) and not @is_betrothed(id)
 }
 
 // Returns what forbids these two to marry today.
 pub fn World.impediment(self, a: Id, b: Id) -> Impediment? {
-  if @is_promised(a) or @is_promised(b) { :promised } else { @tree.impediment(a, b, @year) }
+  if @is_betrothed(a) or @is_betrothed(b) { :betrothed } else { @tree.impediment(a, b, @year) }
 }
 
 // Only age keeps these two nobles from marrying, and they were born at most ten years apart.
@@ -33,7 +35,7 @@ pub fn World.impediment_to_betrothal(self, a: Id, b: Id) -> Impediment? {
   claim (result is none) == @may_betroth(a, b)
 
   if a.house == family.gentry or b.house == family.gentry { return :not_noble }
-  if @is_promised(a) or @is_promised(b) { return :promised }
+  if @is_betrothed(a) or @is_betrothed(b) { return :betrothed }
   if (a.born - b.born).abs() > betrothals.widest_gap { return :far_apart }
 
   year = betrothals.wedding_year(@tree, a, b)

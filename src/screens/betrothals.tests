@@ -19,7 +19,7 @@ fn rows_of(screen: Str) -> List<Text> {
 
 test "B shows the wedding year, the children's house and the gold, and leads to the couple" {
   (named_after, terms) = each(("Rohese", "Wren paid 104"), ("Madoc", "Corvane dowry 5"))
-  var seat = playing.seat(seven.with_rohese_promised(named_after))
+  var seat = playing.seat(seven.with_rohese_betrothed(named_after))
   expect rows_of(seat.press("B")) == ["1007 ♀ Rohese Wren 9 ♂ Madoc Corvane 10 {terms}"]
   expect seat.selected_after("\r") == "Rohese" and seat.selected_after("Bs") == "Madoc"
 }
@@ -36,7 +36,7 @@ test "B lists the player's betrothals first, and then by wedding year" {
 }
 
 test "a breach shows its cost and asks first, and then the envoy lists it" {
-  var seat = playing.seat(seven.with_rohese_promised())
+  var seat = playing.seat(seven.with_rohese_betrothed())
   screen = seat.press("Bb")
   expect screen.contains("You'd get nothing back of the 104 gold that you paid.")
   expect screen.contains(
