@@ -98,7 +98,7 @@ pub fn Campaign.advance(edit self) {
   @check_not_over()
 
   first = @world.chronicle.size
-  years.pass_year(edit @world, edit @dice, house => house != family.player, rivals_betroth: true)
+  years.pass_year(edit @world, edit @dice, :campaign)
   if outcome(@world) is none { @world.keep_betrothals() }
   @gold += income(@world) + @world.gold_since(first)
 }

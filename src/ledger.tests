@@ -99,7 +99,7 @@ test "rivals take the betrothals that they like best, the best claims first" {
     rivals.arrange_betrothals(edit arranged, Outlook.new(world))
     expect arranged.betrothals == with_rival_betrothals(world).betrothals
     made += arranged.betrothals.size
-    years.pass_year(edit world, edit dice, _ => true)
+    years.pass_year(edit world, edit dice, :prehistory)
   }
 
   expect made >= 20

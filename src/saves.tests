@@ -86,7 +86,7 @@ test "a succession that was dealt as one pile stands, and is explained as it was
 test "in an older save that's played on, why names the real heir of every past succession" {
   older = decode(each(first_release, one_pile)) else panic("it's refused")
   var world = copy older.world, dice = random.new(1)
-  for _ in 0..80 { years.pass_year(edit world, edit dice, _ => true) }
+  for _ in 0..80 { years.pass_year(edit world, edit dice, :prehistory) }
 
   // Then everyone dies, the rulers last, so that lands fall to blood and to new houses too.
   for id in world.tree.living().sorted_by(id => world.lands_of(id).size) { world.bury(id, :plague) }

@@ -185,7 +185,7 @@ test "the generated trees have people who stay in vows, and who come home before
 test "over centuries, a land goes to the best-placed descendant of its line's founder" {
   set_time_limit(120s)
   var dice = random.new(each(1..3)), world = years.opening_world(edit dice), compared = 0
-  for _ in 0..200 { years.pass_year(edit world, edit dice, _ => true) }
+  for _ in 0..200 { years.pass_year(edit world, edit dice, :prehistory) }
 
   tree = world.tree
   var founders = Map<Land, Id>()

@@ -189,7 +189,7 @@ test "each succession in a real chronicle is explained just as it was on the eve
     // The year's deaths are replayed one at a time, to see the world just before each.
     var eve = copy world
     first = world.chronicle.size
-    years.pass_year(edit world, edit dice, _ => true)
+    years.pass_year(edit world, edit dice, :prehistory)
     for entry in world.chronicle[first..] {
       :death(person, cause) = entry.event else continue
       for land in eve.lands_of(person) {

@@ -1,6 +1,6 @@
 // The turn of a year, and the history that comes before a campaign.
 import random { Rng }
-import ./family { House, HouseId, Id, Sex, Temper, Tree }
+import ./family { House, Id, Sex, Temper, Tree }
 import ./fate
 import ./lands { Land }
 import ./names
@@ -38,15 +38,13 @@ table first_dynasty(land: Land) -> Dynasty {
   :garth                      => :harrow
 }
 
+// Before the campaign begins, the player's house makes its own weddings as the rivals do, and
+// nobody is betrothed.
+pub type Era = prehistory | campaign
+
 // Deaths come first, so that the first of them meets just the world that the player last saw.
-// `arranges` says which houses make their own weddings. Nobody is betrothed before a campaign.
-pub fn pass_year(
-  edit world: World,
-  edit dice: Rng,
-  arranges: fn(HouseId) -> Bool,
-  rivals_betroth: Bool = false,
-) {
-  claim if not rivals_betroth and (old world).betrothals.is_empty() { world.betrothals.is_empty() }
+pub fn pass_year(edit world: World, edit dice: Rng, era: Era) {
+  claim if era is :prehistory and (old world).betrothals.is_empty() { world.betrothals.is_empty() }
 
   fate.reap(edit world, edit dice)
   if world.sovereign() is none {
@@ -54,8 +52,8 @@ pub fn pass_year(
 
     // No match changes a line of succession, so one outlook serves for all of them.
     outlook = Outlook.new(world)
-    rivals.hold_weddings(edit world, outlook, arranges)
-    if rivals_betroth { rivals.arrange_betrothals(edit world, outlook) }
+    rivals.hold_weddings(edit world, outlook, house => era is :prehistory or house != family.player)
+    if era is :campaign { rivals.arrange_betrothals(edit world, outlook) }
     if living_houses(world) < fewest_houses { _ = world.raise_house(Sex.all[dice.below(2)]) }
   }
 
@@ -75,7 +73,7 @@ pub fn opening_world(edit dice: Rng) -> World {
 
   loop {
     var world = founders()
-    while world.year < first_year { pass_year(edit world, edit dice, _ => true) }
+    while world.year < first_year { pass_year(edit world, edit dice, :prehistory) }
 
     if is_fair_start(world) { return world }
   }

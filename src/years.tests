@@ -7,7 +7,7 @@ fn history(seed: Int, years: Size, check: fn(World, World)) {
   var dice = random.new(seed), world = opening_world(edit dice)
   for _ in 0..years {
     before = world
-    pass_year(edit world, edit dice, _ => true)
+    pass_year(edit world, edit dice, :prehistory)
     check(before, world)
   }
 }
@@ -48,7 +48,7 @@ test "a death that gathers every crown ends the year, so no later death can undo
   (rex, bo) = (named(tree, "Rex"), named(tree, "Bo"))
   var world = World.new(200, tree, Land.all.map(land => if land is :varn { rex } else { bo }))
   var dice = random.new(each(0..12))
-  pass_year(edit world, edit dice, _ => true)
+  pass_year(edit world, edit dice, :prehistory)
   heir = world.sovereign() else panic("one of the two inherits from the other")
   expect heir == rex or heir == bo
   expect world.chronicle.last()?.event is some(:succession(_, _))
@@ -56,7 +56,7 @@ test "a death that gathers every crown ends the year, so no later death can undo
 
 test "every past succession can be worked out again, centuries later" {
   var dice = random.new(each(1..3)), world = opening_world(edit dice)
-  for _ in 0..300 { pass_year(edit world, edit dice, _ => true) }
+  for _ in 0..300 { pass_year(edit world, edit dice, :prehistory) }
   for at, entry in world.chronicle {
     :succession(occasion, heir) = entry.event else continue
     is_new_house = world.chronicle[at - 1].event == :house_raised(heir)
