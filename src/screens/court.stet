@@ -6,11 +6,11 @@ import /src/lands { Land }
 import /src/pedigree
 import /src/why
 import /src/world { World }
-import ./chronicle
 import ./homecoming
 import ./inquiry { Inquiry }
 import ./map
 import ./matchmaking
+import ./news_panes
 import ./paint { Line, faint, is_typed, plain }
 import ./preview
 import ./vows
@@ -45,8 +45,8 @@ pub fn show(edit app: App) {
       if app.preview is some(supposed) {
         preview.show(app.game.world, supposed, room)
       } else {
-        chronicle.news_of_betrothals(app, room - rows * news_percent / 100)
-        chronicle.latest_news(app, :percent(news_percent))
+        news_panes.show_betrothals(app, room - rows * news_percent / 100)
+        news_panes.show_latest(app, :percent(news_percent))
       }
     })
 
