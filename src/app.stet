@@ -4,7 +4,7 @@ import ./campaign { Campaign, Objection, Outcome }
 import ./diplomacy { Match }
 import ./family { Id }
 import ./lands { Land }
-import ./news
+import ./news { News }
 import ./outlook { Outlook }
 import ./pedigree
 import ./screens/guide { Topic }
@@ -57,10 +57,7 @@ pub type App {
   pub land: Land = :varn,
   pub focus: Focus = :tree,
   trail: List<Id> = [],
-  // The chronicle's entries from here on are news.
-  pub readonly news_from: Size,
-  // Those whose coming of age is news, the latest first. It includes the years that were skipped.
-  pub readonly debutants: List<Id>,
+  pub readonly news: News,
   pub readonly progress: Progress = :unplayed,
   pub notice: Text = "",
 }
@@ -92,12 +89,12 @@ pub fn App.new(take game: Campaign) -> App {
   world = game.world
   person = world.head_of(family.player) else world.ruler(:wrenmoor)
   outlook = Outlook.new(world)
+  first_entry = world.chronicle.partition_point(entry => entry.year < world.year - 1)
   App {
-    debutants: news.debutants(world, outlook),
+    news: News { first_entry }.after(:year, world, outlook),
     outlook,
     person,
     root: pedigree.root_for(world.tree, person),
-    news_from: world.chronicle.partition_point(entry => entry.year < world.year - 1),
     game,
   }
 }
@@ -236,17 +233,16 @@ pub fn App.skip_to_news(edit self) { @pass_years(longest_skip) }
 fn App.pass_years(edit self, most: Size) {
   if not @is_ready_for_orders() { return }
 
-  first_news = @game.world.chronicle.size
-  var debutants = List<Id>()
+  first_entry = @game.world.chronicle.size
+  var latest = News { first_entry }
   for _ in 0..most {
     @game.advance() catch objection { return @report(objection) }
-    (@news_from, @progress) = (first_news, :unsaved)
-    @outlook = Outlook.new(@game.world)
-    debutants = news.debutants(@game.world, @outlook) + debutants
-    @debutants = debutants
+    (@outlook, @progress) = (Outlook.new(@game.world), :unsaved)
+    latest = latest.after(:year, @game.world, @outlook)
+    @news = latest
     @return_to_play()
     if @screen is :ending(_)
-        or news.calls_for_attention(@game.world, @outlook, @game.world.chronicle[first_news..]) {
+        or news.calls_for_attention(@game.world, @outlook, @game.world.chronicle[first_entry..]) {
       return
     }
   }
@@ -278,7 +274,7 @@ pub fn App.give(edit self, order: Order) {
 
   if not @is_ready_for_orders() { return }
 
-  first_news = @game.world.chronicle.size
+  first_entry = @game.world.chronicle.size
   {
     match order {
       :propose(offer) => @game.propose(offer)
@@ -292,12 +288,8 @@ pub fn App.give(edit self, order: Order) {
     return @report(objection)
   }
 
-  (@news_from, @progress) = (first_news, :unsaved)
-  @outlook = Outlook.new(@game.world)
-
-  // After an order, they're only a reminder of who is still unwed.
-  @debutants = news.debutants(@game.world, @outlook)
-    .filter(id => @game.world.person(id).is_single_adult(@game.world.year))
+  (@outlook, @progress) = (Outlook.new(@game.world), :unsaved)
+  @news = News { first_entry }.after(:order, @game.world, @outlook)
   @return_to_play()
 }
 

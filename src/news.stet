@@ -7,6 +7,12 @@ import ./world { Entry, Event, World }
 // The weightiest come first.
 pub type Weight = great | family | common
 
+// What the court has to tell: the chronicle from `first_entry` on, and the comings of age, which it
+// doesn't record. Those are the latest first, and include the years that were skipped.
+pub data News { first_entry: Size, comings_of_age: List<Id> = [] }
+
+pub type Turn = year | order
+
 // Whom an event is about.
 pub fn subject(event: Event) -> Id? {
   match event {
@@ -44,14 +50,30 @@ pub fn is_our_betrothal(world: World, event: Event) -> Bool {
   event is :betrothal(betrothal) | :betrothal_ended(betrothal, _) and betrothal.is_ours(world.tree)
 }
 
-// Those who came of age this year, if they're of the player's house or are unwed rulers or heirs of
-// a crown. The player's count even if a betrothal wed them as the year began.
-pub fn debutants(world: World, outlook: Outlook) -> List<Id> {
-  world.tree.living().filter(
-    id => world.age(id) == family.age_of_consent
-      and (world.is_ours(id)
-        or (world.person(id).is_single_adult(world.year) and outlook.is_crowned_or_heir(id)))
-  )
+// Adds the comings of age that are news once a year has passed, or an order has been carried out.
+pub fn News.after(take self, turn: Turn, world: World, outlook: Outlook) -> News {
+  latest = world.tree.living().filter(id => is_announced(turn, world, outlook, id))
+  News { ..self, comings_of_age: latest + @comings_of_age }
+}
+
+// A year tells of all of the player's, even one whom a betrothal wed as it began. After an order,
+// the news is only a reminder of who is still single.
+fn is_announced(turn: Turn, world: World, outlook: Outlook, id: Id) -> Bool {
+  if turn is :year and world.is_ours(id) {
+    has_just_come_of_age(world, id)
+  } else {
+    is_debutant(world, outlook, id)
+  }
+}
+
+fn has_just_come_of_age(world: World, id: Id) -> Bool { world.age(id) == family.age_of_consent }
+
+// Whether they've just come of age, are single, and are of the player's house or are a crown's
+// ruler or heir.
+fn is_debutant(world: World, outlook: Outlook, id: Id) -> Bool {
+  has_just_come_of_age(world, id)
+    and world.person(id).is_single_adult(world.year)
+    and (world.is_ours(id) or outlook.is_crowned_or_heir(id))
 }
 
 // The rival rulers and heirs whose houses will first seek a betrothal for them as this year ends.
@@ -67,7 +89,7 @@ pub fn young_heirs(world: World, outlook: Outlook) -> List<Id> {
 // Whether these events, or someone's reaching 12 or 16, are reason to stop skipping years. Nothing
 // is left to arrange for someone who is promised.
 pub fn calls_for_attention(world: World, outlook: Outlook, entries: [Entry]) -> Bool {
-  if debutants(world, outlook).any(id => world.is_free_to_marry(id))
+  if world.tree.living().any(id => is_debutant(world, outlook, id) and not world.is_betrothed(id))
       or not young_heirs(world, outlook).is_empty() {
     return true
   }

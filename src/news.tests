@@ -125,7 +125,8 @@ test "a Wren or a rival's heir who turns 16 is news, but calls for attention onl
 
   sought = named(world.tree, if name == "Al" { "Ina" } else { "Ed" })
   world.betroth(Betrothal { suitor: person, sought, children: sketch.royal })
-  expect not stops(world) and debutants(world, Outlook.new(world)) == [person]
+  told = News { first_entry: 0 }.after(each(Turn.all), world, Outlook.new(world))
+  expect not stops(world) and told.comings_of_age == [person]
 }
 
 test "a rival's heir who turns 12 calls for attention unless promised, and the next in line doesn't" {

@@ -10,11 +10,12 @@ import ./wording { told }
 // The player's comings of age go first, since the chronicle has no record of them.
 pub fn show_latest(app: App, height: ui.Length) {
   world = app.world()
-  entries = world.chronicle[app.news_from..]
+  entries = world.chronicle[app.news.first_entry..]
     .filter(entry => not news.is_our_betrothal(world, entry.event))
     .sorted_by(entry => Int(news.weight(world, entry.event)))
-  ours = app.debutants.filter(id => world.is_ours(id)).map(id => debut(app, id))
-  theirs = app.debutants.filter(id => not world.is_ours(id)).map(id => debut(app, id))
+  ours = app.news.comings_of_age.filter(id => world.is_ours(id)).map(id => coming_of_age(app, id))
+  theirs =
+    app.news.comings_of_age.filter(id => not world.is_ours(id)).map(id => coming_of_age(app, id))
   heirs: List<Line> = news.young_heirs(world, app.outlook).map(
     id => [name(world, id), strong(" turns {world.age(id)}")] + paint.standings(app.outlook, id)
   )
@@ -26,14 +27,14 @@ pub fn show_latest(app: App, height: ui.Length) {
   })
 }
 
-fn debut(app: App, id: Id) -> Line {
+fn coming_of_age(app: App, id: Id) -> Line {
   [name(app.world(), id), strong(" comes of age")] + paint.standings(app.outlook, id)
 }
 
 // The player's betrothals have a pane of their own, so that no other news can crowd them out.
 pub fn show_betrothals(app: App, room: Int) {
   world = app.world()
-  lines: List<Line> = world.chronicle[app.news_from..]
+  lines: List<Line> = world.chronicle[app.news.first_entry..]
     .filter(entry => news.is_our_betrothal(world, entry.event))
     .map(entry => [strong(gold_note(entry.event))] + told(world, entry))
   if lines.is_empty() { return }
