@@ -127,6 +127,10 @@ pub table hope_of_children(age: Int) -> Int {
   else    => 0
 }
 
+claim every age: Int {
+  (hope_of_children(age) == 0) == (age >= family.age_past_childbearing)
+}
+
 // What it's worth to a house that this member's children should bear its name.
 fn worth_of_name(world: World, outlook: Outlook, member: Id) -> Int {
   by_custom = if world.person(member).sex is :male { 15 } else { 0 }

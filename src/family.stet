@@ -5,6 +5,9 @@ part proofs/family
 
 pub const age_of_consent = 16
 
+// Women bear no children from this age.
+pub const age_past_childbearing = 45
+
 pub type Id = index of Tree.people
 pub type HouseId = index of Tree.houses
 
@@ -276,6 +279,10 @@ pub fn Person.parents(self) -> List<Id> {
 
 pub fn Person.is_single_adult(self, year: Year) -> Bool {
   @is_free() and @marriage is none and @age(year) >= age_of_consent
+}
+
+pub fn Person.is_past_childbearing(self, year: Year) -> Bool {
+  @sex is :female and @age(year) >= age_past_childbearing
 }
 
 pub fn Tree.new() -> Tree {

@@ -27,6 +27,10 @@ table fertility(age: Int) -> Int {
   else    => 0
 }
 
+claim every age: Int {
+  (fertility(age) == 0) == (age >= family.age_past_childbearing)
+}
+
 fn happens(edit dice: Rng, thousandths: Int) -> Bool { dice.below(1000) < thousandths }
 
 // People die one at a time, and each one's lands pass on before the next. This stops if that

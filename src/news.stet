@@ -96,14 +96,20 @@ pub fn calls_for_attention(world: World, outlook: Outlook, entries: [Entry]) -> 
 
   entries.any(entry => match entry.event {
     :succession(occasion, _) => occasion.land.is_crown or world.is_ours(occasion.ruler)
-    :death(id, _) => world.person(id).former_spouse is some(spouse)
-      and world.is_ours(spouse)
-      and world.person(spouse).is_single_adult(world.year)
-      and (world.person(spouse).sex is :male or world.age(spouse) < 45)
-      and not were_parted_by_vows(world, id, spouse)
+    :death(id, _) => widows_one_to_remarry(world, id)
     :betrothal_ended(betrothal, _) => betrothal.is_ours(world.tree)
     else => false
   })
+}
+
+// Whether this death has widowed one of the player's house who could marry again and have children.
+fn widows_one_to_remarry(world: World, dead: Id) -> Bool {
+  spouse = world.person(dead).former_spouse else return false
+  survivor = world.person(spouse)
+  survivor.is_ours()
+    and survivor.is_single_adult(world.year)
+    and not survivor.is_past_childbearing(world.year)
+    and not were_parted_by_vows(world, dead, spouse)
 }
 
 // Whether one of these two has taken vows since the dead one's last wedding. That ended the

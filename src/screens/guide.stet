@@ -1,6 +1,7 @@
 // The pages that explain the game: the aim, betrothals, the keys and the laws.
 import extra/term_ui as ui
 import /src/app { App, moved }
+import /src/family
 import /src/lands { Land, Law }
 import ./paint { Line, faint, plain, strong, tinted }
 
@@ -56,7 +57,10 @@ const keys: List<(Text, Text)> = [
   ("v", "send one of your house to the cloister, or bring them home"),
   ("e, h, c", "list the unwed heirs, the houses, or the chronicle"),
   ("space, n", "pass a year, or pass years until there's news"),
-  ("", "n stops for a widowed man of yours at any age, and a widow under 45"),
+  (
+    "",
+    "n stops for a widowed man of yours at any age, and a widow under {family.age_past_childbearing}",
+  ),
   ("", "n doesn't stop just because someone who is promised turns 16"),
   ("l, ?", "read the laws, or these pages"),
   ("S, q, Q", "save, save and quit, or quit without saving. Q asks before losing play"),

@@ -44,7 +44,11 @@ fn choices(app: App) -> List<Choice> {
   people = world.tree.living()
     .filter(id => if is_ours { world.person(id).house != family.gentry } else { world.is_ours(id) })
     .sorted_by(
-      id => (is_past_childbearing(world, id), -app.outlook.birthright(world, id), world.age(id))
+      id => (
+        world.person(id).is_past_childbearing(world.year),
+        -app.outlook.birthright(world, id),
+        world.age(id),
+      )
     )
   var found =
     people.filter(id => world.impediment(app.person, id) is none).map(id => Choice.wedding(id))
@@ -52,10 +56,6 @@ fn choices(app: App) -> List<Choice> {
   found + people
     .filter(id => world.impediment_to_betrothal(app.person, id) is none)
     .map(id => Choice.betrothal(id))
-}
-
-fn is_past_childbearing(world: World, id: Id) -> Bool {
-  world.person(id).sex is :female and diplomacy.hope_of_children(world.age(id)) == 0
 }
 
 fn offer_with(app: App, candidate: Id, terms: Terms) -> Match {

@@ -1,12 +1,9 @@
 // Lists of the living: the unwed heirs of other houses, and then each house in turn.
 import extra/term_ui as ui
 import /src/app { App, moved }
-import /src/family { HouseId, Id }
+import /src/family { HouseId, Id, age_past_childbearing }
 import /src/rivals
 import ./paint { Line, faint, plain }
-
-// Women bear no children from this age.
-const old_age = 45
 
 pub type Page = heirs | house(HouseId)
 
@@ -32,9 +29,12 @@ fn listed(app: App, page: Page) -> List<Id> {
   world.tree.living()
     .filter(id => not world.is_ours(id) and world.person(id).marriage is none)
     .filter(id => app.outlook.standings_of(id).any(each => each.land.is_crown))
-    .filter(id => world.person(id).sex is :male or world.age(id) < old_age)
+    .filter(id => not world.person(id).is_past_childbearing(world.year))
     .sorted_by(
-      id => (world.age(id) >= old_age, -app.outlook.standings_of(id).sum(each => each.worth()))
+      id => (
+        world.age(id) >= age_past_childbearing,
+        -app.outlook.standings_of(id).sum(each => each.worth()),
+      )
     )
 }
 
@@ -51,8 +51,8 @@ fn introduction(app: App, page: Page) -> Line {
     plain(
       "Ask at any age. Rivals betroth rulers and heirs at {rivals.age_of_betrothal}, and wed the rest at {rivals.age_of_matchmaking}."
     ),
-    plain("\nWomen of {old_age} or more aren't listed, as they can't bear children."),
-    plain("\nMen of {old_age} or more come last."),
+    plain("\nWomen of {age_past_childbearing} or more aren't listed, as they can't bear children."),
+    plain("\nMen of {age_past_childbearing} or more come last."),
   ]
 
   world = app.world()
