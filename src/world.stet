@@ -8,7 +8,7 @@ import ./names
 import ./statutes
 import ./succession { Claimant, Occasion }
 
-part world/betrothals, proofs/world
+part world/betrothals, world/specs, world/tress, proofs/tress
 
 const age_of_founders = 24
 
@@ -62,193 +62,6 @@ pub type World {
 
 pub World is Bytes
 
-fn is_free(tree: Tree, id: Id) -> Bool {
-  tree.people.get(Int(id)) is some(person) and person.is_free()
-}
-
-spec fn is_within(tree: Tree, event: Event) -> Bool {
-  count = tree.people.size
-  match event {
-    :birth(id)
-      | :death(id, _)
-      | :vows(id)
-      | :homecoming(id)
-      | :house_raised(id)
-      | :house_ended(id) => Int(id) < count
-    :wedding(a, b, children) =>
-      Int(a) < count and Int(b) < count and Int(children) < tree.houses.size
-    :succession(occasion, heir) => Int(heir) < count
-      and occasion.tick <= tree.now
-      and occasion.fixed_share + occasion.earlier_descents.size < 3
-      and statutes.is_true_descent(tree, occasion.ruler, occasion.descent)
-      and every descent in occasion.earlier_descents {
-        statutes.is_true_descent(tree, occasion.ruler, descent)
-      }
-    :plague => true
-    :betrothal(betrothal) | :betrothal_ended(betrothal, :wedding | :broken) =>
-      is_known(tree, betrothal)
-    :betrothal_ended(betrothal, :death(id) | :crown(id) | :vows(id)) =>
-      is_known(tree, betrothal) and betrothal.binds(id)
-  }
-}
-
-spec fn is_known(tree: Tree, betrothal: Betrothal) -> Bool {
-  Int(betrothal.suitor) < tree.people.size
-    and Int(betrothal.sought) < tree.people.size
-    and Int(betrothal.children) < tree.houses.size
-}
-
-// The lands of Tress are dealt out in the order Ambry, Sorrel, Quill. These are the ones that its
-// ruler holds before this one.
-spec fn earlier_lands(world: World, land: Land) -> [Land] {
-  before: [Land] = match land {
-    :sorrel => [:ambry]
-    :quill => [:ambry, :sorrel]
-    else => []
-  }
-
-  before.filter(other => world.ruler(other) == world.ruler(land))
-}
-
-// The succession that's due if this land's ruler dies.
-spec fn occasion_of(world: World, land: Land) -> Occasion {
-  Reign { ruler, descent } = world.reigns[Int(land)]
-  earlier_descents = earlier_lands(world, land).map(other => world.reigns[Int(other)].descent)
-  Occasion { land, ruler, descent, earlier_descents, tick: world.tree.now }
-}
-
-// Whether this is the reign that the statutes give. Anyone who isn't in the tree yet is a newcomer.
-spec fn is_lawful(tree: Tree, occasion: Occasion, reign: Reign) -> Bool {
-  if Int(reign.ruler) >= tree.people.size {
-    statutes.is_heir(tree, occasion, none) and reign.descent.is_empty()
-  } else {
-    statutes.is_heir(tree, occasion, reign.ruler)
-      and reign.descent == statutes.descent_of_heir(tree, occasion)
-  }
-}
-
-// Each of this person's lands has passed as the statutes say, and every other reign is as it was.
-spec fn has_handed_on(before: World, after: World, person: Id) -> Bool {
-  every land: Land {
-    if before.ruler(land) == person {
-      is_lawful(before.tree, occasion_of(before, land), after.reigns[Int(land)])
-    } else {
-      after.reigns[Int(land)] == before.reigns[Int(land)]
-    }
-  }
-}
-
-// All that one death or one taking of vows does to the rulers and the families, and what's recorded
-// of it.
-pub spec fn has_departed(before: World, after: World, person: Id, how: Departure) -> Bool {
-  has_handed_on(before, after, person)
-    and family.has_only_lost(before.tree, after.tree, person, how)
-    and after.year == before.year
-    and every land: Land {
-      if before.ruler(land) == person { is_chronicled(after, occasion_of(before, land)) }
-    }
-}
-
-// All that a homecoming does: it frees this person and is recorded, and no land or betrothal moves.
-pub spec fn has_come_home(before: World, after: World, person: Id) -> Bool {
-  family.has_only_regained(before.tree, after.tree, person)
-    and has_same_reigns(before, after)
-    and after.betrothals == before.betrothals
-    and after.year == before.year
-    and after.chronicle
-      == before.chronicle + [Entry { year: before.year, event: :homecoming(person) }]
-}
-
-// These people have died one at a time, and each one's lands have passed on before the next.
-pub spec fn have_died(before: World, after: World, dead: [Id]) -> Bool {
-  decreases dead.size
-
-  last = dead.last()
-    else return after.tree == before.tree
-      and after.year == before.year
-      and has_same_reigns(before, after)
-      and after.betrothals == before.betrothals
-  any between: World {
-    have_died(before, between, dead[..dead.size - 1])
-      and has_departed(between, after, last, :death)
-      and has_released(between, after, last)
-  }
-}
-
-// The chronicle has this succession, so the player can ask about it later.
-spec fn is_chronicled(world: World, occasion: Occasion) -> Bool {
-  any entry in world.chronicle {
-    entry.event is :succession(recorded, heir)
-      and recorded == occasion
-      and heir == world.ruler(occasion.land)
-  }
-}
-
-// Those whose deaths the chronicle tells of, in order.
-pub spec fn World.deaths(self) -> [Id] {
-  @chronicle.flat_map(entry => if entry.event is :death(person, _) { [person] } else { [] })
-}
-
-pub spec fn has_same_reigns(before: World, after: World) -> Bool { after.reigns == before.reigns }
-
-// When someone dies or takes vows, a land of theirs goes to whoever was first in line, or to a
-// newcomer if nobody was. Any other land stays where it is.
-spec fn has_passed_lawfully(before: World, after: World, person: Id, land: Land) -> Bool {
-  if before.ruler(land) != person { return after.ruler(land) == before.ruler(land) }
-  match before.line(land).first() {
-    some(heir) => after.ruler(land) == heir.person
-    none => Int(after.ruler(land)) >= before.tree.people.size
-  }
-}
-
-// Those of this ruler's lands in Tress that stop at this person, each along its own line.
-spec fn pile_at(world: World, ruler: Id, stop: Id) -> [Land] {
-  [Land.ambry, :sorrel, :quill].filter(land => is_in_pile(world, ruler, stop, land))
-}
-
-spec fn is_in_pile(world: World, ruler: Id, stop: Id, land: Land) -> Bool {
-  occasion = occasion_of(world, land)
-  occasion.ruler == ruler and statutes.stops_at(world.tree, occasion, occasion.descent, stop)
-}
-
-// The lands that stop at one person take the first turns there, so no branch is skipped for a land
-// that went elsewhere.
-pub proof fn deals_each_pile_from_the_eldest(before: World, after: World, person: Id, stop: Id) {
-  require has_handed_on(before, after, person)
-  claim every turn, land in pile_at(before, person, stop) {
-    after.ruler(land) == statutes.heir_in_branch(before.tree, occasion_of(before, land), stop, turn)
-  }
-
-  takes_its_turn(before, after, person, stop, :ambry)
-  takes_its_turn(before, after, person, stop, :sorrel)
-  takes_its_turn(before, after, person, stop, :quill)
-}
-
-// A ruler's lands in Tress go to the children in turn, so none gets two while another has none.
-// This is worded without the statutes, for a family in which no grandchild stands in for a parent.
-pub proof fn deals_tress_in_turn(before: World, after: World, person: Id, heirs: [Id]) {
-  require has_handed_on(before, after, person), Int(person) < before.tree.people.size
-  require heirs == before.tree.people[person].children.filter(id => can_inherit(before.tree, id)),
-    heirs.size > 0
-  require every child in before.tree.people[person].children {
-    can_inherit(before.tree, child) or before.tree.people[child].children.is_empty()
-  }
-
-  claim every turn, land in [Land.ambry, :sorrel, :quill].filter(
-    each => before.ruler(each) == person
-  ) {
-    after.ruler(land) == heirs[turn % heirs.size]
-  }
-
-  goes_by_share(before, after, person, heirs, :ambry)
-  goes_by_share(before, after, person, heirs, :sorrel)
-  goes_by_share(before, after, person, heirs, :quill)
-}
-
-spec fn can_inherit(tree: Tree, id: Id) -> Bool {
-  is_free(tree, id) and tree.people[id].house != family.gentry
-}
-
 // `rulers` has one person for each land.
 pub fn World.new(year: Year, take tree: Tree, rulers: [Id]) -> World {
   require rulers.size == Land.all.size, Int(family.player) < tree.houses.size
@@ -256,6 +69,10 @@ pub fn World.new(year: Year, take tree: Tree, rulers: [Id]) -> World {
   require tree.people.all(person => person.born <= year)
 
   World { year, tree, reigns: rulers.map(ruler => Reign { ruler }) }
+}
+
+fn is_free(tree: Tree, id: Id) -> Bool {
+  tree.people.get(Int(id)) is some(person) and person.is_free()
 }
 
 pub fn World.person(self, id: Id) -> read Person { @tree.people[id] }
