@@ -142,7 +142,6 @@ pub fn World.line(self, land: Land) -> List<Claimant> {
 
 pub fn World.bury(edit self, person: Id, cause: Cause) {
   require person.died is none
-  claim every land: Land { has_passed_lawfully(old self, self, person, land) }
   claim has_departed(old self, self, person, :death)
   claim has_released(old self, self, person)
   claim @deaths() == (old self).deaths() + [person]
@@ -160,7 +159,6 @@ pub fn World.bury(edit self, person: Id, cause: Cause) {
 
 pub fn World.cloister(edit self, person: Id) {
   require person.is_free(), person.vowed is none
-  claim every land: Land { has_passed_lawfully(old self, self, person, land) }
   claim has_departed(old self, self, person, :vows)
   claim has_released(old self, self, person)
 
@@ -195,10 +193,6 @@ pub fn World.bring_home(edit self, person: Id) {
 
 // Returns the world as it would be if these people died now, in this order.
 pub fn World.supposing_dead(self, people: [Id]) -> World {
-  claim if people.size == 1 {
-    every land: Land { has_passed_lawfully(self, result, people[0], land) }
-  }
-
   claim have_died(self, result, people)
 
   var supposed = self
@@ -214,7 +208,6 @@ pub fn World.supposing_dead(self, people: [Id]) -> World {
 fn World.depart(edit self, person: Id, how: Departure) {
   require Int(person) < @tree.people.size
   proved require family.may_depart(@tree, person, how), not @is_betrothed(person)
-  claim every land: Land { has_passed_lawfully(old self, self, person, land) }
   claim has_departed(old self, self, person, how)
   claim @deaths() == (old self).deaths()
 

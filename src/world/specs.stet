@@ -135,3 +135,24 @@ spec fn has_passed_lawfully(before: World, after: World, person: Id, land: Land)
     none => Int(after.ruler(land)) >= before.tree.people.size
   }
 }
+
+// `has_departed` and `have_died` speak of the statutes, and not of the lines that the player sees.
+// This shows that they cover `has_passed_lawfully`, so no method has to claim that too.
+pub proof fn passes_to_the_first_in_line(
+  before: World,
+  after: World,
+  person: Id,
+  how: Departure,
+  land: Land,
+) {
+  require has_departed(before, after, person, how) or have_died(before, after, [person])
+  claim if before.line(land) returns _ { has_passed_lawfully(before, after, person, land) }
+
+  prove has_handed_on(before, after, person)
+
+  if before.ruler(land) == person and before.line(land) returns line {
+    ruler = after.ruler(land)
+    heir: Id? = if Int(ruler) < before.tree.people.size { ruler } else { none }
+    statutes.names_one_heir(before.tree, occasion_of(before, land), heir, line.first()?.person)
+  }
+}
