@@ -15,6 +15,9 @@ const age_of_founders = 24
 // `descent` lists the forebears through whom the land came to the ruler, nearest first.
 pub data Reign { ruler: Id, descent: List<Id> = [] }
 
+// A land that's about to pass on. `successor` is none if its ruler has no heir at all.
+data Bequest { occasion: Occasion, successor: Reign? }
+
 pub type Cause = illness | childbirth | mishap | old_age | plague | supposed
 
 pub type Event =
@@ -212,64 +215,24 @@ fn World.depart(edit self, person: Id, how: Departure) {
   claim @deaths() == (old self).deaths()
 
   // Every heir is found before any land changes hands, since that fixes the shares of a partition.
-  occasions = Land.all.map(land => @occasion(land))
-  successors = occasions.map(occasion => if occasion.ruler == person {
-    next_reign(@tree, occasion)
-  } else {
-    none
-  })
+  bequests = Land.all.map(land => @bequest(person, land))
+  for at, bequest in bequests {
+    invariant is_handing_on(old self, self, person, at)
 
-  spec before = self
-  prove every at in 0..occasions.size {
-    Int(occasions[at].land) == at and occasions[at].ruler == before.reigns[at].ruler
-  }
-
-  prove every at in 0..occasions.size {
-    if successors[at] is some(reign) { reign.ruler != person and is_free(@tree, reign.ruler) }
-  }
-
-  prove every land: Land {
-    if before.ruler(land) == person {
-      successors[Int(land)]?.ruler == before.line(land).first()?.person
-    }
-  }
-
-  prove every land: Land { occasions[Int(land)] == occasion_of(before, land) }
-
-  prove every land: Land {
-    if before.ruler(land) == person {
-      match successors[Int(land)] {
-        some(reign) => is_lawful(before.tree, occasion_of(before, land), reign)
-        none => statutes.is_heir(before.tree, occasion_of(before, land), none)
-      }
-    }
-  }
-
-  for at, occasion in occasions {
-    invariant every i in 0..@reigns.size {
-      if i >= at or before.reigns[i].ruler != person {
-        @reigns[i] == before.reigns[i]
-      } else if successors[i] is some(reign) {
-        @reigns[i] == reign
-      } else {
-        Int(@reigns[i].ruler) >= before.tree.people.size and @reigns[i].descent.is_empty()
-      }
-    }
-
-    invariant family.has_only_strangers_from(@tree, before.tree.people.size)
-      and @year == before.year
-    invariant every i in 0..before.tree.people.size { @tree.people[i] == before.tree.people[i] }
-    invariant @deaths() == before.deaths() and @tree.now >= before.tree.now
-    invariant before.chronicle.is_prefix_of(@chronicle)
-    invariant has_same_tally(before, self)
-    invariant every i in 0..at {
-      if occasions[i].ruler == person { is_chronicled(self, occasions[i]) }
-    }
-
-    if occasion.ruler == person { @pass_on(occasion, successors[at]) }
+    if bequest is some(Bequest { occasion, successor }) { @pass_on(occasion, successor) }
   }
 
   @tree.depart(person, how, @year)
+}
+
+// Returns none if the land isn't this person's.
+fn World.bequest(self, person: Id, land: Land) -> Bequest? {
+  claim (result is none) == (@ruler(land) != person)
+  claim if result is some(due) { is_lawful_bequest(self, land, due) }
+
+  if @ruler(land) != person { return none }
+  occasion = @occasion(land)
+  Bequest { occasion, successor: next_reign(@tree, occasion) }
 }
 
 // Returns none if the ruler has no heir at all.

@@ -73,6 +73,37 @@ spec fn has_handed_on(before: World, after: World, person: Id) -> Bool {
   }
 }
 
+spec fn is_lawful_bequest(world: World, land: Land, bequest: Bequest) -> Bool {
+  bequest.occasion == occasion_of(world, land) and match bequest.successor {
+    some(reign) => is_free(world.tree, reign.ruler)
+      and reign.ruler != world.ruler(land)
+      and statutes.is_true_descent(world.tree, reign.ruler, reign.descent)
+      and is_lawful(world.tree, occasion_of(world, land), reign)
+    none => statutes.is_heir(world.tree, occasion_of(world, land), none)
+  }
+}
+
+// Of the first `count` lands, this person's have passed as the statutes say, and are in the
+// chronicle. Nothing else has changed, except that new houses may have been raised for them.
+spec fn is_handing_on(before: World, now: World, person: Id, count: Int) -> Bool {
+  family.has_only_strangers_from(now.tree, before.tree.people.size)
+    and (every at in 0..before.tree.people.size { now.tree.people[at] == before.tree.people[at] })
+    and now.year == before.year
+    and now.tree.now >= before.tree.now
+    and now.deaths() == before.deaths()
+    and before.chronicle.is_prefix_of(now.chronicle)
+    and has_same_tally(before, now)
+    and every land: Land {
+      if Int(land) < count and before.ruler(land) == person {
+        is_lawful(before.tree, occasion_of(before, land), now.reigns[Int(land)])
+          and now.ruler(land) != person
+          and is_chronicled(now, occasion_of(before, land))
+      } else {
+        now.reigns[Int(land)] == before.reigns[Int(land)]
+      }
+    }
+}
+
 // All that one death or one taking of vows does to the rulers and the families, and what's recorded
 // of it.
 pub spec fn has_departed(before: World, after: World, person: Id, how: Departure) -> Bool {
