@@ -1,17 +1,12 @@
 import ./family { Impediment }
-import ./lands { Land }
-import ./sketch { named, royal, sketch }
+import ./sketch { named, royal, sketch, world_in }
 import ./world { World }
 
 // Each is a year younger than the one before: Al was born in 2, Fia in 7 and Mia in 13.
 fn nursery(year: Int = 14) -> World {
   var tree = sketch("Rex + Una: Al Bo Cy Dan Ed Fia\nHal + Gia: Ina Jo Kira Mia")
   _ = tree.add_stranger("Vera", :female, family.gentry, 5)
-  World.new(
-    year,
-    tree,
-    Land.all.map(land => named(tree, if land is :varn { "Rex" } else { "Hal" })),
-  )
+  world_in(year, tree, "Hal", [(:varn, "Rex")])
 }
 
 fn World.id(self, name: Str) -> Id { named(@tree, name) }
@@ -93,7 +88,7 @@ fn cousins() -> World {
   tree.wed(named(tree, "Al"), wilma, family.player, sketch.late_year)
   _ = tree.add_child(wilma, "Will", :male, 9)
   tree.depart(named(tree, "Al"), :death, 10)
-  World.new(14, tree, Land.all.map(land => named(tree, if land.is_crown { "Rex" } else { "Hal" })))
+  world_in(14, tree, "Rex", counties: "Hal")
 }
 
 test "a county ends no betrothal, and nor does a crown in the player's house" {
@@ -108,7 +103,7 @@ test "if the partner's death or vows bring the crown, that's what ended it" {
   var tree = copy cousins().tree
   will = named(tree, "Will")
   for name in ["Rex", "Una", "Bo", "Wilma"] { tree.depart(named(tree, name), :death, 10) }
-  var world = World.new(14, tree, Land.all.map(_ => will))
+  var world = world_in(14, tree, "Will")
   _ = world.betroth_by_name("Will", "Kira", family.player)
   end = each(End.death(will), End.vows(will))
   if end is :death(_) { world.bury(will, :illness) } else { world.cloister(will) }

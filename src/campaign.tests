@@ -1,22 +1,14 @@
-import ./lands { Land }
 import ./seven { fated, who, with_rohese_betrothed }
-import ./sketch { named, royal, sketch }
+import ./sketch { named, royal, sketch, small_world, world_in }
 
-// Rex of the royal house holds every crown but Skerry, which is Hal's. The player has two
-// strangers, Will and Wilma.
-fn staged(gold: Size, seed: Int = 1) -> Campaign {
-  var tree = sketch("Rex + Una: Al Bo Cora Dan\nHal + Gia: Ina")
-  will = tree.add_stranger("Will", :male, family.player, 5)
-  _ = tree.add_stranger("Wilma", :female, family.player, 5)
-  rulers = Land.all.map(land => if land is :skerry {
-    named(tree, "Hal")
-  } else if land.is_crown {
-    named(tree, "Rex")
-  } else {
-    will
+// The player has two strangers, Will and Wilma, who were born in 5.
+fn staged(gold: Size, seed: Int = 1, year: Int = 28) -> Campaign {
+  world = small_world(year, (edit tree) => {
+    _ = tree.add_stranger("Will", :male, family.player, 5)
+    _ = tree.add_stranger("Wilma", :female, family.player, 5)
   })
 
-  Campaign { world: World.new(28, tree, rulers), gold, dice: random.new(seed) }
+  Campaign { world, gold, dice: random.new(seed) }
 }
 
 pub fn with_gold(game: Campaign, gold: Size) -> Campaign { Campaign { ..game, gold } }
@@ -134,17 +126,11 @@ test "a house that never marries dies out, and the game stops" {
 test "the game is won by one of the player's house, and lost to anyone else" {
   tree = staged(0).world.tree
   (will, rex) = (named(tree, "Will"), named(tree, "Rex"))
-  expect outcome(World.new(28, tree, Land.all.map(land => if land.is_crown { will } else { rex })))
-    == :won(will)
-  expect outcome(World.new(28, tree, Land.all.map(_ => rex))) == :beaten(rex)
+  expect outcome(world_in(28, tree, "Will", counties: "Rex")) == :won(will)
+  expect outcome(world_in(28, tree, "Rex")) == :beaten(rex)
 
   // Two of the house aren't one heir.
-  wilma = named(tree, "Wilma")
-  expect outcome(World.new(28, tree, Land.all.map(land => if land is :quill {
-    wilma
-  } else {
-    will
-  }))) is none
+  expect outcome(world_in(28, tree, "Will", [(:quill, "Wilma")])) is none
 }
 
 test "a betrothal is weighed with the couple's ages at the wedding, and its price is paid now" {
@@ -292,12 +278,7 @@ test "someone who has come home can be betrothed again, even to the one they jil
 }
 
 test "a betrothal within the house is free, and breaking it offends nobody" {
-  var game = staged(0)
-  game = Campaign {
-    ..game,
-    world: World.new(12, game.world.tree, Land.all.map(land => game.world.ruler(land))),
-  }
-
+  var game = staged(0, year: 12)
   game.betroth(game.offer("Will", "Wilma"))
   game.break_betrothal(game.id(each("Will", "Wilma")))
   outlook = Outlook.new(game.world)
@@ -312,11 +293,8 @@ test "no betrothed couple weds once the campaign is over" {
   is_beaten = each(false, true)
   suitor = tree.add_stranger("Ida", :female, if is_beaten { family.player } else { royal }, 185)
   _ = tree.add_stranger("Will", :male, family.player, 0)
-  var world = World.new(200, tree, Land.all.map(land => match land {
-    :varn => named(tree, "Rex")
-    :skerry if not is_beaten => suitor
-    else => bo
-  }))
+  var world =
+    world_in(200, tree, "Bo", [(:varn, "Rex"), (:skerry, if is_beaten { "Bo" } else { "Ida" })])
 
   world.betroth(Betrothal {
     suitor,

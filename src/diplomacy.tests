@@ -1,15 +1,10 @@
-import ./lands { Land }
-import ./sketch { named, other, royal, sketch }
+import ./sketch { named, other, royal, sketch, world_in }
 
 // Rex, of the royal house, holds Varn. Hal, of the other house, holds everything else but Elsmere,
 // which is his daughter Ina's.
 fn court(year: Int = 30) -> World {
   tree = sketch("Rex + Una: Al Bo Cora Dan Ed\nHal + Gia: Ina Jo Kira\ndead: Una")
-  World.new(year, tree, Land.all.map(land => named(tree, match land {
-    :varn => "Rex"
-    :elsmere => "Ina"
-    else => "Hal"
-  })))
+  world_in(year, tree, "Hal", [(:varn, "Rex"), (:elsmere, "Ina")])
 }
 
 fn view_of(world: World, own: Str, partner: Str, children: HouseId) -> Appraisal {

@@ -8,10 +8,9 @@ import system { FakeDisk, FakeEnv, FakeLog, FakeStdin, FakeStdout }
 import tasks
 import unix { FakeTerminal }
 import extra/tui
-import ./lands { Land }
 import ./playing { down, escape }
 import ./seven
-import ./world { World }
+import ./sketch { world_in }
 
 with Env = FakeEnv.new(),
   Fs, Disk, FileInfo, FileControl = FakeDisk.new(),
@@ -144,9 +143,7 @@ test "S saves the real world during a preview, which stays on the screen" {
 
 test "vows that give a rival every crown lose the campaign, and Q asks on that page too" {
   run_as_written()
-  (imogen, ferrant) = (seven.who("Imogen"), seven.who("Ferrant"))
-  rulers = Land.all.map(land => if land is :elsmere { imogen } else { ferrant })
-  world = World.new(1000, seven.new_game().world.tree, rulers)
+  world = world_in(1000, seven.new_game().world.tree, "Ferrant", [(:elsmere, "Imogen")])
   var slot = Slot.new("crowns.save")
   slot.save(campaign.with_gold(Campaign.in_world(world, 1), 1000))
   (keys, is_asking) = each(("", false), ("Q", true), ("Qj", false))

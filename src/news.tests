@@ -1,16 +1,15 @@
 import random
 import ./betrothals { Betrothal }
-import ./lands { Land }
-import ./sketch { named, sketch }
+import ./sketch { named, sketch, world_in }
 
 // Rex holds Varn, and his heir Al was born in 2. The player's Will, who holds the rest, and Wilma
 // were born in -30, and Wanda in 3.
 fn quiet_world(year: Int) -> World {
   var tree = sketch("Rex + Una: Al Bo Cy Dan Ed\nHal + Gia: Ina")
-  will = tree.add_stranger("Will", :male, family.player, -30)
+  _ = tree.add_stranger("Will", :male, family.player, -30)
   _ = tree.add_stranger("Wilma", :female, family.player, -30)
   _ = tree.add_stranger("Wanda", :female, family.player, 3)
-  World.new(year, tree, Land.all.map(land => if land is :varn { named(tree, "Rex") } else { will }))
+  world_in(year, tree, "Will", [(:varn, "Rex")])
 }
 
 fn stops(world: World) -> Bool {
@@ -90,7 +89,7 @@ test "vows that came before a betrothal's wedding don't hide a widowing" {
 test "after any weddings, vows and homecomings, a death is a widowing just if it ends a marriage" {
   set_time_limit(120s)
   var rng = random.new(each(0..100)), tree = sketch.empty_tree()
-  rex = tree.add_stranger("Rex", :male, sketch.royal, 0)
+  _ = tree.add_stranger("Rex", :male, sketch.royal, 0)
   people = List.filled_by(6, at => {
     tree.add_stranger(
       "P{at}",
@@ -100,7 +99,7 @@ test "after any weddings, vows and homecomings, a death is a widowing just if it
     )
   })
 
-  var world = World.new(30, tree, Land.all.map(_ => rex))
+  var world = world_in(30, tree, "Rex")
   for _ in 0..60 {
     (id, other) = (people[rng.below(6)], people[rng.below(6)])
     person = copy world.person(id)

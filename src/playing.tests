@@ -3,11 +3,9 @@ import extra/term_ui as ui
 import ./app { App }
 import ./campaign { Campaign }
 import ./family
-import ./lands { Land }
 import ./seven
-import ./sketch { named }
+import ./sketch { named, small_world, world_in }
 import ./view
-import ./world { World }
 
 pub const up = "\x1b[A"
 pub const down = "\x1b[B"
@@ -52,32 +50,24 @@ pub fn left_side(screen: Str) -> Text {
   text.words().list().join(" ")
 }
 
-// The player's Will holds the counties, Hal holds Skerry, and Rex holds the other crowns.
+// The small world of sketch.tests, in which the player's Will has two children, Wat and Wilma.
 pub fn small_court() -> Seat {
-  var tree = sketch.sketch("Rex + Una: Al Bo Cora Dan\nHal + Gia: Ina")
-  will = tree.add_stranger("Will", :male, family.player, -10)
-  vera = tree.add_stranger("Vera", :female, family.gentry, -10)
-  tree.wed(will, vera, family.player, 8)
-  _ = tree.add_child(vera, "Wat", :male, 9)
-  _ = tree.add_child(vera, "Wilma", :female, 10)
-  rulers = Land.all.map(land => if land is :skerry {
-    named(tree, "Hal")
-  } else if land.is_crown {
-    named(tree, "Rex")
-  } else {
-    will
+  world = small_world(28, (edit tree) => {
+    will = tree.add_stranger("Will", :male, family.player, -10)
+    vera = tree.add_stranger("Vera", :female, family.gentry, -10)
+    tree.wed(will, vera, family.player, 8)
+    _ = tree.add_child(vera, "Wat", :male, 9)
+    _ = tree.add_child(vera, "Wilma", :female, 10)
   })
 
-  seat(Campaign.in_world(World.new(28, tree, rulers), 1))
+  seat(Campaign.in_world(world, 1))
 }
 
 // Rex holds Varn, and his son Bo holds everything else. Bo's son Wat is of the player's house.
 pub fn court_near_the_end() -> Seat {
   var tree = sketch.sketch("Rex + Una: Bo\ndead: Una")
-  (rex, bo) = (named(tree, "Rex"), named(tree, "Bo"))
   wilma = tree.add_stranger("Wilma", :female, family.player, 2)
-  tree.wed(bo, wilma, family.player, 20)
+  tree.wed(named(tree, "Bo"), wilma, family.player, 20)
   _ = tree.add_child(wilma, "Wat", :male, 21)
-  rulers = Land.all.map(land => if land is :varn { rex } else { bo })
-  seat(Campaign.in_world(World.new(28, tree, rulers), 1))
+  seat(Campaign.in_world(world_in(28, tree, "Bo", [(:varn, "Rex")]), 1))
 }

@@ -1,17 +1,16 @@
 import ./campaign { Campaign }
-import ./lands { Land }
 import ./playing { Seat, escape }
-import ./sketch { named, royal, sketch }
+import ./sketch { named, royal, sketch, world_in }
 
 // Rex holds Varn, and his sons Al and Bo were born in 20. Hal's daughters were born in these years.
 // The player's Will holds the other lands, and Wanda was born in 20.
 fn realm(year: Int, daughters: [(Str, Int)] = [("Ina", 20)]) -> World {
   var tree = sketch("Rex + Una:\nHal + Gia:")
-  will = tree.add_stranger("Will", :male, family.player, 0)
+  _ = tree.add_stranger("Will", :male, family.player, 0)
   _ = tree.add_stranger("Wanda", :female, family.player, 20)
   for name in ["Al", "Bo"] { _ = tree.add_child(named(tree, "Una"), name, :male, 20) }
   for (name, born) in daughters { _ = tree.add_child(named(tree, "Gia"), name, :female, born) }
-  World.new(year, tree, Land.all.map(land => if land is :varn { named(tree, "Rex") } else { will }))
+  world_in(year, tree, "Will", [(:varn, "Rex")])
 }
 
 fn arranged(world: World) -> Text {

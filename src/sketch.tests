@@ -1,8 +1,9 @@
-// Family trees for tests, either written out by name or generated.
+// Family trees and worlds for tests, either written out by name or generated.
 import random
 import ./family { House, HouseId, Id, Sex, Tree }
 import ./lands { Land }
 import ./succession { Occasion }
+import ./world { World }
 
 pub const royal = HouseId(2)
 pub const other = HouseId(3)
@@ -58,6 +59,32 @@ fn add_family(edit tree: Tree, first: Str, second: Str, children: [Str]) {
   for name in children {
     _ = tree.add_child(mother, name, sex_of(name), tree.people.size)
   }
+}
+
+// A world in which `ruler` holds every land, except the counties if someone is named for those, and
+// any that `others` gives to someone else.
+pub fn world_in(
+  year: Int,
+  tree: Tree,
+  ruler: Str,
+  others: [(Land, Str)] = [],
+  counties: Str? = none,
+) -> World {
+  rulers = Land.all.map(land => {
+    usual = if land.is_crown { ruler } else { counties else ruler }
+    name = others.first_where(each => each.0 == land)?.1 else usual
+    tree.living().first_where(id => tree.people[id].name == name) else panic("no {name} is alive")
+  })
+
+  World.new(year, tree, rulers)
+}
+
+// Rex holds every crown but Skerry, which is Hal's. `add_wrens` adds the player's house, whose Will
+// holds the counties.
+pub fn small_world(year: Int, add_wrens: fn(edit Tree)) -> World {
+  var tree = sketch("Rex + Una: Al Bo Cora Dan\nHal + Gia: Ina")
+  add_wrens(edit tree)
+  world_in(year, tree, "Rex", [(:skerry, "Hal")], counties: "Will")
 }
 
 // Grows a small, inbred population, in which many people die young, some take vows, and some of

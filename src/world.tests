@@ -1,13 +1,10 @@
 import random
 import ./model
-import ./sketch { late_year, named, sketch, some_descent, tangled_tree }
+import ./sketch { late_year, named, sketch, some_descent, tangled_tree, world_in }
 import ./why
 
 // Rex holds every land.
-fn empire(text: Str) -> World {
-  tree = sketch(text)
-  World.new(40, tree, Land.all.map(_ => named(tree, "Rex")))
-}
+fn empire(text: Str) -> World { world_in(40, sketch(text), "Rex") }
 
 fn World.kill(edit self, name: Str) { @bury(named(@tree, name), :illness) }
 
@@ -47,12 +44,7 @@ test "a childless ruler's share of Tress is dealt again" {
 }
 
 // Those who are named hold these lands, and Una holds the others.
-fn realm(text: Str, holders: [(Land, Str)]) -> World {
-  tree = sketch(text)
-  rulers =
-    Land.all.map(land => named(tree, holders.first_where(each => each.0 == land)?.1 else "Una"))
-  World.new(40, tree, rulers)
-}
+fn realm(text: Str, holders: [(Land, Str)]) -> World { world_in(40, sketch(text), "Una", holders) }
 
 fn World.in_line(self, land: Land) -> Text {
   @line(land).map(each => @person(each.person).name).join(" ")
@@ -159,8 +151,8 @@ fn tangled_realm(seed: Int) -> (World, Id) {
     }
   }
 
-  outsider = tree.add_stranger("Hal", :male, family.player, 0)
-  var world = World.new(late_year, tree, Land.all.map(_ => outsider))
+  _ = tree.add_stranger("Hal", :male, family.player, 0)
+  var world = world_in(late_year, tree, "Hal")
   left_out = rng.below(6)
   for at, land in [Land.ambry, :sorrel, :quill] {
     if at != left_out {

@@ -1,5 +1,5 @@
 import ./diplomacy
-import ./sketch { named, sketch }
+import ./sketch { named, sketch, world_in }
 import ./succession
 import ./world { Entry }
 
@@ -46,7 +46,7 @@ test "a death that gathers every crown ends the year, so no later death can undo
   // Nobody survives a year at this age, and the order of their deaths is up to the dice.
   tree = sketch("Rex + Una: Bo\ndead: Una")
   (rex, bo) = (named(tree, "Rex"), named(tree, "Bo"))
-  var world = World.new(200, tree, Land.all.map(land => if land is :varn { rex } else { bo }))
+  var world = world_in(200, tree, "Bo", [(:varn, "Rex")])
   var dice = random.new(each(0..12))
   pass_year(edit world, edit dice, :prehistory)
   heir = world.sovereign() else panic("one of the two inherits from the other")

@@ -1,7 +1,7 @@
 import /src/campaign { Campaign }
 import /src/playing { down, left, right, small_court, up }
 import /src/seven
-import /src/sketch
+import /src/sketch { world_in }
 
 test "the arrows walk the family tree" {
   var seat = small_court()
@@ -16,8 +16,7 @@ test "the arrows walk the family tree" {
 // A line of Wrens from Heir0 down, each of whom has a son and a daughter. Heir0 is selected.
 fn long_dynasty(generations: Size) -> playing.Seat {
   var tree = sketch.empty_tree()
-  founder = tree.add_stranger("Heir0", :male, family.player, 0)
-  var father = founder
+  var father = tree.add_stranger("Heir0", :male, family.player, 0)
   for count in 1..=generations {
     year = 20 * count
     mother = tree.add_stranger("Wife", :female, family.gentry, year - 20)
@@ -26,7 +25,7 @@ fn long_dynasty(generations: Size) -> playing.Seat {
     _ = tree.add_child(mother, "Sister{count}", :female, year)
   }
 
-  playing.seat(Campaign.in_world(World.new(20 * generations, tree, Land.all.map(_ => founder)), 1))
+  playing.seat(Campaign.in_world(world_in(20 * generations, tree, "Heir0"), 1))
 }
 
 test "names can still be read twenty generations down the tree" {

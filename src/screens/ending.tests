@@ -1,15 +1,13 @@
 import /src/campaign { Campaign }
 import /src/family
-import /src/lands { Land }
 import /src/playing { escape, seat }
-import /src/sketch
-import /src/world { World }
+import /src/sketch { world_in }
 
 test "the order that gathers every crown ends the campaign" {
   var tree = sketch.empty_tree()
-  will = tree.add_stranger("Will", :male, family.player, 1050)
-  wilma = tree.add_stranger("Wilma", :female, family.player, 1051)
-  world = World.new(1100, tree, Land.all.map(land => if land is :khard { wilma } else { will }))
+  _ = tree.add_stranger("Will", :male, family.player, 1050)
+  _ = tree.add_stranger("Wilma", :female, family.player, 1051)
+  world = world_in(1100, tree, "Will", [(:khard, "Wilma")])
   var at = seat(Campaign.in_world(world, 1))
   expect at.press("3rvy").contains("After 100 years of weddings, Will Wren wears all 7 crowns")
   expect at.press(escape + " ").contains("The campaign is over.")

@@ -4,8 +4,7 @@ import /src/family
 import /src/lands { Land }
 import /src/playing { Seat, escape, left, left_side }
 import /src/seven { fated, who }
-import /src/sketch { named }
-import /src/world { World }
+import /src/sketch { named, world_in }
 
 fn line_for_wrenmoor(seat: Seat) -> Text {
   seat.app.outlook.line(:wrenmoor).map(each => seat.app.world().person(each.person).name).join(" ")
@@ -106,18 +105,14 @@ test "the offer names just the lands where they'd be among the first five, with 
   var tree = sketch.empty_tree()
   rex = tree.add_stranger("Rex", :male, family.player, 0)
   una = tree.add_stranger("Una", :female, family.player, 0)
-  hal = tree.add_stranger("Hal", :male, sketch.royal, 0)
+  _ = tree.add_stranger("Hal", :male, sketch.royal, 0)
   tree.wed(rex, una, family.player, 20)
   place = each(1..=7)
   for at in 1..=7 {
     _ = tree.add_child(una, if at == place { "Wat" } else { "Al" }, :male, 20 + at)
   }
 
-  var world = World.new(50, tree, Land.all.map(land => match land {
-    :skerry => hal
-    _ if land.is_crown => rex
-    else => una
-  }))
+  var world = world_in(50, tree, "Rex", [(:skerry, "Hal")], counties: "Una")
 
   wat = named(tree, "Wat")
   world.cloister(wat)
@@ -136,11 +131,10 @@ test "the offer names just the lands where they'd be among the first five, with 
 
 test "the offer says so if they'd be near no land" {
   var tree = sketch.sketch("Rex + Una: Al")
-  will = tree.add_stranger("Will", :male, sketch.other, 0)
+  _ = tree.add_stranger("Will", :male, sketch.other, 0)
   _ = tree.add_stranger("Wilma", :female, family.player, 0)
   wat = tree.add_stranger("Wat", :male, family.player, 0)
-  var world =
-    World.new(28, tree, Land.all.map(land => if land is :varn { will } else { named(tree, "Rex") }))
+  var world = world_in(28, tree, "Rex", [(:varn, "Will")])
   world.cloister(wat)
   var seat = playing.seat(Campaign.in_world(world, 1))
   seat.app.visit(wat)

@@ -4,7 +4,7 @@ import /src/campaign { Campaign }
 import /src/lands { Land }
 import /src/playing { escape, left_side, seat }
 import /src/seven { fated, with_rohese_betrothed }
-import /src/sketch
+import /src/sketch { world_in }
 import /src/world { World }
 
 test "n skips years until there's news" {
@@ -58,11 +58,11 @@ test "the news has room for many betrothals" {
 // It's the year 100. Wat Wren is 15 and Ina is 12, and the two rulers have no kin.
 fn quiet_court(is_betrothed: Bool) -> playing.Seat {
   var tree = sketch.empty_tree()
-  rex = tree.add_stranger("Rex", :male, sketch.royal, 70)
-  una = tree.add_stranger("Una", :female, sketch.royal, 70)
+  _ = tree.add_stranger("Rex", :male, sketch.royal, 70)
+  _ = tree.add_stranger("Una", :female, sketch.royal, 70)
   suitor = tree.add_stranger("Wat", :male, family.player, 85)
   sought = tree.add_stranger("Ina", :female, sketch.other, 88)
-  var world = World.new(100, tree, Land.all.map(land => if land is :skerry { una } else { rex }))
+  var world = world_in(100, tree, "Rex", [(:skerry, "Una")])
   if is_betrothed {
     world.betroth(Betrothal { suitor, sought, children: family.player })
   }
@@ -100,15 +100,15 @@ test "a Wren's coming of age goes before a plague and successions, which keep th
 
 test "four comings of age are all named, and of more, three are named and the rest counted" {
   var tree = sketch.empty_tree()
-  rex = tree.add_stranger("Rex", :male, sketch.royal, 70)
-  una = tree.add_stranger("Una", :female, sketch.royal, 70)
+  _ = tree.add_stranger("Rex", :male, sketch.royal, 70)
+  _ = tree.add_stranger("Una", :female, sketch.royal, 70)
   (count, last) = each(
     (4, "W3 Wren comes of age"),
     (5, "2 more of your house come of age"),
     (6, "3 more of your house come of age"),
   )
   for at in 0..count { _ = tree.add_stranger("W{at}", :male, family.player, 85) }
-  world = World.new(100, tree, Land.all.map(land => if land is :skerry { una } else { rex }))
+  world = world_in(100, tree, "Rex", [(:skerry, "Una")])
   expect news_rows(seat(Campaign.in_world(world, 1)).press(" "))
     == ["W0", "W1", "W2"].map(name => "{name} Wren comes of age") + [last]
 }

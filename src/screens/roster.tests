@@ -3,8 +3,7 @@ import /src/diplomacy
 import /src/lands { Land }
 import /src/playing { down, left, page_down, page_up, right, small_court }
 import /src/seven
-import /src/sketch { named, sketch }
-import /src/world { World }
+import /src/sketch { named, sketch, world_in }
 
 test "the houses are listed in turn, after the unwed heirs" {
   var seat = small_court()
@@ -22,19 +21,13 @@ test "the houses are listed in turn, after the unwed heirs" {
 fn court_with_old_heirs() -> playing.Seat {
   var tree = sketch("Rex + Una:\nHal + Gia:")
   (una, gia) = (named(tree, "Una"), named(tree, "Gia"))
-  will = tree.add_stranger("Will", :male, family.player, 20)
+  _ = tree.add_stranger("Will", :male, family.player, 20)
   _ = tree.add_child(una, "Al", :male, 24)
   _ = tree.add_child(gia, "Ina", :female, 25)
   _ = tree.add_child(gia, "Jana", :female, 26)
   brothers = ["Bo", "Cy", "Dan"].map(name => tree.add_child(una, name, :male, 30))
   _ = tree.add_child(una, "Ed", :male, 62)
-  rulers = Land.all.map(land => match land {
-    :varn => named(tree, "Rex")
-    :elsmere => named(tree, "Hal")
-    else => will
-  })
-
-  var world = World.new(70, tree, rulers)
+  var world = world_in(70, tree, "Will", [(:varn, "Rex"), (:elsmere, "Hal")])
   for brother in brothers { world.wed_gentry(brother) }
   playing.seat(Campaign.in_world(world, 1))
 }

@@ -1,10 +1,8 @@
 import /src/betrothals { Betrothal }
 import /src/family
-import /src/lands { Land }
 import /src/playing { escape, small_court }
 import /src/seven
-import /src/sketch { named }
-import /src/world { World }
+import /src/sketch { named, world_in }
 
 test "vows are asked about first, and then do what was shown" {
   var seat = small_court()
@@ -33,11 +31,7 @@ test "vows that crown a promised rival say so, and bring back the price" {
   tree.wed(named(tree, "Bo"), wilma, sketch.royal, 20)
   sought = tree.add_child(wilma, "Al", :male, 21)
   suitor = tree.add_stranger("Wanda", :female, family.player, 22)
-  var world = World.new(28, tree, Land.all.map(land => if land is :elsmere {
-    wilma
-  } else {
-    named(tree, "Rex")
-  }))
+  var world = world_in(28, tree, "Rex", [(:elsmere, "Wilma")])
 
   world.betroth(Betrothal { suitor, sought, children: family.player, price: 77 })
 
