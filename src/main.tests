@@ -8,7 +8,7 @@ import system { FakeDisk, FakeEnv, FakeLog, FakeStdin, FakeStdout }
 import tasks
 import unix { FakeTerminal }
 import extra/tui
-import ./playing { down, escape }
+import ./playing { down, escape, single_spaced }
 import ./seven
 import ./sketch { world_in }
 
@@ -150,7 +150,7 @@ test "vows that give a rival every crown lose the campaign, and Q asks on that p
   Stdin.after(1s, "2rvy{keys}")
   Stdin.after(2s, "\x03")
   expect main() == 130
-  page = last_screen().words().list().join(" ")
+  page = single_spaced(last_screen())
   expect page.contains(question) == is_asking
   expect is_asking
     or (page.contains("─ Defeat ─")

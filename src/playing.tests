@@ -39,6 +39,16 @@ pub fn Seat.press_on(edit self, name: Str, keys: Str) -> Text {
   @press(keys)
 }
 
+// How a row of a list begins if it's about a man or a woman.
+pub const person_marks: List<Text> = ["♂", "♀"]
+
+// The rows of the screen that begin in one of these ways.
+pub fn rows_of(screen: Str, starts: [Text] = person_marks) -> List<Text> {
+  screen.lines().filter(row => starts.any(start => row.starts_with(start))).map(row => copy row)
+}
+
+pub fn single_spaced(text: Str) -> Text { text.words().list().join(" ") }
+
 // The text of the court's left side at 80 columns, as one line.
 pub fn left_side(screen: Str) -> Text {
   var text = ""
@@ -47,7 +57,7 @@ pub fn left_side(screen: Str) -> Text {
     text.add(" ")
   }
 
-  text.words().list().join(" ")
+  single_spaced(text)
 }
 
 // The small world of sketch.tests, in which the player's Will has two children, Wat and Wilma.

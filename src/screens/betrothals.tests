@@ -1,5 +1,5 @@
 import /src/campaign { Campaign }
-import /src/playing { Seat, down, escape }
+import /src/playing { Seat, down, escape, rows_of, single_spaced }
 import /src/seven { who }
 
 // Madoc is promised to a rival for 1006. Then Jarl is promised for 1009, and Tobren for 1003.
@@ -13,14 +13,14 @@ fn busy_court() -> Seat {
   playing.seat(game)
 }
 
-fn rows_of(screen: Str) -> List<Text> {
-  screen.lines().filter(line => line.starts_with("10")).map(line => line.words().list().join(" "))
-}
+// Each betrothal's row begins with its year.
+const years: List<Text> = ["10"]
 
 test "B shows the wedding year, the children's house and the gold, and leads to the couple" {
   (named_after, terms) = each(("Rohese", "Wren paid 104"), ("Madoc", "Corvane dowry 5"))
   var seat = playing.seat(seven.with_rohese_betrothed(named_after))
-  expect rows_of(seat.press("B")) == ["1007 ♀ Rohese Wren 9 ♂ Madoc Corvane 10 {terms}"]
+  expect rows_of(seat.press("B"), years).map(row => single_spaced(row))
+    == ["1007 ♀ Rohese Wren 9 ♂ Madoc Corvane 10 {terms}"]
   expect seat.selected_after("\r") == "Rohese" and seat.selected_after("Bs") == "Madoc"
 }
 
@@ -31,7 +31,7 @@ test "a campaign opens with no betrothals" {
 
 test "B lists the player's betrothals first, and then by wedding year" {
   var seat = busy_court()
-  expect rows_of(seat.press("B")).map(line => line.words().list()[..3].join(" "))
+  expect rows_of(seat.press("B"), years).map(line => line.words().list()[..3].join(" "))
     == ["1003 ♂ Tobren", "1009 ♂ Jarl", "1006 ♂ Madoc"]
 }
 
@@ -42,7 +42,7 @@ test "a breach shows its cost and asks first, and then the envoy lists it" {
   expect screen.contains(
     "House Corvane would count the breach at -20 against your offers, through 1025."
   )
-  expect rows_of(seat.press("{escape}B")).size == 1
+  expect rows_of(seat.press("{escape}B"), years).size == 1
   expect seat.press("by").contains("46 gold") and seat.app.game.world.betrothals.is_empty()
   expect seat.press("ct").contains("1000  Rohese Wren, on your order, jilts Madoc Corvane")
   expect seat.press_on("Emma", "p").contains("-20 You broke a betrothal with them")

@@ -1,4 +1,4 @@
-import /src/playing { left, right, small_court }
+import /src/playing { left, right, single_spaced, small_court }
 
 test "the guide gives the aim, the keys and every law" {
   var seat = small_court()
@@ -12,7 +12,7 @@ test "the guide gives the aim, the keys and every law" {
 fn law_page() -> Text {
   var seat = small_court()
   seat.session.resize((80, 80))
-  seat.press("l").words().list().join(" ")
+  single_spaced(seat.press("l"))
 }
 
 test "the law page says how lands of Tress that came by different lines are dealt" {
@@ -40,7 +40,7 @@ test "wrapped text loses no letters" {
 test "the guide gives the rules of betrothal, and its key" {
   var seat = small_court()
   expect seat.press("?").contains("list the betrothals")
-  page = (seat.press(left) + seat.press("j".repeat(20))).words().list().join(" ")
+  page = single_spaced(seat.press(left) + seat.press("j".repeat(20)))
   for rule in [
     "at most ten years apart",
     "half of the price",
@@ -56,7 +56,7 @@ test "the guide gives the rules of betrothal, and its key" {
 test "the guide and the law page give the rule of coming home" {
   var seat = small_court()
   expect seat.press("?").contains("or bring them home")
-  aim = seat.press(left + left).words().list().join(" ")
+  aim = single_spaced(seat.press(left + left))
   expect aim.contains("For 80 gold") and aim.contains("nobody takes vows twice")
   expect aim.contains("Space turns the year.")  // It still fits on the first screen.
   expect law_page().contains("No land moves as they come home, though a former ruler may inherit")

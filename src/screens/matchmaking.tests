@@ -1,5 +1,5 @@
 import /src/campaign { Campaign }
-import /src/playing { Seat, down, escape, small_court }
+import /src/playing { Seat, down, escape, person_marks, rows_of, single_spaced, small_court }
 import /src/seven { who }
 
 test "a proposal shows the other house's reasons, and costs what it asked" {
@@ -84,10 +84,7 @@ fn Seat.consider(edit self, name: Str, candidate: Str) -> Text {
 // Every row of the list, with single spaces.
 fn rows_for(game: Campaign, name: Str) -> List<Text> {
   var seat = playing.seat(game, (80, 60))
-  seat.press_on(name, "p")
-    .lines()
-    .filter(row => row.starts_with("♂") or row.starts_with("♀") or row.contains("Someone of"))
-    .map(row => row.words().list().join(" "))
+  rows_of(seat.press_on(name, "p"), person_marks + ["  Someone of"]).map(row => single_spaced(row))
 }
 
 test "a child can be betrothed from either side, and then p says that they're promised" {

@@ -1,7 +1,7 @@
 import /src/campaign { Campaign }
 import /src/diplomacy
 import /src/lands { Land }
-import /src/playing { down, left, page_down, page_up, right, small_court }
+import /src/playing { down, left, page_down, page_up, right, rows_of, small_court }
 import /src/seven
 import /src/sketch { named, sketch, world_in }
 
@@ -74,10 +74,6 @@ test "every unwed rival near a crown is listed just if they can have children, a
   }
 
   expect old_men > 0
-}
-
-fn rows_of(screen: Str) -> List<Text> {
-  screen.lines().filter(row => row.starts_with("♂") or row.starts_with("♀")).map(row => copy row)
 }
 
 test "h lists the living who are in vows after the others, oldest first, and leads to them" {
