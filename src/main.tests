@@ -2,13 +2,13 @@
 // time.
 import file_details
 import random
-import sim
 import sockets { FakeSignals }
 import system { FakeDisk, FakeEnv, FakeLog, FakeStdin, FakeStdout }
 import tasks
 import unix { FakeTerminal }
 import extra/tui
 import ./playing { down, escape, single_spaced }
+import ./saves { saved_year }
 import ./seven
 import ./sketch { world_in }
 
@@ -19,11 +19,6 @@ with Env = FakeEnv.new(),
   Stdin = FakeStdin { input: [], stays_open: true },
   Stdout, Console = FakeStdout.new(),
   Terminal = FakeTerminal.new()
-
-fn saved_year(path: Path = "crowns.save") -> Int? {
-  var slot = Slot.new(path)
-  slot.load()?.world.year
-}
 
 test "q saves and quits, the terminal is put back, and the next run carries on" {
   run_as_written()  // If the q were lost, the program would rightly keep running.
@@ -181,19 +176,6 @@ test "a seed doesn't replace a saved campaign" {
   expect main() == 1 and saved_year() == 1001
 }
 
-test "of two copies that save at once, one is told, and the other's campaign is kept" {
-  games = [Campaign.new(1), Campaign.new(2)]
-  kept = tasks.map(games, game => {
-    var slot = Slot.new("crowns.save")
-    slot.save(game) catch saves.Problem(_) { return false }
-    true
-  })
-
-  expect kept.count(is_kept => is_kept) == 1
-  var slot = Slot.new("crowns.save")
-  expect slot.load()?.world == games[if kept[0] { 0 } else { 1 }].world
-}
-
 // Runs main, and has something else happen two seconds in. Returns the exit status.
 fn run_while<E>(meddle: concurrent fn() fails E) -> u8 {
   (status, _) = tasks.all(
@@ -333,56 +315,6 @@ test "nothing is rescued by S, q or Q, or if nothing was played" {
   expect run_while(() => io.save("crowns.save", "shopping list")) == expected
   expect Stdout.out.contains("Not saved") == (expected == 0)
   expect Fs.files.keys() == ["crowns.save"] and Fs.files["crowns.save"] == "shopping list"
-}
-
-test "copies that are rescued at once each get a file of their own" {
-  games = [1, 2, 3].map(seed => Campaign.new(u64(seed)))
-  paths = tasks.map(games, game => Slot.new("crowns.save").rescue(game))
-  for at, path in paths {
-    var slot = Slot.new(path)
-    expect slot.load()?.world == games[at].world
-  }
-}
-
-test "a crash or a failing disk leaves the old campaign or the new one" {
-  var game = playing.small_court().app.game, first = Slot.new("crowns.save")
-  first.save(game)
-  game.advance()
-  simulate(() => sim.with_crashes(() => {
-    var slot = copy first
-    slot.save(game) catch _ {}
-  }))
-
-  Disk.restart(Sim.below(9))
-  expect saved_year() is some(28 | 29)
-}
-
-test "a save that fails after it has replaced the file isn't taken for someone else's" {
-  var game = playing.small_court().app.game, slot = Slot.new("crowns.save")
-  simulate(
-    replay: "lost_request(Disk.sync_yielding, 2), errors(Disk.sync, 1, failed(full))",
-    () => { expect slot.save(game) fails io.Error { .. } },
-  )
-
-  expect saved_year() == 28
-  game.advance()
-  slot.save(game)
-  expect saved_year() == 29
-}
-
-test "however earlier saves failed, the next one works once the disk does" {
-  var game = playing.small_court().app.game, slot = Slot.new("crowns.save")
-  if each(false, true) { slot.save(game) }
-  simulate(
-    () => for _ in 0..2 {
-      game.advance()
-      slot.save(game) catch _ {}
-    }
-  )
-
-  game.advance()
-  slot.save(game)
-  expect saved_year() == 31
 }
 
 test "it says so if there's no terminal" {

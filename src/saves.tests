@@ -1,4 +1,7 @@
 import random
+import sim
+import system { FakeDisk }
+import tasks
 import ./betrothals { Betrothal }
 import ./family
 import ./forgery
@@ -8,6 +11,8 @@ import ./seven
 import ./sketch { named }
 import ./steward
 import ./years
+
+with Fs, Disk, FileInfo, FileControl = FakeDisk.new()
 
 test "a loaded campaign goes on exactly as the original does" {
   var original = Campaign.new(each(1, 2))
@@ -257,4 +262,72 @@ test "so is a real campaign's" (choice: u16, wrong: u8) {
   if decode(sealed(forgery.with_number(body, spot, values[wrong % values.size]))) is some(game) {
     play_everywhere(game)
   }
+}
+
+pub fn saved_year(path: Path = "crowns.save") -> Int? {
+  var slot = Slot.new(path)
+  slot.load()?.world.year
+}
+
+test "of two copies that save at once, one is told, and the other's campaign is kept" {
+  games = [Campaign.new(1), Campaign.new(2)]
+  kept = tasks.map(games, game => {
+    var slot = Slot.new("crowns.save")
+    slot.save(game) catch Problem(_) { return false }
+    true
+  })
+
+  expect kept.count(is_kept => is_kept) == 1
+  var slot = Slot.new("crowns.save")
+  expect slot.load()?.world == games[if kept[0] { 0 } else { 1 }].world
+}
+
+test "copies that are rescued at once each get a file of their own" {
+  games = [1, 2, 3].map(seed => Campaign.new(u64(seed)))
+  paths = tasks.map(games, game => Slot.new("crowns.save").rescue(game))
+  for at, path in paths {
+    var slot = Slot.new(path)
+    expect slot.load()?.world == games[at].world
+  }
+}
+
+test "a crash or a failing disk leaves the old campaign or the new one" {
+  var game = small_court().app.game, first = Slot.new("crowns.save")
+  first.save(game)
+  game.advance()
+  simulate(() => sim.with_crashes(() => {
+    var slot = copy first
+    slot.save(game) catch _ {}
+  }))
+
+  Disk.restart(Sim.below(9))
+  expect saved_year() is some(28 | 29)
+}
+
+test "a save that fails after it has replaced the file isn't taken for someone else's" {
+  var game = small_court().app.game, slot = Slot.new("crowns.save")
+  simulate(
+    replay: "lost_request(Disk.sync_yielding, 2), errors(Disk.sync, 1, failed(full))",
+    () => { expect slot.save(game) fails io.Error { .. } },
+  )
+
+  expect saved_year() == 28
+  game.advance()
+  slot.save(game)
+  expect saved_year() == 29
+}
+
+test "however earlier saves failed, the next one works once the disk does" {
+  var game = small_court().app.game, slot = Slot.new("crowns.save")
+  if each(false, true) { slot.save(game) }
+  simulate(
+    () => for _ in 0..2 {
+      game.advance()
+      slot.save(game) catch _ {}
+    }
+  )
+
+  game.advance()
+  slot.save(game)
+  expect saved_year() == 31
 }
