@@ -39,7 +39,7 @@ test "the promised can't marry or be promised to anyone else" {
   expect world.bar("Bo", "Kira") == :betrothed and not world.is_free_to_marry(world.id("Al"))
 }
 
-test "each couple weds in the year that the younger is 16" {
+test "each betrothed couple weds in the year that the younger is 16" {
   var world = nursery()
   couples = [world.betroth_by_name("Al", "Kira"), world.betroth_by_name("Ina", "Bo")]
   while world.year < 30 {
@@ -57,7 +57,7 @@ test "each couple weds in the year that the younger is 16" {
   }
 }
 
-test "a death or vows end that betrothal alone, and leave the partner free" {
+test "a death or vows end that person's betrothal alone, and leave the partner free" {
   var world = nursery()
   (ended, standing) = (world.betroth_by_name("Al", "Kira"), world.betroth_by_name("Bo", "Ina"))
   al = world.id("Al")
@@ -71,7 +71,7 @@ fn World.ends(self) -> List<End> {
   @chronicle.filter_map(entry => if entry.event is :betrothal_ended(_, end) { end } else { none })
 }
 
-test "a rival who gains a crown breaks it off, just if the children would bear another name" {
+test "a rival who gains a crown ends a betrothal just if the children would bear another name" {
   var world = nursery()
   (al, rex, children) = (world.id("Al"), world.id("Rex"), each(royal, sketch.other))
   (suitor, sought) = each(("Al", "Kira"), ("Kira", "Al"))
@@ -99,7 +99,7 @@ test "a county ends no betrothal, and nor does a crown in the player's house" {
   expect world.betrothals == [betrothal]
 }
 
-test "if the partner's death or vows bring the crown, that's what ended it" {
+test "a betrothal ends by the partner's death or vows, even if those bring the other a crown" {
   var tree = copy cousins().tree
   will = named(tree, "Will")
   for name in ["Rex", "Una", "Bo", "Wilma"] { tree.depart(named(tree, name), :death, 10) }

@@ -178,7 +178,7 @@ test "the betrothed wed as their year begins, and only then does a dowry come" {
   expect game.windfall() == 0
 }
 
-test "a death returns half of the price, and a crown all of it, once" {
+test "a death returns half of a betrothal's price, and a crown all of it, once" {
   (dead, refund) = each(
     ("Madoc", 52),
     ("Rohese", 52),
@@ -239,7 +239,7 @@ test "a breach returns nothing, and counts against the player's offers until 25 
   expect game.windfall() == 0
 }
 
-test "another breach restarts the time, and adds no points" {
+test "a second breach restarts the 25 years, and adds no points" {
   var game = with_rohese_betrothed()
   game.break_betrothal(who("Rohese"))
   _ = game.windfall()
@@ -252,13 +252,13 @@ test "another breach restarts the time, and adds no points" {
   expect breach_points(in_year(game.world, 1027), "Madoc", "Rohese") == 0
 }
 
-test "a death or a crown is no breach" {
+test "a betrothal that a death or a crown ends is no breach" {
   var game = with_rohese_betrothed()
   _ = game.windfall([each("Vesna", "Rohese")])
   expect breach_points(game.world, "Emma") == 0
 }
 
-test "vows are a breach, and return nothing" {
+test "vows are a breach of a betrothal, and return none of its price" {
   var game = seven.new_game()
   game.betroth(seven.offer("Jarl", "Fenna", "Jarl"))
   cost = endowment(Outlook.new(game.world), who("Jarl"))

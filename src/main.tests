@@ -59,12 +59,12 @@ test "Q asks on any screen if there's unsaved play, and Ctrl-C then saves" {
   expect last_screen().contains(question) and saved_year() == 1003
 }
 
-test "y or Y then quits without saving, and isn't taken for an answer to the screen behind" {
+test "y or Y answers Q by quitting unsaved, and isn't taken for an answer to the screen behind" {
   expect play_seven(["   ", each("h", "uv"), "Q", each("y", "Y")]) == 0
   expect Fs.files.is_empty()
 }
 
-test "any other key goes back to the same row, and does nothing else" {
+test "a key other than y answers Q by going back to the same row, and does nothing else" {
   other = each("Q", "q", "S", " ", "n", "\r", "\x1a", "\x1bOP", "\x1b[200~y\x1b[201~", down, escape)
   (opening, rest) = each(("h{down}{down}", ""), ("h{down}{down}", "\r"), ("", ""))
   var unasked = playing.seat(seven.new_game())
@@ -294,7 +294,7 @@ test "however play is stopped and whatever took the file's place, neither is los
   expect Fs.files.count((file, contents) => file != name and contents.is_empty()) == taken + 1
 }
 
-test "it says so if saving beside the file fails too" {
+test "standard error says so if neither the save nor the rescue works" {
   run_as_written()
   Stdin.after(1s, "q ")
   Stdin.after(3s, "\x03")
@@ -317,7 +317,7 @@ test "nothing is rescued by S, q or Q, or if nothing was played" {
   expect Fs.files.keys() == ["crowns.save"] and Fs.files["crowns.save"] == "shopping list"
 }
 
-test "it says so if there's no terminal" {
+test "the game refuses to start if there's no terminal" {
   Terminal.attached = false
   expect main() == 1 and has_logged("can't use the terminal")
   expect saved_year() is none

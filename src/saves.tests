@@ -233,7 +233,7 @@ fn wrong_values(value: Int) -> List<Int> {
   [0, value -% 1, value +% 1, 250, -1_000_000_000, 1_000_000_000, Size.largest()]
 }
 
-test "whichever number of a save is changed, it's refused or else can be played" {
+test "a small save with any one number changed is refused or else can be played" {
   set_time_limit(120s)
   body = bytes.encode(eventful_campaign())
   expect decode(sealed(body)) is not none
@@ -253,7 +253,10 @@ test "whichever number of a save is changed, it's refused or else can be played"
   expect refused > 500 and played > 50
 }
 
-test "so is a real campaign's" (choice: u16, wrong: u8) {
+test "a real campaign's save with one number changed is refused or else can be played" (
+  choice: u16,
+  wrong: u8,
+) {
   set_time_limit(120s)
   body = first_release[header.size + 4..]
   spots = forgery.numbers_in(body)

@@ -1,4 +1,5 @@
-// The campaign of seed 7, in which the owner's cases of betrothal are set.
+// The campaign of seed 7, in which most of the owner's cases are set: its people by name, some
+// betrothals to start from, and dice that bring chosen deaths.
 import random
 import ./campaign { Campaign }
 import ./diplomacy { Match }

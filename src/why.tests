@@ -45,7 +45,7 @@ test "someone with no claim is told what they lack" {
   expect asked("Bo", :varn, "dead: Bo").contains("is dead")
 }
 
-test "the heir is told why too" {
+test "the heir is told why they inherit" {
   expect asked("Jo", :varn, "dead: Bo") == "Jo is the heir to Varn, by the line Rex → Bo → Jo."
   expect asked("Finn", :varn, "dead: Bo Cy Jo")
     .ends_with("Rex's nearest eligible blood is this grandson.")
@@ -158,7 +158,7 @@ fn tells_place(text: Str, order: [Id], person: Id) -> Bool {
   }
 }
 
-test "there's a true answer for everyone, at the time and long after" (seed: u32, choice: u16) {
+test "why has a true answer for everyone, at the time and long after" (seed: u32, choice: u16) {
   set_time_limit(120s)
   (then, later) = (tangled_tree(seed, 200), tangled_tree(seed, 260))
   for land in Land.all {

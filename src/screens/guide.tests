@@ -31,7 +31,7 @@ test "the law page says that a child of cousins can take two shares of Tress" {
   expect page.contains("appears once in each land's line")
 }
 
-test "wrapped text loses no letters" {
+test "the law page's wrapped text loses no letters" {
   var seat = small_court()
   seat.session.resize((each(60..100), 80))
   expect not seat.press("l").contains("…")

@@ -84,13 +84,13 @@ test "nobody is brought home during a preview" {
   expect seat.app.game.gold == 116 and seat.app.game.world.person(who("Merrick")).is_in_vows()
 }
 
-test "nor after dying in the cloister" {
+test "nobody is brought home after dying in the cloister" {
   var seat = playing.seat(fated(with_merrick_in_vows().app.game, ["Merrick"], ["Merrick"]))
   _ = seat.press(" ")
   expect seat.press_on("Merrick", "v").contains("The dead and the cloistered are past such things.")
 }
 
-test "nor once the campaign is over" {
+test "nobody is brought home once the campaign is over" {
   var world = playing.small_court().app.game.world
   wat = named(world.tree, "Wat")
   world.cloister(wat)
@@ -100,7 +100,7 @@ test "nor once the campaign is over" {
   expect seat.press("v").contains("The campaign is over.")
 }
 
-test "the offer names just the lands where they'd be among the first five, with their real places" {
+test "a homecoming's offer gives the real place for just the lands where it's in the first five" {
   // Rex holds the crowns and Una the counties. Wat is one of their seven sons.
   var tree = sketch.empty_tree()
   rex = tree.add_stranger("Rex", :male, family.player, 0)
@@ -129,7 +129,7 @@ test "the offer names just the lands where they'd be among the first five, with 
   }
 }
 
-test "the offer says so if they'd be near no land" {
+test "a homecoming's offer says so if the person would be near no land" {
   var tree = sketch.sketch("Rex + Una: Al")
   _ = tree.add_stranger("Will", :male, sketch.other, 0)
   _ = tree.add_stranger("Wilma", :female, family.player, 0)

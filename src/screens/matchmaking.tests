@@ -29,7 +29,7 @@ test "a match can start from the other side, and can be refused" {
   expect seat.press("\r").contains("They refuse: no gold could make up for it.")
 }
 
-test "the gentry are always there" {
+test "p offers a spouse from the gentry, for 10 gold" {
   var seat = small_court()
   expect seat.press(down + "pjjjjj\r").contains("Wat Wren weds")
   expect seat.app.game.gold == 140

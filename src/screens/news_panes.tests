@@ -36,7 +36,7 @@ test "n stops when the player's betrothal ends, and the news says why, with the 
   expect at.app.game.world.year == 1001 and at.press("ct").contains("1000  {story}")
 }
 
-test "the wedding is news as its year opens, and the chronicle dates it then" {
+test "a betrothal's wedding is news as its year opens, and the chronicle dates it then" {
   var game = with_rohese_betrothed("Madoc")
   while game.world.year < 1006 {
     game = fated(game)
@@ -78,7 +78,7 @@ test "n passes the year in which a promised Wren turns 16, and stops for the wed
   expect not at.press(" ").contains("comes of age")
 }
 
-test "with no betrothal n stops at 16, and that year's news says so either way" {
+test "n stops when an unpromised Wren turns 16, and that's news whether promised or not" {
   (is_betrothed, key) = each((false, "n"), (true, " "))
   var at = quiet_court(is_betrothed)
   expect at.press(key).contains("Wat Wren comes of age") and at.app.game.world.year == 101
