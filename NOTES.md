@@ -56,7 +56,7 @@
 - `v` shows its offer, of vows or of a homecoming, even if I can't pay, and `y` then refuses. The five places that a homecoming shows include those by blood alone.
 
 ### The screens
-- My betrothals have a pane of their own, above the news. The news opens with the comings of age in my house, the latest first, and if those alone don't fit, its last row counts the rest of them. Then come great events, rival heirs who turn 12 or 16, and everything else. After an order, it keeps only that year's comings of age who are single and out of vows.
+- My betrothals have a pane of their own, above the news. The news opens with the comings of age in my house, the latest first, and if those alone don't fit, its last row counts the rest of them. Then come great events, rival heirs who turn 12 or 16, and everything else. A rival heir who turns 16 is told of even if promised, or if `n` passed that year by. After an order, the news keeps only that year's comings of age who are single and out of vows.
 - `e` lists the unwed of other houses who hold a crown or are among the first five in line for one, the best claims first. Men of 45 or more come after everyone else. Women of 45 or more are left out, but can be proposed to.
 - On any screen but the court, `q` goes back, as Esc does.
 - `--seed` is refused if the file exists.

@@ -1,45 +1,57 @@
 # Crowns by Marriage
 
-A full-screen terminal game. You head House Wren, which holds one small county on the continent of Orrowen. Its seven crowns pass by five laws that pull them apart. Arrange marriages, generation after generation, until one Wren wears them all.
+This is a game of dynasties for the terminal. You head House Wren, which holds one small county on the continent of Orrowen. There are no armies. You arrange marriages, generation after generation, so that the continent's seven crowns pass to your family.
+
+You win when one Wren wears all seven. You lose if a rival does, or if nobody of your house is left alive outside the cloister. The difficulty is that the crowns pass by five different laws, which keep pulling them apart.
 
 | Crown | Passes to |
 |-|-|
 | Varn | the eldest son, and never to or through a woman |
 | Elsmere | sons first, and then daughters |
 | Khard | the oldest of the royal house |
-| Ambry, Sorrel and Quill | the children, dealt out in turn |
+| Ambry, Sorrel and Quill, which make up Tress | the children, dealt out in turn |
 | Skerry | the eldest child, through mothers only |
 
-## Running it
+## Your first moves
+You need a terminal of 80 by 24 or more, with 256 colors. Build the game, and start a campaign in a new file. The seed makes it the same campaign every time.
+
     stet build
-    tmp/main                        # resumes crowns.save, or starts a campaign
-    tmp/main second.save --seed 7   # starts a repeatable campaign in a new file
+    tmp/main first.save --seed 7
 
-It's laid out for a terminal of 80 by 24 or more, with 256 colors.
+1. The game opens with a page about your aim. Press Esc to reach the court, which shows your family tree, the map and the line of succession for Varn. The top row says `Year 1000   House Wren   150 gold +9   Crowns: 0 of 7`.
+2. Press `r` to go to Varn's ruler, and `x` to try him out as dead. A pane headed `If Osric died` says `Godwin Ostrand gets Varn`. That's only a preview, so press Esc to end it.
+3. Press `u` four times, to go through your unwed relatives as far as `Merrick Wren, 22`. He is `Free to marry`.
+4. Press `p` to list his possible brides. The first is Yrsa Corvane, who is heir to the county of Lowfen. Below the list are her house's reasons, and its answer: `-26 in all, so they'd refuse, unless you pay 52 gold.`
+5. Press Enter to pay. The news says `Merrick Wren weds Yrsa Corvane`, and you have `98 gold`. Their children will be Wrens, with her claim to Lowfen.
+6. Press Space to pass a year. The top row now begins `Year 1001   House Wren   107 gold`.
+7. Press `q` to save and quit. Run `tmp/main first.save` to carry on.
 
-| Key | |
+## How to play
+Each year you look for heirs whose claims you want, marry your own people to them, and then let time pass. Once you hold some crowns, you marry their heirs to each other, and send spare heirs to the cloister.
+
+| Key | What it does |
 |-|-|
-| arrows, `f` `m` `s` | browse the family tree, or go to the father, mother or spouse |
-| `1` to `0`, Tab | choose a land, and move down its line of succession |
-| `x` | try this person out as dead, and others after them. Esc ends the preview |
-| `w` | ask why this person is passed over. ← goes back through earlier successions |
-| `e`, `u`, `p` | list the unwed heirs, go to your own unwed, and propose a wedding or a betrothal |
-| `B` | list the betrothals. Enter and `s` go to the couple, and `b` breaks one of yours |
-| `v` | send one of your house to the cloister, or bring them home |
-| Space, `n` | pass a year, or pass years until there's news |
-| `h`, `c`, `l`, `?` | the houses, the chronicle, the laws, and all the keys |
-| `S`, `q`, `Q` | save, save and quit, or quit without saving |
+| arrows, `f` `m` `s` | Browse the family tree, or go to the father, mother or spouse. |
+| `1` to `0`, `r`, Tab | Choose a land, go to its ruler, or move down its line of succession. |
+| `x` | Try this person out as dead, and others after them. Esc ends the preview. |
+| `w` | Ask why this person is passed over. ← goes back through earlier successions. |
+| `e`, `u` | List the unwed heirs of other houses, or go to your own unwed. |
+| `p` | Propose a wedding or a betrothal. `t` changes whose name the children would bear. |
+| `B` | List the betrothals. Enter and `s` go to the couple, and `b` breaks one of yours. |
+| `v` | Send one of your house to the cloister, or bring them home. |
+| Space, `n` | Pass a year, or pass up to ten until something needs your attention. |
+| `h`, `c`, `l`, `?` | Read about the houses, the chronicle, the laws in full, or all the keys. |
+| `S`, `q`, `Q` | Save, save and quit, or quit without saving. |
 
-If you've played since the last save, `Q` asks first. `y` or `Y` then quits, Ctrl-C saves as usual, and any other key only takes you back.
+### Weddings
+A man and a woman may marry at 16. Cousins may marry, but nobody may marry a descendant of their own or of either parent. Anyone of yours can also marry one of the gentry, who are untitled and bring no claims.
 
-Ctrl-C, SIGTERM, SIGHUP, SIGINT, SIGQUIT or a lost terminal also saves a campaign that has been played. If something else has changed its file, such as a second copy of the game, that file is left alone. The campaign goes beside it, in `crowns.save.rescued`, or `.rescued2` and so on if that's taken, and standard error says where. Open it like any save, as in `tmp/main crowns.save.rescued`.
+Each match settles whose name the children will bear, and a crown comes to your house when it passes to a child who bears yours. The other house adds up its reasons in points. If it gains, it gives you a dowry, and if it loses, it asks for gold. It refuses outright below -110 points, or if a crowned head's children would take another name.
 
-A campaign won't start in a folder that's missing. But play since the last save can still be lost to a disk that fails, or to a folder that goes away later or can't be written to. A signal can also lose it if the terminal stays open and takes no output for five seconds after that signal.
+### Betrothals
+You can promise a child years ahead. Two nobles may be betrothed if only age keeps them from marrying, neither is promised, and they were born at most ten years apart. `p` lists betrothals last, each with its wedding year. A house weighs one as it would that wedding today, but with the couple's ages at the wedding. You agree on the children's name and pay any price now. A dowry is fixed now, and comes at the wedding.
 
-## Betrothals
-Two nobles may be betrothed if only age keeps them from marrying, neither is promised, and they were born at most ten years apart. `p` works for children too, and lists betrothals last, each with its wedding year. A house weighs one as it would that wedding today, but with the couple's ages at the wedding, and refuses on the same grounds. The children's house is agreed now, and you pay any price now. A dowry is fixed now, and comes at the wedding. Within your house it's free.
-
-While it stands, neither may marry anyone else. It changes no line of succession, and the houses don't count as joined. The tree marks the couple with ◇, the panel, `e` and `h` name the partner, and `u` skips them. As the year begins in which the younger is 16, they wed by themselves on the agreed terms, unless the campaign is over.
+While a betrothal stands, neither may marry anyone else. It changes no line of succession, and the houses don't count as joined. The tree marks the couple with ◇, the panel, `e` and `h` name the partner, and `u` skips them. They wed by themselves, on the agreed terms, as the year begins in which the younger is 16.
 
 | It ends early, with no dowry, if | You get back |
 |-|-|
@@ -47,85 +59,63 @@ While it stands, neither may marry anyone else. It changes no line of succession
 | one who isn't of your house gains a crown, and the children would bear another name | the whole price |
 | you break it, or send your own to the cloister | nothing |
 
-The last is a breach. That year and for 25 more, the jilted rival house counts -20 points against your offers, whatever its temper. Another breach restarts the time, and adds no points. Both orders show this and ask first. A preview says which betrothals its deaths would end, and what you'd get back.
+The last of those is a breach, and the game asks before you commit one. That year and for 25 more, the jilted house counts -20 points against your offers, whatever its temper. Another breach restarts the time, and adds no points. A preview says which betrothals its deaths would end, and what you'd get back.
 
-After their weddings each year, rivals seek a betrothal for each unpromised member of 12 to 15 who holds a crown or is heir to one, the best claims first. They take the one that they like best, with a partner of 12 or more, that both houses accept for nothing. They never involve your house. New campaigns and older saves open with no betrothals.
+A campaign opens with no betrothals, but rivals soon make their own. Each year they seek one for each unpromised member of 12 to 15 who holds a crown or is heir to one, the best claims first. They take the one that they like best, with a partner of 12 or more, that both houses accept for nothing. They never involve your house. `n` stops when such a rival turns 12, so that you can ask first.
 
-`n` stops when such a rival turns 12 unpromised, so that you can ask first. It also stops when one of your betrothals ends or becomes a wedding, and for a widowed man of yours at any age. It doesn't stop just because someone who is promised turns 16, though the news still says so.
+### The cloister
+`v` sends a member of your house who is 16 or more to the cloister, for a price. Their lands pass on as if they had died, and they leave every line of succession.
 
-## Coming home from the cloister
-`v` on a living member of your house who is in vows offers to bring them home, for 80 gold. It shows each land for which they'd be among the first five in line, with the place. `y` does it, and Esc leaves things alone. It's refused if you can't pay, during a preview, or once the campaign is over. `h` lists those in vows after the rest of your house.
+`h` lists those in vows after the rest of your house. `v` on one of them offers to bring them home for 80 gold, and shows each land for which they'd be among the first five in line. They come back single, stand in every line again, and can marry and have children. No land moves, though a former ruler may inherit the same land again. A marriage or betrothal that their vows ended stays ended, and a breach runs its time. Nobody takes vows twice.
 
-They then stand in every line of succession where its law puts them, and can marry, be betrothed and have children like anyone else. No land moves as they come home, though a former ruler may inherit the same land again. They come back single: a marriage or betrothal that their vows ended stays ended, and a breach runs its time. Nobody takes vows twice. The chronicle and the news record the return, and it works in older saves too.
+### Saving and leaving
+If you name no file, the campaign is kept in `crowns.save`. The game won't start one in a folder that's missing. If you've played since the last save, `Q` asks before it quits. `y` or `Y` then quits, Ctrl-C saves and quits, and any other key takes you back.
 
-The campaign is still lost when nobody of yours is left outside the cloister.
+Ctrl-C, SIGTERM, SIGHUP, SIGINT, SIGQUIT or a closed terminal also saves a campaign that you've played. If something else has changed its file, such as a second copy of the game, that file is left alone. Your campaign goes beside it, in `crowns.save.rescued`, or `.rescued2` and so on if that's taken, and standard error says where. You can open that like any save.
 
-## What's proved
-None of the proofs says that the game can't crash. They also stop short of the screens: what's drawn, and which key does what, is only tested.
+Play since the last save can still be lost to a disk that fails, or to a folder that goes away or can't be written to. A signal can also lose it if the terminal stays open and takes no output for five seconds after that signal.
 
-**Succession**
-- Nobody stands in a line of succession who is dead, cloistered or of the gentry (the untitled spouses), and no woman stands in Varn's.
-- The first in line is the one person that the land's law names (as written out in src/statutes.stet), whatever the cousin marriages and dead branches. If the law finds nobody, it's the nearest relative who may inherit, and the line is empty only if there's none. The order behind the first is only tested.
-- At a death or at vows, each of that person's lands goes to the first in line, or to a newcomer if there's nobody, and no other land moves. The forebears through whom it came are recorded truly.
-- A ruler's lands in Tress (Ambry, Sorrel and Quill) go to the children in turn, however the ruler came by them. A dead or cloistered child's share is dealt among that child's children.
-- If the ruler has no descendant who may inherit, each land of Tress goes back the way that it came, to the nearest forebear whose branch has an heir. Lands that reach the same forebear are dealt in turn from the eldest branch, which loses no turn to a land that went elsewhere.
-- Nothing else moves a land: not a wedding, a birth, a homecoming or a new house. Every land always has one ruler, who is alive and not in vows.
-- A child is born to the mother's husband, in the house that their marriage names. Parents and children always agree, and children are listed eldest first.
+## What is proved
+The compiler proves these for every possible campaign, when you run `stet prove`. They're about the rules, and not the screens. None of them says that the game can't crash.
 
-**Previews and "why"**
-- A preview of any number of deaths passes the lands on one death at a time, by the same rule that a real year's deaths obey. No death can be tried after one that gathers every crown. The name of a new house in a preview is only tested.
-- A preview is always of the campaign as it stands, and the campaign can't change during one. The lines of succession that the court shows are never out of date.
-- Every succession is in the chronicle, with all that's needed to work it out again. No entry, birth, parent, death, vow or homecoming is ever rewritten.
-- "Why" calls someone the heir just when they're first in line, and if it says that they're behind the heir, it gives their place in that line. If it says that they're barred, as by death, vows or sex, that was so at the time. That it's asked about the right line is only tested, as are its other reasons and its wording.
+**Succession.** The first in line for a land is the one person whom its law names, as written out in src/statutes.stet, whatever the cousin marriages and dead branches. If the law finds nobody, it's the nearest relative who may inherit. Nobody in a line is dead, in vows or of the gentry, and no woman is in Varn's.
 
-**Marriage and gold**
+At a death or at vows, each of that person's lands goes to the first in line, or to a newcomer if there's nobody. Nothing else moves a land, and every land always has one ruler, who is alive and not in vows. The lands of Tress go to the ruler's children in turn, and a dead or cloistered child's share is dealt among that child's children. If the ruler's line has died out, each goes back the way that it came, and those that reach the same forebear are dealt in turn from the eldest branch.
 
-Here and for betrothals, the proofs take a house's reasons, and the prices of vows and of the gentry, as given. Working those out, and putting your offer to the right house, are only tested.
-- A marriage joins one man and one woman who are alive and not in vows, and neither has another spouse. Both name the same house for their children.
-- Two such people who are single and unpromised may marry just when both are 16, and neither descends from the other or from a parent of the other.
-- A house refuses outright just when its crowned head's children would take another name, or its reasons add up to less than -110 points. Otherwise it agrees for nothing just when they add up to zero or more. A price that it asks makes up exactly the shortfall, and a dowry is exactly its gain. The match that a rival picks is one that both houses agree to for nothing.
-- While the campaign lasts, a lawful proposal goes through just when the other house agrees, or asks no more than you have. Luck plays no part in that.
-- Only grown members of your own house can be sent to the cloister or wed to the gentry. An order to wed the gentry is accepted if they're single and unpromised, and you can pay. That they then really marry, and that vows are accepted when they should be, are only tested.
-- A match moves exactly its price or dowry. A gentry wedding or vows cost exactly their price, though vows that crown someone may also bring a betrothal's price back. An order that fails changes nothing.
+**History and previews.** A child is born to the mother's husband, in the house that their marriage names. Every succession is in the chronicle, and no entry, birth, death, vow or homecoming is ever rewritten. A preview passes lands on and ends betrothals by the same rule that a real year's deaths obey, and the campaign can't change during one. The lines of succession that the court is given are never out of date.
 
-**Betrothals**
-- A standing betrothal joins a man and a woman who are noble, alive, unwed and not in vows, were born at most ten years apart, and are promised only to each other. Close kinship is checked whenever one is made, and nothing can make them close kin later.
-- A betrothal that you offer goes through just when it's lawful, and the other house agrees or asks no more than you have. Just the price moves then.
-- While the campaign lasts, none stands once both are 16. Each that has come due becomes a marriage on the agreed terms.
-- A death or vows end that person's betrothal, any that a rival's crown now forbids, and no other. A preview ends the same ones. Your breach ends just the one, and moves no gold.
-- When a betrothal ends, the chronicle records that just once. You're then owed the dowry for a wedding, half of the price for a death, all of it for a crown, and nothing for a breach. So an early end never owes you more than you paid. That the right kind of end is recorded, and that you're paid just what you're owed, are only tested.
-- Rivals make no betrothal with your house or with anyone under 12, and break none to make another.
+**Asking why.** Given a line of succession, "why" calls someone the heir just when they're first in it, and gives the true place of anyone that it says is behind. If it says that someone was barred, as by death, vows or sex, that was so at the time.
 
-**Coming home**
-- Someone is brought home just when they're of your house, alive and in vows, you have 80 gold, and the campaign isn't over. It costs exactly 80. If it's refused, nothing changes.
-- They're then out of vows and single, and the chronicle says so. No land moves, no betrothal is made or ended, and nobody else changes.
-- Their vows no longer bar them from any land, but still bar them from each past succession that fell while they were in the cloister.
-- Nobody takes vows twice.
+**Weddings.** A marriage joins one man and one woman, who are alive, out of vows and have no other spouse. Two such people who aren't promised may marry just when both are 16 and they aren't close kin. A house's answer, price and dowry follow exactly from its points, and a rival only picks a match that both houses accept for nothing. While the campaign lasts, your lawful offer goes through just when the other house agrees or asks no more than you have, and luck plays no part.
 
-**The end**
-- The campaign counts as won just when one member of your house holds every crown. It's lost just when someone else does, or nobody of your house is left alive and out of the cloister.
+**Orders and gold.** An order that fails changes nothing. Only grown members of your own house can be sent to the cloister or wed to the gentry. A wedding moves exactly its price or dowry, and making a betrothal moves just its price. A gentry wedding or vows cost exactly their price, though vows that crown someone may also bring a betrothal's price back.
 
-**Saving**
-- Any change to the campaign counts as unsaved play until a save is noted. That one is only noted once it has succeeded, and that `Q` then asks, are only tested.
-- Saving beside a changed file never replaces any file, and if it succeeds, the campaign is in a new one. When that happens, which name is picked and the message are only tested.
+**Betrothals.** A standing betrothal joins two living, unwed nobles who are out of vows and promised only to each other, and nothing can make them close kin. While the campaign lasts, each that comes due becomes a marriage on the agreed terms. A death or vows end that person's betrothal, any that a rival's crown now forbids, and no other. Each end is recorded just once, and what you're owed for that kind of end is as the table above says. Rivals make no betrothal with your house or with anyone under 12, and break none to make another.
 
-## What's checked as it runs
-- Age and close kinship are checked again at every wedding, including the rivals' and those of the betrothed. Every new betrothal is checked to be lawful.
-- A save is refused unless its checksum is right, every person and house that it names exists, its parents, children and spouses agree, its rulers are alive, nobody comes home before taking vows, its descents are real, its betrothals can be kept, and its years, gold and ticks leave room to play on. Play is proved to keep all of those but the checksum and the room. A save's past successions and marriages aren't judged again, so a forgery that's consistent is loaded.
+**Coming home.** Someone is brought home just when they're yours, alive and in vows, you have 80 gold, and the campaign isn't over. It costs exactly 80, is recorded in the chronicle, moves no land and changes nobody else. Their vows then bar them from no land, but still bar them from the successions that fell while they were away. Nobody takes vows twice.
 
-## What's only tested
-- The whole order of each line, for every share of Tress and whichever lines its lands came by, against a slow model on generated inbred trees, and that everyone moves up one place when the heir dies.
-- That the reasons and places in the answers to "why" are true, against that model, both at the time and long after. Real successions are also explained in the same words up to 120 years later, and the heir that's named is the one who inherited, in older saves too.
-- That a preview names the same new houses as a real year does.
-- The reasons that houses give, that the price on the screen is the one that's paid, and that no rival wedding is held unless both houses agree. The code that weighs and arranges matches is given no dice, and births and deaths are only decided in the year that they happen.
-- Which betrothals stand, how they end and what gold moves, in random play against a plain model. So is which betrothals rivals pick.
-- The ages by which a betrothal is weighed, what a breach costs and for how long, the gold that a preview names, and that no betrothed couple weds once the campaign is over.
-- The places that the offer of a homecoming shows, who is listed on `h`, and when `n` stops.
-- That a year stops at the death that gathers every crown.
-- That a saved campaign goes on exactly as it would have, survives a crash, and is never written over a file that can't be read. Older saves still load, and their past successions are explained as they were dealt.
-- That a file which something else wrote is left alone, and that Ctrl-C, a signal or a lost terminal then saves the campaign beside it.
-- That every way of leaving keeps what the screen last showed, unless you said yes to losing it. The built game is also stopped with thousands of keys waiting, and stopped twice in a row. That a missing folder is refused.
-- That the news names or counts each of your house who comes of age, and that `n` takes a death for a widowing just if it ended a marriage.
-- That a save with one number changed, and its checksum redone, is refused or else plays with no panic. That's tried with seven wrong values for each number of a small save, and for a sample of a real one's.
-- The screens, with chosen and random keys.
-- That the game can be won. A simple scripted player, who makes no betrothals, does so within 500 years in about three fifths of its campaigns (61 of the first 100 seeds), and the tests replay one of them.
+**The end.** The campaign counts as won or lost just as the top of this page says.
+
+**Saving.** Any change to the campaign counts as unsaved play until a save is noted. A rescue never replaces any file, and if it succeeds, the campaign is in a new one.
+
+## What is checked as the game runs
+Age and close kinship are checked again at every wedding, and every new betrothal is checked to be lawful.
+
+A save is refused as damaged if its checksum is wrong, if it names someone who doesn't exist, if it contradicts itself about a family, a ruler or a betrothal, or if it has a number too large to play on from. Its past successions and marriages aren't judged again, so an edited save that's consistent is played, even with a woman on the throne of Varn.
+
+## What is only tested
+`stet test --scripts` tries these on chosen and random campaigns, so a rare mistake could still be hiding in them.
+
+**The screens.** All that's drawn, and which key does what, is only tested. That includes the news, when `n` stops, and the first moves above.
+
+**Succession and previews.** The order of each line behind its first is compared with a slow model, on inbred family trees. Tests also check that a year stops at the death that gathers every crown, and that a preview names the same new houses and gold as a real year does.
+
+**Asking why.** Its other reasons are compared with that model, both at the time and long after. Tests also check its wording, that it's asked about the right line, and that it names the person who really inherited, in older saves too.
+
+**Weddings and vows.** The proofs take a house's reasons and the prices of vows and of the gentry as given. Working those out is only tested, as is putting your offer to the right house. So is it that the price on the screen is the one you pay, that rivals wed only by agreement, that a gentry wedding really takes place, and that vows are accepted when they should be. The code that weighs matches is given no dice, and births and deaths are only decided in the year that they happen.
+
+**Betrothals.** Random play is compared with a plain model, to check that the right kind of end is recorded, that you're paid what you're owed, and which betrothals rivals pick. Other tests cover the ages by which one is weighed, what a breach costs, and that no couple weds once the campaign is over.
+
+**Saving and leaving.** Tests check that a saved campaign goes on exactly as it would have, that it survives a crash, and that older saves still load. They check that a file which can't be read or which something else wrote is left alone, and when and where a campaign is rescued. They try every way of leaving, even with thousands of keys waiting or twice in a row, and check that `Q` asks. They also change single numbers in a save, which must then be refused or play without a crash.
+
+**That you can win.** A simple scripted player wins within 500 years in about three fifths of its campaigns (61 of the first 100 seeds), and the tests replay one of them.

@@ -51,6 +51,20 @@ fn play_seven(keys: [Str]) -> u8 {
   main()
 }
 
+test "the first moves in README.md show what it says" {
+  moves: List<(Text, List<Text>)> = [
+    ("", ["Year 1000   House Wren   150 gold +9   Crowns: 0 of 7"]),
+    ("rx", ["If Osric died", "Godwin Ostrand gets Varn"]),
+    ("{escape}uuuu", ["Merrick Wren, 22", "Free to marry"]),
+    ("p", ["Yrsa Corvane", "heir:Lowfen", "-26 in all, so they'd refuse, unless you pay 52 gold."]),
+    ("\r", ["Merrick Wren weds Yrsa Corvane", "98 gold"]),
+    (" ", ["Year 1001   House Wren   107 gold"]),
+  ]
+  last = each(0..moves.size)
+  expect play_seven([moves[..last + 1].map(move => copy move.0).join(""), "\x03"]) == 130
+  for text in moves[last].1 { expect last_screen().contains(text) }
+}
+
 const question = "Quit without saving?"
 
 test "Q asks on any screen if there's unsaved play, and Ctrl-C then saves" {
