@@ -199,11 +199,7 @@ pub fn World.supposing_dead(self, people: [Id]) -> World {
   claim have_died(self, result, people)
 
   var supposed = self
-  for at, person in people {
-    invariant have_died(self, supposed, people[..at])
-
-    supposed.bury(person, :supposed)
-  }
+  for person in people { supposed.bury(person, :supposed) }
 
   supposed
 }

@@ -179,8 +179,6 @@ pub proof fn passes_to_the_first_in_line(
   require has_departed(before, after, person, how) or have_died(before, after, [person])
   claim if before.line(land) returns _ { has_passed_lawfully(before, after, person, land) }
 
-  prove has_handed_on(before, after, person)
-
   if before.ruler(land) == person and before.line(land) returns line {
     ruler = after.ruler(land)
     heir: Id? = if Int(ruler) < before.tree.people.size { ruler } else { none }
